@@ -1,0 +1,52 @@
+# Notes
+
+## Open questions
+The brief leaves these open. Each says what the app does until the owner decides otherwise.
+
+1. **Can a neighbor change their answer once the permission is issued?** No. People buy a piano on the strength of a permission, so the answers are then final. A neighbor who isn't sure allows a trial, and a manager can revoke a permission, with a reason.
+2. **How far does a direction reach?** Only to the apartments that share a floor, a ceiling or a wall. "All around" is those three together, and leaves out apartments that touch only at a corner. A floor is one row, so nobody is "across the hall".
+3. **What if nobody lives in the affected direction?** Then nobody has to agree, and a manager may issue the permission. They're told that nobody was asked, and can decline it instead.
+4. **Is the trial date itself allowed?** Yes. A permission lasts to the end of that day, in the building's time zone.
+5. **What happens when people move?** A request, a permission and an answer each belong to the household: the people who lived in the apartment at the time. Each counts for as long as one of them still lives there. Someone who moves in next door gets a say in open requests, but not in a permission that's already issued.
+6. **Is the manager trusted with the floor plan?** Yes. Who gets a say follows from it, so a manager who records it falsely can leave a neighbor out. A closed request keeps a record of who was asked, and of which apartments were vacant.
+
+## Rules that always hold
+
+### Who may do what
+- **A visitor** can only sign in or create an account.
+- **Someone with an account but no apartment** sees nothing of the building until a manager moves them in.
+- **A resident** sees the floor plan and the names on the doors. They ask for exceptions for their own apartment, and answer for it.
+- **A manager** lays out the building, moves people in and out, sees every request, and issues, declines and revokes permissions. Only managers see email addresses. A manager who lives in the building is a resident too.
+- **An admin** is a manager who also gives out roles.
+
+### The floor plan
+- Only a manager changes the floor plan, or who lives where.
+- No two apartments take up the same space or have the same name.
+- Nobody lives in two apartments.
+- An apartment isn't removed while someone lives in it.
+- A manager can't move themselves in with other people, which would let them answer for that apartment.
+
+### Requests and answers
+- Only someone who lives in an apartment asks for it, and only that household withdraws the request.
+- A request is never reworded or deleted, so neighbors agree to just what they read.
+- Each apartment has one answer to a request, and only its own residents can give or change it. A manager can't.
+- Only the apartments in the affected directions answer, and only while the request is open.
+- A request, its answers and its conversation are seen only by the household that asked, the neighbors who have a say, and the managers.
+- Nothing in a request's conversation is changed or removed, and nobody writes in another's name.
+
+### Permissions
+- Only a manager issues, declines or revokes.
+- No permission is issued unless every occupied apartment in the affected directions has agreed or allowed a trial. Silence isn't agreement.
+- A permission ends on the earliest trial date that any of them set. If none set one, it has no end date.
+- No permission is issued on a trial whose date has passed.
+- A decision is final, except that a permission can be revoked.
+
+## Other rules that a user would notice
+- An apartment can be several positions wide, and so can have several neighbors above or below. An empty position, such as a stairwell, keeps apartments apart.
+- Floors run from -9 to 200, with 0 as the ground floor, and each has up to 40 positions.
+- An apartment is occupied as soon as someone is assigned to it, even if they haven't accepted their invitation or their account is disabled.
+- A refusal doesn't close a request. The neighbor can still change their mind.
+- A trial can't be set to end before today. If its date passes while the request is open, that apartment has to answer again.
+- To go on after a trial, a resident asks again, and every neighbor answers afresh.
+- If a housemate has just changed the apartment's answer, or the answers have changed under a manager's eyes, the press is refused once and they're shown what's new.
+- Declining and revoking need a reason, which everyone concerned can read.
