@@ -1,0 +1,29 @@
+// The tests behind `State.rules`. Each compares the data before and after a change. They're written
+// apart from the mutations and their helpers, so that one slip can't be in both.
+import server/saved_state { Tx }
+import ./roles { Role }
+import ./state { State }
+
+fn is_by_manager(tx: Tx) -> Bool { tx.role >= Role.manager.rank() }
+
+pub fn names_are_set_fairly(before: State, after: State, tx: Tx) -> Bool {
+  is_by_manager(tx) or after.names.all_changes(before.names, (id, _, _) => id == tx.user_id)
+}
+
+// ## The floor plan
+
+pub fn only_managers_lay_out(before: State, after: State, tx: Tx) -> Bool {
+  is_by_manager(tx) or after.apartments.all_changes(before.apartments, (_, _, _) => false)
+}
+
+// The one apartment in each one's space is itself.
+pub fn nothing_overlaps(before: State, after: State) -> Bool {
+  after.apartments.all_new_values(
+    before.apartments,
+    apartment => apartment.spot,
+    spot => {
+      same_floor = after.apartments.all_with_key(it => it.floor, spot.floor).values()
+      same_floor.count(other => other.spot.overlaps(spot)) == 1
+    },
+  )
+}
