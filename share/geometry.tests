@@ -5,3 +5,30 @@ test "two spots overlap only if they share a position on one floor" {
   expect not wide.overlaps(Spot { floor: 2, position: each(2, 5) })
   expect not wide.overlaps(Spot { ..wide, floor: 3 })
 }
+
+// A picture of who a request from `home` reaches, on floors 4 down to 0 and positions 1 to 6.
+fn picture(home: Spot, reach: Reach) -> List<Text> {
+  [4, 3, 2, 1, 0].map(floor => {
+    var line = ""
+    for position in 1..=6 {
+      spot = Spot { floor, position }
+      line.add(
+        if home.overlaps(spot) { "H" } else if home.reaches(spot, reach) { "x" } else { "." }
+      )
+    }
+
+    line
+  })
+}
+
+test "each direction reaches the apartments that share a surface, and no corners" {
+  home = Spot { floor: 2, position: 3, width: 2 }
+  expect picture(home, :below) == ["......", "......", "..HH..", "..xx..", "......"]
+  expect picture(home, :above) == ["......", "..xx..", "..HH..", "......", "......"]
+  expect picture(home, :beside) == ["......", "......", ".xHHx.", "......", "......"]
+  expect picture(home, :all_around) == ["......", "..xx..", ".xHHx.", "..xx..", "......"]
+}
+
+test "the basement is below the ground floor" {
+  expect Spot { floor: 0, position: 1 }.side_of(Spot { floor: -1, position: 1, width: 3 }) == :below
+}
