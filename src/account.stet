@@ -10,11 +10,13 @@ pub type UserName = state.UserName
 
 pub fn name_of(db: State, user_id: Str) -> Text { db.names.get(user_id) else "" }
 
-pub data Me { name: Text, is_manager: Bool, is_admin: Bool }
+// `home` is the label of their apartment.
+pub data Me { name: Text, home: Text?, is_manager: Bool, is_admin: Bool }
 
 export query me(user: User, db: State) -> Me {
   Me {
     name: name_of(db, user.id),
+    home: access.home_of(db, user)?.apartment.label,
     is_manager: access.is_manager(user),
     is_admin: access.is_admin(user),
   }

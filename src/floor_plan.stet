@@ -10,20 +10,15 @@ pub type Label = state.Label
 // What a manager enters for an apartment.
 pub data Placement { label: Label, spot: Spot }
 
-pub data PlannedApartment { key id: Text, placement: Placement }
-
-export query apartments(_: Staff, db: State) -> List<PlannedApartment> {
-  db.apartments.all().map(row => {
-    Apartment { label, spot } = row.value()
-    PlannedApartment { id: row.key(), placement: Placement { label, spot } }
-  })
-}
-
 export mutation add(_: Staff, edit db: State, edit tx: Tx, placement: Placement) -> Text {
   id = tx.new_id()
   check_fits(db, id, placement)
   db.apartments.insert(id, Apartment { label: placement.label, spot: placement.spot })
   id
+}
+
+pub fn find(db: State, id: Str) -> Apartment {
+  db.apartments.get(id) else fail calls.not_found("That apartment has been removed.")
 }
 
 // Refuses to put the apartment `id` where another is, or to give it another's name.

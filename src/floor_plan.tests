@@ -1,6 +1,7 @@
 import server/scenarios
 import ./account { joined, signed_in }
 import ./main { play }
+import ./building
 
 with scenarios
 
@@ -17,7 +18,7 @@ test "an apartment can't take another's name or space" {
     expect manager.send(Server.floor_plan.add(placed("1B", 1, 2))) fails e
       and e.message == "Apartment 1A is already in that space."
     _ = manager.send(Server.floor_plan.add(placed("1B", 1, 3)))
-    expect manager.send(Server.floor_plan.apartments()).size == 2
+    expect manager.send(Server.building.doors()).size == 2
   })
 }
 

@@ -16,6 +16,20 @@ pub fn only_managers_lay_out(before: State, after: State, tx: Tx) -> Bool {
   is_by_manager(tx) or after.apartments.all_changes(before.apartments, (_, _, _) => false)
 }
 
+pub fn homes_stay(before: State, after: State) -> Bool {
+  after.apartments.all_changes(before.apartments, (_, was, now) => {
+    now is not none or was?.residents.is_empty() != false
+  })
+}
+
+pub fn nobody_intrudes(before: State, after: State, tx: Tx) -> Bool {
+  after.apartments.all_changes(before.apartments, (_, was, now) => {
+    (some(old_row), some(new_row)) = (was, now) else return true
+    moves_in = new_row.residents.has(tx.user_id) and not old_row.residents.has(tx.user_id)
+    not moves_in or old_row.residents.is_empty()
+  })
+}
+
 // The one apartment in each one's space is itself.
 pub fn nothing_overlaps(before: State, after: State) -> Bool {
   after.apartments.all_new_values(

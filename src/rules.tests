@@ -4,12 +4,24 @@ import server/saved_state
 import ../share/geometry { Spot }
 import ./state { Apartment }
 
-// 1A is below 2A, which is beside 2B.
+fn apartment(label: Str, floor: Int, position: Int, residents: List<Text> = []) -> Apartment {
+  Apartment { label, spot: Spot { floor, position }, residents }
+}
+
+//   Ann in 2A | Cy in 2B | 2C is vacant
+//   Bo in 1A  | Di in 1B
 fn sample() -> State {
   var db = State {}
-  db.apartments.insert("1A", Apartment { label: "1A", spot: Spot { floor: 1, position: 1 } })
-  db.apartments.insert("2A", Apartment { label: "2A", spot: Spot { floor: 2, position: 1 } })
-  db.apartments.insert("2B", Apartment { label: "2B", spot: Spot { floor: 2, position: 2 } })
+  for row in [
+    apartment("2A", 2, 1, residents: ["ann"]),
+    apartment("2B", 2, 2, residents: ["cy"]),
+    apartment("2C", 2, 3),
+    apartment("1A", 1, 1, residents: ["bo"]),
+    apartment("1B", 1, 2, residents: ["di"]),
+  ] {
+    db.apartments.insert(row.label, row)
+  }
+
   db
 }
 
@@ -31,14 +43,27 @@ test "only a manager sets someone else's name" {
 
 test "only a manager changes the floor plan" {
   rule = "only a manager changes the floor plan"
-  attic = Apartment { label: "3A", spot: Spot { floor: 3, position: 1 } }
+  attic = apartment("3A", 3, 1)
   expect broken_rule("meg", db => db.apartments.put("3A", attic)) is none
   expect broken_rule("ann", db => db.apartments.put(each("3A", "2A"), attic)) == rule
-  expect broken_rule("ann", db => db.apartments.remove("2B")) == rule
+  expect broken_rule("ann", db => db.apartments.remove("2C")) == rule
 }
 
 test "no two apartments overlap" {
   wide = Apartment { label: "Wide", spot: Spot { floor: 2, position: 1, width: 2 } }
   expect broken_rule("meg", db => db.apartments.put(each("2A", "new"), wide))
     == "no two apartments overlap"
+}
+
+test "an occupied apartment isn't removed" {
+  expect broken_rule("meg", db => db.apartments.remove("2C")) is none
+  expect broken_rule("meg", db => db.apartments.remove("2B"))
+    == "an occupied apartment isn't removed"
+}
+
+test "nobody moves themselves in with other people" {
+  expect broken_rule("meg", db => db.apartments.put("2C", apartment("2C", 2, 3, ["meg"]))) is none
+  shared = apartment("2B", 2, 2, residents: ["cy", "meg"])
+  expect broken_rule("meg", db => db.apartments.put("2B", shared))
+    == "nobody moves themselves in with other people"
 }

@@ -16,14 +16,20 @@ pub type UserName = Text
 pub type Label = Text
   where not it.is_blank() and it.char_count() <= 12, "Enter a name of up to 12 characters."
 
-pub data Apartment { label: Label, spot: Spot }
+// `residents` has user ids. An apartment that has none is vacant.
+pub data Apartment { label: Label, spot: Spot, residents: List<Text> = [] }
 
-pub data ApartmentIndexes { label: store.Index<Text>, floor: store.Index<Int> }
+pub data ApartmentIndexes {
+  label: store.Index<Text>,
+  floor: store.Index<Int>,
+  resident: store.Index<Text>,
+}
 
 pub ApartmentIndexes is store.Indexes<Text, Apartment> {
   fn add_keys(edit self, _id: Text, apartment: Apartment) {
     @label.add_unique(unicode.name_key(apartment.label))
     @floor.add(apartment.spot.floor)
+    for user_id in apartment.residents { @resident.add_unique(user_id) }
   }
 }
 
@@ -65,6 +71,11 @@ pub State is saved_state.Stored {
     tx.guard_rule(
       "only a manager changes the floor plan",
       rules.only_managers_lay_out(before, after, tx),
+    )
+    tx.guard_rule("an occupied apartment isn't removed", rules.homes_stay(before, after))
+    tx.guard_rule(
+      "nobody moves themselves in with other people",
+      rules.nobody_intrudes(before, after, tx),
     )
   }
 

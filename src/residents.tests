@@ -1,0 +1,69 @@
+import server/scenarios { TestClient, anonymous }
+import ./account { joined, signed_in }
+import ./floor_plan { placed }
+import ./main { play }
+import ./people { id_of, invited }
+import ./building
+
+with scenarios
+
+// Each apartment's label, and who lives there.
+fn directory(client: TestClient) -> List<Text> {
+  client.send(Server.building.doors()).map(door => {
+    "{door.label}: {door.residents.map(resident => resident.name).join(", ")}"
+  })
+}
+
+test "someone sees the building only while they live in it" {
+  play(() => {
+    (manager, ann) = (signed_in("admin"), joined("ann"))
+    home = manager.send(Server.floor_plan.add(placed("1A", 1, 1)))
+    expect anonymous().send(Server.building.doors()) fails e and e.kind is :signed_out
+    expect directory(ann) fails e and e.kind is :forbidden
+
+    manager.send(Server.residents.move_in(home, id_of(manager, "ann")))
+    expect directory(ann) == ["1A: ann"]
+    manager.send(Server.residents.move_out(home, id_of(manager, "ann")))
+    expect directory(ann) fails e and e.kind is :forbidden
+  })
+}
+
+test "nobody lives in two apartments, or moves themselves in" {
+  play(() => {
+    (manager, (ann, ann_id)) = (signed_in("admin"), invited("ann"))
+    first = manager.send(Server.floor_plan.add(placed("1A", 1, 1)))
+    second = manager.send(Server.floor_plan.add(placed("1B", 1, 2)))
+    expect ann.send(Server.residents.move_in(first, ann_id)) fails e and e.kind is :forbidden
+
+    for _ in 0..2 { manager.send(Server.residents.move_in(first, ann_id)) }
+    expect manager.send(Server.residents.move_in(second, ann_id)) fails e
+      and e.message == "ann lives in 1A. Move them out of there first."
+    expect manager.send(Server.residents.move_in(second, "nobody")) fails e and e.kind is :not_found
+    manager.send(Server.residents.move_out(second, ann_id))
+    expect directory(ann) == ["1A: ann", "1B: "]
+  })
+}
+
+test "a manager can move into a vacant apartment, but not in with a resident" {
+  play(() => {
+    (manager, (_, ann_id)) = (signed_in("admin"), invited("ann"))
+    anns = manager.send(Server.floor_plan.add(placed("1A", 1, 1)))
+    vacant = manager.send(Server.floor_plan.add(placed("1B", 1, 2)))
+    manager.send(Server.residents.move_in(anns, ann_id))
+    expect manager.send(Server.residents.move_in(anns, id_of(manager, "admin"))) fails e
+      and e.message.contains("Ask another manager")
+    manager.send(Server.residents.move_in(vacant, id_of(manager, "admin")))
+    expect directory(manager) == ["1A: ann", "1B: Admin"]
+  })
+}
+
+test "someone who is invited to an apartment lives there until the invitation is withdrawn" {
+  play(() => {
+    manager = signed_in("admin")
+    home = manager.send(Server.floor_plan.add(placed("1A", 1, 1)))
+    manager.send(Server.people.invite("ann", "ann@example.com", :resident, home))
+    expect directory(manager) == ["1A: ann"]
+    manager.send(Server.people.withdraw(id_of(manager, "ann")))
+    expect directory(manager) == ["1A: "]
+  })
+}
