@@ -1,9 +1,11 @@
-// The building as its residents see it.
-import server/backend { User }
+// The building as its residents see it, and its settings.
+import calls { Edit }
+import tzdata
+import server/backend { Staff, User }
 import ../share/geometry { Spot }
 import ./access
 import ./account
-import ./state { Label, State }
+import ./state { Building, Label, State, Title }
 
 pub data Resident { key id: Text, name: Text }
 pub data Door { key id: Text, label: Label, spot: Spot, residents: List<Resident>, is_mine: Bool }
@@ -16,4 +18,26 @@ export query doors(user: User, db: State) -> List<Door> {
     residents: apartment.residents.map(it => Resident { id: it, name: account.name_of(db, it) }),
     is_mine: apartment.residents.has(user.id),
   })
+}
+
+// ## Settings
+
+pub data Settings { name: Title, zone: Text }
+
+fn Settings.new(building: Building) -> Settings {
+  Settings { name: building.name, zone: building.zone }
+}
+
+export query settings(user: User, db: State) -> Settings {
+  access.check_belongs(db, user)
+  Settings(db.building)
+}
+
+export query zones(_: Staff) -> List<Text> { tzdata.names() }
+
+export mutation change_settings(_: Staff, edit db: State, edited: Edit<Settings>) -> Settings {
+  Settings { name, zone } = edited.over(Settings(db.building))
+  if tzdata.load(zone) is none { fail calls.invalid("Choose a time zone from the list.") }
+  db.building = Building { name, zone }
+  Settings(db.building)
 }

@@ -1,8 +1,8 @@
 // The floor plan, which a manager lays out.
-import calls
+import calls { Edit, Seen }
 import unicode
 import server/backend { Staff, Tx }
-import ../share/geometry { Spot }
+import ../share/geometry { Floor, Position, Spot }
 import ./state { Apartment, State }
 
 pub type Label = state.Label
@@ -10,7 +10,56 @@ pub type Label = state.Label
 // What a manager enters for an apartment.
 pub data Placement { label: Label, spot: Spot }
 
+fn Placement.new(apartment: Apartment) -> Placement {
+  Placement { label: apartment.label, spot: apartment.spot }
+}
+
 export mutation add(_: Staff, edit db: State, edit tx: Tx, placement: Placement) -> Text {
+  add_apartment(edit db, edit tx, placement)
+}
+
+// Lays out whole floors at once. If any of the apartments doesn't fit, none is added.
+export mutation add_floors(
+  _: Staff,
+  edit db: State,
+  edit tx: Tx,
+  lowest: Floor,
+  highest: Floor,
+  per_floor: Position,
+  naming: Naming,
+) {
+  if highest < lowest {
+    fail calls.invalid("That's below the lowest floor.", field: "highest")
+  }
+
+  for floor in lowest..=highest {
+    for position in 1..=per_floor {
+      label = naming.label(floor, position)
+      _ = add_apartment(edit db, edit tx, Placement { label, spot: Spot { floor, position } })
+    }
+  }
+}
+
+// Renames, moves or resizes an apartment.
+export mutation change(_: Staff, edit db: State, id: Text, edited: Edit<Placement>) -> Placement {
+  saved = find(db, id)
+  placement = edited.over(Placement(saved))
+  check_fits(db, id, placement)
+  db.apartments.put(id, Apartment { ..saved, label: placement.label, spot: placement.spot })
+  placement
+}
+
+export mutation remove(_: Staff, edit db: State, id: Text, seen: Seen<Placement>) {
+  saved = db.apartments.get(id) else return
+  seen.check_unchanged(Placement(saved))
+  if not saved.residents.is_empty() {
+    fail calls.invalid("Someone lives in {saved.label}. Move them out first.")
+  }
+
+  db.apartments.remove(id)
+}
+
+fn add_apartment(edit db: State, edit tx: Tx, placement: Placement) -> Text {
   id = tx.new_id()
   check_fits(db, id, placement)
   db.apartments.insert(id, Apartment { label: placement.label, spot: placement.spot })
@@ -35,3 +84,21 @@ fn check_fits(db: State, id: Str, placement: Placement) {
     }
   }
 }
+
+// ## Names for new floors
+
+// Letters give 3A and 3B, and numbers give 301 and 302.
+pub type Naming = letters | numbers
+
+fn Naming.label(self, floor: Floor, position: Position) -> Label {
+  prefix = if floor < 0 { "B{-floor}" } else if floor == 0 { "G" } else { "{floor}" }
+  suffix = match self {
+    :letters if position <= 26 => letter(position)
+    :letters => "A{letter(position - 26)}"
+    :numbers => position.zero_pad(2)
+  }
+
+  Label.of("{prefix}{suffix}") else panic("that has five characters at most")
+}
+
+fn letter(number: Int) -> Text { "ABCDEFGHIJKLMNOPQRSTUVWXYZ"[number - 1..number] }

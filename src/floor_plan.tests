@@ -1,7 +1,9 @@
-import server/scenarios
+import server/scenarios { TestClient }
 import ./account { joined, signed_in }
 import ./main { play }
+import ./people { invited }
 import ./building
+import ./residents
 
 with scenarios
 
@@ -26,5 +28,55 @@ test "only a manager adds an apartment" {
   play(() => {
     expect joined("ann").send(Server.floor_plan.add(placed("1A", 1, 1))) fails e
       and e.kind is :forbidden
+  })
+}
+
+expect Naming.letters.label(3, 2) == "3B" and Naming.letters.label(200, 40) == "200AN"
+expect Naming.letters.label(0, 26) == "GZ" and Naming.letters.label(-1, 27) == "B1AA"
+expect Naming.numbers.label(12, 4) == "1204" and Naming.numbers.label(0, 1) == "G01"
+
+fn labels(client: TestClient) -> List<Text> {
+  client.send(Server.building.doors()).map(door => Text(door.label))
+}
+
+test "whole floors are added together or not at all" {
+  play(() => {
+    manager = signed_in("admin")
+    manager.send(Server.floor_plan.add_floors(2, 3, 2, :letters))
+    expect manager.send(Server.floor_plan.add_floors(1, 2, 2, :numbers)) fails e
+      and e.message == "Apartment 2A is already in that space."
+    expect manager.send(Server.floor_plan.add_floors(5, 4, 2, :numbers)) fails e
+      and e.message == "That's below the lowest floor."
+    expect labels(manager) == ["2A", "2B", "3A", "3B"]
+  })
+}
+
+test "an apartment keeps its residents when it's changed, and is only removed once vacant" {
+  play(() => {
+    (manager, (ann, ann_id)) = (signed_in("admin"), invited("ann"))
+    (narrow, wide) = (placed("1A", 1, 1), placed("Garden", 1, 1, width: 2))
+    id = manager.send(Server.floor_plan.add(narrow))
+    manager.send(Server.residents.move_in(id, ann_id))
+    _ = manager.send(Server.floor_plan.change(id, Edit.of(narrow, wide)))
+    expect labels(ann) == ["Garden"]
+
+    expect manager.send(Server.floor_plan.remove(id, Seen.of(wide))) fails e
+      and e.message == "Someone lives in Garden. Move them out first."
+    manager.send(Server.residents.move_out(id, ann_id))
+    expect manager.send(Server.floor_plan.remove(id, Seen.of(narrow))) fails e
+      and e.code == "changed_elsewhere"
+    manager.send(Server.floor_plan.remove(id, Seen.of(wide)))
+    expect labels(manager).is_empty()
+  })
+}
+
+test "an apartment can't be widened into its neighbor" {
+  play(() => {
+    manager = signed_in("admin")
+    id = manager.send(Server.floor_plan.add(placed("1A", 1, 1)))
+    _ = manager.send(Server.floor_plan.add(placed("1B", 1, 2)))
+    widening = Edit.of(placed("1A", 1, 1), placed("1A", 1, 1, width: 2))
+    expect manager.send(Server.floor_plan.change(id, widening)) fails e
+      and e.message == "Apartment 1B is already in that space."
   })
 }

@@ -13,7 +13,9 @@ pub fn names_are_set_fairly(before: State, after: State, tx: Tx) -> Bool {
 // ## The floor plan
 
 pub fn only_managers_lay_out(before: State, after: State, tx: Tx) -> Bool {
-  is_by_manager(tx) or after.apartments.all_changes(before.apartments, (_, _, _) => false)
+  is_by_manager(tx)
+    or (after.building == before.building
+      and after.apartments.all_changes(before.apartments, (_, _, _) => false))
 }
 
 pub fn homes_stay(before: State, after: State) -> Bool {

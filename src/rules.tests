@@ -47,6 +47,7 @@ test "only a manager changes the floor plan" {
   expect broken_rule("meg", db => db.apartments.put("3A", attic)) is none
   expect broken_rule("ann", db => db.apartments.put(each("3A", "2A"), attic)) == rule
   expect broken_rule("ann", db => db.apartments.remove("2C")) == rule
+  expect broken_rule("ann", db => { db.building.zone = "Asia/Tokyo" }) == rule
 }
 
 test "no two apartments overlap" {

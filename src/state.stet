@@ -16,6 +16,12 @@ pub type UserName = Text
 pub type Label = Text
   where not it.is_blank() and it.char_count() <= 12, "Enter a name of up to 12 characters."
 
+pub type Title = Text
+  where not it.is_blank() and it.char_count() <= 80, "Enter a few words, up to 80 characters."
+
+// `zone` is a time zone's name, such as Europe/Berlin. It decides when a trial's last day is over.
+pub data Building { name: Title = "Our building", zone: Text = "UTC" }
+
 // `residents` has user ids. An apartment that has none is vacant.
 pub data Apartment { label: Label, spot: Spot, residents: List<Text> = [] }
 
@@ -34,6 +40,8 @@ pub ApartmentIndexes is store.Indexes<Text, Apartment> {
 }
 
 pub type State {
+  pub building: Building = Building {},
+
   // By user id. Show these to others, and not email addresses.
   pub names: store.Table<Text, UserName> = store.Table(),
   pub apartments: store.Table<Text, Apartment, store.InMemory, ApartmentIndexes> = store.Table(),
@@ -62,7 +70,7 @@ pub State is saved_state.Stored {
   // nothing is saved.
   fn rules(before: State, after: State, edit tx: saved_state.Tx) {
     // A new table won't compile until it's listed here, as a reminder to give it a rule.
-    State { names: _, apartments: _ } = after
+    State { building: _, names: _, apartments: _ } = after
 
     tx.guard_rule(
       "only a manager sets someone else's name",
