@@ -1,3 +1,4 @@
+import test_tabs { BrowserTab, css }
 import server/scenarios
 import ./account { signed_in }
 import ./main { play }
@@ -15,5 +16,67 @@ test "the building's time zone has to be a real one" {
     in_tokyo = Settings { name: "Alder Court", zone: "Asia/Tokyo" }
     _ = manager.send(Server.building.change_settings(Edit.of(first, in_tokyo)))
     expect manager.send(Server.building.settings()) == in_tokyo
+  })
+}
+
+// ## Through the page
+
+// Each drawn apartment's name, and its row and columns in the grid.
+pub fn drawn_cells(tab: BrowserTab) -> List<Text> {
+  tab.texts(css(".door strong")).map(label => {
+    style = tab.attribute(css(".cell:has(.door)", showing: label), "style") else ""
+
+    // The browser writes it as "grid-area: 1 / 3 / auto / 5;".
+    numbers = style.replace(";", "").words().list().filter_map(word => word.to_int())
+    "{label} row {numbers[0]}, columns {numbers[1] - 1} to {numbers[2] - 2}"
+  })
+}
+
+test "a manager lays out floors, and fills a gap with a wide apartment" with test_tabs {
+  play(() => {
+    tab = signed_in("admin").open_tab("/building")
+    expect tab.has_text(css("main"), "There are no apartments yet.")
+    tab.click("Add floors")
+    tab.type("Highest floor", "2")
+    tab.type("Apartments on each", "2")
+    tab.click("Add them")
+
+    tab.click("Add an apartment")
+    tab.type("Name on the door", "Loft")
+    tab.type("Position", "2")
+    tab.type("Width", "2")
+    tab.click("Add it")
+
+    tab.click("Add an apartment on floor 1 at position 3")
+    tab.type("Name on the door", "1b")
+    tab.click("Add it")
+    expect tab.is_visible("There's already an apartment 1B.")
+    tab.type("Name on the door", "1C")
+    tab.click("Add it")
+
+    expect tab.is_visible("6 apartments · 6 vacant · 0 residents")
+    expect tab.texts(css(".floor-number")) == ["3", "2", "1"]
+    expect drawn_cells(tab) == [
+      "Loft row 1, columns 2 to 3",
+      "2A row 2, columns 1 to 1",
+      "2B row 2, columns 2 to 2",
+      "1A row 3, columns 1 to 1",
+      "1B row 3, columns 2 to 2",
+      "1C row 3, columns 3 to 3",
+    ]
+    expect tab.count(css(".gap")) == 2
+  })
+}
+
+test "a manager names the building and picks its time zone" with test_tabs {
+  play(() => {
+    manager = signed_in("admin")
+    tab = manager.open_tab("/building")
+    tab.click("Settings")
+    tab.type("The building's name", "Alder Court")
+    tab.type("Time zone", "Europe/Berlin")
+    tab.click("Save")
+    expect tab.texts(css("h1")) == ["Alder Court"]
+    expect manager.send(Server.building.settings()).zone == "Europe/Berlin"
   })
 }

@@ -35,6 +35,9 @@ pub view Shell(children: view()) in Layout {
       <a class="brand" href="/"><Icon name={icons.building_2}/>"Adjoining"</a>
       <nav>
         <NavLink section="" icon={icons.house} label="Home"/>
+        if @me.is_manager or @me.home is not none {
+          <NavLink section="building" icon={icons.building} label="Building"/>
+        }
         if @me.is_manager {
           <NavLink section="people" icon={icons.users} label="People"/>
         }
@@ -60,3 +63,13 @@ view NavLink(section: Str, icon: icons.Drawing, label: Str) {
 // An input and its label. If what's typed is refused, Stet puts the reason after the label, inside
 // the div.
 pub view Field(label: Str, ...input) {<div><label>{label} <input .../></label></div>}
+
+// The foot of a form in a dialog.
+pub view FormButtons(submit: Str, on.cancel, is_destructive: Bool = false) {
+  <footer>
+    <button type="button" on.click={on.cancel()}>"Cancel"</button>
+    <button class={if is_destructive { "danger" } else { "primary" }}>
+      {submit}
+    </button>
+  </footer>
+}
