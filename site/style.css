@@ -3,7 +3,10 @@
 /* A front door's blue, which leaves green, amber and red for the neighbors' answers. */
 @palette { color: #2d4f8e; gray: warm }
 
-:root { --font-heading: "Iowan Old Style", "Palatino Linotype", Georgia, "Liberation Serif", serif }
+:root {
+  --font-size: 0.9375rem;
+  --font-heading: "Iowan Old Style", "Palatino Linotype", Georgia, "Liberation Serif", serif;
+}
 
 .account-links { flex-wrap: nowrap; min-width: 0 }
 .account-links a { overflow: hidden; text-overflow: ellipsis; white-space: nowrap; color: inherit }
@@ -18,6 +21,10 @@
 fieldset[name=code] { display: contents }
 .fields { display: grid; grid-auto-flow: column; grid-auto-columns: 1fr; gap: 0.75rem; align-items: start }
 .fields input, .fields select { width: 100%; min-width: 0 }
+.inline-form { display: grid; grid-template-columns: 1fr auto; align-items: end; gap: 0.5rem }
+.inline-form > button { align-self: end }
+.inline-form input { width: 100% }
+.inline-form .form-error { grid-column: 1 / -1 }
 
 /* The building in cross-section. */
 

@@ -1,3 +1,4 @@
+import test_tabs { css }
 import server/scenarios { TestClient, anonymous }
 import ./account { joined, signed_in }
 import ./floor_plan { placed }
@@ -65,5 +66,48 @@ test "someone who is invited to an apartment lives there until the invitation is
     expect directory(manager) == ["1A: ann"]
     manager.send(Server.people.withdraw(id_of(manager, "ann")))
     expect directory(manager) == ["1A: "]
+  })
+}
+
+// ## Through the page
+
+test "a manager moves one person in, invites another, and moves the first out" with test_tabs {
+  play(() => {
+    (manager, ann) = (signed_in("admin"), joined("ann"))
+    manager.send(Server.floor_plan.add_floors(1, 1, 2, :letters))
+    tab = manager.open_tab("/building")
+    tab.click("Apartment 1B")
+    tab.type("Someone who has an account", "ann (ann@example.com)")
+    tab.click("Move in")
+    tab.click("Invite someone new")
+    tab.type("Their name", "bo")
+    tab.type("Their email", "bo@example.com")
+    tab.click("Invite to 1B")
+
+    anns_tab = ann.open_tab("/building")
+    expect anns_tab.texts(css(".door small")) == ["Vacant", "ann", "bo"]
+    expect anns_tab.texts(css(".door.mine strong")) == ["1B"]
+    expect anns_tab.is_visible("2 apartments · 1 vacant · 2 residents")
+    expect anns_tab.count(css("main button")) == 0
+
+    tab.click("Move out ann")
+    tab.click("Move out")
+    expect directory(manager) == ["1A: ", "1B: bo"]
+  })
+}
+
+test "a manager renames an apartment and then removes it" with test_tabs {
+  play(() => {
+    manager = signed_in("admin")
+    manager.send(Server.floor_plan.add_floors(1, 1, 2, :letters))
+    tab = manager.open_tab("/building")
+    tab.click("Apartment 1B")
+    tab.click("Rename, move or remove")
+    tab.type("Name on the door", "Shop")
+    tab.click("Save")
+    expect directory(manager) == ["1A: ", "Shop: "]
+    tab.click("Remove the apartment")
+    tab.click("Remove")
+    expect tab.texts(css(".door strong")) == ["1A"] and tab.count(css("dialog")) == 0
   })
 }

@@ -3,11 +3,12 @@ import icons { Icon }
 import ../../share/geometry { Spot }
 import ../../src/account
 import ../../src/building { Door }
+import ./apartment_sheet { ApartmentSheet }
 import ./building_dialogs { AddApartmentDialog, AddFloorsDialog, SettingsDialog }
 import ./facade { Cell, Facade, Frame }
 import ./layout { Shell }
 
-type Opened = nothing | settings | new_floors | new_apartment(Spot)
+type Opened = nothing | settings | new_floors | new_apartment(Spot) | apartment(id: Text)
 
 view BuildingScreen() at "/building" in Shell {
   live me = await Server.account.me()
@@ -39,9 +40,17 @@ view BuildingScreen() at "/building" in Shell {
     <Facade frame={frame} label="Floor plan" class="whole">
       for door in @doors.sorted_by(door => facade.reading_order(door.spot)) {
         <Cell frame={frame} spot={door.spot}>
-          <div class="door" class.vacant={door.residents.is_empty()} class.mine={door.is_mine}>
-            <Nameplate door={door}/>
-          </div>
+          if @me.is_manager {
+            <button
+              class="plain door {door_class(door)}"
+              aria-label="Apartment {door.label}"
+              on.click={@opened = :apartment(door.id)}
+            >
+              <Nameplate door={door}/>
+            </button>
+          } else {
+            <div class="door {door_class(door)}"><Nameplate door={door}/></div>
+          }
         </Cell>
       }
       if @me.is_manager {
@@ -69,18 +78,20 @@ view BuildingScreen() at "/building" in Shell {
     :settings => <SettingsDialog settings={@settings} on.close={@opened = :nothing}/>
     :new_floors => <AddFloorsDialog first={@next_floor} on.close={@opened = :nothing}/>
     :new_apartment(spot) => <AddApartmentDialog spot={spot} on.close={@opened = :nothing}/>
+    :apartment(id) => if @doors.first_where(door => door.id == id) is some(door) {
+      <ApartmentSheet key={id} door={door} on.close={@opened = :nothing}/>
+    }
   }
 }
 
 view Nameplate(door: Door) {
   <strong>{door.label}</strong>
-  <small>
-    if door.residents.is_empty() {
-      "Vacant"
-    } else {
-      {door.residents.map(resident => resident.name).join(", ")}
-    }
-  </small>
+  if door.residents.is_empty() { <small>"Vacant"</small> }
+  for resident in door.residents { <small>{resident.name}</small> }
+}
+
+fn door_class(door: Door) -> Literal {
+  if door.is_mine { "mine" } else if door.residents.is_empty() { "vacant" } else { "occupied" }
 }
 
 fn census(doors: [Door]) -> Text {
