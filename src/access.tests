@@ -2,8 +2,11 @@ import server/access_test { Customer }
 import server/scenarios { anonymous }
 import server/two_worlds
 import ./account { joined, signed_in }
+import ./floor_plan { placed }
 import ./main { play }
-import ./people { invited }
+import ./people { id_of, invited }
+import ./requests { asks }
+import ./residents
 
 // This fails if a user can see or change what's another's, or use what's only for staff. It finds
 // each export by itself. What the app is meant to share is listed here.
@@ -50,6 +53,14 @@ fn set_up_users(name: Str) -> Customer {
   expect signed_out.post("/_calls/sign_out", "").status() == 204
   ((clerk, _), (leaver, leaver_id)) =
     (invited("clerk-{name}", :manager), invited("left-{name}", :manager))
+
+  // Each customer lives on a floor of their own, well away from the other's.
+  floor = if name == access_test.names[0] { 10 } else { 20 }
+  home = admin.send(Server.floor_plan.add(placed("{floor}A", floor, 1)))
+  for id in [id_of(admin, name), copy leaver_id] { admin.send(Server.residents.move_in(home, id)) }
+  admin.send(Server.people.invite("new-{name}", "new-{name}@example.com", :resident, home))
+  _ = asks(user, :beside, "The piano of {name}")
+
   Customer {
     people: [user],
     staff: [copy admin, copy clerk],  // They may see every user's data.

@@ -3,9 +3,10 @@ import calls { Edit }
 import tzdata
 import server/backend { Staff, User }
 import ../share/geometry { Spot }
+import ../share/subject { Title }
 import ./access
 import ./account
-import ./state { Building, Label, State, Title }
+import ./state { Building, Label, State }
 
 pub data Resident { key id: Text, name: Text }
 pub data Door { key id: Text, label: Label, spot: Spot, residents: List<Resident>, is_mine: Bool }

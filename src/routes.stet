@@ -4,8 +4,10 @@ import server/http
 import ./account
 import ./account_mail
 import ./building
+import ./diagrams
 import ./floor_plan
 import ./people
+import ./requests
 import ./reset
 import ./residents
 import ./state { database }
@@ -21,8 +23,10 @@ pub fn config() -> http.Config {
 pub fn add(edit router: backend.Router) {
   account.add_routes(edit router)
   building.add_routes(edit router)
+  diagrams.add_routes(edit router)
   floor_plan.add_routes(edit router)
   people.add_routes(edit router)
+  requests.add_routes(edit router)
   reset.add_routes(edit router)
   residents.add_routes(edit router)
   backend.add_sign_out(edit router, database)

@@ -43,3 +43,20 @@ pub fn nothing_overlaps(before: State, after: State) -> Bool {
     },
   )
 }
+
+// ## Requests
+
+fn lives_in(db: State, user_id: Str, apartment_id: Str) -> Bool {
+  db.apartments.get(apartment_id) is some(apartment) and apartment.residents.has(user_id)
+}
+
+pub fn residents_ask(before: State, after: State, tx: Tx) -> Bool {
+  after.requests.all_changes(before.requests, (_, _, now) => {
+    request = now else return true
+    request.asked_by == tx.user_id and lives_in(before, tx.user_id, request.apartment_id)
+  })
+}
+
+pub fn requests_stay(before: State, after: State) -> Bool {
+  after.requests.all_old_rows(before.requests, _ => false)
+}

@@ -2,7 +2,8 @@
 // rule were weakened or removed.
 import server/saved_state
 import ../share/geometry { Spot }
-import ./state { Apartment }
+import ../share/subject { Subject }
+import ./state { Apartment, Request }
 
 fn apartment(label: Str, floor: Int, position: Int, residents: List<Text> = []) -> Apartment {
   Apartment { label, spot: Spot { floor, position }, residents }
@@ -10,6 +11,8 @@ fn apartment(label: Str, floor: Int, position: Int, residents: List<Text> = []) 
 
 //   Ann in 2A | Cy in 2B | 2C is vacant
 //   Bo in 1A  | Di in 1B
+//
+// Ann has asked all around for a piano.
 fn sample() -> State {
   var db = State {}
   for row in [
@@ -22,7 +25,18 @@ fn sample() -> State {
     db.apartments.insert(row.label, row)
   }
 
+  db.requests.insert("piano", request_from(db, "2A", "ann"))
   db
+}
+
+fn request_from(db: State, apartment_id: Str, asked_by: Str) -> Request {
+  Request {
+    apartment_id,
+    apartment: db.apartments.get(apartment_id) else panic("it's in the sample"),
+    asked_by,
+    asked_at: Moment.epoch(),
+    subject: Subject { topic: :piano, title: "A piano", details: "", reach: :all_around },
+  }
 }
 
 // Returns the name of the rule that stops `user_id` from making this edit. Meg is the manager.
@@ -67,4 +81,22 @@ test "nobody moves themselves in with other people" {
   shared = apartment("2B", 2, 2, residents: ["cy", "meg"])
   expect broken_rule("meg", db => db.apartments.put("2B", shared))
     == "nobody moves themselves in with other people"
+}
+
+test "only its residents ask for an apartment" {
+  rule = "only its residents ask for an apartment"
+  expect broken_rule("bo", db => db.requests.put("new", request_from(sample(), "1A", "bo"))) is none
+  expect broken_rule("bo", db => db.requests.put("new", request_from(sample(), "2A", "bo"))) == rule
+  expect broken_rule(
+    each("ann", "meg"),
+    db => db.requests.put("new", request_from(sample(), "1A", "bo")),
+  ) == rule
+}
+
+test "a request is never changed" {
+  rule = "a request is never changed"
+  expect broken_rule("meg", db => db.requests.remove("piano")) == rule
+  expect broken_rule("ann", db => {
+    _ = db.requests.update("piano", request => { request.subject.title = "Drums" })
+  }) == rule
 }

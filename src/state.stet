@@ -5,6 +5,7 @@ import server/members
 import server/saved_state
 import server/store
 import ../share/geometry { Spot }
+import ../share/subject { Subject, Title }
 import ./roles { Role }
 import ./rules
 
@@ -16,14 +17,18 @@ pub type UserName = Text
 pub type Label = Text
   where not it.is_blank() and it.char_count() <= 12, "Enter a name of up to 12 characters."
 
-pub type Title = Text
-  where not it.is_blank() and it.char_count() <= 80, "Enter a few words, up to 80 characters."
-
 // `zone` is a time zone's name, such as Europe/Berlin. It decides when a trial's last day is over.
 pub data Building { name: Title = "Our building", zone: Text = "UTC" }
 
 // `residents` has user ids. An apartment that has none is vacant.
 pub data Apartment { label: Label, spot: Spot, residents: List<Text> = [] }
+
+pub fn Apartment.is_vacant(self) -> Bool { @residents.is_empty() }
+
+// What a household has asked or answered counts for as long as this is true of it.
+pub fn Apartment.houses_any(self, household: [Text]) -> Bool {
+  household.any(user_id => @residents.has(user_id))
+}
 
 pub data ApartmentIndexes {
   label: store.Index<Text>,
@@ -39,12 +44,28 @@ pub ApartmentIndexes is store.Indexes<Text, Apartment> {
   }
 }
 
+// `apartment` is as it was at the time, so its residents are the household that asked.
+pub data Request {
+  apartment_id: Text,
+  apartment: Apartment,
+  asked_by: Text,
+  asked_at: Moment,
+  subject: Subject,
+}
+
+// An apartment in a request's affected directions.
+pub data Voice { apartment_id: Text, apartment: Apartment }
+
+// The apartment that asks, and all those that its request reaches.
+pub data Poll { home: Apartment, voices: List<Voice> }
+
 pub type State {
   pub building: Building = Building {},
 
   // By user id. Show these to others, and not email addresses.
   pub names: store.Table<Text, UserName> = store.Table(),
   pub apartments: store.Table<Text, Apartment, store.InMemory, ApartmentIndexes> = store.Table(),
+  pub requests: store.Table<Text, Request> = store.Table(),
 }
 
 pub State is store.Tables
@@ -70,7 +91,7 @@ pub State is saved_state.Stored {
   // nothing is saved.
   fn rules(before: State, after: State, edit tx: saved_state.Tx) {
     // A new table won't compile until it's listed here, as a reminder to give it a rule.
-    State { building: _, names: _, apartments: _ } = after
+    State { building: _, names: _, apartments: _, requests: _ } = after
 
     tx.guard_rule(
       "only a manager sets someone else's name",
@@ -85,6 +106,8 @@ pub State is saved_state.Stored {
       "nobody moves themselves in with other people",
       rules.nobody_intrudes(before, after, tx),
     )
+    tx.guard_rule("only its residents ask for an apartment", rules.residents_ask(before, after, tx))
+    tx.guard_rule("a request is never changed", rules.requests_stay(before, after))
   }
 
   // These are true of all the rows, and a release tests them on the rows that it starts with.

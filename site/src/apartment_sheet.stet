@@ -69,7 +69,8 @@ view ResidentRow(door: Door, resident: Resident) {
 // Offers the people who have an account and no apartment.
 view MoveInForm(door: Door) {
   live everyone = Server.people.list()
-  live unhoused = (@everyone else []).filter(person => person.home is none and not person.is_disabled)
+  live unhoused =
+    (@everyone else []).filter(person => person.home is none and not person.is_disabled)
   var search = ""
   live options = @unhoused
     .map(person => combobox.Option { value: person.id, label: "{person.name} ({person.email})" })
@@ -142,7 +143,11 @@ view PlacementForm(door: Door) {
         <button
           type="button"
           on.click={
-            if await dialog.confirm("Remove {door.label}?", accept: "Remove", is_destructive: true) {
+            if await dialog.confirm(
+              "Remove {door.label}?",
+              accept: "Remove",
+              is_destructive: true,
+            ) {
               await Server.floor_plan.remove(door.id, @decision.seen)
             }
           }

@@ -1,0 +1,58 @@
+// The drawing of an apartment and those around it.
+import server/backend { User }
+import ../share/geometry { Reach, Spot }
+import ./access
+import ./access { Case }
+import ./account
+import ./polls
+import ./state { Apartment, Label, Poll, State, Voice }
+
+// What an apartment has to do with a request.
+pub type Mark = asking | bystander | vacant | awaited
+
+pub data Tile { label: Label, spot: Spot, names: List<Text>, mark: Mark }
+
+pub data Preview { key reach: Reach, diagram: List<Tile> }
+
+// Shows a resident who would be asked, for each choice of direction.
+export query previews(user: User, db: State) -> List<Preview> {
+  home = access.home_to_ask_from(db, user).apartment
+  Reach.all.map(reach => {
+    voices = polls.adjoining(db, home, reach)
+      .map(((apartment_id, apartment)) => { Voice { apartment_id, apartment } })
+
+    Preview { reach, diagram: draw(db, Poll { home, voices }, mark_of) }
+  })
+}
+
+pub fn of_case(db: State, case: Case) -> List<Tile> { draw(db, case.poll, mark_of) }
+
+fn mark_of(voice: Voice) -> Mark {
+  if voice.apartment.is_vacant() { :vacant } else { :awaited }
+}
+
+fn draw(db: State, poll: Poll, mark: fn(Voice) -> Mark) -> List<Tile> {
+  var tiles: List<Tile> = [tile(db, poll.home, :asking)]
+  for voice in poll.voices { tiles.push(tile(db, voice.apartment, mark(voice))) }
+
+  // The rest are only scenery. An old poll may not fit today's floor plan, and then it wins.
+  for other in around(db, poll.home.spot) {
+    if not tiles.any(drawn => drawn.spot.overlaps(other.spot) or drawn.label == other.label) {
+      tiles.push(Tile { label: other.label, spot: other.spot, names: [], mark: :bystander })
+    }
+  }
+
+  tiles.sorted_by(drawn => (-drawn.spot.floor, drawn.spot.position))
+}
+
+fn tile(db: State, apartment: Apartment, mark: Mark) -> Tile {
+  names = apartment.residents.map(id => account.name_of(db, id))
+  Tile { label: apartment.label, spot: apartment.spot, names, mark }
+}
+
+// The apartments that touch a spot, even at a corner.
+fn around(db: State, spot: Spot) -> List<Apartment> {
+  floors = db.apartments.all_by(it => it.floor).from(spot.floor - 1).through(spot.floor + 1)
+  floors.values()
+    .filter(other => other.spot.end() >= spot.position and other.spot.position <= spot.end())
+}

@@ -1,0 +1,56 @@
+// Asking for an exception, and reading the requests.
+import server/backend { Tx, User }
+import ../share/subject { Subject }
+import ./access
+import ./access { Case }
+import ./account
+import ./diagrams
+import ./diagrams { Tile }
+import ./state { Label, Request, State }
+
+export mutation ask(user: User, edit db: State, edit tx: Tx, subject: Subject) -> Text {
+  home = access.home_to_ask_from(db, user)
+  id = tx.new_id()
+  db.requests.insert(id, Request {
+    apartment_id: home.id,
+    apartment: home.apartment,
+    asked_by: user.id,
+    asked_at: tx.now,
+    subject,
+  })
+
+  id
+}
+
+// What a list shows of a request.
+pub data Summary {
+  key id: Text,
+  subject: Subject,
+  apartment: Label,
+  asked_by: Text,
+  asked_at: Moment,
+  is_mine: Bool,
+}
+
+fn Summary.new(db: State, case: Case) -> Summary {
+  Summary {
+    id: case.id,
+    subject: case.request.subject,
+    apartment: case.poll.home.label,
+    asked_by: account.name_of(db, case.request.asked_by),
+    asked_at: case.request.asked_at,
+    is_mine: case.standing is :asker,
+  }
+}
+
+// Gives the requests that the user may see, newest first.
+export query list(user: User, db: State) -> List<Summary> {
+  access.cases(db, user).map(case => Summary(db, case))
+}
+
+pub data Detail { summary: Summary, diagram: List<Tile> }
+
+export query detail(user: User, db: State, id: Text) -> Detail {
+  case = access.case(db, user, id)
+  Detail { summary: Summary(db, case), diagram: diagrams.of_case(db, case) }
+}
