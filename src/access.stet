@@ -2,9 +2,10 @@
 // test the user themselves. An export that takes `Staff` is only for managers.
 import calls
 import server/backend { User }
+import server/private_rows { Private }
 import ./polls
 import ./roles { Role }
-import ./state { Apartment, Poll, Request, State }
+import ./state { Apartment, Entry, Poll, Request, State }
 
 pub fn is_manager(user: User) -> Bool { user.role >= Role.manager.rank() }
 pub fn is_admin(user: User) -> Bool { user.role >= Role.admin.rank() }
@@ -46,6 +47,7 @@ pub check Case {
   pub readonly id: Text,
   pub readonly request: Request,
   pub readonly poll: Poll,
+  pub readonly home: Home?,  // the user's own
   pub readonly standing: Standing,
 }
 
@@ -66,14 +68,10 @@ pub fn cases(db: State, user: User) -> List<Case> {
 
 fn open_case(db: State, user: User, id: Str, request: Request) -> Case? {
   poll = polls.current(db, request)
-  standing = if home_of(db, user) is some(home) {
-    standing_of(home, request, poll)
-  } else {
-    :outsider
-  }
-
+  home = home_of(db, user)
+  standing = home.map(it => standing_of(it, request, poll)) else :outsider
   if standing is :outsider and not is_manager(user) { return none }
-  Case { id, request, poll, standing }
+  Case { id, request, poll, home, standing }
 }
 
 // A household that moves in later doesn't inherit what the one before it could see.
@@ -87,4 +85,13 @@ fn standing_of(home: Home, request: Request, poll: Poll) -> Standing {
   })
 
   if has_say { :neighbor } else { :outsider }
+}
+
+// Returns none if the entry belongs to another request.
+pub fn entry(case: Case, stored: Private<Entry>) -> read Entry? {
+  from stored
+
+  claim if result is not none { stored.owner == case.id }
+
+  stored.read(private_rows.read_as(case.id))
 }

@@ -1,7 +1,6 @@
 // The drawing of an apartment and those around it.
 import server/backend { User }
 import ../share/geometry { Reach, Spot }
-import ./access
 import ./access { Case }
 import ./account
 import ./polls

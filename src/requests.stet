@@ -1,10 +1,9 @@
 // Asking for an exception, and reading the requests.
 import server/backend { Tx, User }
 import ../share/subject { Subject }
-import ./access
 import ./access { Case }
 import ./account
-import ./diagrams
+import ./conversation { Message }
 import ./diagrams { Tile }
 import ./state { Label, Request, State }
 
@@ -48,9 +47,13 @@ export query list(user: User, db: State) -> List<Summary> {
   access.cases(db, user).map(case => Summary(db, case))
 }
 
-pub data Detail { summary: Summary, diagram: List<Tile> }
+pub data Detail { summary: Summary, diagram: List<Tile>, messages: List<Message> }
 
 export query detail(user: User, db: State, id: Text) -> Detail {
   case = access.case(db, user, id)
-  Detail { summary: Summary(db, case), diagram: diagrams.of_case(db, case) }
+  Detail {
+    summary: Summary(db, case),
+    diagram: diagrams.of_case(db, case),
+    messages: conversation.messages(db, case),
+  }
 }

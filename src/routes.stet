@@ -4,6 +4,7 @@ import server/http
 import ./account
 import ./account_mail
 import ./building
+import ./conversation
 import ./diagrams
 import ./floor_plan
 import ./people
@@ -23,6 +24,7 @@ pub fn config() -> http.Config {
 pub fn add(edit router: backend.Router) {
   account.add_routes(edit router)
   building.add_routes(edit router)
+  conversation.add_routes(edit router)
   diagrams.add_routes(edit router)
   floor_plan.add_routes(edit router)
   people.add_routes(edit router)

@@ -1,5 +1,6 @@
 // The tests behind `State.rules`. Each compares the data before and after a change. They're written
 // apart from the mutations and their helpers, so that one slip can't be in both.
+import server/private_rows
 import server/saved_state { Tx }
 import ./roles { Role }
 import ./state { State }
@@ -59,4 +60,17 @@ pub fn residents_ask(before: State, after: State, tx: Tx) -> Bool {
 
 pub fn requests_stay(before: State, after: State) -> Bool {
   after.requests.all_old_rows(before.requests, _ => false)
+}
+
+// ## Conversations
+
+pub fn entries_stay(before: State, after: State) -> Bool {
+  after.entries.all_old_rows(before.entries, _ => false)
+}
+
+pub fn entries_are_signed(before: State, after: State, tx: Tx) -> Bool {
+  after.entries.all_changes(before.entries, ((request_id, _), _, now) => {
+    stored = now else return true
+    stored.read(private_rows.read_as(request_id))?.author_id == tx.user_id
+  })
 }

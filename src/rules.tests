@@ -1,9 +1,10 @@
 // These tests break each rule on purpose. The mutations never do, so nothing else would notice if a
 // rule were weakened or removed.
+import server/private_rows { Private }
 import server/saved_state
 import ../share/geometry { Spot }
 import ../share/subject { Subject }
-import ./state { Apartment, Request }
+import ./state { Apartment, Entry, Request }
 
 fn apartment(label: Str, floor: Int, position: Int, residents: List<Text> = []) -> Apartment {
   Apartment { label, spot: Spot { floor, position }, residents }
@@ -26,7 +27,18 @@ fn sample() -> State {
   }
 
   db.requests.insert("piano", request_from(db, "2A", "ann"))
+  db.entries.insert(("piano", "1"), entry_by("bo"))
   db
+}
+
+fn entry_by(author_id: Str) -> Private<Entry> {
+  Private("piano", Entry {
+    author_id,
+    apartment: none,
+    at: Moment.epoch(),
+    event: :wrote,
+    note: "Hm",
+  })
 }
 
 fn request_from(db: State, apartment_id: Str, asked_by: Str) -> Request {
@@ -99,4 +111,12 @@ test "a request is never changed" {
   expect broken_rule("ann", db => {
     _ = db.requests.update("piano", request => { request.subject.title = "Drums" })
   }) == rule
+}
+
+test "a conversation is only added to, and in one's own name" {
+  expect broken_rule("cy", db => db.entries.put(("piano", "2"), entry_by("cy"))) is none
+  expect broken_rule("meg", db => db.entries.put(("piano", "2"), entry_by("cy")))
+    == "nobody writes in another's name"
+  expect broken_rule(each("bo", "meg"), db => db.entries.remove(("piano", "1")))
+    == "a conversation is only added to"
 }

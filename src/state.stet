@@ -2,10 +2,11 @@
 // the reply is sent. rules.stet has the rules that every change has to follow.
 import unicode
 import server/members
+import server/private_rows { Private }
 import server/saved_state
 import server/store
 import ../share/geometry { Spot }
-import ../share/subject { Subject, Title }
+import ../share/subject { Note, Subject, Title }
 import ./roles { Role }
 import ./rules
 
@@ -59,6 +60,11 @@ pub data Voice { apartment_id: Text, apartment: Apartment }
 // The apartment that asks, and all those that its request reaches.
 pub data Poll { home: Apartment, voices: List<Voice> }
 
+pub type Event = | wrote
+
+// One step in a request's conversation. `apartment` is where its author lived at the time.
+pub data Entry { author_id: Text, apartment: Label?, at: Moment, event: Event, note: Note }
+
 pub type State {
   pub building: Building = Building {},
 
@@ -66,6 +72,10 @@ pub type State {
   pub names: store.Table<Text, UserName> = store.Table(),
   pub apartments: store.Table<Text, Apartment, store.InMemory, ApartmentIndexes> = store.Table(),
   pub requests: store.Table<Text, Request> = store.Table(),
+
+  // By request and id. What neighbors say to each other would hurt most to leak, so each row is
+  // private, with its request as the owner.
+  pub entries: store.Table<(Text, Text), Private<Entry>> = store.Table(),
 }
 
 pub State is store.Tables
@@ -91,7 +101,7 @@ pub State is saved_state.Stored {
   // nothing is saved.
   fn rules(before: State, after: State, edit tx: saved_state.Tx) {
     // A new table won't compile until it's listed here, as a reminder to give it a rule.
-    State { building: _, names: _, apartments: _, requests: _ } = after
+    State { building: _, names: _, apartments: _, requests: _, entries: _ } = after
 
     tx.guard_rule(
       "only a manager sets someone else's name",
@@ -108,6 +118,8 @@ pub State is saved_state.Stored {
     )
     tx.guard_rule("only its residents ask for an apartment", rules.residents_ask(before, after, tx))
     tx.guard_rule("a request is never changed", rules.requests_stay(before, after))
+    tx.guard_rule("a conversation is only added to", rules.entries_stay(before, after))
+    tx.guard_rule("nobody writes in another's name", rules.entries_are_signed(before, after, tx))
   }
 
   // These are true of all the rows, and a release tests them on the rows that it starts with.
