@@ -1,9 +1,10 @@
 // Who may see and do what. Queries and mutations get their rows from these functions, and don't
 // test the user themselves. An export that takes `Staff` is only for managers.
 import calls
+import time { Date }
 import server/backend { User }
 import server/private_rows { Private }
-import ./polls
+import ./polls { Status }
 import ./roles { Role }
 import ./state { Apartment, Entry, Poll, Request, State }
 
@@ -42,18 +43,21 @@ pub fn home_to_ask_from(db: State, user: User) -> Home {
 // What the user's apartment has to do with a request.
 pub type Standing = asker | neighbor | outsider
 
-// A request that the user may see. Only this module can make one.
+// A request that the user may see, as it stands today. Only this module can make one.
 pub check Case {
   pub readonly id: Text,
   pub readonly request: Request,
   pub readonly poll: Poll,
+  pub readonly status: Status,
+  pub readonly today: Date,
   pub readonly home: Home?,  // the user's own
   pub readonly standing: Standing,
 }
 
 // Someone who may not see a request gets the same answer as if it didn't exist.
-pub fn case(db: State, user: User, id: Str) -> Case {
-  if db.requests.get(id) is some(request) and open_case(db, user, id, request) is some(found) {
+pub fn case(db: State, user: User, now: Moment, id: Str) -> Case {
+  if db.requests.get(id) is some(request)
+      and visible_case(db, user, db.building.date_at(now), id, request) is some(found) {
     return found
   }
 
@@ -61,30 +65,59 @@ pub fn case(db: State, user: User, id: Str) -> Case {
 }
 
 // Returns all that the user may see, newest first.
-pub fn cases(db: State, user: User) -> List<Case> {
+pub fn cases(db: State, user: User, now: Moment) -> List<Case> {
+  today = db.building.date_at(now)
   newest_first = db.requests.all().reversed().to_list()
-  newest_first.filter_map(((id, request)) => open_case(db, user, id, request))
+  newest_first.filter_map(((id, request)) => visible_case(db, user, today, id, request))
 }
 
-fn open_case(db: State, user: User, id: Str, request: Request) -> Case? {
-  poll = polls.current(db, request)
+fn visible_case(db: State, user: User, today: Date, id: Str, request: Request) -> Case? {
+  poll = polls.current(db, id, request)
+  status = polls.status(db, request, poll, today)
   home = home_of(db, user)
-  standing = home.map(it => standing_of(it, request, poll)) else :outsider
+  standing = home.map(it => standing_of(it, request, poll, status)) else :outsider
   if standing is :outsider and not is_manager(user) { return none }
-  Case { id, request, poll, home, standing }
+  Case { id, request, poll, status, today, home, standing }
 }
 
 // A household that moves in later doesn't inherit what the one before it could see.
-fn standing_of(home: Home, request: Request, poll: Poll) -> Standing {
+fn standing_of(home: Home, request: Request, poll: Poll, status: Status) -> Standing {
   if home.id == request.apartment_id {
     return if home.apartment.houses_any(request.apartment.residents) { :asker } else { :outsider }
   }
 
-  has_say = poll.voices.any(voice => {
-    voice.apartment_id == home.id and home.apartment.houses_any(voice.apartment.residents)
-  })
+  voice = poll.voices.first_where(it => it.apartment_id == home.id) else return :outsider
+  if not home.apartment.houses_any(voice.apartment.residents) { return :outsider }
 
-  if has_say { :neighbor } else { :outsider }
+  // A lapsed request is never closed, so its poll would go on taking in every newcomer.
+  if status is :lapsed and voice.choice is none { :outsider } else { :neighbor }
+}
+
+pub type Action = | answer
+
+// Returns the request if the user may do `action` to it. Otherwise the page shows why they may not.
+pub fn case_to(action: Action, db: State, user: User, now: Moment, id: Str) -> Case {
+  found = case(db, user, now, id)
+  if found.refusal(action) is some(reason) { fail calls.forbidden(reason) }
+  found
+}
+
+// The queries ask this too, so the page offers only what the server would allow.
+pub fn Case.refusal(self, action: Action) -> Str? {
+  who_may(action, @standing) else when_they_may(action, @status)
+}
+
+pub fn Case.allows(self, action: Action) -> Bool { @refusal(action) is none }
+
+// The first row that matches wins.
+table who_may(action: Action, standing: Standing) -> Str? {
+  :answer | :neighbor => none
+  :answer | _         => "Only the neighbors who were asked can answer."
+}
+
+table when_they_may(action: Action, status: Status) -> Str? {
+  _ | :lapsed  => "The household that asked has moved out."
+  _ | :open(_) => none
 }
 
 // Returns none if the entry belongs to another request.

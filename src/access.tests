@@ -2,6 +2,7 @@ import server/access_test { Customer }
 import server/scenarios { anonymous }
 import server/two_worlds
 import ./account { joined, signed_in }
+import ./answers { replies }
 import ./floor_plan { placed }
 import ./main { play }
 import ./people { id_of, invited }
@@ -59,7 +60,11 @@ fn set_up_users(name: Str) -> Customer {
   home = admin.send(Server.floor_plan.add(placed("{floor}A", floor, 1)))
   for id in [id_of(admin, name), copy leaver_id] { admin.send(Server.residents.move_in(home, id)) }
   admin.send(Server.people.invite("new-{name}", "new-{name}@example.com", :resident, home))
+  neighbor = joined("next-{name}")
+  next_door = admin.send(Server.floor_plan.add(placed("{floor}B", floor, 2)))
+  admin.send(Server.residents.move_in(next_door, id_of(admin, "next-{name}")))
   _ = asks(user, :beside, "The piano of {name}")
+  replies(user, asks(neighbor, :beside, "The drums beside {name}"), :refuse, "No, says {name}")
 
   Customer {
     people: [user],

@@ -8,7 +8,7 @@ import ./account
 import ./state { Entry, Event, Label, State }
 
 export mutation write(user: User, edit db: State, edit tx: Tx, request_id: Text, note: Note) {
-  case = access.case(db, user, request_id)
+  case = access.case(db, user, tx.now, request_id)
   if note.is_blank() { fail calls.invalid("Write a message first.", field: "note") }
   record(edit db, edit tx, case, :wrote, note)
 }

@@ -1,5 +1,7 @@
 // The drawing of an apartment and those around it.
+import time { Date }
 import server/backend { User }
+import ../share/consent { Choice }
 import ../share/geometry { Reach, Spot }
 import ./access { Case }
 import ./account
@@ -7,7 +9,14 @@ import ./polls
 import ./state { Apartment, Label, Poll, State, Voice }
 
 // What an apartment has to do with a request.
-pub type Mark = asking | bystander | vacant | awaited
+pub type Mark =
+  | asking
+  | bystander
+  | vacant
+  | awaited
+  | silent  // It hadn't answered by the time that the request was closed.
+  | answered(Choice)
+  | trial_passed(Date)  // It has to answer again.
 
 pub data Tile { label: Label, spot: Spot, names: List<Text>, mark: Mark }
 
@@ -20,13 +29,25 @@ export query previews(user: User, db: State) -> List<Preview> {
     voices = polls.adjoining(db, home, reach)
       .map(((apartment_id, apartment)) => { Voice { apartment_id, apartment } })
 
-    Preview { reach, diagram: draw(db, Poll { home, voices }, mark_of) }
+    Preview { reach, diagram: draw(db, Poll { home, voices }, unanswered) }
   })
 }
 
-pub fn of_case(db: State, case: Case) -> List<Tile> { draw(db, case.poll, mark_of) }
+pub fn of_case(db: State, case: Case) -> List<Tile> {
+  draw(db, case.poll, voice => mark_in(case, voice))
+}
 
-fn mark_of(voice: Voice) -> Mark {
+pub fn mark_in(case: Case, voice: Voice) -> Mark {
+  is_open = case.status is :open(_)
+  match voice.choice {
+    some(:trial(until)) if is_open and until < case.today => :trial_passed(until)
+    some(choice) => :answered(choice)
+    none if not is_open and not voice.apartment.is_vacant() => :silent
+    none => unanswered(voice)
+  }
+}
+
+fn unanswered(voice: Voice) -> Mark {
   if voice.apartment.is_vacant() { :vacant } else { :awaited }
 }
 

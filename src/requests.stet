@@ -1,10 +1,13 @@
 // Asking for an exception, and reading the requests.
-import server/backend { Tx, User }
+import time { Date }
+import server/backend { Now, Tx, User }
 import ../share/subject { Subject }
 import ./access { Case }
 import ./account
+import ./answers { Ballot }
 import ./conversation { Message }
 import ./diagrams { Tile }
+import ./polls { Status }
 import ./state { Label, Request, State }
 
 export mutation ask(user: User, edit db: State, edit tx: Tx, subject: Subject) -> Text {
@@ -28,6 +31,7 @@ pub data Summary {
   apartment: Label,
   asked_by: Text,
   asked_at: Moment,
+  status: Status,
   is_mine: Bool,
 }
 
@@ -38,22 +42,31 @@ fn Summary.new(db: State, case: Case) -> Summary {
     apartment: case.poll.home.label,
     asked_by: account.name_of(db, case.request.asked_by),
     asked_at: case.request.asked_at,
+    status: case.status,
     is_mine: case.standing is :asker,
   }
 }
 
 // Gives the requests that the user may see, newest first.
-export query list(user: User, db: State) -> List<Summary> {
-  access.cases(db, user).map(case => Summary(db, case))
+export query list(user: User, db: State, now: Now) -> List<Summary> {
+  access.cases(db, user, now).map(case => Summary(db, case))
 }
 
-pub data Detail { summary: Summary, diagram: List<Tile>, messages: List<Message> }
+pub data Detail {
+  summary: Summary,
+  diagram: List<Tile>,
+  messages: List<Message>,
+  today: Date,      // in the building's time zone
+  ballot: Ballot?,  // if the user may answer
+}
 
-export query detail(user: User, db: State, id: Text) -> Detail {
-  case = access.case(db, user, id)
+export query detail(user: User, db: State, now: Now, id: Text) -> Detail {
+  case = access.case(db, user, now, id)
   Detail {
     summary: Summary(db, case),
     diagram: diagrams.of_case(db, case),
     messages: conversation.messages(db, case),
+    today: case.today,
+    ballot: if case.allows(:answer) { answers.ballot(db, case) } else { none },
   }
 }

@@ -62,6 +62,24 @@ pub fn requests_stay(before: State, after: State) -> Bool {
   after.requests.all_old_rows(before.requests, _ => false)
 }
 
+// ## Answers
+
+// An answer is never removed either, since that would change it.
+pub fn residents_answer(before: State, after: State, tx: Tx) -> Bool {
+  after.answers.all_changes(before.answers, ((_, apartment_id), _, now) => {
+    now is not none and lives_in(before, tx.user_id, apartment_id)
+  })
+}
+
+pub fn neighbors_answer(before: State, after: State) -> Bool {
+  after.answers.all_changes(before.answers, ((request_id, apartment_id), _, _) => {
+    request = before.requests.get(request_id) else return false
+    home = before.apartments.get(request.apartment_id) else return false
+    neighbor = before.apartments.get(apartment_id) else return false
+    home.spot.reaches(neighbor.spot, request.subject.reach)
+  })
+}
+
 // ## Conversations
 
 pub fn entries_stay(before: State, after: State) -> Bool {

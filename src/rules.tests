@@ -2,9 +2,10 @@
 // rule were weakened or removed.
 import server/private_rows { Private }
 import server/saved_state
+import ../share/consent { Choice }
 import ../share/geometry { Spot }
 import ../share/subject { Subject }
-import ./state { Apartment, Entry, Request }
+import ./state { Answer, Apartment, Entry, Request }
 
 fn apartment(label: Str, floor: Int, position: Int, residents: List<Text> = []) -> Apartment {
   Apartment { label, spot: Spot { floor, position }, residents }
@@ -13,7 +14,7 @@ fn apartment(label: Str, floor: Int, position: Int, residents: List<Text> = []) 
 //   Ann in 2A | Cy in 2B | 2C is vacant
 //   Bo in 1A  | Di in 1B
 //
-// Ann has asked all around for a piano.
+// Ann has asked all around for a piano, and Bo has refused.
 fn sample() -> State {
   var db = State {}
   for row in [
@@ -28,7 +29,13 @@ fn sample() -> State {
 
   db.requests.insert("piano", request_from(db, "2A", "ann"))
   db.entries.insert(("piano", "1"), entry_by("bo"))
+  answer(edit db, "1A", :refuse)
   db
+}
+
+fn answer(edit db: State, apartment_id: Str, choice: Choice) {
+  household = db.apartments.get(apartment_id)?.residents else []
+  db.answers.put(("piano", apartment_id), Answer { choice, household, revision: "1" })
 }
 
 fn entry_by(author_id: Str) -> Private<Entry> {
@@ -119,4 +126,18 @@ test "a conversation is only added to, and in one's own name" {
     == "nobody writes in another's name"
   expect broken_rule(each("bo", "meg"), db => db.entries.remove(("piano", "1")))
     == "a conversation is only added to"
+}
+
+test "only its residents answer for an apartment" {
+  rule = "only its residents answer for an apartment"
+  expect broken_rule("bo", db => answer(edit db, "1A", :agree)) is none
+  expect broken_rule(each("ann", "cy", "meg"), db => answer(edit db, "1A", :agree)) == rule
+  expect broken_rule(each("ann", "bo", "meg"), db => answer(edit db, "2B", :agree)) == rule
+  expect broken_rule(each("bo", "meg"), db => db.answers.remove(("piano", "1A"))) == rule
+}
+
+test "only adjoining apartments answer" {
+  rule = "only adjoining apartments answer"
+  expect broken_rule("di", db => answer(edit db, "1B", :agree)) == rule
+  expect broken_rule("ann", db => answer(edit db, "2A", :agree)) == rule
 }

@@ -1,10 +1,13 @@
 // What the server saves. Rows are held in memory, and each change is synced to a log on disk before
 // the reply is sent. rules.stet has the rules that every change has to follow.
+import time { Date }
+import tzdata
 import unicode
 import server/members
 import server/private_rows { Private }
 import server/saved_state
 import server/store
+import ../share/consent { Choice }
 import ../share/geometry { Spot }
 import ../share/subject { Note, Subject, Title }
 import ./roles { Role }
@@ -20,6 +23,11 @@ pub type Label = Text
 
 // `zone` is a time zone's name, such as Europe/Berlin. It decides when a trial's last day is over.
 pub data Building { name: Title = "Our building", zone: Text = "UTC" }
+
+pub fn Building.date_at(self, moment: Moment) -> Date {
+  local = tzdata.load(@zone) else panic("the zone was checked when it was set")
+  local.to_local(moment).date
+}
 
 // `residents` has user ids. An apartment that has none is vacant.
 pub data Apartment { label: Label, spot: Spot, residents: List<Text> = [] }
@@ -54,13 +62,16 @@ pub data Request {
   subject: Subject,
 }
 
+// `household` is everyone who lived in the apartment when it answered.
+pub data Answer { choice: Choice, household: List<Text>, revision: Text }
+
 // An apartment in a request's affected directions.
-pub data Voice { apartment_id: Text, apartment: Apartment }
+pub data Voice { apartment_id: Text, apartment: Apartment, choice: Choice? = none }
 
 // The apartment that asks, and all those that its request reaches.
 pub data Poll { home: Apartment, voices: List<Voice> }
 
-pub type Event = | wrote
+pub type Event = wrote | answered(Choice)
 
 // One step in a request's conversation. `apartment` is where its author lived at the time.
 pub data Entry { author_id: Text, apartment: Label?, at: Moment, event: Event, note: Note }
@@ -72,6 +83,9 @@ pub type State {
   pub names: store.Table<Text, UserName> = store.Table(),
   pub apartments: store.Table<Text, Apartment, store.InMemory, ApartmentIndexes> = store.Table(),
   pub requests: store.Table<Text, Request> = store.Table(),
+
+  // By request and apartment, so an apartment can have only one answer.
+  pub answers: store.Table<(Text, Text), Answer> = store.Table(),
 
   // By request and id. What neighbors say to each other would hurt most to leak, so each row is
   // private, with its request as the owner.
@@ -101,7 +115,7 @@ pub State is saved_state.Stored {
   // nothing is saved.
   fn rules(before: State, after: State, edit tx: saved_state.Tx) {
     // A new table won't compile until it's listed here, as a reminder to give it a rule.
-    State { building: _, names: _, apartments: _, requests: _, entries: _ } = after
+    State { building: _, names: _, apartments: _, requests: _, answers: _, entries: _ } = after
 
     tx.guard_rule(
       "only a manager sets someone else's name",
@@ -118,6 +132,11 @@ pub State is saved_state.Stored {
     )
     tx.guard_rule("only its residents ask for an apartment", rules.residents_ask(before, after, tx))
     tx.guard_rule("a request is never changed", rules.requests_stay(before, after))
+    tx.guard_rule(
+      "only its residents answer for an apartment",
+      rules.residents_answer(before, after, tx),
+    )
+    tx.guard_rule("only adjoining apartments answer", rules.neighbors_answer(before, after))
     tx.guard_rule("a conversation is only added to", rules.entries_stay(before, after))
     tx.guard_rule("nobody writes in another's name", rules.entries_are_signed(before, after, tx))
   }

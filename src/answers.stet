@@ -1,0 +1,44 @@
+// A neighbor's answer to a request.
+import calls { Seen }
+import server/backend { Tx, User }
+import ../share/consent { Choice }
+import ../share/subject { Note }
+import ./access { Case }
+import ./conversation
+import ./state { Answer, State }
+
+// An apartment's answer as one of its residents saw it. They send this back with a new one, so that
+// they can't overwrite a housemate's unread.
+pub data Ballot { request_id: Text, apartment_id: Text, choice: Choice?, revision: Text? }
+
+// Returns none unless the user's apartment has a say.
+pub fn ballot(db: State, case: Case) -> Ballot? {
+  apartment_id = try case.home?.id
+  voice = try case.poll.voices.first_where(it => it.apartment_id == apartment_id)
+  revision = db.answers.get((case.id, apartment_id))?.revision
+  Ballot { request_id: case.id, apartment_id, choice: voice.choice, revision }
+}
+
+export mutation give(
+  user: User,
+  edit db: State,
+  edit tx: Tx,
+  seen: Seen<Ballot>,
+  choice: Choice,
+  note: Note,
+) {
+  case = access.case_to(:answer, db, user, tx.now, seen.value.request_id)
+  home = case.home else panic("a neighbor has a home")
+  seen.check_unchanged(
+    ballot(db, case) else panic("a neighbor has a say"),
+    message: "Your apartment's answer has changed since you saw it. Have a look, and try again.",
+  )
+
+  if choice is :trial(until) and until < case.today {
+    fail calls.invalid("That day has passed. Choose today or a later one.", field: "choice.trial")
+  }
+
+  answer = Answer { choice, household: home.apartment.residents, revision: tx.new_id() }
+  db.answers.put((case.id, home.id), answer)
+  conversation.record(edit db, edit tx, case, :answered(choice), note)
+}

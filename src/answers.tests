@@ -1,0 +1,114 @@
+import time { Date }
+import server/scenarios { TestClient, wait }
+import ./alder_court { alder_court, new_resident }
+import ./main { play }
+import ./polls { Status }
+import ./requests { asks, awaited, can_see }
+
+with scenarios
+
+// A scene starts on March 1, 2027.
+pub fn day(month: Int, day_of_month: Int) -> Date { Date { year: 2027, month, day: day_of_month } }
+
+pub fn ballot_of(neighbor: TestClient, id: Str) -> Seen<Ballot> {
+  Seen.of(neighbor.send(Server.requests.detail(id)).ballot else panic("they may not answer"))
+}
+
+pub fn replies(neighbor: TestClient, id: Str, choice: Choice, note: Note = "") {
+  neighbor.send(Server.answers.give(ballot_of(neighbor, id), choice, note))
+}
+
+pub fn status_of(client: TestClient, id: Str) -> Status {
+  client.send(Server.requests.detail(id)).summary.status
+}
+
+test "a request is agreed once every occupied apartment has, until the earliest trial date" {
+  play(() => {
+    court = alder_court()
+    id = asks(court.ann)
+    replies(court.flo, id, :trial(day(6, 1)))
+    replies(court.cy, id, :agree)
+    expect status_of(court.ann, id) == :open(:waiting) and awaited(court.ann, id) == ["1B"]
+    replies(court.bo, id, :trial(day(4, 15)))
+    expect status_of(court.ann, id) == :open(:agreed(day(4, 15)))
+  })
+}
+
+test "an apartment has one answer, which any of its residents can change" {
+  play(() => {
+    court = alder_court()
+    id = asks(court.ann, :below)
+    replies(court.bo, id, :refuse)
+    expect status_of(court.ann, id) == :open(:refused)
+    replies(court.bea, id, :agree)
+    expect status_of(court.ann, id) == :open(:agreed(none))
+    expect ballot_of(court.bo, id).value.choice == :agree
+  })
+}
+
+test "nobody else can answer for an apartment, even with its ballot" {
+  play(() => {
+    court = alder_court()
+    id = asks(court.ann)
+    forged = Server.answers.give(ballot_of(court.bo, id), :agree, "")
+    for client in [court.ann, court.meg] {
+      expect client.send(Server.requests.detail(id)).ballot is none
+      expect client.send(forged) fails e
+        and e.message == "Only the neighbors who were asked can answer."
+    }
+
+    expect court.ed.send(forged) fails e and e.kind is :not_found
+    expect court.cy.send(forged) fails e and e.code == "changed_elsewhere"
+    expect awaited(court.ann, id) == ["Loft", "2A", "1B"]
+  })
+}
+
+test "a housemate's answer isn't overwritten unread" {
+  play(() => {
+    court = alder_court()
+    id = asks(court.ann, :below)
+    stale = ballot_of(court.bea, id)
+    replies(court.bo, id, :refuse)
+    expect court.bea.send(Server.answers.give(stale, :agree, "")) fails e
+      and e.message.starts_with("Your apartment's answer has changed")
+    expect status_of(court.ann, id) == :open(:refused)
+  })
+}
+
+test "a trial can't end in the past, and has to be given again once its date has passed" {
+  play(() => {
+    court = alder_court()
+    id = asks(court.ann, :below)
+    expect replies(court.bo, id, :trial(day(2, 28))) fails e and e.message.contains("has passed")
+    replies(court.bo, id, :trial(day(3, 1)))
+    expect status_of(court.ann, id) == :open(:agreed(day(3, 1)))
+    wait(15h)
+    expect status_of(court.ann, id) == :open(:waiting)
+  })
+}
+
+test "an answer stands until everyone who lived there then has moved out" {
+  play(() => {
+    court = alder_court()
+    id = asks(court.ann, :below)
+    replies(court.bo, id, :agree)
+    gil = new_resident(court.meg, "Gil Moreau", "1B")
+    court.move_out("bo", "1B")
+    expect status_of(gil, id) == :open(:agreed(none))
+    court.move_out("bea", "1B")
+    expect status_of(gil, id) == :open(:waiting)
+  })
+}
+
+test "a request lapses when its household leaves, and only those who answered still see it" {
+  play(() => {
+    court = alder_court()
+    id = asks(court.cy)
+    replies(court.ed, id, :agree)
+    ballot = ballot_of(court.ed, id)
+    court.move_out("cy", "2A")
+    expect status_of(court.ed, id) == :lapsed and not can_see(court.flo, id)
+    expect court.ed.send(Server.answers.give(ballot, :refuse, "")) fails e
+      and e.message == "The household that asked has moved out."
+  })
+}
