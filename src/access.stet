@@ -52,6 +52,7 @@ pub check Case {
   pub readonly today: Date,
   pub readonly home: Home?,  // the user's own
   pub readonly standing: Standing,
+  is_for_manager: Bool,
 }
 
 // Someone who may not see a request gets the same answer as if it didn't exist.
@@ -72,12 +73,12 @@ pub fn cases(db: State, user: User, now: Moment) -> List<Case> {
 }
 
 fn visible_case(db: State, user: User, today: Date, id: Str, request: Request) -> Case? {
-  poll = polls.current(db, id, request)
-  status = polls.status(db, request, poll, today)
+  poll = polls.poll_of(db, id, request)
+  status = polls.status(db, id, request, poll, today)
   home = home_of(db, user)
   standing = home.map(it => standing_of(it, request, poll, status)) else :outsider
   if standing is :outsider and not is_manager(user) { return none }
-  Case { id, request, poll, status, today, home, standing }
+  Case { id, request, poll, status, today, home, standing, is_for_manager: is_manager(user) }
 }
 
 // A household that moves in later doesn't inherit what the one before it could see.
@@ -93,7 +94,7 @@ fn standing_of(home: Home, request: Request, poll: Poll, status: Status) -> Stan
   if status is :lapsed and voice.choice is none { :outsider } else { :neighbor }
 }
 
-pub type Action = | answer
+pub type Action = answer | withdraw | issue | decline | revoke
 
 // Returns the request if the user may do `action` to it. Otherwise the page shows why they may not.
 pub fn case_to(action: Action, db: State, user: User, now: Moment, id: Str) -> Case {
@@ -104,20 +105,31 @@ pub fn case_to(action: Action, db: State, user: User, now: Moment, id: Str) -> C
 
 // The queries ask this too, so the page offers only what the server would allow.
 pub fn Case.refusal(self, action: Action) -> Str? {
-  who_may(action, @standing) else when_they_may(action, @status)
+  who_may(action, @standing, is_manager: @is_for_manager) else when_they_may(action, @status)
 }
 
 pub fn Case.allows(self, action: Action) -> Bool { @refusal(action) is none }
 
 // The first row that matches wins.
-table who_may(action: Action, standing: Standing) -> Str? {
-  :answer | :neighbor => none
-  :answer | _         => "Only the neighbors who were asked can answer."
+table who_may(action: Action, standing: Standing, is_manager: Bool) -> Str? {
+  :answer   | :neighbor | _     => none
+  :answer   | _         | _     => "Only the neighbors who were asked can answer."
+  :withdraw | :asker    | _     => none
+  :withdraw | _         | _     => "Only the household that asked can withdraw a request."
+  _         | _         | true  => none
+  _         | _         | false => "Only a manager can do that."
 }
 
 table when_they_may(action: Action, status: Status) -> Str? {
-  _ | :lapsed  => "The household that asked has moved out."
-  _ | :open(_) => none
+  :revoke | :permitted(_)   => none
+  :revoke | _               => "There's no permission in force to revoke."
+  :issue  | :open(:waiting) => "Some neighbors still have to answer."
+  :issue  | :open(:refused) => "A neighbor has refused."
+  _       | :open(_)        => none
+  _       | :lapsed         => "The household that asked has moved out."
+  _       | :withdrawn      => "This request has been withdrawn."
+  _       | :declined       => "A manager has declined this request."
+  _       | _               => "The permission has already been issued."
 }
 
 // Returns none if the entry belongs to another request.

@@ -1,8 +1,9 @@
 import server/access_test { Customer }
-import server/scenarios { anonymous }
+import server/scenarios { TestClient, anonymous }
 import server/two_worlds
 import ./account { joined, signed_in }
 import ./answers { replies }
+import ./decisions { basis_of, issues }
 import ./floor_plan { placed }
 import ./main { play }
 import ./people { id_of, invited }
@@ -38,7 +39,8 @@ test "only staff can tell what a member's email address is" with scenarios {
 
 const only_for_managers = """
   /_calls/people/* /_calls/floor_plan/* /_calls/residents/* /_calls/building/zones
-  /_calls/building/change_settings
+  /_calls/building/change_settings /_calls/decisions/issue /_calls/decisions/decline
+  /_calls/decisions/revoke
   """
 
 // List what a lower role may use after `except`, so that a route that's added later is refused too.
@@ -54,18 +56,7 @@ fn set_up_users(name: Str) -> Customer {
   expect signed_out.post("/_calls/sign_out", "").status() == 204
   ((clerk, _), (leaver, leaver_id)) =
     (invited("clerk-{name}", :manager), invited("left-{name}", :manager))
-
-  // Each customer lives on a floor of their own, well away from the other's.
-  floor = if name == access_test.names[0] { 10 } else { 20 }
-  home = admin.send(Server.floor_plan.add(placed("{floor}A", floor, 1)))
-  for id in [id_of(admin, name), copy leaver_id] { admin.send(Server.residents.move_in(home, id)) }
-  admin.send(Server.people.invite("new-{name}", "new-{name}@example.com", :resident, home))
-  neighbor = joined("next-{name}")
-  next_door = admin.send(Server.floor_plan.add(placed("{floor}B", floor, 2)))
-  admin.send(Server.residents.move_in(next_door, id_of(admin, "next-{name}")))
-  _ = asks(user, :beside, "The piano of {name}")
-  replies(user, asks(neighbor, :beside, "The drums beside {name}"), :refuse, "No, says {name}")
-
+  settle_in(name, user, admin, housemate_id: leaver_id)
   Customer {
     people: [user],
     staff: [copy admin, copy clerk],  // They may see every user's data.
@@ -73,4 +64,24 @@ fn set_up_users(name: Str) -> Customer {
     refused: [(signed_out, "/_calls/account/me"), (clerk, only_for_admins)],
     leavers: [(leaver, admin.new_call(Server.people.set_disabled(leaver_id, true)))],
   }
+}
+
+// Gives a user a home and a neighbor, well away from the other user's, and requests at each stage.
+fn settle_in(name: Str, user: TestClient, admin: TestClient, housemate_id: Str) {
+  neighbor = joined("next-{name}")
+  floor = if name == access_test.names[0] { 10 } else { 20 }
+  home = admin.send(Server.floor_plan.add(placed("{floor}A", floor, 1)))
+  next_door = admin.send(Server.floor_plan.add(placed("{floor}B", floor, 2)))
+  admin.send(Server.residents.move_in(home, id_of(admin, name)))
+  admin.send(Server.residents.move_in(home, housemate_id))
+  admin.send(Server.residents.move_in(next_door, id_of(admin, "next-{name}")))
+  admin.send(Server.people.invite("new-{name}", "new-{name}@example.com", :resident, home))
+
+  _ = asks(user, :beside, "The piano of {name}")
+  replies(user, asks(neighbor, :beside, "The drums beside {name}"), :refuse, "No, says {name}")
+  (grill, dog) =
+    (asks(user, :above, "The grill of {name}"), asks(user, :above, "The dog of {name}"))
+  issues(admin, grill)
+  admin.send(Server.decisions.revoke(basis_of(admin, grill), "Too much smoke, {name}"))
+  admin.send(Server.decisions.decline(basis_of(admin, dog), "No dogs, {name}"))
 }

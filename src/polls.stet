@@ -9,8 +9,9 @@ pub fn adjoining(db: State, home: Apartment, reach: Reach) -> List<(Text, Apartm
   db.apartments.all().to_list().filter(((_, other)) => home.spot.reaches(other.spot, reach))
 }
 
-// The poll of a request that's still open follows the floor plan as it is now.
-pub fn current(db: State, request_id: Str, request: Request) -> Poll {
+// Until a request is decided, its poll follows the floor plan as it is now.
+pub fn poll_of(db: State, request_id: Str, request: Request) -> Poll {
+  if db.decisions.get(request_id) is some(decision) { return decision.poll }
   home = db.apartments.get(request.apartment_id) else request.apartment
   voices = adjoining(db, home, request.subject.reach).map(((apartment_id, apartment)) => {
     Voice { apartment_id, apartment, choice: choice_of(db, request_id, apartment_id, apartment) }
@@ -30,11 +31,32 @@ pub fn verdict(poll: Poll, today: Date) -> Verdict {
   consent.verdict(occupied.map(voice => voice.choice), today)
 }
 
-// A request lapses when the household that made it has moved out.
-pub type Status = open(Verdict) | lapsed
+pub type Status =
+  | open(Verdict)
+  | permitted(ends: Date?)
+  | expired(last_day: Date)
+  | declined
+  | withdrawn
+  | revoked
+  | lapsed  // The household moved out while it was open or permitted.
 
-pub fn status(db: State, request: Request, poll: Poll, today: Date) -> Status {
-  if has_household_left(db, request) { :lapsed } else { :open(verdict(poll, today)) }
+// Nothing has to run at midnight, since a permission's end is worked out whenever it's looked at.
+pub fn status(db: State, request_id: Str, request: Request, poll: Poll, today: Date) -> Status {
+  // A permission is never shown as in force unless it was issued, nor after its last day.
+  claim if result is :permitted(ends) {
+    db.decisions.row(request_id)?.outcome == some(:permitted(ends))
+      and (if ends is some(last_day) { today <= last_day })
+  }
+
+  match db.decisions.get(request_id)?.outcome {
+    some(:declined) => :declined
+    some(:withdrawn) => :withdrawn
+    some(:revoked) => :revoked
+    some(:permitted(some(last_day))) if last_day < today => :expired(last_day)
+    _ if has_household_left(db, request) => :lapsed
+    some(:permitted(ends)) => :permitted(ends)
+    none => :open(verdict(poll, today))
+  }
 }
 
 fn has_household_left(db: State, request: Request) -> Bool {

@@ -2,10 +2,11 @@
 import time { Date }
 import server/backend { Now, Tx, User }
 import ../share/subject { Subject }
-import ./access { Case }
+import ./access { Action, Case }
 import ./account
 import ./answers { Ballot }
 import ./conversation { Message }
+import ./decisions { Basis }
 import ./diagrams { Tile }
 import ./polls { Status }
 import ./state { Label, Request, State }
@@ -58,6 +59,8 @@ pub data Detail {
   messages: List<Message>,
   today: Date,      // in the building's time zone
   ballot: Ballot?,  // if the user may answer
+  basis: Basis,
+  allowed: List<Action>,
 }
 
 export query detail(user: User, db: State, now: Now, id: Text) -> Detail {
@@ -68,5 +71,7 @@ export query detail(user: User, db: State, now: Now, id: Text) -> Detail {
     messages: conversation.messages(db, case),
     today: case.today,
     ballot: if case.allows(:answer) { answers.ballot(db, case) } else { none },
+    basis: Basis(case),
+    allowed: Action.all.filter(action => case.allows(action)),
   }
 }

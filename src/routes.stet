@@ -6,6 +6,7 @@ import ./account_mail
 import ./answers
 import ./building
 import ./conversation
+import ./decisions
 import ./diagrams
 import ./floor_plan
 import ./people
@@ -27,6 +28,7 @@ pub fn add(edit router: backend.Router) {
   answers.add_routes(edit router)
   building.add_routes(edit router)
   conversation.add_routes(edit router)
+  decisions.add_routes(edit router)
   diagrams.add_routes(edit router)
   floor_plan.add_routes(edit router)
   people.add_routes(edit router)

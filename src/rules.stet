@@ -1,7 +1,9 @@
 // The tests behind `State.rules`. Each compares the data before and after a change. They're written
 // apart from the mutations and their helpers, so that one slip can't be in both.
+import time { Date }
 import server/private_rows
 import server/saved_state { Tx }
+import ../share/consent { Choice }
 import ./roles { Role }
 import ./state { State }
 
@@ -77,6 +79,70 @@ pub fn neighbors_answer(before: State, after: State) -> Bool {
     home = before.apartments.get(request.apartment_id) else return false
     neighbor = before.apartments.get(apartment_id) else return false
     home.spot.reaches(neighbor.spot, request.subject.reach)
+  })
+}
+
+pub fn answers_are_timely(before: State, after: State) -> Bool {
+  after.answers.all_changes(before.answers, ((request_id, _), _, _) => {
+    not after.decisions.has(request_id)
+  })
+}
+
+// ## Decisions
+
+pub fn permissions_have_consent(before: State, after: State, tx: Tx) -> Bool {
+  after.decisions.all_changes(before.decisions, (request_id, _, now) => {
+    some(:permitted(ends)) = now?.outcome else return true
+    has_consent(before, request_id, ends, today: before.building.date_at(tx.now))
+  })
+}
+
+// Every occupied apartment in the affected directions allows it for at least as long as it lasts.
+// If it has an end, that's one of their trial dates, and hasn't passed.
+fn has_consent(db: State, request_id: Str, ends: Date?, today: Date) -> Bool {
+  request = db.requests.get(request_id) else return false
+  home = db.apartments.get(request.apartment_id) else return false
+  asked = db.apartments.all().to_list().filter(((_, other)) => {
+    other.residents.size > 0 and home.spot.reaches(other.spot, request.subject.reach)
+  })
+
+  all_allow = asked.all(((id, other)) => {
+    answer = db.answers.get((request_id, id)) else return false
+    answer.household.any(user_id => other.residents.has(user_id)) and allows(answer.choice, ends)
+  })
+
+  last_day = ends else return all_allow
+  all_allow
+    and today <= last_day
+    and asked.any(((id, _)) => db.answers.get((request_id, id))?.choice == some(:trial(last_day)))
+}
+
+fn allows(choice: Choice, ends: Date?) -> Bool {
+  match choice {
+    :agree => true
+    :refuse => false
+    :trial(until) => ends is some(last_day) and last_day <= until
+  }
+}
+
+pub fn deciders_are_entitled(before: State, after: State, tx: Tx) -> Bool {
+  after.decisions.all_changes(before.decisions, (request_id, _, now) => {
+    request = before.requests.get(request_id) else return false
+    if now?.outcome == some(:withdrawn) {
+      lives_in(before, tx.user_id, request.apartment_id)
+    } else {
+      is_by_manager(tx)
+    }
+  })
+}
+
+pub fn decisions_stay(before: State, after: State) -> Bool {
+  after.decisions.all_changes(before.decisions, (_, was, now) => {
+    match (was?.outcome, now?.outcome) {
+      (some(:permitted(_)), some(:revoked)) => was?.poll == now?.poll
+      (none, outcome) => outcome != some(:revoked)
+      else => false
+    }
   })
 }
 

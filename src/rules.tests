@@ -5,7 +5,8 @@ import server/saved_state
 import ../share/consent { Choice }
 import ../share/geometry { Spot }
 import ../share/subject { Subject }
-import ./state { Answer, Apartment, Entry, Request }
+import ./answers { day }
+import ./state { Answer, Apartment, Decision, Entry, Outcome, Poll, Request }
 
 fn apartment(label: Str, floor: Int, position: Int, residents: List<Text> = []) -> Apartment {
   Apartment { label, spot: Spot { floor, position }, residents }
@@ -58,11 +59,15 @@ fn request_from(db: State, apartment_id: Str, asked_by: Str) -> Request {
   }
 }
 
-// Returns the name of the rule that stops `user_id` from making this edit. Meg is the manager.
+// Returns the name of the rule that stops `user_id` from making this edit. Meg is the manager, and
+// it's March 10.
 fn broken_rule(user_id: Str, make_edit: fn(edit State)) -> Text? {
-  before = sample()
+  broken_rule_in(sample(), user_id, make_edit)
+}
+
+fn broken_rule_in(before: State, user_id: Str, make_edit: fn(edit State)) -> Text? {
   role = if user_id == "meg" { Role.manager } else { Role.resident }
-  var after = copy before, tx = saved_state.fake_tx(user_id, Moment.epoch(), role.rank())
+  var after = copy before, tx = saved_state.fake_tx(user_id, day(3, 10).start_of_day(), role.rank())
   make_edit(edit after)
   saved_state.run_rules(before, after, edit tx)
   tx.broken_rule.map(error => "{error.text()}")
@@ -140,4 +145,66 @@ test "only adjoining apartments answer" {
   rule = "only adjoining apartments answer"
   expect broken_rule("di", db => answer(edit db, "1B", :agree)) == rule
   expect broken_rule("ann", db => answer(edit db, "2A", :agree)) == rule
+}
+
+fn decide(edit db: State, outcome: Outcome) {
+  db.decisions.put("piano", Decision {
+    outcome,
+    poll: Poll { home: apartment("2A", 2, 1), voices: [] },
+  })
+}
+
+fn with_answers(bos: Choice, cys: Choice?) -> State {
+  var db = sample()
+  answer(edit db, "1A", bos)
+  if cys is some(choice) { answer(edit db, "2B", choice) }
+  db
+}
+
+fn may_issue(db: State, ends: Date?) -> Bool {
+  broken = broken_rule_in(db, "meg", after => decide(edit after, :permitted(ends)))
+  expect broken is none or broken == "a permission has its neighbors' consent"
+  broken is none
+}
+
+test "a permission needs every neighbor's consent" {
+  expect may_issue(with_answers(:agree, :agree), none)
+  expect not may_issue(with_answers(:agree, none), none)
+  expect not may_issue(with_answers(:refuse, :agree), none)
+
+  var moved = with_answers(:agree, :agree)
+  moved.apartments.put("1A", apartment("1A", 1, 1, residents: ["gil"]))
+  expect not may_issue(moved, none)
+}
+
+test "a permission ends on exactly the earliest trial date, which hasn't passed" {
+  trials = with_answers(:trial(day(5, 1)), :trial(day(4, 1)))
+  expect may_issue(trials, day(4, 1))
+  expect not may_issue(trials, each(day(3, 31), day(4, 2), day(5, 1)))
+  expect not may_issue(trials, none)
+  expect not may_issue(with_answers(:agree, :agree), day(4, 1))
+  expect may_issue(with_answers(:agree, :trial(day(3, 10))), day(3, 10))
+  expect not may_issue(with_answers(:agree, :trial(day(3, 9))), day(3, 9))
+}
+
+test "a manager decides, or the household withdraws" {
+  rule = "a manager decides, or the household withdraws"
+  agreed = with_answers(:agree, :agree)
+  expect broken_rule_in(agreed, "ann", db => decide(edit db, :permitted(none))) == rule
+  expect broken_rule("bo", db => decide(edit db, :declined)) == rule
+  expect broken_rule(each("bo", "meg"), db => decide(edit db, :withdrawn)) == rule
+  expect broken_rule("ann", db => decide(edit db, :withdrawn)) is none
+}
+
+test "a decision and its answers are final, but a permission can be revoked" {
+  rule = "a decision is final, but for revoking"
+  var decided = with_answers(:agree, :agree)
+  expect broken_rule_in(decided, "meg", db => decide(edit db, :revoked)) == rule
+  decide(edit decided, :permitted(none))
+  expect broken_rule_in(decided, "meg", db => decide(edit db, :revoked)) is none
+  expect broken_rule_in(decided, "meg", db => db.decisions.remove("piano")) == rule
+  expect broken_rule_in(decided, "bo", db => answer(edit db, "1A", :refuse))
+    == "answers are final once it's decided"
+  decide(edit decided, :revoked)
+  expect broken_rule_in(decided, "meg", db => decide(edit db, :permitted(none))) == rule
 }

@@ -71,7 +71,13 @@ pub data Voice { apartment_id: Text, apartment: Apartment, choice: Choice? = non
 // The apartment that asks, and all those that its request reaches.
 pub data Poll { home: Apartment, voices: List<Voice> }
 
-pub type Event = wrote | answered(Choice)
+// `ends` is a permission's last day, or none if it has no end.
+pub type Outcome = permitted(ends: Date?) | declined | withdrawn | revoked
+
+// The poll is kept as it was when the request was closed, whoever moves in or out afterward.
+pub data Decision { outcome: Outcome, poll: Poll }
+
+pub type Event = wrote | answered(Choice) | decided(Outcome)
 
 // One step in a request's conversation. `apartment` is where its author lived at the time.
 pub data Entry { author_id: Text, apartment: Label?, at: Moment, event: Event, note: Note }
@@ -86,6 +92,9 @@ pub type State {
 
   // By request and apartment, so an apartment can have only one answer.
   pub answers: store.Table<(Text, Text), Answer> = store.Table(),
+
+  // By request. One that has no decision is open.
+  pub decisions: store.Table<Text, Decision> = store.Table(),
 
   // By request and id. What neighbors say to each other would hurt most to leak, so each row is
   // private, with its request as the owner.
@@ -115,7 +124,15 @@ pub State is saved_state.Stored {
   // nothing is saved.
   fn rules(before: State, after: State, edit tx: saved_state.Tx) {
     // A new table won't compile until it's listed here, as a reminder to give it a rule.
-    State { building: _, names: _, apartments: _, requests: _, answers: _, entries: _ } = after
+    State {
+      building: _,
+      names: _,
+      apartments: _,
+      requests: _,
+      answers: _,
+      decisions: _,
+      entries: _,
+    } = after
 
     tx.guard_rule(
       "only a manager sets someone else's name",
@@ -137,6 +154,16 @@ pub State is saved_state.Stored {
       rules.residents_answer(before, after, tx),
     )
     tx.guard_rule("only adjoining apartments answer", rules.neighbors_answer(before, after))
+    tx.guard_rule("answers are final once it's decided", rules.answers_are_timely(before, after))
+    tx.guard_rule(
+      "a permission has its neighbors' consent",
+      rules.permissions_have_consent(before, after, tx),
+    )
+    tx.guard_rule(
+      "a manager decides, or the household withdraws",
+      rules.deciders_are_entitled(before, after, tx),
+    )
+    tx.guard_rule("a decision is final, but for revoking", rules.decisions_stay(before, after))
     tx.guard_rule("a conversation is only added to", rules.entries_stay(before, after))
     tx.guard_rule("nobody writes in another's name", rules.entries_are_signed(before, after, tx))
   }

@@ -1,0 +1,65 @@
+// How a request is closed: a manager issues the permission or declines, or the household withdraws.
+import calls { Seen }
+import server/backend { Tx, User }
+import ../share/subject { Note }
+import ./access { Action, Case }
+import ./conversation
+import ./polls { Status }
+import ./state { Decision, Label, Outcome, State }
+
+// What someone was looking at when they decided. The status has the date that a permission would
+// end on. `asked` and `vacant` are the apartments in the affected directions.
+pub data Basis { request_id: Text, status: Status, asked: List<Label>, vacant: List<Label> }
+
+pub fn Basis.new(case: Case) -> Basis {
+  apartments = case.poll.voices.map(voice => voice.apartment)
+  Basis {
+    request_id: case.id,
+    status: case.status,
+    asked: apartments.filter(it => not it.is_vacant()).map(it => it.label),
+    vacant: apartments.filter(it => it.is_vacant()).map(it => it.label),
+  }
+}
+
+// The manager doesn't choose the end date, which comes from the answers.
+export mutation issue(user: User, edit db: State, edit tx: Tx, seen: Seen<Basis>, note: Note) {
+  case = case_as_seen(:issue, db, user, tx.now, seen)
+  :open(:agreed(ends)) = case.status else panic("only an agreed request may be issued")
+  decide(edit db, edit tx, case, :permitted(ends), note)
+}
+
+export mutation decline(user: User, edit db: State, edit tx: Tx, seen: Seen<Basis>, note: Note) {
+  case = case_as_seen(:decline, db, user, tx.now, seen)
+  check_has_reason(note)
+  decide(edit db, edit tx, case, :declined, note)
+}
+
+export mutation revoke(user: User, edit db: State, edit tx: Tx, seen: Seen<Basis>, note: Note) {
+  case = case_as_seen(:revoke, db, user, tx.now, seen)
+  check_has_reason(note)
+  decide(edit db, edit tx, case, :revoked, note)
+}
+
+export mutation withdraw(user: User, edit db: State, edit tx: Tx, seen: Seen<Basis>, note: Note) {
+  case = case_as_seen(:withdraw, db, user, tx.now, seen)
+  decide(edit db, edit tx, case, :withdrawn, note)
+}
+
+fn case_as_seen(action: Action, db: State, user: User, now: Moment, seen: Seen<Basis>) -> Case {
+  case = access.case_to(action, db, user, now, seen.value.request_id)
+  seen.check_unchanged(
+    Basis(case),
+    message: "The answers have changed since you saw them. Have a look, and try again.",
+  )
+
+  case
+}
+
+fn check_has_reason(note: Str) {
+  if note.is_blank() { fail calls.invalid("Give them a reason.", field: "note") }
+}
+
+fn decide(edit db: State, edit tx: Tx, case: Case, outcome: Outcome, note: Note) {
+  db.decisions.put(case.id, Decision { outcome, poll: case.poll })
+  conversation.record(edit db, edit tx, case, :decided(outcome), note)
+}
