@@ -101,10 +101,10 @@ fieldset[name=code] { display: contents }
 
 .door strong { font-family: var(--font-heading); font-size: 1.15rem }
 .door small { font-size: 0.8rem; color: var(--muted-foreground) }
-.door.vacant { background: var(--unlit) }
-.door.vacant small { font-style: italic }
-.door.mine { background: var(--primary); color: var(--primary-foreground) }
-.door.mine small { color: inherit }
+.door.is-vacant { background: var(--unlit) }
+.door.is-vacant small { font-style: italic }
+.door.is-mine { background: var(--primary); color: var(--primary-foreground) }
+.door.is-mine :is(small, .mark) { color: inherit }
 button.door:hover { outline: 3px solid var(--ring) }
 
 .gap { display: grid; place-items: center; border: 1px dashed #fff8; border-radius: 4px; color: #fffc }
@@ -114,4 +114,86 @@ button.door:hover { outline: 3px solid var(--ring) }
   .facade-scroller { padding: 2rem 1.25rem 0 0 }
   .facade { grid-template-columns: 1.5rem repeat(var(--positions), minmax(5.25rem, 10.5rem)) }
   .door { padding: 0.4rem }
+}
+
+/* A request's diagram. Each answer has an icon and words as well as its color. */
+
+.close-up { padding: 1.75rem 2rem 1rem 0; border-bottom: 0; border-radius: 0.75rem }
+.close-up .facade { grid-template-rows: repeat(var(--floors), minmax(5.75rem, auto)) }
+.close-up .wall { border-radius: 8px }
+.close-up .wall::before { content: none }
+
+.door .mark {
+  display: flex;
+  gap: 0.3rem;
+  margin-top: auto;
+  padding-top: 0.35rem;
+  font-size: 0.8rem;
+  font-weight: 600;
+  color: var(--tone, var(--muted-foreground));
+}
+
+.door .mark svg { flex: none; width: 1rem; height: 1rem }
+.is-success { --tone: var(--success); --tint: var(--success-soft) }
+.is-warning { --tone: var(--warning); --tint: var(--warning-soft) }
+.is-danger { --tone: var(--destructive); --tint: var(--destructive-soft) }
+.door:is(.is-success, .is-warning, .is-danger) { background: var(--tint); box-shadow: inset 0 -4px var(--tone) }
+.door.is-bystander { background: #00000038; color: #fffd }
+
+@media (max-width: 40rem) {
+  .close-up { padding: 1.25rem 1rem 0.6rem 0 }
+}
+
+/* Requests. */
+
+.halves { display: grid; grid-template-columns: repeat(2, minmax(0, 1fr)); gap: 2.5rem; align-items: start; max-width: none }
+.written { white-space: pre-wrap; overflow-wrap: anywhere }
+.request-header { display: flex; flex-wrap: nowrap; align-items: center; justify-content: start; gap: 1rem }
+.request-header h1 { overflow-wrap: anywhere }
+
+.topic-icon {
+  display: grid;
+  flex: none;
+  place-items: center;
+  width: 2.75rem;
+  height: 2.75rem;
+  border-radius: 0.6rem;
+  background: var(--selected);
+  color: var(--primary-text);
+}
+
+.topic-icon svg { width: 1.4rem; height: 1.4rem }
+
+/* Radio buttons drawn as tiles. */
+.choices { display: grid; gap: 0.5rem; min-width: 0; padding: 0; border: 0 }
+.choices.three { grid-template-columns: repeat(3, minmax(0, 1fr)) }
+.choices.four { grid-template-columns: repeat(4, minmax(0, 1fr)) }
+.choices legend { margin-bottom: 0.5rem; padding: 0 }
+.choices label { position: relative; display: grid; grid-template-columns: 1fr; align-items: stretch; margin: 0 }
+.choices input { position: absolute; inset: 0; width: 100%; height: 100%; margin: 0; opacity: 0; cursor: pointer }
+
+.choices label > span {
+  display: grid;
+  place-items: center;
+  gap: 0.35rem;
+  padding: 0.75rem 0.25rem;
+  border: 1px solid var(--input);
+  border-radius: var(--radius);
+  background: var(--card);
+  text-align: center;
+}
+
+.choices svg { width: 1.35rem; height: 1.35rem; color: var(--tone, var(--primary-text)) }
+.choices input:hover + span { background: var(--muted) }
+.choices input:focus-visible + span { outline: 2px solid var(--ring); outline-offset: 2px }
+
+.choices input:checked + span {
+  border-color: var(--tone, var(--primary-text));
+  box-shadow: inset 0 0 0 1px var(--tone, var(--primary-text));
+  background: var(--tint, var(--selected));
+  font-weight: 600;
+}
+
+@media (max-width: 56rem) {
+  .halves { grid-template-columns: minmax(0, 1fr); gap: 1.5rem }
 }

@@ -1,8 +1,10 @@
+import test_tabs { BrowserTab, css }
 import server/scenarios { TestClient, anonymous }
 import ../share/geometry { Reach }
 import ../share/subject { Title }
 import ./account { joined }
 import ./alder_court { alder_court, new_resident }
+import ./building { drawn_cells }
 import ./main { play }
 
 with scenarios
@@ -79,5 +81,60 @@ test "the next household doesn't see what the last one asked for" {
     expect can_see(gil, id)
     court.move_out("cy", "2A")
     expect not can_see(gil, id)
+  })
+}
+
+// ## Through the page
+
+// What the diagram says of each apartment that the request concerns.
+pub fn drawn_marks(tab: BrowserTab) -> List<Text> {
+  labels = tab.texts(css(".door:has(.mark) strong"))
+  marks = tab.texts(css(".door .mark"))
+  List.filled_by(labels.size, i => "{labels[i]}: {marks[i]}")
+}
+
+test "a resident sees who each direction goes to, and asks" with test_tabs {
+  play(() => {
+    tab = alder_court().ann.open_tab("/ask")
+    expect tab.is_visible("This goes to Loft, 2A, and 1B.")
+    tab.click("Hard floor")
+    expect tab.is_checked("Below") and drawn_marks(tab) == ["2B: Asking", "1B: To answer"]
+    tab.click("Beside")
+    expect drawn_marks(tab) == ["2A: To answer", "2B: Asking", "2C: Vacant"]
+    expect tab.is_visible("This goes to 2A.")
+
+    tab.type("In a few words", " ")
+    tab.click("Send the request")
+    expect tab.is_visible("Enter a few words, up to 80 characters.")
+    tab.type("In a few words", "Oak boards")
+    tab.click("Send the request")
+    expect tab.texts(css("h1")) == ["Oak boards"] and tab.address().starts_with("/requests/")
+    expect tab.is_visible("Ann Okafor in 2B · Mar 1, 2027 · Affects those beside")
+    expect drawn_marks(tab) == ["2A: To answer", "2B: Asking", "2C: Vacant"]
+  })
+}
+
+test "the diagram shows just the apartments that touch, each in its place" with test_tabs {
+  play(() => {
+    tab = alder_court().ed.open_tab("/ask")
+    tab.click("Below")
+    expect tab.is_visible("Nobody lives there, so it goes straight to the manager.")
+    expect drawn_cells(tab) == [
+      "2A row 1, columns 1 to 1",
+      "2B row 1, columns 2 to 2",
+      "1A row 2, columns 1 to 1",
+      "1B row 2, columns 2 to 2",
+    ]
+  })
+}
+
+test "asking again starts from the earlier request" with test_tabs {
+  play(() => {
+    court = alder_court()
+    tab = court.al.open_tab("/ask/{asks(court.ann, :above, "A cello")}")
+    expect tab.value("In a few words") == "A cello" and tab.is_checked("Above")
+    tab.click("Send the request")
+    expect court.flo.send(Server.requests.list()).map(it => it.asked_by)
+      == ["Al Okafor", "Ann Okafor"]
   })
 }

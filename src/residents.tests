@@ -86,7 +86,7 @@ test "a manager moves one person in, invites another, and moves the first out" w
 
     anns_tab = ann.open_tab("/building")
     expect anns_tab.texts(css(".door small")) == ["Vacant", "ann", "bo"]
-    expect anns_tab.texts(css(".door.mine strong")) == ["1B"]
+    expect anns_tab.texts(css(".door.is-mine strong")) == ["1B"]
     expect anns_tab.is_visible("2 apartments · 1 vacant · 2 residents")
     expect anns_tab.count(css("main button")) == 0
 

@@ -76,6 +76,7 @@ view MoveInForm(door: Door) {
     .map(person => combobox.Option { value: person.id, label: "{person.name} ({person.email})" })
     .filter(option => text_search.contains(option.label, @search))
 
+  // allow(unchecked-edit): This adds a resident, and replaces nothing.
   <form
     class="inline-form"
     on.submit={

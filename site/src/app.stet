@@ -4,9 +4,11 @@ import calls { CallError }
 import site
 import ./layout { Layout }
 import ./account_screen
+import ./ask_screens
 import ./building_screen
 import ./home_screen
 import ./people_screen
+import ./request_screen
 import ./reset_screens
 import ./sign_in { SignInForm }
 

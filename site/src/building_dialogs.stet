@@ -8,6 +8,7 @@ import ./layout { Field, FormButtons }
 
 pub view AddFloorsDialog(first: Int, on.close) {
   <Dialog aria-label="Add floors" on.close={on.close()}>
+    // allow(unchecked-edit): This only adds, and its defaults are suggestions.
     <form
       on.submit={
         await Server.floor_plan.add_floors(form)
@@ -37,6 +38,7 @@ pub view AddFloorsDialog(first: Int, on.close) {
 
 pub view AddApartmentDialog(spot: Spot, on.close) {
   <Dialog aria-label="Add an apartment" on.close={on.close()}>
+    // allow(unchecked-edit): This only adds, and its defaults are suggestions.
     <form
       on.submit={
         _ = await Server.floor_plan.add(form)

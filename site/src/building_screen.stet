@@ -42,14 +42,14 @@ view BuildingScreen() at "/building" in Shell {
         <Cell frame={frame} spot={door.spot}>
           if @me.is_manager {
             <button
-              class="plain door {door_class(door)}"
+              class="plain door is-{door_class(door)}"
               aria-label="Apartment {door.label}"
               on.click={@opened = :apartment(door.id)}
             >
               <Nameplate door={door}/>
             </button>
           } else {
-            <div class="door {door_class(door)}"><Nameplate door={door}/></div>
+            <div class="door is-{door_class(door)}"><Nameplate door={door}/></div>
           }
         </Cell>
       }

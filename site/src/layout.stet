@@ -35,6 +35,7 @@ pub view Shell(children: view()) in Layout {
       <a class="brand" href="/"><Icon name={icons.building_2}/>"Adjoining"</a>
       <nav>
         <NavLink section="" icon={icons.house} label="Home"/>
+        if @me.home is not none { <NavLink section="ask" icon={icons.hand} label="Ask"/> }
         if @me.is_manager or @me.home is not none {
           <NavLink section="building" icon={icons.building} label="Building"/>
         }

@@ -1,0 +1,119 @@
+// Where a resident asks for an exception, and sees who that will go to.
+import editing { Draft }
+import icons { Icon }
+import locale
+import router
+import ../../share/geometry { Reach }
+import ../../share/subject { Subject, Topic }
+import ../../src/diagrams { Preview }
+import ../../src/requests
+import ./diagram { Diagram }
+import ./layout { Field, Shell }
+import ./words { Wording }
+
+view AskScreen() at "/ask" in Shell {
+  live previews = await Server.diagrams.previews()
+
+  <AskForm previews={@previews} earlier={none}/>
+}
+
+// For going on after a trial, or trying again after a refusal.
+view AskAgainScreen(id: Text) at "/ask/{id}" in Shell {
+  live previews = await Server.diagrams.previews()
+  live detail = await Server.requests.detail(id)
+
+  <AskForm previews={@previews} earlier={@detail.summary.subject}/>
+}
+
+// What the form suggests once a topic is picked.
+table suggestion(topic: Topic) -> (Reach, Str) {
+  :piano      => (:all_around, "An upright piano in the living room")
+  :hard_floor => (:below, "Oak boards in place of the hall carpet")
+  :grill      => (:above, "An electric grill on the balcony")
+  :pet        => (:all_around, "A second cat")
+  :renovation => (:all_around, "Two Saturdays of work on the kitchen")
+  :other      => (:all_around, "A washing machine in the hall closet")
+}
+
+view AskForm(previews: [Preview], earlier: Subject?) {
+  var draft = Draft<Subject>.blank().preset((edit new) => {
+    if earlier is some(subject) {
+      new.set(subject)
+    } else {
+      new.topic.set(:piano)
+      new.reach.set(suggestion(:piano).0)
+    }
+  })
+  live suggested = suggestion(@draft.topic.value() else :other)
+  live tiles = previews.first_where(it => some(it.reach) == @draft.reach.value())?.diagram else []
+
+  <title>"Ask for an exception"</title>
+  <header>
+    <hgroup>
+      <h1>"Ask for an exception"</h1>
+      <p>"Your neighbors answer first, and then the manager issues the permission."</p>
+    </hgroup>
+  </header>
+  <form
+    class="halves"
+    edits={edit @draft}
+    key={1}
+    on.submit={
+      id = await Server.requests.ask(form)
+      form.reset()
+      router.push("/requests/{id}")
+    }
+  >
+    <div class="stack">
+      <fieldset class="choices three">
+        <legend>"What is it about?"</legend>
+        for topic in Topic.all {
+          <label>
+            <input
+              type="radio"
+              value={topic.name}
+              checked={edit @draft.topic}
+              on.change={@draft.reach.set(suggestion(topic).0)}
+            />
+            <ChoiceFace wording={words.topic(topic)}/>
+          </label>
+        }
+      </fieldset>
+      <Field label="In a few words" value={edit @draft.title} placeholder={@suggested.1} required/>
+      <div>
+        <label>
+          "Details"
+          <textarea
+            rows="4"
+            value={edit @draft.details}
+            placeholder="When, how often, and what you'll do to keep it from bothering them"
+          ></textarea>
+        </label>
+      </div>
+      <p class="muted">"You can't reword it afterward, so that neighbors agree to just what they read."</p>
+    </div>
+    <div class="stack">
+      <fieldset class="choices four">
+        <legend>"Who does it affect?"</legend>
+        for reach in Reach.all {
+          <label>
+            <input type="radio" value={reach.name} checked={edit @draft.reach}/>
+            <ChoiceFace wording={words.reach(reach)}/>
+          </label>
+        }
+      </fieldset>
+      <Diagram tiles={@tiles} label="Who will be asked"/>
+      <div class="row">
+        <p role="status">{audience(diagram.awaited(@tiles))}</p>
+        <button class="primary end">"Send the request"</button>
+      </div>
+    </div>
+  </form>
+}
+
+view ChoiceFace(wording: Wording) {<span><Icon name={wording.icon}/>{wording.text}</span>}
+
+fn audience(labels: [Text]) -> Text {
+  if labels.is_empty() { return "Nobody lives there, so it goes straight to the manager." }
+  "This goes to {locale.list(labels)}."
+}

@@ -1,0 +1,31 @@
+// One request, with its diagram.
+import icons { Icon }
+import locale
+import ../../src/requests
+import ./diagram { Diagram }
+import ./layout { Shell }
+import ./words
+
+view RequestScreen(id: Text) at "/requests/{id}" in Shell {
+  live detail = await Server.requests.detail(id)
+  live summary = @detail.summary
+  live subject = @summary.subject
+
+  <title>{@subject.title}</title>
+  <header class="request-header">
+    <span class="topic-icon"><Icon name={words.topic(@subject.topic).icon}/></span>
+    <hgroup>
+      <h1>{@subject.title}</h1>
+      <p>
+        "{@summary.asked_by} in {@summary.apartment} · {locale.moment_date(@summary.asked_at)} · "
+        "Affects those {words.reach(@subject.reach).text.lower_ascii()}"
+      </p>
+    </hgroup>
+  </header>
+  <div class="halves">
+    <div class="stack">
+      if not @subject.details.is_blank() { <p class="written">{@subject.details}</p> }
+      <Diagram tiles={@detail.diagram} label="The neighbors' answers"/>
+    </div>
+  </div>
+}
