@@ -197,3 +197,14 @@ button.door:hover { outline: 3px solid var(--ring) }
 @media (max-width: 56rem) {
   .halves { grid-template-columns: minmax(0, 1fr); gap: 1.5rem }
 }
+
+.halves .stack { --gap: 1.25rem }
+.halves h2 { margin: 0; font-size: 1.15rem }
+.halves .card.stack { --gap: 0.75rem }
+.answer.needed { border-color: var(--primary-text); box-shadow: 0 0 0 3px var(--selected) }
+
+.conversation ol { display: grid; gap: 1rem; margin: 0; padding: 0; list-style: none }
+.conversation li { display: grid; grid-template-columns: auto minmax(0, 1fr) auto; gap: 0.75rem; align-items: start }
+.conversation .deed { padding-top: 0.3rem; overflow-wrap: anywhere }
+.conversation time { padding-top: 0.4rem; font-size: 0.8rem }
+.conversation .written { width: fit-content; margin-top: 0.35rem; padding: 0.5rem 0.75rem; border-radius: 0 0.6rem 0.6rem; background: var(--secondary) }

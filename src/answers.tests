@@ -1,9 +1,10 @@
+import test_tabs { css }
 import time { Date }
-import server/scenarios { TestClient, wait }
+import server/scenarios { TestClient, becomes_true, wait }
 import ./alder_court { alder_court, new_resident }
 import ./main { play }
 import ./polls { Status }
-import ./requests { asks, awaited, can_see }
+import ./requests { asks, awaited, can_see, drawn_marks }
 
 with scenarios
 
@@ -110,5 +111,81 @@ test "a request lapses when its household leaves, and only those who answered st
     expect status_of(court.ed, id) == :lapsed and not can_see(court.flo, id)
     expect court.ed.send(Server.answers.give(ballot, :refuse, "")) fails e
       and e.message == "The household that asked has moved out."
+  })
+}
+
+// ## Through the page
+
+test "neighbors answer, and the asker's diagram follows" with test_tabs {
+  play(() => {
+    court = alder_court()
+    address = "/requests/{asks(court.ann)}"
+    (ann, bo, flo) =
+      (court.ann.open_tab(address), court.bo.open_tab(address), court.flo.open_tab(address))
+    expect not ann.is_visible("Your apartment's answer")
+
+    bo.click("Allow a trial")
+    expect bo.value("Last day of the trial") == "2027-04-01"
+    bo.type("Last day of the trial", "2027-04-15")
+    bo.type("A note, if you like", "Not after nine, please.")
+    bo.click("Send the answer")
+    expect bo.is_visible("Your apartment allows a trial until Apr 15, 2027.")
+    flo.click("Refuse")
+    flo.click("Send the answer")
+
+    marks: List<Text> = [
+      "Loft: Refused",
+      "2A: To answer",
+      "2B: Asking",
+      "2C: Vacant",
+      "1B: Trial to Apr 15, 2027",
+    ]
+    expect becomes_true(15s, () => drawn_marks(ann) == marks)
+    expect ann.texts(css(".door.is-danger strong")) == ["Loft"]
+    expect ann.texts(css(".door.is-warning small")) == ["Bo Lindqvist", "Bea Marchetti"]
+
+    flo.click("Change the answer")
+    flo.click("Agree")
+    flo.click("Send the answer")
+    ann.type("Add a message", "Thank you!")
+    ann.click("Send")
+    expect ann.texts(css(".deed")) == [
+      "Bo Lindqvist (1B) allowed a trial until Apr 15, 2027",
+      "Flo Haddad (Loft) refused",
+      "Flo Haddad (Loft) agreed",
+      "Ann Okafor (2B) wrote",
+    ]
+    expect ann.texts(css(".conversation .written")) == ["Not after nine, please.", "Thank you!"]
+  })
+}
+
+test "someone who is still typing is told of their housemate's answer" with test_tabs {
+  play(() => {
+    court = alder_court()
+    id = asks(court.ann, :below)
+    tab = court.bea.open_tab("/requests/{id}")
+    tab.click("Agree")
+    tab.type("A note, if you like", "Lovely!")
+    replies(court.bo, id, :refuse)
+    expect becomes_true(15s, () => tab.is_visible("Your apartment has refused."))
+
+    tab.click("Send the answer")
+    expect status_of(court.ann, id) == :open(:refused) and tab.has_text(css(".answer"), "changed")
+    expect tab.value("A note, if you like") == "Lovely!"
+    tab.click("Send the answer")
+    expect status_of(court.ann, id) == :open(:agreed(none))
+  })
+}
+
+test "a neighbor whose trial date has passed is asked again" with test_tabs {
+  play(() => {
+    court = alder_court()
+    id = asks(court.ann, :below)
+    replies(court.bo, id, :trial(day(3, 1)))
+    wait(15h)
+    tab = court.bo.open_tab("/requests/{id}")
+    expect drawn_marks(tab) == ["2B: Asking", "1B: Trial date passed"]
+    expect tab.has_text(css(".answer"), "ran out on Mar 1, 2027")
+      and tab.is_visible("Send the answer")
   })
 }

@@ -1,6 +1,5 @@
 // Where a resident asks for an exception, and sees who that will go to.
 import editing { Draft }
-import icons { Icon }
 import locale
 import router
 import ../../share/geometry { Reach }
@@ -8,8 +7,8 @@ import ../../share/subject { Subject, Topic }
 import ../../src/diagrams { Preview }
 import ../../src/requests
 import ./diagram { Diagram }
-import ./layout { Field, Shell }
-import ./words { Wording }
+import ./layout { ChoiceFace, Field, Shell }
+import ./words
 
 view AskScreen() at "/ask" in Shell {
   live previews = await Server.diagrams.previews()
@@ -110,8 +109,6 @@ view AskForm(previews: [Preview], earlier: Subject?) {
     </div>
   </form>
 }
-
-view ChoiceFace(wording: Wording) {<span><Icon name={wording.icon}/>{wording.text}</span>}
 
 fn audience(labels: [Text]) -> Text {
   if labels.is_empty() { return "Nobody lives there, so it goes straight to the manager." }

@@ -5,6 +5,7 @@ import widgets/dialog
 import widgets/toasts
 import ../../src/account
 import ./sign_in { SignInAgain }
+import ./words { Wording }
 
 // Goes around every screen.
 pub view Layout(children: view()) {
@@ -74,3 +75,11 @@ pub view FormButtons(submit: Str, on.cancel, is_destructive: Bool = false) {
     </button>
   </footer>
 }
+
+// The field for a mutation's `note`.
+pub view NoteField(label: Str, ...textarea) {
+  <div><label>{label} <textarea name="note" ...></textarea></label></div>
+}
+
+// What follows a radio button in a fieldset of the class `choices`.
+pub view ChoiceFace(wording: Wording) {<span><Icon name={wording.icon}/>{wording.text}</span>}

@@ -1,7 +1,9 @@
-// One request, with its diagram.
+// One request, with its diagram, its conversation and whatever the user may do about it.
 import icons { Icon }
 import locale
 import ../../src/requests
+import ./answer_card { AnswerCard }
+import ./conversation_list { ConversationList }
 import ./diagram { Diagram }
 import ./layout { Shell }
 import ./words
@@ -26,6 +28,10 @@ view RequestScreen(id: Text) at "/requests/{id}" in Shell {
     <div class="stack">
       if not @subject.details.is_blank() { <p class="written">{@subject.details}</p> }
       <Diagram tiles={@detail.diagram} label="The neighbors' answers"/>
+    </div>
+    <div class="stack">
+      if @detail.ballot is some(ballot) { <AnswerCard ballot={ballot} today={@detail.today}/> }
+      <ConversationList request_id={id} messages={@detail.messages}/>
     </div>
   </div>
 }
