@@ -208,3 +208,22 @@ button.door:hover { outline: 3px solid var(--ring) }
 .conversation .deed { padding-top: 0.3rem; overflow-wrap: anywhere }
 .conversation time { padding-top: 0.4rem; font-size: 0.8rem }
 .conversation .written { width: fit-content; margin-top: 0.35rem; padding: 0.5rem 0.75rem; border-radius: 0 0.6rem 0.6rem; background: var(--secondary) }
+
+.standing { border-inline-start: 4px solid var(--tone, var(--input)) }
+.standing h2 { display: flex; align-items: center; gap: 0.5rem }
+.standing h2 svg { flex: none; color: var(--tone, var(--muted-foreground)) }
+.standing .row:empty { display: none }
+.is-primary { --tone: var(--primary-text); --tint: var(--selected) }
+
+.permit { display: grid; gap: 0.75rem; padding: 1.25rem 1.5rem 1.5rem; border: 4px double var(--success); border-radius: 4px; background: var(--lit) }
+.permit header { display: flex; align-items: center; gap: 0.5rem; font-weight: 600; color: var(--success) }
+.permit h2 { font-family: var(--font-heading); font-size: 1.5rem; overflow-wrap: anywhere }
+.permit dl { display: grid; grid-template-columns: auto minmax(0, 1fr); gap: 0.35rem 1.25rem; margin: 0 }
+.permit dt { color: var(--muted-foreground) }
+.permit dd { margin: 0 }
+
+/* A printed permission leaves out the neighbors' notes, since it may be pinned up. */
+@media print {
+  main:has(.permit) :is(.request-header, .standing, .conversation, .close-up, .permit button) { display: none }
+  .halves { display: block }
+}

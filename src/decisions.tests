@@ -1,10 +1,11 @@
 import calls { Edit }
-import server/scenarios { TestClient, wait }
+import test_tabs { css }
+import server/scenarios { TestClient, becomes_true, wait }
 import ./alder_court { alder_court, new_resident }
 import ./answers { ballot_of, day, replies, status_of }
 import ./building { Settings }
 import ./main { play }
-import ./requests { asks, can_see }
+import ./requests { asks, can_see, drawn_marks }
 
 with scenarios
 
@@ -128,5 +129,87 @@ test "a permission is revoked with a reason, and lapses when its household leave
     court.meg.send(Server.decisions.revoke(seen, "It's too loud."))
     court.move_out("ed", "1A")
     expect status_of(court.meg, first) == :revoked and status_of(court.meg, second) == :lapsed
+  })
+}
+
+// ## Through the page
+
+test "a manager follows the answers and issues, and the resident gets the permission"
+    with test_tabs {
+  play(() => {
+    court = alder_court()
+    id = asks(court.ann)
+    replies(court.flo, id, :trial(day(6, 1)))
+    tab = court.meg.open_tab("/requests/{id}")
+    expect tab.is_visible("1 of 3 answered. Still to answer: 2A and 1B.")
+    expect tab.texts(css(".standing button")) == ["Decline the request"]
+
+    replies(court.cy, id, :refuse)
+    tab.reload()
+    expect tab.is_visible("2A refused, so no permission can be issued unless that changes.")
+
+    replies(court.cy, id, :agree)
+    replies(court.bo, id, :trial(day(3, 15)))
+    tab.reload()
+    expect tab.texts(css(".standing p")) == [
+      "1B, 2A, and Loft agreed. 2C is vacant. The permission would end on Mar 15, 2027, the earliest trial date.",
+    ]
+    tab.click("Issue the permission")
+    tab.type("Conditions, if any", "Not after nine.")
+    tab.click("Issue")
+
+    ann = court.ann.open_tab("/requests/{id}")
+    expect ann.texts(css(".permit dd"))
+      == ["March 15, 2027", "1B, 2A, and Loft", "Not after nine.", "meg, March 1, 2027"]
+    expect ann.is_visible("It's on trial, and its last day is in 14 days.")
+    expect ann.count(css(".standing button")) == 0
+    ann.close()
+    tab.close()
+
+    wait(15 * 24h)
+    later = court.ann.open_tab("/requests/{id}")
+    expect later.is_visible("Ended on Mar 15, 2027") and later.count(css(".permit")) == 0
+    expect drawn_marks(later).has("1B: Trial to Mar 15, 2027") and later.is_visible("Ask again")
+  })
+}
+
+test "a manager who is about to issue is stopped once if the end date changes" with test_tabs {
+  play(() => {
+    court = alder_court()
+    id = asks(court.ann, :below)
+    replies(court.bo, id, :trial(day(6, 1)))
+    tab = court.meg.open_tab("/requests/{id}")
+    tab.click("Issue the permission")
+    replies(court.bea, id, :trial(day(4, 1)))
+    expect becomes_true(15s, () => tab.has_text(css("dialog"), "would end on Apr 1, 2027"))
+    tab.click("Issue")
+    expect status_of(court.ann, id) == :open(:agreed(day(4, 1)))
+    tab.click("Issue")
+    expect status_of(court.ann, id) == :permitted(day(4, 1))
+  })
+}
+
+test "declining, withdrawing and revoking each close the request" with test_tabs {
+  play(() => {
+    court = alder_court()
+    id = asks(court.ann, :below)
+    (client, verb, thing, heading) = each(
+      (court.meg, "Decline", "request", "Declined"),
+      (court.al, "Withdraw", "request", "Withdrawn"),
+      (court.meg, "Revoke", "permission", "Revoked"),
+    )
+
+    if verb == "Revoke" {
+      replies(court.bo, id, :agree)
+      issues(court.meg, id)
+    }
+
+    tab = client.open_tab("/requests/{id}")
+    tab.click("{verb} the {thing}")
+    tab.type(css("dialog textarea"), "It won't fit up the stairs.")
+    tab.click(verb)
+    expect tab.texts(css(".standing h2")) == [heading] and tab.count(css(".standing button")) == 0
+    expect tab.is_visible("It won't fit up the stairs.") and tab.count(css(".permit")) == 0
+    expect drawn_marks(tab)[1] == if verb == "Revoke" { "1B: Agreed" } else { "1B: No answer" }
   })
 }

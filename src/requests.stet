@@ -55,23 +55,27 @@ export query list(user: User, db: State, now: Now) -> List<Summary> {
 
 pub data Detail {
   summary: Summary,
+  building: Text,
   diagram: List<Tile>,
   messages: List<Message>,
   today: Date,      // in the building's time zone
   ballot: Ballot?,  // if the user may answer
   basis: Basis,
   allowed: List<Action>,
+  may_ask_again: Bool,
 }
 
 export query detail(user: User, db: State, now: Now, id: Text) -> Detail {
   case = access.case(db, user, now, id)
   Detail {
     summary: Summary(db, case),
+    building: db.building.name,
     diagram: diagrams.of_case(db, case),
     messages: conversation.messages(db, case),
     today: case.today,
     ballot: if case.allows(:answer) { answers.ballot(db, case) } else { none },
     basis: Basis(case),
     allowed: Action.all.filter(action => case.allows(action)),
+    may_ask_again: case.standing is :asker and case.status is not :open(_) | :permitted(none),
   }
 }

@@ -6,6 +6,8 @@ import ./answer_card { AnswerCard }
 import ./conversation_list { ConversationList }
 import ./diagram { Diagram }
 import ./layout { Shell }
+import ./permit { Permit }
+import ./status_card { StatusCard }
 import ./words
 
 view RequestScreen(id: Text) at "/requests/{id}" in Shell {
@@ -26,10 +28,12 @@ view RequestScreen(id: Text) at "/requests/{id}" in Shell {
   </header>
   <div class="halves">
     <div class="stack">
+      if @summary.status is :permitted(ends) { <Permit detail={@detail} ends={ends}/> }
       if not @subject.details.is_blank() { <p class="written">{@subject.details}</p> }
       <Diagram tiles={@detail.diagram} label="The neighbors' answers"/>
     </div>
     <div class="stack">
+      <StatusCard detail={@detail}/>
       if @detail.ballot is some(ballot) { <AnswerCard ballot={ballot} today={@detail.today}/> }
       <ConversationList request_id={id} messages={@detail.messages}/>
     </div>

@@ -4,6 +4,8 @@ import locale
 import ../../share/geometry { Reach }
 import ../../share/subject { Topic }
 import ../../src/diagrams { Mark }
+import ../../src/floor_plan { Label }
+import ../../src/polls { Status }
 
 // `tone` is one of the look's classes for color.
 pub data Wording { text: Text, icon: icons.Drawing, tone: Literal = "neutral" }
@@ -42,3 +44,25 @@ pub fn mark(shown: Mark) -> Wording? {
     :trial_passed(_) => Wording { text: "Trial date passed", icon: icons.ellipsis }
   }
 }
+
+pub fn status(shown: Status) -> Wording {
+  match shown {
+    :open(:waiting) => Wording { text: "Waiting for neighbors", icon: icons.clock }
+    :open(:refused) => Wording { text: "Refused for now", icon: icons.circle_x, tone: "danger" }
+    :open(:agreed(_)) => Wording { text: "Ready to issue", icon: icons.stamp, tone: "primary" }
+    :permitted(none) => Wording { text: "Permitted", icon: icons.badge_check, tone: "success" }
+    :permitted(some(last_day)) => Wording {
+      text: "Permitted until {locale.date(last_day)}",
+      icon: icons.hourglass,
+      tone: "success",
+    }
+    :expired(last_day) => Wording { text: "Ended on {locale.date(last_day)}", icon: icons.calendar_x }
+    :declined => Wording { text: "Declined", icon: icons.ban }
+    :withdrawn => Wording { text: "Withdrawn", icon: icons.undo_2 }
+    :revoked => Wording { text: "Revoked", icon: icons.ban, tone: "danger" }
+    :lapsed => Wording { text: "Lapsed", icon: icons.door_open }
+  }
+}
+
+// As in "1B, 2A, and Loft".
+pub fn labels(apartments: [Label]) -> Text { locale.list(apartments.map(label => Text(label))) }
