@@ -8,12 +8,17 @@ pub type Choice = agree | refuse | trial(Date)
 pub type Verdict = waiting | refused | agreed(ends: Date?)
 
 // Whether this lets a permission be issued today. An apartment that hasn't answered has no choice.
-pub fn consents(choice: Choice?, today: Date) -> Bool {
+fn consents(choice: Choice?, today: Date) -> Bool {
   match choice {
     some(:agree) => true
     some(:trial(until)) => today <= until
     some(:refuse) | none => false
   }
+}
+
+// Whether an apartment has yet to answer, or has to again because its trial date has passed.
+pub fn is_awaited(choice: Choice?, today: Date) -> Bool {
+  choice is not some(:refuse) and not consents(choice, today)
 }
 
 // `choices` has an item for each occupied apartment in the affected directions.
@@ -39,6 +44,6 @@ pub fn verdict(choices: [Choice?], today: Date) -> Verdict {
   :agreed(choices.filter_map(trial_date).min())
 }
 
-pub fn trial_date(choice: Choice?) -> Date? {
+fn trial_date(choice: Choice?) -> Date? {
   if choice is some(:trial(until)) { until } else { none }
 }

@@ -37,7 +37,7 @@ pub fn of_case(db: State, case: Case) -> List<Tile> {
   draw(db, case.poll, voice => mark_in(case, voice))
 }
 
-pub fn mark_in(case: Case, voice: Voice) -> Mark {
+fn mark_in(case: Case, voice: Voice) -> Mark {
   is_open = case.status is :open(_)
   match voice.choice {
     some(:trial(until)) if is_open and until < case.today => :trial_passed(until)

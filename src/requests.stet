@@ -36,7 +36,7 @@ pub data Summary {
   is_mine: Bool,
 }
 
-fn Summary.new(db: State, case: Case) -> Summary {
+pub fn Summary.new(db: State, case: Case) -> Summary {
   Summary {
     id: case.id,
     subject: case.request.subject,

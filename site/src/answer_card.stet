@@ -14,7 +14,7 @@ pub view AnswerCard(ballot: Ballot, today: Date) {
   // This stays open if a housemate answers meanwhile, so that what was typed isn't lost.
   var is_editing = ballot.choice is none
   var is_trial = false
-  live is_needed = ballot.choice is not some(:refuse) and not consent.consents(ballot.choice, today)
+  live is_needed = consent.is_awaited(ballot.choice, today)
 
   <section class="card stack answer" class.needed={@is_needed}>
     <h2>"Your apartment's answer"</h2>
@@ -75,7 +75,8 @@ table Option.wording(self) -> words.Wording {
 
 fn standing_answer(choice: Choice?, today: Date) -> Text {
   match choice {
-    none => "You answer for everyone you live with. It can be changed until the permission is issued."
+    none =>
+      "You answer for everyone you live with. It can be changed until the permission is issued."
     some(:agree) => "Your apartment has agreed."
     some(:refuse) => "Your apartment has refused."
     some(:trial(until)) if until < today =>

@@ -43,6 +43,7 @@ view AskForm(previews: [Preview], earlier: Subject?) {
       new.reach.set(suggestion(:piano).0)
     }
   })
+
   live suggested = suggestion(@draft.topic.value() else :other)
   live tiles = previews.first_where(it => some(it.reach) == @draft.reach.value())?.diagram else []
 
@@ -89,7 +90,9 @@ view AskForm(previews: [Preview], earlier: Subject?) {
           ></textarea>
         </label>
       </div>
-      <p class="muted">"You can't reword it afterward, so that neighbors agree to just what they read."</p>
+      <p class="muted">
+        "You can't reword it afterward, so that neighbors agree to just what they read."
+      </p>
     </div>
     <div class="stack">
       <fieldset class="choices four">
@@ -111,6 +114,9 @@ view AskForm(previews: [Preview], earlier: Subject?) {
 }
 
 fn audience(labels: [Text]) -> Text {
-  if labels.is_empty() { return "Nobody lives there, so it goes straight to the manager." }
+  if labels.is_empty() {
+    return "Nobody lives there, so it goes straight to the manager."
+  }
+
   "This goes to {locale.list(labels)}."
 }

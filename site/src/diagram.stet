@@ -24,6 +24,28 @@ pub view Diagram(tiles: [Tile], label: Str) {
   </Facade>
 }
 
+// The same in colors alone, for a list. Each position is 10 units square.
+pub view Thumbnail(tiles: [Tile]) {
+  frame = close_up(tiles) else return
+  (width, height) =
+    ((frame.right - frame.left + 1) * 10 + 2, (frame.top - frame.bottom + 1) * 10 + 2)
+
+  <svg class="thumbnail" viewBox="0 0 {width} {height}" aria-hidden="true">
+    <rect class="backdrop" width="{width}" height="{height}" rx="2"/>
+    for tile in tiles key (tile.spot.floor, tile.spot.position) {
+      (start, end) = frame.columns_of(tile.spot)
+      <rect
+        class="is-{words.mark(tile.mark)?.tone else "bystander"}"
+        x="{start * 10 + 2}"
+        y="{frame.row_of(tile.spot) * 10 + 2}"
+        width="{(end - start) * 10 - 2}"
+        height="8"
+        rx="1"
+      />
+    }
+  </svg>
+}
+
 // Shows one position on each side of the apartment that asks, so a wide neighbor is cut off.
 fn close_up(tiles: [Tile]) -> Frame? {
   home = (try tiles.first_where(tile => tile.mark is :asking)).spot

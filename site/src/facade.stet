@@ -14,6 +14,14 @@ pub fn frame_around(spots: [Spot]) -> Frame? {
   }
 }
 
+// Counts from 0 at the top.
+pub fn Frame.row_of(self, spot: Spot) -> Int { @top - spot.floor }
+
+// Returns where a spot starts and ends, counting from 0 at the left, and cut off at the sides.
+pub fn Frame.columns_of(self, spot: Spot) -> (Int, Int) {
+  (max(Int(spot.position), @left) - @left, min(spot.end(), @right + 1) - @left)
+}
+
 // The order in which a drawing is read, and in which the Tab key goes through it.
 pub fn reading_order(spot: Spot) -> (Int, Int) { (-spot.floor, spot.position) }
 
@@ -35,15 +43,16 @@ pub view Facade(frame: Frame, label: Str, children: view(), ...div) {
   </div>
 }
 
-// Puts its children at a spot, cut off at the frame's sides. The grid's first column has the
-// floors' numbers.
-pub view Cell(frame: Frame, spot: Spot, children: view(), ...div) {
+// Puts its children at a spot. A grid's lines count from 1, and its first column has the floors'
+// numbers.
+pub view Cell(frame: Frame, spot: Spot, children: view()) {
+  (start, end) = frame.columns_of(spot)
+
   <div
     class="cell"
-    style.grid-row="{frame.top - spot.floor + 1}"
-    style.grid-column-start="{max(Int(spot.position), frame.left) - frame.left + 2}"
-    style.grid-column-end="{min(spot.end(), frame.right + 1) - frame.left + 2}"
-    ...
+    style.grid-row="{frame.row_of(spot) + 1}"
+    style.grid-column-start="{start + 2}"
+    style.grid-column-end="{end + 2}"
   >
     children()
   </div>

@@ -4,6 +4,7 @@ import router
 import widgets/dialog
 import widgets/toasts
 import ../../src/account
+import ../../src/polls { Status }
 import ./sign_in { SignInAgain }
 import ./words { Wording }
 
@@ -82,4 +83,10 @@ pub view NoteField(label: Str, ...textarea) {
 }
 
 // What follows a radio button in a fieldset of the class `choices`.
-pub view ChoiceFace(wording: Wording) {<span><Icon name={wording.icon}/>{wording.text}</span>}
+pub view ChoiceFace(wording: Wording) { <span><Icon name={wording.icon}/>{wording.text}</span> }
+
+pub view StatusBadge(status: Status) {
+  live wording = words.status(status)
+
+  <span class="badge {@wording.tone}"><Icon name={@wording.icon}/>{@wording.text}</span>
+}

@@ -6,8 +6,8 @@ import ../../src/requests { Detail }
 import ./words
 
 pub view Permit(detail: Detail, ends: Date?) {
-  issuing = detail.messages.first_where(message => message.event is :decided(:permitted(_)))
-    else return
+  issuing =
+    detail.messages.first_where(message => message.event is :decided(:permitted(_))) else return
   asked = detail.basis.asked
 
   <article class="permit" aria-label="Permission">
@@ -23,7 +23,9 @@ pub view Permit(detail: Detail, ends: Date?) {
       <dt>"Last day"</dt>
       <dd>{ends.map(last_day => locale.date(last_day, :long)) else "No end date"}</dd>
       <dt>"Agreed by"</dt>
-      <dd>if asked.is_empty() { "Nobody had to be asked" } else { {words.labels(asked)} }</dd>
+      <dd>
+        if asked.is_empty() { "Nobody had to be asked" } else { {words.labels(asked)} }
+      </dd>
       if not issuing.note.is_blank() {
         <dt>"Conditions"</dt>
         <dd class="written">{issuing.note}</dd>

@@ -12,11 +12,11 @@ import ./diagram
 import ./layout { FormButtons, NoteField }
 import ./words
 
-table Step | action: Action | button: Str | verb: Str | note_label: Str {
-  issue | :issue | "Issue the permission" | "Issue" | "Conditions, if any"
-  decline | :decline | "Decline the request" | "Decline" | "Reason"
-  revoke | :revoke | "Revoke the permission" | "Revoke" | "Reason"
-  withdraw | :withdraw | "Withdraw the request" | "Withdraw" | "A note, if you like"
+table Step | action: Action | button: Str             | verb: Str  | note_label: Str {
+  issue    | :issue         | "Issue the permission"  | "Issue"    | "Conditions, if any"
+  decline  | :decline       | "Decline the request"   | "Decline"  | "Reason"
+  revoke   | :revoke        | "Revoke the permission" | "Revoke"   | "Reason"
+  withdraw | :withdraw      | "Withdraw the request"  | "Withdraw" | "A note, if you like"
 }
 
 pub view StatusCard(detail: Detail) {
@@ -40,11 +40,11 @@ pub view StatusCard(detail: Detail) {
     <p>{explanation(detail)}</p>
     <div class="row">
       for step in Step.all if detail.allowed.has(step.action) {
-        <button class.primary={step is :issue} on.click={@confirming = step}>
-          {step.button}
-        </button>
+        <button class.primary={step is :issue} on.click={@confirming = step}>{step.button}</button>
       }
-      if detail.may_ask_again { <a class="button" href="/ask/{detail.summary.id}">"Ask again"</a> }
+      if detail.may_ask_again {
+        <a class="button" href="/ask/{detail.summary.id}">"Ask again"</a>
+      }
     </div>
   </section>
   if @confirming is some(step) {
@@ -65,8 +65,10 @@ pub view StatusCard(detail: Detail) {
 
 fn explanation(detail: Detail) -> Text {
   match detail.summary.status {
-    :open(:waiting) => "{progress(detail)} Still to answer: {locale.list(diagram.awaited(detail.diagram))}."
-    :open(:refused) => "{refusers(detail)} refused, so no permission can be issued unless that changes."
+    :open(:waiting) =>
+      "{progress(detail)} Still to answer: {locale.list(diagram.awaited(detail.diagram))}."
+    :open(:refused) =>
+      "{refusers(detail)} refused, so no permission can be issued unless that changes."
     :open(:agreed(ends)) => "{agreement(detail.basis)} {duration(ends)}"
     :permitted(none) => "This permission has no end date."
     :permitted(some(last_day)) => "It's on trial, and {countdown(detail.today, last_day)}."
@@ -81,7 +83,8 @@ fn explanation(detail: Detail) -> Text {
 fn consequence(step: Step, detail: Detail) -> Text {
   match step {
     :issue => "{explanation(detail)} The answers can't be changed afterward."
-    :decline | :withdraw => "This closes the request for good. It can be asked again, with new answers."
+    :decline | :withdraw =>
+      "This closes the request for good. It can be asked again, with new answers."
     :revoke => "The permission ends at once, and can't be brought back."
   }
 }
@@ -92,7 +95,9 @@ fn progress(detail: Detail) -> Text {
 }
 
 fn refusers(detail: Detail) -> Text {
-  locale.list(detail.diagram.filter(tile => tile.mark is :answered(:refuse)).map(tile => Text(tile.label)))
+  locale.list(
+    detail.diagram.filter(tile => tile.mark is :answered(:refuse)).map(tile => Text(tile.label))
+  )
 }
 
 // A manager should know who wasn't asked, in case someone does live there.

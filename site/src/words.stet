@@ -56,7 +56,10 @@ pub fn status(shown: Status) -> Wording {
       icon: icons.hourglass,
       tone: "success",
     }
-    :expired(last_day) => Wording { text: "Ended on {locale.date(last_day)}", icon: icons.calendar_x }
+    :expired(last_day) => Wording {
+      text: "Ended on {locale.date(last_day)}",
+      icon: icons.calendar_x,
+    }
     :declined => Wording { text: "Declined", icon: icons.ban }
     :withdrawn => Wording { text: "Withdrawn", icon: icons.undo_2 }
     :revoked => Wording { text: "Revoked", icon: icons.ban, tone: "danger" }
