@@ -31,7 +31,7 @@ pub data Summary {
   subject: Subject,
   apartment: Label,
   asked_by: Text,
-  asked_at: Moment,
+  asked_on: Date,
   status: Status,
   is_mine: Bool,
 }
@@ -42,7 +42,7 @@ pub fn Summary.new(db: State, case: Case) -> Summary {
     subject: case.request.subject,
     apartment: case.poll.home.label,
     asked_by: account.name_of(db, case.request.asked_by),
-    asked_at: case.request.asked_at,
+    asked_on: db.building.date_at(case.request.asked_at),
     status: case.status,
     is_mine: case.standing is :asker,
   }

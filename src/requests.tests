@@ -4,6 +4,8 @@ import ../share/geometry { Reach }
 import ../share/subject { Title }
 import ./account { joined }
 import ./alder_court { alder_court, new_resident }
+import ./answers { day, replies }
+import ./decisions { issues }
 import ./building { drawn_cells }
 import ./main { play }
 
@@ -136,5 +138,25 @@ test "asking again starts from the earlier request" with test_tabs {
     tab.click("Send the request")
     expect court.flo.send(Server.requests.list()).map(it => it.asked_by)
       == ["Al Okafor", "Ann Okafor"]
+  })
+}
+
+test "the full list has each request that concerns someone, with its last day" with test_tabs {
+  play(() => {
+    court = alder_court()
+    expect court.flo.open_tab("/requests").is_visible("There are no requests yet.")
+    cello = asks(court.ann, :below, "A cello")
+    replies(court.bo, cello, :trial(day(4, 2)))
+    issues(court.meg, cello)
+    _ = asks(court.ed, :beside, "A tuba")
+    _ = asks(court.flo, :below, "A harp")
+
+    tab = court.bo.open_tab("/requests")
+    expect tab.texts(css("tbody tr:nth-child(2) td")) == [
+      "A cello", "2B", "Ann Okafor", "Piano or music", "Mar 1, 2027", "Permitted", "Apr 2, 2027",
+    ]
+    expect tab.texts(css(".row-link")) == ["A tuba", "A cello"]
+    expect court.meg.open_tab("/requests").texts(css(".row-link"))
+      == ["A harp", "A tuba", "A cello"]
   })
 }

@@ -111,3 +111,16 @@ test "a manager renames an apartment and then removes it" with test_tabs {
     expect tab.texts(css(".door strong")) == ["1A"] and tab.count(css("dialog")) == 0
   })
 }
+
+test "the list of people shows where each lives, and moves a newcomer in" with test_tabs {
+  play(() => {
+    (manager, _) = (signed_in("admin"), joined("ann"))
+    manager.send(Server.floor_plan.add_floors(1, 1, 2, :letters))
+    tab = manager.open_tab("/people")
+    tab.click("Move in ann@example.com")
+    tab.type("Their apartment", "1B")
+    tab.click("Move them in")
+    expect directory(manager) == ["1A: ", "1B: ann"]
+    expect tab.has_text(css("tr", showing: "ann@example.com"), "1B")
+  })
+}

@@ -9,6 +9,7 @@ import ./building_screen
 import ./home_screen
 import ./people_screen
 import ./request_screen
+import ./requests_screen
 import ./reset_screens
 import ./sign_in { SignInForm }
 

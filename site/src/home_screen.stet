@@ -60,7 +60,7 @@ view RequestCard(card: Card) {
         <h3>{@summary.subject.title}</h3>
         <p class="muted">
           <Icon name={words.topic(@summary.subject.topic).icon}/>
-          "{@summary.apartment} · {@summary.asked_by} · {locale.moment_date(@summary.asked_at)}"
+          "{@summary.apartment} · {@summary.asked_by} · {locale.date(@summary.asked_on)}"
         </p>
         <StatusBadge status={@summary.status}/>
       </div>

@@ -21,7 +21,7 @@ view RequestScreen(id: Text) at "/requests/{id}" in Shell {
     <hgroup>
       <h1>{@subject.title}</h1>
       <p>
-        "{@summary.asked_by} in {@summary.apartment} · {locale.moment_date(@summary.asked_at)} · "
+        "{@summary.asked_by} in {@summary.apartment} · {locale.date(@summary.asked_on)} · "
         "Affects those {words.reach(@subject.reach).text.lower_ascii()}"
       </p>
     </hgroup>
