@@ -1,6 +1,6 @@
-import test_tabs { BrowserTab, css }
+import test_tabs { BrowserTab, css, open_blank_tab }
 import server/scenarios { becomes_true, wait }
-import ./account { joined, signed_in }
+import ./account { joined, sign_in_by_form, signed_in }
 import ./alder_court { alder_court }
 import ./answers { day, replies }
 import ./decisions { issues }
@@ -64,6 +64,17 @@ test "a new building's manager is told where to start" {
     tab = signed_in("admin").open_tab("/")
     tab.click("Lay out the floors")
     expect tab.address() == "/building"
+  })
+}
+
+test "a manager in another time zone is told that the building's is still UTC" {
+  play(() => {
+    expect not signed_in("admin").open_tab("/").has_text(css("main"), "midnight UTC")
+    tab = open_blank_tab()
+    tab.set_time_zone("America/Chicago")
+    tab.visit("/")
+    sign_in_by_form(tab, "admin", "a-password")
+    expect tab.has_text(css("main"), "Trials end at midnight UTC.")
   })
 }
 

@@ -54,7 +54,7 @@ pub view AnswerCard(ballot: Ballot, today: Date) {
         }
         <NoteField label="A note, if you like"/>
         <div class="row">
-          <small class="muted">"Everyone who was asked will see this."</small>
+          <small class="muted">"All who are concerned see this, with your name."</small>
           <button class="primary end">"Send the answer"</button>
         </div>
       </form>

@@ -85,11 +85,21 @@ view NothingYet(me: Me) {
 // What a manager has still to set up.
 view ManagerHints() {
   live doors = Server.building.doors()
+  live settings = Server.building.settings()
   live everyone = Server.people.list()
   live unhoused = (@everyone else []).filter(person => {
     person.role is :resident and person.home is none and not person.is_disabled
   })
 
+  if @settings?.zone == "UTC" and locale.zone_name() != "UTC" {
+    <p class="alert">
+      <span>
+        "Trials end at midnight UTC. Set the time zone in the "
+        <a href="/building">"building's settings"</a>
+        "."
+      </span>
+    </p>
+  }
   if @doors is some(all) and all.is_empty() {
     <p class="alert primary">
       <span>
