@@ -94,6 +94,15 @@ fn standing_of(home: Home, request: Request, poll: Poll, status: Status) -> Stan
   if status is :lapsed and voice.choice is none { :outsider } else { :neighbor }
 }
 
+// Returns everyone who has that standing in a request today, by user id.
+pub fn people_with(standing: Standing, db: State, case: Case) -> List<Text> {
+  ids = case.poll.voices.map(voice => voice.apartment_id) + [case.request.apartment_id]
+  db.apartments.get_all(ids).flat_map(((id, apartment)) => {
+    has_it = standing_of(Home { id, apartment }, case.request, case.poll, case.status) == standing
+    if has_it { apartment.residents } else { [] }
+  })
+}
+
 pub type Action = answer | withdraw | issue | decline | revoke
 
 // Returns the request if the user may do `action` to it. Otherwise the page shows why they may not.

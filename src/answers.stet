@@ -5,6 +5,7 @@ import ../share/consent { Choice }
 import ../share/subject { Note }
 import ./access { Case }
 import ./conversation
+import ./notifications
 import ./state { Answer, State }
 
 // An apartment's answer as one of its residents saw it. They send this back with a new one, so that
@@ -41,4 +42,9 @@ export mutation give(
   answer = Answer { choice, household: home.apartment.residents, revision: tx.new_id() }
   db.answers.put((case.id, home.id), answer)
   conversation.record(edit db, edit tx, case, :answered(choice), note)
+
+  is_agreed = access.case(db, user, tx.now, case.id).status is :open(:agreed(_))
+  if is_agreed and case.status is not :open(:agreed(_)) {
+    notifications.announce_ready(edit tx, case)
+  }
 }

@@ -5,6 +5,7 @@ import server/private_rows { Private }
 import ../share/subject { Note }
 import ./access { Case }
 import ./account
+import ./notifications
 import ./state { Entry, Event, Label, State }
 
 export mutation write(user: User, edit db: State, edit tx: Tx, request_id: Text, note: Note) {
@@ -13,10 +14,12 @@ export mutation write(user: User, edit db: State, edit tx: Tx, request_id: Text,
   record(edit db, edit tx, case, :wrote, note)
 }
 
+// Adds to the conversation, and lets the others know.
 pub fn record(edit db: State, edit tx: Tx, case: Case, event: Event, note: Note) {
   apartment = case.home?.apartment.label
   entry = Entry { author_id: tx.user_id, apartment, at: tx.now, event, note }
   db.entries.insert((case.id, tx.new_id()), Private(case.id, entry))
+  notifications.announce(db, edit tx, case, event)
 }
 
 // `apartment` is where the author lived at the time. A manager may have none.

@@ -8,6 +8,7 @@ import ./answers { Ballot }
 import ./conversation { Message }
 import ./decisions { Basis }
 import ./diagrams { Tile }
+import ./notifications
 import ./polls { Status }
 import ./state { Label, Request, State }
 
@@ -22,6 +23,7 @@ export mutation ask(user: User, edit db: State, edit tx: Tx, subject: Subject) -
     subject,
   })
 
+  notifications.announce_request(db, edit tx, access.case(db, user, tx.now, id))
   id
 }
 

@@ -9,6 +9,7 @@ import ./conversation
 import ./decisions
 import ./diagrams
 import ./floor_plan
+import ./notifications
 import ./overview
 import ./people
 import ./requests
@@ -40,6 +41,7 @@ pub fn add(edit router: backend.Router) {
   backend.add_sign_out(edit router, database)
   router.background(() => account_mail.send_codes(database))
   router.background(() => account_mail.send_links(database))
+  router.background(() => notifications.send_all())
 }
 
 // Says who sent each request.

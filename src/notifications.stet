@@ -1,0 +1,82 @@
+// Mail that tells people when a request needs them, or has moved on. A mail may be sent after its
+// reader has moved out, so it has only a headline and a link, and nothing that anyone wrote.
+import error
+import json { Json }
+import smtp
+import server/backend { Tx }
+import server/jobs
+import server/mail
+import ./access { Case }
+import ./mail_settings { Mailer }
+import ./roles { Role }
+import ./state { database, Event, State }
+
+data Notification { user_id: Text, request_id: Text, headline: Text }
+Notification is Json { is_saved = true }
+
+data Notifications {}
+
+Notifications is jobs.Queue {
+  name = "notifications"
+  Value = Notification
+}
+
+pub fn announce_request(db: State, edit tx: Tx, case: Case) {
+  headline = "{case.poll.home.label} is asking for your answer"
+  notify(edit tx, case, access.people_with(:neighbor, db, case), headline)
+  if case.status is :open(:agreed(_)) { announce_ready(edit tx, case) }
+}
+
+pub fn announce_ready(edit tx: Tx, case: Case) {
+  managers = tx.members.list().items.filter(member => member.role >= Role.manager.rank())
+  headline = "{case.poll.home.label}'s permission is ready to issue"
+  notify(edit tx, case, managers.map(member => member.id), headline)
+}
+
+// The household hears of everything. Its neighbors aren't troubled with each other's answers.
+pub fn announce(db: State, edit tx: Tx, case: Case, event: Event) {
+  var readers = access.people_with(:asker, db, case)
+  if event is not :answered(_) { readers += access.people_with(:neighbor, db, case) }
+  notify(edit tx, case, readers, headline_of(event, case.poll.home.label))
+}
+
+table headline_of(event: Event, label: Str) -> Text {
+  :wrote                  | _ => "There's a new message about {label}'s request"
+  :answered(_)            | _ => "A neighbor has answered {label}'s request"
+  :decided(:permitted(_)) | _ => "{label}'s permission has been issued"
+  :decided(:declined)     | _ => "{label}'s request has been declined"
+  :decided(:withdrawn)    | _ => "{label}'s request has been withdrawn"
+  :decided(:revoked)      | _ => "{label}'s permission has been revoked"
+}
+
+// Nobody is told of what they did themselves.
+fn notify(edit tx: Tx, case: Case, readers: [Text], headline: Str) {
+  for user_id in readers {
+    if user_id == tx.user_id { continue }
+    Notifications {}.add(edit tx, user_id, Notification { user_id, request_id: case.id, headline })
+  }
+}
+
+// Runs until the server stops. `account_mail.send_links` logs what's wrong with the settings.
+pub fn send_all() {
+  (mailer, site_url) = (mail_settings.mailer(), mail_settings.site_url()) catch _ { return }
+  Notifications {}.run_calls(database, :one_peer, job => send(mailer, site_url, job))
+}
+
+// If this fails, it's called again later.
+fn send(mailer: Mailer, site_url: Href, job: jobs.Job<Notification>) {
+  reader = database.members().get(job.value.user_id) else return
+  if reader.disabled { return }
+  address = smtp.Address.parse_international(reader.name)
+    else fail jobs.give_up(error.other("the address isn't valid"))
+
+  link: Href = "{site_url}/requests/{job.value.request_id}"
+  message = smtp.Mail {
+    sender: smtp.Mailbox { name: "", address: mailer.sender },
+    to: [smtp.Mailbox { name: "", address }],
+    subject: job.value.headline,
+    text: "{job.value.headline}.\n\n{link}\n",
+  }
+
+  jobs.require_sent(mail.try_send_smtp(mailer.relay, job.idempotency_key, message))
+}
