@@ -1,8 +1,10 @@
 import server/access_test { Customer }
 import server/scenarios { TestClient, anonymous }
 import server/two_worlds
+import ../share/subject { Subject }
 import ./account { joined, signed_in }
-import ./answers { replies }
+import ./alder_court { alder_court }
+import ./answers { ballot_of, replies }
 import ./decisions { basis_of, issues }
 import ./floor_plan { placed }
 import ./main { play }
@@ -34,6 +36,29 @@ test "only staff can tell what a member's email address is" with scenarios {
       () => admin.post_call(Server.people.invite("Ann", "ann@example.com", :resident)),
       () => admin.post_call(Server.people.invite("Ann", "amy@example.com", :resident)),
     )
+  })
+}
+
+// Cy shares a wall with Ann, but this request is only for those below her.
+test "other residents can't tell what was asked, or how it was answered" with scenarios {
+  set_time_limit(5m)
+  is_about_answer = each(false, true)
+  two_worlds.run(play, worlds => {
+    court = alder_court()
+    outsiders = [court.cy, anonymous()]
+    if is_about_answer {
+      ballot = ballot_of(court.bo, asks(court.ann, :below))
+      _ = worlds.secretly_either(
+        owner: court.ann,
+        outsiders,
+        () => court.bo.post_call(Server.answers.give(ballot, :agree, "Gladly")),
+        () => court.bo.post_call(Server.answers.give(ballot, :refuse, "Never")),
+      )
+    } else {
+      subject = Subject { topic: :pet, title: "A python", details: "", reach: :below }
+      asking = Server.requests.ask(subject)
+      _ = worlds.secretly(owner: court.ann, outsiders, () => court.ann.post_call(asking))
+    }
   })
 }
 

@@ -1,0 +1,139 @@
+// What happens between people, and when the network or the server fails them.
+import calls { Seen }
+import tasks
+import test_tabs { css }
+import server/scenarios { kill, start, wait }
+import ./alder_court { alder_court, apartment_id }
+import ./answers { ballot_of, day, replies, status_of }
+import ./decisions { basis_of, issues }
+import ./floor_plan { placed }
+import ./main { play }
+import ./requests { asks, awaited }
+
+with scenarios
+
+test "of two housemates who answer at once, one is saved and the other is told" {
+  set_time_limit(2m)
+  play(() => {
+    court = alder_court()
+    id = asks(court.ann, :below)
+    seen = ballot_of(court.bo, id)
+    simulate(only: [], () => {
+      sent = tasks.map_index(2, i => match i {
+        0 => court.bo.post_call(Server.answers.give(seen, :agree, ""))
+        else => court.bea.post_call(Server.answers.give(seen, :refuse, ""))
+      })
+
+      expect sent.count(reply => reply.status() == 200) == 1
+      expect status_of(court.ann, id)
+        == :open(if sent[0].status() == 200 { :agreed(none) } else { :refused })
+    })
+  })
+}
+
+test "if a neighbor refuses just as the manager issues, exactly one of them succeeds" {
+  set_time_limit(2m)
+  play(() => {
+    court = alder_court()
+    id = asks(court.ann, :below)
+    replies(court.bo, id, :agree)
+    (ballot, basis) = (ballot_of(court.bo, id), basis_of(court.meg, id))
+    simulate(only: [], () => {
+      sent = tasks.map_index(2, i => match i {
+        0 => court.meg.post_call(Server.decisions.issue(basis, ""))
+        else => court.bo.post_call(Server.answers.give(ballot, :refuse, ""))
+      })
+
+      expect sent.count(reply => reply.status() == 200) == 1
+      expect status_of(court.ann, id)
+        == if sent[0].status() == 200 { :permitted(none) } else { :open(:refused) }
+    })
+  })
+}
+
+test "an answer on its way doesn't count for an apartment that its sender has since moved to" {
+  play(() => {
+    court = alder_court()
+    id = asks(court.ann)
+    ballot = ballot_of(court.bo, id)
+    court.move_out("bo", "1B")
+    expect court.bo.send(Server.answers.give(ballot, :agree, "")) fails e and e.kind is :not_found
+    court.move_in("bo", "2C")
+    expect court.bo.send(Server.answers.give(ballot, :agree, "")) fails e
+      and e.code == "changed_elsewhere"
+    expect awaited(court.ann, id) == ["Loft", "2A", "2C", "1B"]
+  })
+}
+
+test "a request is made once, whatever the network does" with test_tabs {
+  play(() => {
+    court = alder_court()
+    tab = court.ann.open_tab("/ask")
+    tab.type("In a few words", "A piano")
+    tab.set_network(each(:lost_request(1), :lost_reply(1), :repeat(5s)))
+    tab.click("Send the request")
+    wait(45s)
+    expect court.meg.send(Server.requests.list()).size == 1 and tab.texts(css("h1")) == ["A piano"]
+  })
+}
+
+test "a refusal that arrives after the permission is explained" with test_tabs {
+  play(() => {
+    court = alder_court()
+    id = asks(court.ann, :below)
+    replies(court.bo, id, :agree)
+    tab = court.bo.open_tab("/requests/{id}")
+    tab.click("Change the answer")
+    tab.click("Refuse")
+    tab.set_network(:late_request(5s))
+    tab.click("Send the answer")
+    issues(court.meg, id)
+    wait(20s)
+    expect tab.has_text(css("body"), "The permission has already been issued.")
+    expect tab.texts(css(".standing h2")) == ["Permitted"]
+  })
+}
+
+test "a permission is issued once, even if the server crashes or its disk fails" {
+  set_time_limit(2m)
+  play(() => {
+    court = alder_court()
+    id = asks(court.ann, :below)
+    replies(court.bo, id, :trial(day(4, 1)))
+    wait(30s)
+    issuing = Server.decisions.issue(basis_of(court.meg, id), "")
+    same_call = court.meg.with_header("idempotency-key", "first-issue")
+    _ = simulate(() => same_call.post_call(issuing))
+    same_call.send(issuing)
+
+    kill()
+    start([])
+    detail = court.ann.send(Server.requests.detail(id))
+    expect detail.summary.status == :permitted(day(4, 1))
+    expect detail.messages.map(message => message.event)
+      == [:answered(:trial(day(4, 1))), :decided(:permitted(day(4, 1)))]
+  })
+}
+
+test "a request can still be read after its apartment is removed" {
+  play(() => {
+    court = alder_court()
+    (id, home) = (asks(court.cy), apartment_id(court.meg, "2A"))
+    court.move_out("cy", "2A")
+    court.meg.send(Server.floor_plan.remove(home, Seen.of(placed("2A", 2, 1))))
+    summary = court.meg.send(Server.requests.detail(id)).summary
+    expect summary.apartment == "2A" and summary.status == :lapsed
+    expect issues(court.meg, id) fails e and e.message == "The household that asked has moved out."
+  })
+}
+
+test "a manager who lives here answers for their own apartment alone, and still needs consent" {
+  play(() => {
+    court = alder_court()
+    court.move_in("meg", "2C")
+    id = asks(court.ann, :beside)
+    replies(court.meg, id, :agree)
+    expect awaited(court.ann, id) == ["2A"]
+    expect issues(court.meg, asks(court.meg, :beside)) fails e and e.kind is :forbidden
+  })
+}
