@@ -73,6 +73,14 @@ pub fn cases(db: State, user: User, now: Moment) -> List<Case> {
 }
 
 fn visible_case(db: State, user: User, today: Date, id: Str, request: Request) -> Case? {
+  // Only a manager gets a request that neither comes from their apartment nor reaches it.
+  claim if result is some(found) and not is_manager(user) {
+    found.home is some(Home { id: home_id, apartment })
+      and apartment.residents.has(user.id)
+      and (home_id == request.apartment_id
+        or any voice in found.poll.voices { voice.apartment_id == home_id })
+  }
+
   poll = polls.poll_of(db, id, request)
   status = polls.status(db, id, request, poll, today)
   home = home_of(db, user)
@@ -114,6 +122,15 @@ pub fn case_to(action: Action, db: State, user: User, now: Moment, id: Str) -> C
 
 // The queries ask this too, so the page offers only what the server would allow.
 pub fn Case.refusal(self, action: Action) -> Str? {
+  // The rules would all hold if everything were refused, so this says exactly when it isn't.
+  claim if action is :answer {
+    (result is none) == (@standing is :neighbor and @status is :open(_))
+  }
+
+  claim if action is :issue {
+    (result is none) == (@is_for_manager and @status is :open(:agreed(_)))
+  }
+
   who_may(action, @standing, is_manager: @is_for_manager) else when_they_may(action, @status)
 }
 

@@ -33,9 +33,21 @@ export mutation add_floors(
   }
 
   for floor in lowest..=highest {
+    invariant keeps_all(old db, db)
+
     for position in 1..=per_floor {
+      invariant keeps_all(old db, db)
+
       label = naming.label(floor, position)
       _ = add_apartment(edit db, edit tx, Placement { label, spot: Spot { floor, position } })
+    }
+  }
+}
+
+spec fn keeps_all(before: State, after: State) -> Bool {
+  every id: Text {
+    if before.apartments.row(id) is some(was) {
+      after.apartments.row(id) is some(now) and identical(was, now)
     }
   }
 }

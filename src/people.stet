@@ -75,7 +75,7 @@ Invitation is backend.Change {
     member = password_reset.invite(edit tx, @email, members.as_staff(staff), database)
     members.set_role(edit tx, member.id, @role.rank(), members.as_staff(staff), database)
     db.names.put(member.id, @name)
-    if @apartment_id is some(id) { residents.add_resident(staff, edit db, id, member.id) }
+    if @apartment_id is some(id) { residents.add_resident(edit db, tx, id, member.id) }
   }
 }
 

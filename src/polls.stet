@@ -2,6 +2,7 @@
 import time { Date }
 import ../share/consent { Choice, Verdict }
 import ../share/geometry { Reach }
+import ./rules
 import ./state { Apartment, Poll, Request, State, Voice }
 
 // Returns every apartment in the affected directions, whether or not anyone lives there.
@@ -27,6 +28,18 @@ fn choice_of(db: State, request_id: Str, apartment_id: Str, apartment: Apartment
 }
 
 pub fn verdict(poll: Poll, today: Date) -> Verdict {
+  claim if result is :agreed(ends) {
+    every voice in poll.voices {
+      voice.apartment.is_vacant() or (voice.choice is some(choice) and rules.allows(choice, ends))
+    }
+  }
+
+  claim if result is :agreed(some(last_day)) {
+    today <= last_day and any voice in poll.voices {
+      not voice.apartment.is_vacant() and voice.choice == some(:trial(last_day))
+    }
+  }
+
   occupied = poll.voices.filter(voice => not voice.apartment.is_vacant())
   consent.verdict(occupied.map(voice => voice.choice), today)
 }
@@ -62,4 +75,46 @@ pub fn status(db: State, request_id: Str, request: Request, poll: Poll, today: D
 fn has_household_left(db: State, request: Request) -> Bool {
   home = db.apartments.get(request.apartment_id) else return true
   not home.houses_any(request.apartment.residents)
+}
+
+// What this module calls agreed is what the store's rule calls consent.
+pub proof fn agreement_is_consent(
+  db: State,
+  request_id: Str,
+  request: Request,
+  today: Date,
+  ends: Date?,
+) {
+  require db.requests.row(request_id) is some(saved) and identical(saved, request)
+  require db.apartments.has(request.apartment_id) and not db.decisions.has(request_id)
+  require verdict(poll_of(db, request_id, request), today) == :agreed(ends)
+  claim rules.has_consent(db, request_id, ends, today)
+
+  poll = poll_of(db, request_id, request)
+  reached = adjoining(db, poll.home, request.subject.reach)
+  asked = rules.asked_apartments(db, poll.home, request.subject.reach)
+  prove every row in asked {
+    not row.1.is_vacant() and any other in reached { identical(other, row) }
+  }
+
+  prove every row in asked {
+    any voice in poll.voices {
+      not voice.apartment.is_vacant() and voice.choice == choice_of(db, request_id, row.0, row.1)
+    }
+  }
+
+  prove every row in asked {
+    choice_of(db, request_id, row.0, row.1) is some(choice) and rules.allows(choice, ends)
+  }
+
+  prove every row in asked { rules.has_allowed(db, request_id, row.0, row.1, ends) }
+  if ends is some(last_day) {
+    prove any row in reached {
+      not row.1.is_vacant() and choice_of(db, request_id, row.0, row.1) == some(:trial(last_day))
+    }
+
+    prove any row in asked {
+      choice_of(db, request_id, row.0, row.1) == some(:trial(last_day))
+    }
+  }
 }

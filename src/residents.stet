@@ -1,11 +1,17 @@
 // Who lives where, which a manager decides.
 import calls
-import server/backend { Staff }
+import server/backend { Staff, Tx }
 import ./floor_plan
 import ./state { State }
 
-export mutation move_in(staff: Staff, edit db: State, apartment_id: Text, person_id: Text) {
-  add_resident(staff, edit db, apartment_id, person_id)
+export mutation move_in(
+  _: Staff,
+  edit db: State,
+  edit tx: Tx,
+  apartment_id: Text,
+  person_id: Text,
+) {
+  add_resident(edit db, tx, apartment_id, person_id)
 }
 
 // This names the apartment, so that a screen that's behind can't move them out of their next one.
@@ -13,7 +19,7 @@ export mutation move_out(_: Staff, edit db: State, apartment_id: Text, person_id
   remove_resident(edit db, apartment_id, person_id)
 }
 
-pub fn add_resident(staff: Staff, edit db: State, apartment_id: Str, person_id: Str) {
+pub fn add_resident(edit db: State, tx: Tx, apartment_id: Str, person_id: Str) {
   var apartment = floor_plan.find(db, apartment_id)
   name = db.names.get(person_id) else fail calls.not_found("That person has no account any more.")
   if apartment.residents.has(person_id) { return }
@@ -21,7 +27,7 @@ pub fn add_resident(staff: Staff, edit db: State, apartment_id: Str, person_id: 
     fail calls.invalid("{name} lives in {current.label}. Move them out of there first.")
   }
 
-  if person_id == staff.id and not apartment.residents.is_empty() {
+  if person_id == tx.user_id and not apartment.residents.is_empty() {
     fail calls.forbidden("You can't move yourself in with other people. Ask another manager to.")
   }
 

@@ -4,8 +4,9 @@ import time { Date }
 import server/private_rows
 import server/saved_state { Tx }
 import ../share/consent { Choice }
+import ../share/geometry { Reach }
 import ./roles { Role }
-import ./state { State }
+import ./state { Apartment, State }
 
 fn is_by_manager(tx: Tx) -> Bool { tx.role >= Role.manager.rank() }
 
@@ -56,7 +57,9 @@ fn lives_in(db: State, user_id: Str, apartment_id: Str) -> Bool {
 pub fn residents_ask(before: State, after: State, tx: Tx) -> Bool {
   after.requests.all_changes(before.requests, (_, _, now) => {
     request = now else return true
-    request.asked_by == tx.user_id and lives_in(before, tx.user_id, request.apartment_id)
+    request.asked_by == tx.user_id
+      and lives_in(before, tx.user_id, request.apartment_id)
+      and before.apartments.get(request.apartment_id) == request.apartment
   })
 }
 
@@ -69,7 +72,9 @@ pub fn requests_stay(before: State, after: State) -> Bool {
 // An answer is never removed either, since that would change it.
 pub fn residents_answer(before: State, after: State, tx: Tx) -> Bool {
   after.answers.all_changes(before.answers, ((_, apartment_id), _, now) => {
-    now is not none and lives_in(before, tx.user_id, apartment_id)
+    answer = now else return false
+    lives_in(before, tx.user_id, apartment_id)
+      and before.apartments.get(apartment_id)?.residents == answer.household
   })
 }
 
@@ -99,25 +104,30 @@ pub fn permissions_have_consent(before: State, after: State, tx: Tx) -> Bool {
 
 // Every occupied apartment in the affected directions allows it for at least as long as it lasts.
 // If it has an end, that's one of their trial dates, and hasn't passed.
-fn has_consent(db: State, request_id: Str, ends: Date?, today: Date) -> Bool {
+pub fn has_consent(db: State, request_id: Str, ends: Date?, today: Date) -> Bool {
   request = db.requests.get(request_id) else return false
   home = db.apartments.get(request.apartment_id) else return false
-  asked = db.apartments.all().to_list().filter(((_, other)) => {
-    other.residents.size > 0 and home.spot.reaches(other.spot, request.subject.reach)
-  })
-
-  all_allow = asked.all(((id, other)) => {
-    answer = db.answers.get((request_id, id)) else return false
-    answer.household.any(user_id => other.residents.has(user_id)) and allows(answer.choice, ends)
-  })
-
+  asked = asked_apartments(db, home, request.subject.reach)
+  all_allow = asked.all(((id, other)) => has_allowed(db, request_id, id, other, ends))
   last_day = ends else return all_allow
   all_allow
     and today <= last_day
     and asked.any(((id, _)) => db.answers.get((request_id, id))?.choice == some(:trial(last_day)))
 }
 
-fn allows(choice: Choice, ends: Date?) -> Bool {
+pub fn asked_apartments(db: State, home: Apartment, reach: Reach) -> List<(Text, Apartment)> {
+  everything = db.apartments.all().to_list()
+  everything.filter(
+    ((_, other)) => other.residents.size > 0 and home.spot.reaches(other.spot, reach)
+  )
+}
+
+pub fn has_allowed(db: State, request_id: Str, id: Str, apartment: Apartment, ends: Date?) -> Bool {
+  answer = db.answers.get((request_id, id)) else return false
+  answer.household.any(user_id => apartment.residents.has(user_id)) and allows(answer.choice, ends)
+}
+
+pub fn allows(choice: Choice, ends: Date?) -> Bool {
   match choice {
     :agree => true
     :refuse => false

@@ -139,6 +139,9 @@ test "only its residents answer for an apartment" {
   expect broken_rule(each("ann", "cy", "meg"), db => answer(edit db, "1A", :agree)) == rule
   expect broken_rule(each("ann", "bo", "meg"), db => answer(edit db, "2B", :agree)) == rule
   expect broken_rule(each("bo", "meg"), db => db.answers.remove(("piano", "1A"))) == rule
+
+  for_later_tenants = Answer { choice: :agree, household: ["bo", "gil"], revision: "2" }
+  expect broken_rule("bo", db => db.answers.put(("piano", "1A"), for_later_tenants)) == rule
 }
 
 test "only adjoining apartments answer" {

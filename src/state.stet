@@ -121,7 +121,7 @@ pub State is saved_state.Stored {
   staff_role = Role.manager.rank()  // The lowest rank for an export that takes `Staff`.
 
   // This runs after every change, whichever mutation, job or sign-up made it. If a rule is broken,
-  // nothing is saved.
+  // nothing is saved. Each `proved require` has `stet prove` show that no change would break it.
   fn rules(before: State, after: State, edit tx: saved_state.Tx) {
     // A new table won't compile until it's listed here, as a reminder to give it a rule.
     State {
@@ -134,38 +134,74 @@ pub State is saved_state.Stored {
       entries: _,
     } = after
 
-    tx.guard_rule(
+    kept_names = tx.keeps_rule(
       "only a manager sets someone else's name",
       rules.names_are_set_fairly(before, after, tx),
     )
-    tx.guard_rule(
+    proved require kept_names
+
+    kept_plan = tx.keeps_rule(
       "only a manager changes the floor plan",
       rules.only_managers_lay_out(before, after, tx),
     )
-    tx.guard_rule("an occupied apartment isn't removed", rules.homes_stay(before, after))
-    tx.guard_rule(
+    proved require kept_plan
+
+    kept_homes =
+      tx.keeps_rule("an occupied apartment isn't removed", rules.homes_stay(before, after))
+    proved require kept_homes
+
+    kept_households = tx.keeps_rule(
       "nobody moves themselves in with other people",
       rules.nobody_intrudes(before, after, tx),
     )
-    tx.guard_rule("only its residents ask for an apartment", rules.residents_ask(before, after, tx))
-    tx.guard_rule("a request is never changed", rules.requests_stay(before, after))
-    tx.guard_rule(
+    proved require kept_households
+
+    kept_askers = tx.keeps_rule(
+      "only its residents ask for an apartment",
+      rules.residents_ask(before, after, tx),
+    )
+    proved require kept_askers
+
+    kept_requests = tx.keeps_rule("a request is never changed", rules.requests_stay(before, after))
+    proved require kept_requests
+
+    kept_answerers = tx.keeps_rule(
       "only its residents answer for an apartment",
       rules.residents_answer(before, after, tx),
     )
-    tx.guard_rule("only adjoining apartments answer", rules.neighbors_answer(before, after))
-    tx.guard_rule("answers are final once it's decided", rules.answers_are_timely(before, after))
-    tx.guard_rule(
+    proved require kept_answerers
+
+    kept_reach =
+      tx.keeps_rule("only adjoining apartments answer", rules.neighbors_answer(before, after))
+    proved require kept_reach
+
+    kept_answers =
+      tx.keeps_rule("answers are final once it's decided", rules.answers_are_timely(before, after))
+    proved require kept_answers
+
+    kept_consent = tx.keeps_rule(
       "a permission has its neighbors' consent",
       rules.permissions_have_consent(before, after, tx),
     )
-    tx.guard_rule(
+    proved require kept_consent
+
+    kept_deciders = tx.keeps_rule(
       "a manager decides, or the household withdraws",
       rules.deciders_are_entitled(before, after, tx),
     )
-    tx.guard_rule("a decision is final, but for revoking", rules.decisions_stay(before, after))
-    tx.guard_rule("a conversation is only added to", rules.entries_stay(before, after))
-    tx.guard_rule("nobody writes in another's name", rules.entries_are_signed(before, after, tx))
+    proved require kept_deciders
+
+    kept_decisions =
+      tx.keeps_rule("a decision is final, but for revoking", rules.decisions_stay(before, after))
+    proved require kept_decisions
+
+    kept_entries =
+      tx.keeps_rule("a conversation is only added to", rules.entries_stay(before, after))
+    proved require kept_entries
+
+    kept_authors =
+      tx.keeps_rule("nobody writes in another's name", rules.entries_are_signed(before, after, tx))
+    proved require kept_authors
   }
 
   // These are true of all the rows, and a release tests them on the rows that it starts with.
