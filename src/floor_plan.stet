@@ -36,14 +36,13 @@ export mutation add_floors(
     invariant keeps_all(old db, db)
 
     for position in 1..=per_floor {
-      invariant keeps_all(old db, db)
-
       label = naming.label(floor, position)
       _ = add_apartment(edit db, edit tx, Placement { label, spot: Spot { floor, position } })
     }
   }
 }
 
+// The rules' proofs need to know that adding floors leaves the other apartments alone.
 spec fn keeps_all(before: State, after: State) -> Bool {
   every id: Text {
     if before.apartments.row(id) is some(was) {

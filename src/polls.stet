@@ -90,6 +90,7 @@ pub proof fn agreement_is_consent(
   require verdict(poll_of(db, request_id, request), today) == :agreed(ends)
   claim rules.has_consent(db, request_id, ends, today)
 
+  // Each apartment that the rule asks is one that the poll reaches, and so has a voice in it.
   poll = poll_of(db, request_id, request)
   reached = adjoining(db, poll.home, request.subject.reach)
   asked = rules.asked_apartments(db, poll.home, request.subject.reach)
@@ -103,18 +104,10 @@ pub proof fn agreement_is_consent(
     }
   }
 
-  prove every row in asked {
-    choice_of(db, request_id, row.0, row.1) is some(choice) and rules.allows(choice, ends)
-  }
-
-  prove every row in asked { rules.has_allowed(db, request_id, row.0, row.1, ends) }
+  // The end date comes from one of those voices.
   if ends is some(last_day) {
     prove any row in reached {
       not row.1.is_vacant() and choice_of(db, request_id, row.0, row.1) == some(:trial(last_day))
-    }
-
-    prove any row in asked {
-      choice_of(db, request_id, row.0, row.1) == some(:trial(last_day))
     }
   }
 }
