@@ -13,6 +13,8 @@
 
 .account-links { flex-wrap: nowrap; min-width: 0 }
 .account-links a { overflow: hidden; text-overflow: ellipsis; white-space: nowrap; color: inherit }
+.dead-end h1 { font-size: 1.35rem; color: var(--foreground) }
+main > .alert { max-width: none }
 .short-form { max-width: 26rem }
 
 .sign-in { width: 100%; max-width: 24rem; margin-inline: auto }

@@ -145,6 +145,10 @@ test "neighbors answer, and the asker's diagram follows" with test_tabs {
     expect ann.texts(css(".door.is-warning small")) == ["Bo Lindqvist", "Bea Marchetti"]
 
     flo.click("Change the answer")
+    flo.click("Allow a trial")
+    flo.click("Leave it as it is")
+    expect flo.is_visible("Your apartment has refused.")
+    flo.click("Change the answer")
     flo.click("Agree")
     flo.click("Send the answer")
     ann.type("Add a message", "Thank you!")

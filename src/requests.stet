@@ -35,7 +35,6 @@ pub data Summary {
   asked_by: Text,
   asked_on: Date,
   status: Status,
-  is_mine: Bool,
 }
 
 pub fn Summary.new(db: State, case: Case) -> Summary {
@@ -46,7 +45,6 @@ pub fn Summary.new(db: State, case: Case) -> Summary {
     asked_by: account.name_of(db, case.request.asked_by),
     asked_on: db.building.date_at(case.request.asked_at),
     status: case.status,
-    is_mine: case.standing is :asker,
   }
 }
 

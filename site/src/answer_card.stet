@@ -16,6 +16,8 @@ pub view AnswerCard(ballot: Ballot, today: Date) {
   var is_trial = false
   live is_needed = consent.is_awaited(ballot.choice, today)
 
+  fn close_form() { (@is_editing, @is_trial) = (false, false) }
+
   <section class="card stack answer" class.needed={@is_needed}>
     <h2>"Your apartment's answer"</h2>
     <p>{standing_answer(ballot.choice, today)}</p>
@@ -25,7 +27,7 @@ pub view AnswerCard(ballot: Ballot, today: Date) {
         on.submit={
           await Server.answers.give(@decision.seen, form)
           form.reset()
-          (@is_editing, @is_trial) = (false, false)
+          close_form()
         }
       >
         <fieldset class="choices three" name="choice" aria-label="Your answer">
@@ -53,9 +55,12 @@ pub view AnswerCard(ballot: Ballot, today: Date) {
           />
         }
         <NoteField label="A note, if you like"/>
+        <small class="muted">"All who are concerned will see this, with your name."</small>
         <div class="row">
-          <small class="muted">"All who are concerned see this, with your name."</small>
-          <button class="primary end">"Send the answer"</button>
+          <button class="primary">"Send the answer"</button>
+          if not @is_needed {
+            <button type="button" on.click={close_form()}>"Leave it as it is"</button>
+          }
         </div>
       </form>
     } else {

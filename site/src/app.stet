@@ -1,6 +1,7 @@
 // The page. Each screen is a view with an address. To add one, write it in a file of its own and
 // import that file here.
 import calls { CallError }
+import icons { Icon }
 import site
 import ./layout { Layout }
 import ./account_screen
@@ -23,9 +24,10 @@ view ErrorPage(error: CallError) at else in Layout {
   if error.kind is :signed_out and not Server.session_ended {
     <Welcome/>
   } else {
-    <main class="flow narrow">
+    <div class="empty dead-end">
+      <Icon name={icons.door_closed}/>
       <h1>{error.message}</h1>
       <a href="/">"Go to the home screen"</a>
-    </main>
+    </div>
   }
 }

@@ -37,6 +37,9 @@ view BuildingScreen() at "/building" in Shell {
     }
   </header>
   if @frame is some(frame) {
+    if @me.is_manager {
+      <p class="muted">"Pick an apartment to move people in or out, or to change it."</p>
+    }
     <Facade frame={frame} label="Floor plan" class="whole">
       for door in @doors.sorted_by(door => facade.reading_order(door.spot)) {
         <Cell frame={frame} spot={door.spot}>
@@ -95,9 +98,10 @@ fn door_class(door: Door) -> Literal {
 }
 
 fn census(doors: [Door]) -> Text {
+  apartments = doors.size.with_noun("apartment", "apartments")
   vacant = doors.count(door => door.residents.is_empty())
-  residents = doors.sum(door => door.residents.size)
-  "{doors.size.with_noun("apartment", "apartments")} · {vacant} vacant · {residents.with_noun("resident", "residents")}"
+  residents = doors.sum(door => door.residents.size).with_noun("resident", "residents")
+  "{apartments} · {vacant} vacant · {residents}"
 }
 
 // The positions in the frame that no apartment takes up.

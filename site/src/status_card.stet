@@ -109,7 +109,8 @@ fn agreement(basis: Basis) -> Text {
   }
 
   if basis.vacant.is_empty() { return agreed }
-  "{agreed} {words.labels(basis.vacant)} {if basis.vacant.size == 1 { "is" } else { "are" }} vacant."
+  verb = if basis.vacant.size == 1 { "is" } else { "are" }
+  "{agreed} {words.labels(basis.vacant)} {verb} vacant."
 }
 
 fn duration(ends: Date?) -> Text {

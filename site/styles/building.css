@@ -21,7 +21,8 @@
   display: grid;
   grid-template-columns: 2rem repeat(var(--positions), minmax(5.25rem, 10.5rem));
   grid-template-rows: repeat(var(--floors), minmax(4.25rem, auto));
-  justify-content: safe center;
+  justify-content: center;
+  min-width: min-content;
   gap: 0.6rem;
   padding-bottom: 0.6rem;
 }
