@@ -189,6 +189,7 @@ test "a neighbor whose trial date has passed is asked again" with test_tabs {
     wait(15h)
     tab = court.bo.open_tab("/requests/{id}")
     expect drawn_marks(tab) == ["2B: Asking", "1B: Trial date passed"]
+    expect tab.is_visible("0 of 1 answered. Still to answer: 1B.")
     expect tab.has_text(css(".answer"), "ran out on Mar 1, 2027")
       and tab.is_visible("Send the answer")
   })

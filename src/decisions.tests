@@ -1,9 +1,10 @@
 import calls { Edit }
 import test_tabs { css }
 import server/scenarios { TestClient, becomes_true, wait }
-import ./alder_court { alder_court, new_resident }
+import ./alder_court { alder_court, apartment_id, new_resident }
 import ./answers { ballot_of, day, replies, status_of }
 import ./building { Settings }
+import ./floor_plan { placed }
 import ./main { play }
 import ./requests { asks, can_see, drawn_marks }
 
@@ -211,5 +212,47 @@ test "declining, withdrawing and revoking each close the request" with test_tabs
     expect tab.texts(css(".standing h2")) == [heading] and tab.count(css(".standing button")) == 0
     expect tab.is_visible("It won't fit up the stairs.") and tab.count(css(".permit")) == 0
     expect drawn_marks(tab)[1] == if verb == "Revoke" { "1B: Agreed" } else { "1B: No answer" }
+  })
+}
+
+test "a trial counts down to its last day, and only its household may ask again" with test_tabs {
+  play(() => {
+    court = alder_court()
+    (last_day, ending) = each(
+      (1, "today is its last day"),
+      (2, "tomorrow is its last day"),
+      (3, "its last day is in 2 days"),
+    )
+
+    id = asks(court.ann, :below)
+    replies(court.bo, id, :trial(day(3, last_day)))
+    issues(court.meg, id)
+    tab = court.bo.open_tab("/requests/{id}")
+    expect tab.is_visible("It's on trial, and {ending}.") and not tab.is_visible("Ask again")
+  })
+}
+
+test "a permission that needed nobody's answer says so, and has no end" with test_tabs {
+  play(() => {
+    court = alder_court()
+    id = asks(court.ed, :below)
+    issues(court.meg, id)
+    tab = court.ed.open_tab("/requests/{id}")
+    expect tab.texts(css(".permit dd"))
+      == ["No end date", "Nobody had to be asked", "meg, March 1, 2027"]
+    expect not tab.is_visible("Ask again")
+  })
+}
+
+test "a closed request keeps its diagram when the floor plan changes" {
+  play(() => {
+    court = alder_court()
+    id = asks(court.ann, :below)
+    replies(court.bo, id, :agree)
+    issues(court.meg, id)
+    renaming = Edit.of(placed("1B", 1, 2), placed("Garden", 1, 2))
+    _ = court.meg.send(Server.floor_plan.change(apartment_id(court.meg, "1B"), renaming))
+    diagram = court.bo.send(Server.requests.detail(id)).diagram
+    expect diagram.map(tile => Text(tile.label)).join(" ") == "Loft 3C 2A 2B 2C 1A 1B 1C"
   })
 }

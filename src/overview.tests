@@ -3,7 +3,7 @@ import server/scenarios { becomes_true, wait }
 import ./account { joined, sign_in_by_form, signed_in }
 import ./alder_court { alder_court }
 import ./answers { day, replies }
-import ./decisions { issues }
+import ./decisions { basis_of, issues }
 import ./main { play }
 import ./requests { asks }
 
@@ -32,6 +32,21 @@ test "each person's home screen begins with what's waiting for them" {
 
     al.click("Grill")
     expect al.address() == "/requests/{grill}"
+  })
+}
+
+test "a home screen leaves out what's withdrawn, and trials that end in over two weeks" {
+  play(() => {
+    court = alder_court()
+    for last_day in [2, 16] {
+      id = asks(court.ann, :below, "To March {last_day}")
+      replies(court.bo, id, :trial(day(3, last_day)))
+      issues(court.meg, id)
+    }
+
+    court.ann.send(Server.decisions.withdraw(basis_of(court.ann, asks(court.ann)), ""))
+    expect outline(court.meg.open_tab("/")) == "Trials that end soon / To March 2"
+    expect outline(court.ann.open_tab("/")) == "Your requests / To March 16 / To March 2"
   })
 }
 

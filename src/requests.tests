@@ -1,5 +1,5 @@
 import test_tabs { BrowserTab, css }
-import server/scenarios { TestClient, anonymous }
+import server/scenarios { TestClient, anonymous, wait }
 import ../share/geometry { Reach }
 import ../share/subject { Title }
 import ./account { joined }
@@ -7,6 +7,7 @@ import ./alder_court { alder_court, new_resident }
 import ./answers { day, replies }
 import ./decisions { issues }
 import ./building { drawn_cells }
+import ./floor_plan { placed }
 import ./main { play }
 
 with scenarios
@@ -130,6 +131,14 @@ test "the diagram shows just the apartments that touch, each in its place" with 
   })
 }
 
+test "a wide neighbor is cut off at the diagram's edge" with test_tabs {
+  play(() => {
+    court = alder_court()
+    _ = court.meg.send(Server.floor_plan.add(placed("Shop", 0, 1, width: 6)))
+    expect drawn_cells(court.ed.open_tab("/ask")).last() == "Shop row 3, columns 1 to 2"
+  })
+}
+
 test "asking again starts from the earlier request" with test_tabs {
   play(() => {
     court = alder_court()
@@ -158,5 +167,16 @@ test "the full list has each request that concerns someone, with its last day" w
     expect tab.texts(css(".row-link")) == ["A tuba", "A cello"]
     expect court.meg.open_tab("/requests").texts(css(".row-link"))
       == ["A harp", "A tuba", "A cello"]
+  })
+}
+
+test "the full list still has a trial's last day once it has ended" with test_tabs {
+  play(() => {
+    court = alder_court()
+    id = asks(court.ann, :below)
+    replies(court.bo, id, :trial(day(3, 2)))
+    issues(court.meg, id)
+    wait(48h)
+    expect court.meg.open_tab("/requests").texts(css("tbody td"))[5..] == ["Ended", "Mar 2, 2027"]
   })
 }
