@@ -46,5 +46,5 @@ fieldset[name=code] { display: contents }
 }
 
 .inline-form > button { align-self: end }
-.inline-form input { width: 100% }
+label input[role=combobox] { width: 100% }
 .inline-form .form-error { grid-column: 1 / -1 }

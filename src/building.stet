@@ -23,7 +23,8 @@ export query doors(user: User, db: State) -> List<Door> {
 
 // ## Settings
 
-pub data Settings { name: Title, zone: Text }
+// `zone` is none while the form's field is blank.
+pub data Settings { name: Title, zone: Text? }
 
 fn Settings.new(building: Building) -> Settings {
   Settings { name: building.name, zone: building.zone }
@@ -37,8 +38,9 @@ export query settings(user: User, db: State) -> Settings {
 export query zones(_: Staff) -> List<Text> { tzdata.names() }
 
 export mutation change_settings(_: Staff, edit db: State, edited: Edit<Settings>) -> Settings {
-  Settings { name, zone } = edited.over(Settings(db.building))
+  entered = edited.over(Settings(db.building))
+  zone = entered.zone else ""
   if tzdata.load(zone) is none { fail calls.invalid("Choose a time zone from the list.") }
-  db.building = Building { name, zone }
+  db.building = Building { name: entered.name, zone }
   Settings(db.building)
 }

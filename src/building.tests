@@ -9,7 +9,8 @@ test "the building's time zone has to be a real one" {
   play(() => {
     manager = signed_in("admin")
     first = manager.send(Server.building.settings())
-    on_mars = Edit.of(first, Settings { name: "Alder Court", zone: "Mars/Olympus" })
+    on_mars =
+      Edit.of(first, Settings { name: "Alder Court", zone: each(some("Mars/Olympus"), none) })
     expect manager.send(Server.building.change_settings(on_mars)) fails e
       and e.message == "Choose a time zone from the list."
 
@@ -74,9 +75,10 @@ test "a manager names the building and picks its time zone" with test_tabs {
     tab = manager.open_tab("/building")
     tab.click("Settings")
     tab.type("The building's name", "Alder Court")
-    tab.type("Time zone", "Europe/Berlin")
+    tab.type("Time zone", "new york")
+    tab.click("America/New York")
     tab.click("Save")
     expect tab.texts(css("h1")) == ["Alder Court"]
-    expect manager.send(Server.building.settings()).zone == "Europe/Berlin"
+    expect manager.send(Server.building.settings()).zone == "America/New_York"
   })
 }

@@ -1,5 +1,7 @@
 // The dialogs in which a manager sets up the building.
 import editing { Draft }
+import text_search
+import widgets/combobox
 import widgets/dialog { Dialog }
 import ../../share/geometry { Spot }
 import ../../src/building { Settings }
@@ -71,6 +73,9 @@ pub const position_hint = "Positions count from the left. Leave one empty for a 
 pub view SettingsDialog(settings: Settings, on.close) {
   live zones = Server.building.zones()
   var draft = Draft.of(settings)
+  var search = ""
+  live matches =
+    @zones.map(all => all.filter(zone => text_search.contains(zone.replace("_", " "), @search)))
 
   <Dialog aria-label="Settings" on.close={on.close()}>
     <form
@@ -85,12 +90,21 @@ pub view SettingsDialog(settings: Settings, on.close) {
       <Field label="The building's name" value={edit @draft.name} required/>
       <label>
         "Time zone"
-        <select value={edit @draft.zone}>
-          for zone in @zones else [settings.zone] key zone { <option value={zone}>{zone}</option> }
-        </select>
+        <combobox.SelectField
+          value={edit @draft.zone}
+          options={@matches.map(found => found.map(zone_option))}
+          saved={settings.zone.map(zone_option)}
+          placeholder="A city, such as Chicago"
+          required
+          on.search={@search = value}
+        />
       </label>
       <p class="muted">"A trial lasts until midnight on its last day, in this time zone."</p>
       <FormButtons submit="Save" on.cancel={on.close()}/>
     </form>
   </Dialog>
+}
+
+fn zone_option(zone: Text) -> combobox.Option {
+  combobox.Option { value: zone, label: zone.replace("_", " ") }
 }

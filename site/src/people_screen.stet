@@ -1,7 +1,9 @@
 // The managers' list of accounts. For anyone else the query is refused, and they get the error
 // page.
 import icons { Icon }
+import text_search
 import extra/data_table { DataTable }
+import widgets/combobox
 import widgets/dialog { Dialog }
 import widgets/menus { Menu, MenuItem }
 import ../../src/account
@@ -95,7 +97,7 @@ view InviteDialog(doors: [Door], is_admin: Bool, on.close) {
       <Field label="Their name" name="name" required autocomplete="off"/>
       <Field label="Their email" name="email" type="email" required autocomplete="off"/>
       <div class="fields">
-        <ApartmentField doors={doors} blank="None"/>
+        <ApartmentField doors={doors} placeholder="None"/>
         <label>
           "Their role"
           <select name="role">
@@ -127,20 +129,29 @@ view MoveInDialog(person: Person, doors: [Door], on.close) {
       <p class="muted">
         "Check that {person.email} is theirs, since they'll answer for the apartment."
       </p>
-      <ApartmentField doors={doors} blank="Choose one" required/>
+      <ApartmentField doors={doors} placeholder="Choose one" required={true}/>
       <FormButtons submit="Move them in" on.cancel={on.close()}/>
     </form>
   </Dialog>
 }
 
-view ApartmentField(doors: [Door], blank: Str, ...select) {
-  <label>
-    "Their apartment"
-    <select name="apartment_id" ...>
-      <option value="">{blank}</option>
-      for door in doors.sorted_by(it => (it.spot.floor, it.spot.position)) {
-        <option value={door.id}>{door.label}</option>
-      }
-    </select>
-  </label>
+view ApartmentField(doors: [Door], placeholder: Str, required: Bool = false) {
+  var search = ""
+  live options = doors
+    .sorted_by(door => (door.spot.floor, door.spot.position))
+    .filter(door => text_search.contains(door.label, @search))
+    .map(door => combobox.Option { value: door.id, label: door.label })
+
+  <div>
+    <label>
+      "Their apartment"
+      <combobox.SearchableSelect
+        name="apartment_id"
+        options={@options}
+        placeholder={placeholder}
+        required={required}
+        on.search={@search = value}
+      />
+    </label>
+  </div>
 }
