@@ -87,6 +87,7 @@ view AccountMenu(person: Person, is_admin: Bool) {
 
 view InviteDialog(doors: [Door], is_admin: Bool, on.close) {
   <Dialog aria-label="Invite someone" on.close={on.close()}>
+    // allow(unchecked-edit): This adds a resident, and replaces nothing.
     <form
       on.submit={
         await Server.people.invite(form)
@@ -119,6 +120,7 @@ view MoveInDialog(person: Person, doors: [Door], on.close) {
   fn move_in(apartment_id: Text) { await Server.residents.move_in(apartment_id, person.id) }
 
   <Dialog aria-label="Move in {person.name}" on.close={on.close()}>
+    // allow(unchecked-edit): This adds a resident, and replaces nothing.
     <form
       on.submit={
         await move_in(form)
