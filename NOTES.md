@@ -8,7 +8,8 @@ The brief leaves these open. Each says what the app does until the owner decides
 3. **What if nobody lives in the affected direction?** Then nobody has to agree, and a manager may issue the permission. They're told that nobody was asked, and can decline it instead.
 4. **Is the trial date itself allowed?** Yes. A permission lasts to the end of that day, in the building's time zone.
 5. **What happens when people move?** A request, a permission and an answer each belong to the household: the people who lived in the apartment at the time. Each counts for as long as one of them still lives there. Someone who moves in next door gets a say in open requests, but not in a permission that's already issued.
-6. **Is the manager trusted with the floor plan?** Yes. Who gets a say follows from it, so a manager who records it falsely can leave a neighbor out. A closed request keeps a record of who was asked, and of which apartments were vacant.
+6. **What may someone do who moves in with a household?** While one of that household stays, they see what it sees, and can change the apartment's answers. They can't withdraw a request that was asked before they came, since that can't be undone, and they may only be the next tenant arriving early.
+7. **Is the manager trusted with the floor plan?** Yes. Who gets a say follows from it, so a manager who records it falsely can leave a neighbor out. A closed request keeps a record of who was asked, and of which apartments were vacant.
 
 ## Rules that always hold
 
@@ -27,7 +28,7 @@ The brief leaves these open. Each says what the app does until the owner decides
 - A manager can't move themselves in with other people, which would let them answer for that apartment.
 
 ### Requests and answers
-- Only someone who lives in an apartment asks for it, and only that household withdraws the request.
+- Only someone who lives in an apartment asks for it, and only that household withdraws the request: someone who lived there when it was asked, and still does.
 - A request is never reworded or deleted, so neighbors agree to just what they read.
 - Each apartment has one answer to a request, and only its own residents can give or change it. A manager can't.
 - Only the apartments in the affected directions answer, and only while the request is open.

@@ -53,6 +53,7 @@ pub check Case {
   pub readonly home: Home?,  // the user's own
   pub readonly standing: Standing,
   is_for_manager: Bool,
+  is_for_household: Bool,  // Whether the user lived in its apartment when it was asked.
 }
 
 // Someone who may not see a request gets the same answer as if it didn't exist.
@@ -86,7 +87,17 @@ fn visible_case(db: State, user: User, today: Date, id: Str, request: Request) -
   home = home_of(db, user)
   standing = home.map(it => standing_of(it, request, poll, status)) else :outsider
   if standing is :outsider and not is_manager(user) { return none }
-  Case { id, request, poll, status, today, home, standing, is_for_manager: is_manager(user) }
+  Case {
+    id,
+    request,
+    poll,
+    status,
+    today,
+    home,
+    standing,
+    is_for_manager: is_manager(user),
+    is_for_household: request.apartment.residents.has(user.id),
+  }
 }
 
 // A household that moves in later doesn't inherit what the one before it could see.
@@ -131,19 +142,21 @@ pub fn Case.refusal(self, action: Action) -> Str? {
     (result is none) == (@is_for_manager and @status is :open(:agreed(_)))
   }
 
-  who_may(action, @standing, is_manager: @is_for_manager) else when_they_may(action, @status)
+  who_may(action, @standing, is_manager: @is_for_manager, is_household: @is_for_household)
+    else when_they_may(action, @status)
 }
 
 pub fn Case.allows(self, action: Action) -> Bool { @refusal(action) is none }
 
 // The first row that matches wins.
-table who_may(action: Action, standing: Standing, is_manager: Bool) -> Str? {
-  :answer   | :neighbor | _     => none
-  :answer   | _         | _     => "Only the neighbors who were asked can answer."
-  :withdraw | :asker    | _     => none
-  :withdraw | _         | _     => "Only the household that asked can withdraw a request."
-  _         | _         | true  => none
-  _         | _         | false => "Only a manager can do that."
+table who_may(action: Action, standing: Standing, is_manager: Bool, is_household: Bool) -> Str? {
+  :answer   | :neighbor | _     | _     => none
+  :answer   | _         | _     | _     => "Only the neighbors who were asked can answer."
+  :withdraw | :asker    | _     | true  => none
+  :withdraw | :asker    | _     | false => "It was asked before you moved in, so you can't do that."
+  :withdraw | _         | _     | _     => "Only the household that asked can withdraw a request."
+  _         | _         | true  | _     => none
+  _         | _         | false | _     => "Only a manager can do that."
 }
 
 table when_they_may(action: Action, status: Status) -> Str? {

@@ -52,6 +52,20 @@ test "only a manager issues, declines or revokes, and only the household withdra
   })
 }
 
+test "someone who moves in with the household afterward can't withdraw its request" {
+  play(() => {
+    court = alder_court()
+    id = asks(court.cy)
+    gil = new_resident(court.meg, "Gil Moreau", "2A")
+    seen = basis_of(gil, id)
+    expect gil.send(Server.decisions.withdraw(seen, "")) fails e
+      and e.message == "It was asked before you moved in, so you can't do that."
+    expect gil.send(Server.requests.detail(id)).allowed.is_empty()
+    court.cy.send(Server.decisions.withdraw(seen, ""))
+    expect status_of(gil, id) == :withdrawn
+  })
+}
+
 test "a closed request takes no more answers or decisions" {
   play(() => {
     court = alder_court()

@@ -139,7 +139,8 @@ pub fn deciders_are_entitled(before: State, after: State, tx: Tx) -> Bool {
   after.decisions.all_changes(before.decisions, (request_id, _, now) => {
     request = before.requests.get(request_id) else return false
     if now?.outcome == some(:withdrawn) {
-      lives_in(before, tx.user_id, request.apartment_id)
+      request.apartment.residents.has(tx.user_id)
+        and lives_in(before, tx.user_id, request.apartment_id)
     } else {
       is_by_manager(tx)
     }

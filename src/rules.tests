@@ -199,6 +199,21 @@ test "a manager decides, or the household withdraws" {
   expect broken_rule("ann", db => decide(edit db, :withdrawn)) is none
 }
 
+// Returns the sample after a manager has changed who lives in an apartment.
+fn with_residents(apartment_id: Str, residents: List<Text>) -> State {
+  var db = sample()
+  _ = db.apartments.update(apartment_id, row => { row.residents = residents })
+  db
+}
+
+test "only someone who lived there when it was asked, and still does, withdraws" {
+  rule = "a manager decides, or the household withdraws"
+  (joined, replaced) = (with_residents("2A", ["ann", "gil"]), with_residents("2A", ["gil"]))
+  expect broken_rule_in(joined, "ann", db => decide(edit db, :withdrawn)) is none
+  expect broken_rule_in(joined, "gil", db => decide(edit db, :withdrawn)) == rule
+  expect broken_rule_in(replaced, each("gil", "ann"), db => decide(edit db, :withdrawn)) == rule
+}
+
 test "a decision and its answers are final, but a permission can be revoked" {
   rule = "a decision is final, but for revoking"
   var decided = with_answers(:agree, :agree)
