@@ -6,7 +6,7 @@ import server/saved_state { Tx }
 import ../share/consent { Choice }
 import ../share/geometry { Reach }
 import ./roles { Role }
-import ./state { Apartment, State }
+import ./state { Apartment, Poll, State, Voice }
 
 fn is_by_manager(tx: Tx) -> Bool { tx.role >= Role.manager.rank() }
 
@@ -132,6 +132,41 @@ pub fn allows(choice: Choice, ends: Date?) -> Bool {
     :agree => true
     :refuse => false
     :trial(until) => ends is some(last_day) and last_day <= until
+  }
+}
+
+// A closed request's diagram, and who sees it, both come from this record. `decisions_stay` keeps
+// it as it is from then on.
+pub fn polls_are_accurate(before: State, after: State) -> Bool {
+  after.decisions.all_changes(before.decisions, (request_id, was, now) => {
+    (none, some(decision)) = (was, now) else return true
+    is_accurate(before, request_id, decision.poll)
+  })
+}
+
+// It has the apartment that asked and just those in the affected directions, vacant or not, each as
+// it is now and with the answer that counts for it.
+pub fn is_accurate(db: State, request_id: Str, poll: Poll) -> Bool {
+  request = db.requests.get(request_id) else return false
+  home = db.apartments.get(request.apartment_id) else return false
+  everything = db.apartments.all().to_list()
+  reached = everything.filter(((_, other)) => home.spot.reaches(other.spot, request.subject.reach))
+  poll.home == home
+    and poll.voices == reached.map(((id, other)) => {
+      Voice {
+        apartment_id: id,
+        apartment: other,
+        choice: counted_choice(db, request_id, id, other),
+      }
+    })
+}
+
+pub fn counted_choice(db: State, request_id: Str, id: Str, apartment: Apartment) -> Choice? {
+  answer = try db.answers.get((request_id, id))
+  if answer.household.any(user_id => apartment.residents.has(user_id)) {
+    answer.choice
+  } else {
+    none
   }
 }
 

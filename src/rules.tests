@@ -6,7 +6,8 @@ import ../share/consent { Choice }
 import ../share/geometry { Spot }
 import ../share/subject { Subject }
 import ./answers { day }
-import ./state { Answer, Apartment, Decision, Entry, Outcome, Poll, Request }
+import ./polls
+import ./state { Answer, Apartment, Decision, Entry, Outcome, Poll, Request, Voice }
 
 fn apartment(label: Str, floor: Int, position: Int, residents: List<Text> = []) -> Apartment {
   Apartment { label, spot: Spot { floor, position }, residents }
@@ -151,10 +152,8 @@ test "only adjoining apartments answer" {
 }
 
 fn decide(edit db: State, outcome: Outcome) {
-  db.decisions.put("piano", Decision {
-    outcome,
-    poll: Poll { home: apartment("2A", 2, 1), voices: [] },
-  })
+  request = db.requests.get("piano") else panic("it's in the sample")
+  db.decisions.put("piano", Decision { outcome, poll: polls.poll_of(db, "piano", request) })
 }
 
 fn with_answers(bos: Choice, cys: Choice?) -> State {
@@ -225,4 +224,52 @@ test "a decision and its answers are final, but a permission can be revoked" {
     == "answers are final once it's decided"
   decide(edit decided, :revoked)
   expect broken_rule_in(decided, "meg", db => decide(edit db, :permitted(none))) == rule
+}
+
+fn voice(take apartment: Apartment, choice: Choice? = none) -> Voice {
+  Voice { apartment_id: apartment.label, apartment, choice }
+}
+
+// Whether a manager may decline the request, and save this poll with it.
+fn may_record(db: State, home: Apartment, voices: List<Voice>) -> Bool {
+  decision = Decision { outcome: :declined, poll: Poll { home, voices } }
+  broken = broken_rule_in(db, "meg", after => after.decisions.put("piano", decision))
+  expect broken is none
+    or broken == "a decision records the floor plan and the answers of its moment"
+  broken is none
+}
+
+test "a decision records who was asked, who lived there and what they had answered" {
+  (anns, bos, cys) =
+    (apartment("2A", 2, 1, ["ann"]), apartment("1A", 1, 1, ["bo"]), apartment("2B", 2, 2, ["cy"]))
+  (refusing, silent) = (voice(bos, :refuse), voice(cys))
+  expect may_record(sample(), anns, [refusing, silent])
+
+  expect not may_record(sample(), anns, [silent])
+  expect not may_record(sample(), anns, [refusing, silent, silent])
+  expect not may_record(sample(), anns, [refusing, voice(apartment("1B", 1, 2, ["di"])), silent])
+  expect not may_record(sample(), anns, [voice(bos, each(some(Choice.agree), none)), silent])
+  expect not may_record(sample(), anns, [refusing, voice(cys, :agree)])
+  expect not may_record(sample(), anns, [refusing, voice(apartment("2B", 2, 2, ["cy", "di"]))])
+  expect not may_record(sample(), apartment("2A", 2, 1, ["ann", "di"]), [refusing, silent])
+}
+
+test "a decision records vacant apartments, and no answer from a household that has left" {
+  (anns, silent) = (apartment("2A", 2, 1, ["ann"]), voice(apartment("2B", 2, 2, ["cy"])))
+  residents: List<Text> = if each(true, false) { ["gil"] } else { [] }
+  (db, below) = (with_residents("1A", residents), apartment("1A", 1, 1, residents))
+  expect may_record(db, anns, [voice(below), silent])
+  expect not may_record(db, anns, [voice(below, :refuse), silent])
+  expect not may_record(db, anns, [silent])
+}
+
+test "revoking leaves the record as it was, whoever has moved since" {
+  var db = with_answers(:agree, :agree)
+  decide(edit db, :permitted(none))
+  db.apartments.put("1A", apartment("1A", 1, 1, ["gil"]))
+  expect broken_rule_in(db, "meg", after => decide(edit after, :revoked)) is none
+  expect broken_rule_in(db, "meg", after => {
+    after.decisions.remove("piano")
+    decide(edit after, :revoked)
+  }) == "a decision is final, but for revoking"
 }

@@ -195,6 +195,12 @@ pub State is saved_state.Stored {
       tx.keeps_rule("a decision is final, but for revoking", rules.decisions_stay(before, after))
     proved require kept_decisions
 
+    kept_polls = tx.keeps_rule(
+      "a decision records the floor plan and the answers of its moment",
+      rules.polls_are_accurate(before, after),
+    )
+    proved require kept_polls
+
     kept_entries =
       tx.keeps_rule("a conversation is only added to", rules.entries_stay(before, after))
     proved require kept_entries
