@@ -32,6 +32,7 @@ The brief leaves these open. Each says what the app does until the owner decides
 - A request is never reworded or deleted, so neighbors agree to just what they read.
 - Each apartment has one answer to a request, and only its own residents can give or change it. A manager can't.
 - Only the apartments in the affected directions answer, and only while the request is open.
+- A request whose household has all moved out isn't answered or decided.
 - A request, its answers and its conversation are seen only by the household that asked, the neighbors who have a say, and the managers.
 - Nothing in a request's conversation is changed or removed, and nobody writes in another's name.
 

@@ -67,6 +67,18 @@ pub fn requests_stay(before: State, after: State) -> Bool {
   after.requests.all_old_rows(before.requests, _ => false)
 }
 
+// Whether any of the household that asked still lives in its apartment.
+fn household_remains(db: State, request_id: Str) -> Bool {
+  request = db.requests.get(request_id) else return false
+  home = db.apartments.get(request.apartment_id) else return false
+  request.apartment.residents.any(user_id => home.residents.has(user_id))
+}
+
+pub fn lapsed_requests_rest(before: State, after: State) -> Bool {
+  after.answers.all_changes(before.answers, ((id, _), _, _) => household_remains(before, id))
+    and after.decisions.all_changes(before.decisions, (id, _, _) => household_remains(before, id))
+}
+
 // ## Answers
 
 // An answer is never removed either, since that would change it.
@@ -90,6 +102,13 @@ pub fn neighbors_answer(before: State, after: State) -> Bool {
 pub fn answers_are_timely(before: State, after: State) -> Bool {
   after.answers.all_changes(before.answers, ((request_id, _), _, _) => {
     not after.decisions.has(request_id)
+  })
+}
+
+pub fn trials_lie_ahead(before: State, after: State, tx: Tx) -> Bool {
+  after.answers.all_changes(before.answers, (_, _, now) => {
+    some(:trial(until)) = now?.choice else return true
+    before.building.date_at(tx.now) <= until
   })
 }
 

@@ -151,6 +151,12 @@ test "only adjoining apartments answer" {
   expect broken_rule("ann", db => answer(edit db, "2A", :agree)) == rule
 }
 
+test "a trial isn't set to end in the past" {
+  expect broken_rule("bo", db => answer(edit db, "1A", :trial(day(3, 10)))) is none
+  expect broken_rule("bo", db => answer(edit db, "1A", :trial(day(3, 9))))
+    == "a trial isn't set to end in the past"
+}
+
 fn decide(edit db: State, outcome: Outcome) {
   request = db.requests.get("piano") else panic("it's in the sample")
   db.decisions.put("piano", Decision { outcome, poll: polls.poll_of(db, "piano", request) })
@@ -224,6 +230,20 @@ test "a decision and its answers are final, but a permission can be revoked" {
     == "answers are final once it's decided"
   decide(edit decided, :revoked)
   expect broken_rule_in(decided, "meg", db => decide(edit db, :permitted(none))) == rule
+}
+
+test "a request is answered or decided only while one of its household remains" {
+  (residents, rule) = each<(List<Text>, Text?)>(
+    (["gil", "ann"], none),
+    (["gil"], "a lapsed request isn't answered or decided"),
+    ([], "a lapsed request isn't answered or decided"),
+  )
+
+  var db = with_answers(:agree, :agree)
+  db.apartments.put("2A", apartment("2A", 2, 1, residents))
+  expect broken_rule_in(db, "bo", after => answer(edit after, "1A", :refuse)) == rule
+  expect broken_rule_in(db, "meg", after => decide(edit after, :permitted(none))) == rule
+  expect broken_rule_in(db, "meg", after => decide(edit after, :declined)) == rule
 }
 
 fn voice(take apartment: Apartment, choice: Choice? = none) -> Voice {

@@ -179,6 +179,12 @@ pub State is saved_state.Stored {
       tx.keeps_rule("answers are final once it's decided", rules.answers_are_timely(before, after))
     proved require kept_answers
 
+    kept_trials = tx.keeps_rule(
+      "a trial isn't set to end in the past",
+      rules.trials_lie_ahead(before, after, tx),
+    )
+    proved require kept_trials
+
     kept_consent = tx.keeps_rule(
       "a permission has its neighbors' consent",
       rules.permissions_have_consent(before, after, tx),
@@ -194,6 +200,12 @@ pub State is saved_state.Stored {
     kept_decisions =
       tx.keeps_rule("a decision is final, but for revoking", rules.decisions_stay(before, after))
     proved require kept_decisions
+
+    kept_lapses = tx.keeps_rule(
+      "a lapsed request isn't answered or decided",
+      rules.lapsed_requests_rest(before, after),
+    )
+    proved require kept_lapses
 
     kept_polls = tx.keeps_rule(
       "a decision records the floor plan and the answers of its moment",
