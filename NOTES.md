@@ -7,7 +7,7 @@ The brief leaves these open. Each says what the app does until the owner decides
 2. **How far does a direction reach?** Only to the apartments that share a floor, a ceiling or a wall. "All around" is those three together, and leaves out apartments that touch only at a corner. A floor is one row, so nobody is "across the hall".
 3. **What if nobody lives in the affected direction?** Then nobody has to agree, and a manager may issue the permission. They're told that nobody was asked, and can decline it instead.
 4. **Is the trial date itself allowed?** Yes. A permission lasts to the end of that day, in the building's time zone.
-5. **What happens when people move?** A request, a permission and an answer each belong to the household: the people who lived in the apartment at the time. Each counts for as long as one of them still lives there. Someone who moves in next door gets a say in open requests, but not in a permission that's already issued.
+5. **What happens when people move?** A request, a permission and an answer each belong to the household: the people who lived in the apartment at the time. Each counts for as long as one of them still lives there, and counts again if one of them is moved back in, so that a mistaken move can be undone. Someone who moves in next door gets a say in open requests, but not in a permission that's already issued.
 6. **What may someone do who moves in with a household?** While one of that household stays, they see what it sees, and can change the apartment's answers. They can't withdraw a request that was asked before they came, since that can't be undone, and they may only be the next tenant arriving early.
 7. **Is the manager trusted with the floor plan?** Yes. Who gets a say follows from it, so a manager who records it falsely can leave a neighbor out. A closed request keeps a record of who was asked, and of which apartments were vacant.
 
@@ -40,6 +40,7 @@ The brief leaves these open. Each says what the app does until the owner decides
 - Only a manager issues, declines or revokes.
 - No permission is issued unless every occupied apartment in the affected directions has agreed or allowed a trial. Silence isn't agreement.
 - A permission ends on the earliest trial date that any of them set. If none set one, it has no end date.
+- A permission is in force through its last day, unless it's revoked or its household has all moved out.
 - No permission is issued on a trial whose date has passed.
 - A decision is final, except that a permission can be revoked.
 - A decision records the apartments in the affected directions, with their residents and answers, exactly as they were at that moment.
@@ -55,4 +56,4 @@ The brief leaves these open. Each says what the app does until the owner decides
 - Declining and revoking need a reason, which everyone concerned can read.
 - Neighbors are mailed when they're asked, and managers when a permission is ready to issue. The household is mailed about every answer, and both it and the neighbors about messages and decisions. A mail has only a headline and a link. Someone who moves in later isn't mailed, and finds what's waiting on their home screen.
 - A manager's home screen lists the trials that end within 14 days.
-- A request whose household has all moved out is shown as lapsed. Of the neighbors, only those who had answered still see it.
+- A request whose household has all moved out is shown as lapsed. Of the neighbors, only those who had answered still see it. A permission whose last day is over is shown as ended, whoever lives there.

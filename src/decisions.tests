@@ -147,6 +147,27 @@ test "a permission is revoked with a reason, and lapses when its household leave
   })
 }
 
+test "a permission is in force just while one of those who asked lives there" {
+  play(() => {
+    court = alder_court()
+    id = asks(court.ann, :below)
+    replies(court.bo, id, :trial(day(3, 2)))
+    issues(court.meg, id)
+    _ = new_resident(court.meg, "Gil Moreau", "2B")
+    court.move_out("ann", "2B")
+    expect status_of(court.meg, id) == :permitted(day(3, 2))
+    court.move_out("al", "2B")
+    court.move_in("al", "2C")
+    expect status_of(court.meg, id) == :lapsed
+    court.move_in("ann", "2B")
+    expect status_of(court.meg, id) == :permitted(day(3, 2))
+
+    court.move_out("ann", "2B")
+    wait(48h)
+    expect status_of(court.meg, id) == :expired(day(3, 2))
+  })
+}
+
 // ## Through the page
 
 test "a manager follows the answers and issues, and the resident gets the permission"

@@ -17,6 +17,8 @@ pub data Card { pile: Pile, summary: Summary, diagram: List<Tile> }
 const days_of_warning = 14
 
 export query cards(user: User, db: State, now: Now) -> List<Card> {
+  claim succeeds and every card in result { requests.is_truthful(db, now, card.summary) }
+
   access.cases(db, user, now).filter_map(case => Card {
     pile: try pile_of(db, case),
     summary: Summary(db, case),

@@ -4,6 +4,7 @@ import ../share/consent { Choice, Verdict }
 import ../share/geometry { Reach }
 import ./rules
 import ./state { Apartment, Poll, Request, State, Voice }
+import ./terms
 
 // Returns every apartment in the affected directions, whether or not anyone lives there.
 pub fn adjoining(db: State, home: Apartment, reach: Reach) -> List<(Text, Apartment)> {
@@ -28,6 +29,16 @@ fn choice_of(db: State, request_id: Str, apartment_id: Str, apartment: Apartment
 }
 
 pub fn verdict(poll: Poll, today: Date) -> Verdict {
+  claim (result is :refused) == any voice in poll.voices {
+    voice.apartment.residents.size > 0 and voice.choice == some(:refuse)
+  }
+
+  claim (result is :agreed(_)) == every voice in poll.voices {
+    voice.apartment.residents.size == 0
+      or voice.choice == some(:agree)
+      or (voice.choice is some(:trial(until)) and today <= until)
+  }
+
   claim if result is :agreed(ends) {
     every voice in poll.voices {
       voice.apartment.is_vacant() or (voice.choice is some(choice) and rules.allows(choice, ends))
@@ -60,6 +71,12 @@ pub fn status(db: State, request_id: Str, request: Request, poll: Poll, today: D
     db.decisions.row(request_id)?.outcome == some(:permitted(ends))
       and (if ends is some(last_day) { today <= last_day })
   }
+
+  // It stays in force through that day unless it's revoked, and lapses just when its household has
+  // left.
+  claim (result is :permitted(_)) == terms.is_in_force(db, request_id, request, today)
+  claim (result is :lapsed) == terms.has_lapsed(db, request_id, request, today)
+  claim terms.is_true_of(result, db, request_id, request, today)
 
   match db.decisions.get(request_id)?.outcome {
     some(:declined) => :declined

@@ -11,6 +11,7 @@ import ./diagrams { Tile }
 import ./notifications
 import ./polls { Status }
 import ./state { Label, Request, State }
+import ./terms
 
 export mutation ask(user: User, edit db: State, edit tx: Tx, subject: Subject) -> Text {
   home = access.home_to_ask_from(db, user)
@@ -48,8 +49,17 @@ pub fn Summary.new(db: State, case: Case) -> Summary {
   }
 }
 
+// Whether a summary has the saved request's wording, and its true status at that moment.
+pub spec fn is_truthful(db: State, now: Moment, summary: Summary) -> Bool {
+  db.requests.row(summary.id) is some(request)
+    and summary.subject == request.subject
+    and terms.is_true_of(summary.status, db, summary.id, request, db.building.date_at(now))
+}
+
 // Gives the requests that the user may see, newest first.
 export query list(user: User, db: State, now: Now) -> List<Summary> {
+  claim succeeds and every summary in result { is_truthful(db, now, summary) }
+
   access.cases(db, user, now).map(case => Summary(db, case))
 }
 
@@ -66,6 +76,10 @@ pub data Detail {
 }
 
 export query detail(user: User, db: State, now: Now, id: Text) -> Detail {
+  claim if succeeds {
+    result.summary.id == id and is_truthful(db, now, result.summary)
+  }
+
   case = access.case(db, user, now, id)
   Detail {
     summary: Summary(db, case),

@@ -1,0 +1,58 @@
+// What the words of NOTES.md mean, for claims to use. None of this is run. It reads the saved rows
+// and shares no helper with the code, apart from the geometry, which has claims of its own.
+import time { Date }
+import ./polls { Status }
+import ./state { Outcome, Request, State }
+
+// ## Households
+
+pub spec fn lives_in(db: State, user_id: Str, apartment_id: Str) -> Bool {
+  db.apartments.row(apartment_id) is some(apartment) and apartment.residents.has(user_id)
+}
+
+pub spec fn any_remain(db: State, household: [Text], apartment_id: Str) -> Bool {
+  any user_id in household { lives_in(db, user_id, apartment_id) }
+}
+
+pub spec fn asker_remains(db: State, request: Request) -> Bool {
+  any_remain(db, request.apartment.residents, request.apartment_id)
+}
+
+// ## Where a request stands
+
+pub spec fn outcome(db: State, request_id: Str) -> Outcome? {
+  db.decisions.row(request_id)?.outcome
+}
+
+pub spec fn is_open(db: State, request_id: Str, request: Request) -> Bool {
+  outcome(db, request_id) is none and asker_remains(db, request)
+}
+
+// It was issued, hasn't been revoked, and its last day isn't over.
+pub spec fn is_running(db: State, request_id: Str, today: Date) -> Bool {
+  outcome(db, request_id) is some(:permitted(ends))
+    and (if ends is some(last_day) { today <= last_day })
+}
+
+pub spec fn is_in_force(db: State, request_id: Str, request: Request, today: Date) -> Bool {
+  is_running(db, request_id, today) and asker_remains(db, request)
+}
+
+pub spec fn has_lapsed(db: State, request_id: Str, request: Request, today: Date) -> Bool {
+  (outcome(db, request_id) is none or is_running(db, request_id, today))
+    and not asker_remains(db, request)
+}
+
+// Whether this is the one true thing to say of a request today.
+pub spec fn is_true_of(status: Status, db: State, id: Str, request: Request, today: Date) -> Bool {
+  match status {
+    :open(_) => is_open(db, id, request)
+    :permitted(ends) =>
+      is_in_force(db, id, request, today) and outcome(db, id) == some(:permitted(ends))
+    :expired(last_day) => outcome(db, id) == some(:permitted(some(last_day))) and last_day < today
+    :declined => outcome(db, id) == some(:declined)
+    :withdrawn => outcome(db, id) == some(:withdrawn)
+    :revoked => outcome(db, id) == some(:revoked)
+    :lapsed => has_lapsed(db, id, request, today)
+  }
+}
