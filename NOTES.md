@@ -33,7 +33,7 @@ The brief leaves these open. Each says what the app does until the owner decides
 - Each apartment has one answer to a request, and only its own residents can give or change it. A manager can't.
 - Only the apartments in the affected directions answer, and only while the request is open.
 - A request whose household has all moved out isn't answered or decided.
-- A request, its answers and its conversation are seen only by the household that asked, the neighbors who have a say, and the managers.
+- A request, its answers and its conversation are seen only by the household that asked, the neighbors who have a say, and the managers. A later household in one of those apartments doesn't see it, unless it's still open and they now have a say.
 - Nothing in a request's conversation is changed or removed, and nobody writes in another's name.
 
 ### Permissions

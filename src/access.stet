@@ -7,6 +7,7 @@ import server/private_rows { Private }
 import ./polls { Status }
 import ./roles { Role }
 import ./state { Apartment, Entry, Poll, Request, State }
+import ./terms
 
 pub fn is_manager(user: User) -> Bool { user.role >= Role.manager.rank() }
 pub fn is_admin(user: User) -> Bool { user.role >= Role.admin.rank() }
@@ -15,6 +16,9 @@ pub data Home { id: Text, apartment: Apartment }
 
 // Returns the apartment that the user lives in.
 pub fn home_of(db: State, user: User) -> Home? {
+  claim every id: Text { (result?.id == id) == terms.lives_in(db, user.id, id) }
+  claim if result is some(home) { identical(db.apartments.row(home.id), some(home.apartment)) }
+
   (id, apartment) = try db.apartments.find(it => it.resident, user.id)
   if not apartment.residents.has(user.id) { panic("the index has only residents") }
   Home { id, apartment }
@@ -68,6 +72,12 @@ pub fn case(db: State, user: User, now: Moment, id: Str) -> Case {
 
 // Returns all that the user may see, newest first.
 pub fn cases(db: State, user: User, now: Moment) -> List<Case> {
+  claim every id: Text {
+    if terms.may_see(db, user, id, db.building.date_at(now)) {
+      any case in result { case.id == id }
+    }
+  }
+
   today = db.building.date_at(now)
   newest_first = db.requests.all().reversed().to_list()
   newest_first.filter_map(((id, request)) => visible_case(db, user, today, id, request))
@@ -80,6 +90,10 @@ fn visible_case(db: State, user: User, today: Date, id: Str, request: Request) -
       and apartment.residents.has(user.id)
       and (home_id == request.apartment_id
         or any voice in found.poll.voices { voice.apartment_id == home_id })
+  }
+
+  claim if identical(db.requests.row(id), some(request)) {
+    (result is not none) == terms.may_see(db, user, id, today)
   }
 
   poll = polls.poll_of(db, id, request)
@@ -106,11 +120,14 @@ fn standing_of(home: Home, request: Request, poll: Poll, status: Status) -> Stan
     return if home.apartment.houses_any(request.apartment.residents) { :asker } else { :outsider }
   }
 
-  voice = poll.voices.first_where(it => it.apartment_id == home.id) else return :outsider
-  if not home.apartment.houses_any(voice.apartment.residents) { return :outsider }
-
   // A lapsed request is never closed, so its poll would go on taking in every newcomer.
-  if status is :lapsed and voice.choice is none { :outsider } else { :neighbor }
+  has_voice = poll.voices.any(voice => {
+    voice.apartment_id == home.id
+      and home.apartment.houses_any(voice.apartment.residents)
+      and (status is not :lapsed or voice.choice is not none)
+  })
+
+  if has_voice { :neighbor } else { :outsider }
 }
 
 // Returns everyone who has that standing in a request today, by user id.

@@ -7,11 +7,14 @@ import ../share/subject { Title }
 import ./access
 import ./account
 import ./state { Building, Label, State }
+import ./terms
 
 pub data Resident { key id: Text, name: Text }
 pub data Door { key id: Text, label: Label, spot: Spot, residents: List<Resident>, is_mine: Bool }
 
 export query doors(user: User, db: State) -> List<Door> {
+  claim succeeds == (terms.manages(user) or terms.is_resident(db, user.id))
+
   access.floor_plan(db, user).map(((id, apartment)) => Door {
     id,
     label: apartment.label,
@@ -31,6 +34,8 @@ fn Settings.new(building: Building) -> Settings {
 }
 
 export query settings(user: User, db: State) -> Settings {
+  claim succeeds == (terms.manages(user) or terms.is_resident(db, user.id))
+
   access.check_belongs(db, user)
   Settings(db.building)
 }

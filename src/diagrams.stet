@@ -7,6 +7,7 @@ import ./access { Case }
 import ./account
 import ./polls
 import ./state { Apartment, Label, Poll, State, Voice }
+import ./terms
 
 // What an apartment has to do with a request.
 pub type Mark =
@@ -24,6 +25,8 @@ pub data Preview { key reach: Reach, diagram: List<Tile> }
 
 // Shows a resident who would be asked, for each choice of direction.
 export query previews(user: User, db: State) -> List<Preview> {
+  claim succeeds == terms.is_resident(db, user.id)
+
   home = access.home_to_ask_from(db, user).apartment
   Reach.all.map(reach => {
     voices = polls.adjoining(db, home, reach)

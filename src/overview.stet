@@ -8,6 +8,7 @@ import ./answers
 import ./diagrams { Tile }
 import ./requests { Summary }
 import ./state { State }
+import ./terms
 
 // The last two are for managers.
 pub type Pile = to_answer | to_issue | mine | next_door | ending_soon | with_neighbors
@@ -18,6 +19,9 @@ const days_of_warning = 14
 
 export query cards(user: User, db: State, now: Now) -> List<Card> {
   claim succeeds and every card in result { requests.is_truthful(db, now, card.summary) }
+  claim succeeds and every card in result {
+    terms.may_see(db, user, card.summary.id, db.building.date_at(now))
+  }
 
   access.cases(db, user, now).filter_map(case => Card {
     pile: try pile_of(db, case),

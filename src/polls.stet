@@ -13,6 +13,12 @@ pub fn adjoining(db: State, home: Apartment, reach: Reach) -> List<(Text, Apartm
 
 // Until a request is decided, its poll follows the floor plan as it is now.
 pub fn poll_of(db: State, request_id: Str, request: Request) -> Poll {
+  claim if db.decisions.row(request_id) is some(decision) {
+    identical(result, decision.poll)
+  } else {
+    is_current(result, db, request_id, request)
+  }
+
   if db.decisions.get(request_id) is some(decision) { return decision.poll }
   home = db.apartments.get(request.apartment_id) else request.apartment
   voices = adjoining(db, home, request.subject.reach).map(((apartment_id, apartment)) => {
@@ -20,6 +26,20 @@ pub fn poll_of(db: State, request_id: Str, request: Request) -> Poll {
   })
 
   Poll { home, voices }
+}
+
+// Whether a poll has just the apartments that the request reaches now, with the answers that count.
+spec fn is_current(poll: Poll, db: State, request_id: Str, request: Request) -> Bool {
+  (every voice in poll.voices {
+    terms.is_reached(db, request, voice.apartment_id)
+      and identical(db.apartments.row(voice.apartment_id), some(voice.apartment))
+      and voice.choice == terms.choice(db, request_id, voice.apartment_id)
+  })
+    and every id: Text {
+      if terms.is_reached(db, request, id) {
+        any voice in poll.voices { voice.apartment_id == id }
+      }
+    }
 }
 
 // An earlier household's answer doesn't speak for those who live there now.

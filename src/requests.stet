@@ -59,6 +59,10 @@ pub spec fn is_truthful(db: State, now: Moment, summary: Summary) -> Bool {
 // Gives the requests that the user may see, newest first.
 export query list(user: User, db: State, now: Now) -> List<Summary> {
   claim succeeds and every summary in result { is_truthful(db, now, summary) }
+  claim succeeds and every id: Text {
+    (any summary in result { summary.id == id })
+      == terms.may_see(db, user, id, db.building.date_at(now))
+  }
 
   access.cases(db, user, now).map(case => Summary(db, case))
 }
@@ -76,6 +80,7 @@ pub data Detail {
 }
 
 export query detail(user: User, db: State, now: Now, id: Text) -> Detail {
+  claim succeeds == terms.may_see(db, user, id, db.building.date_at(now))
   claim if succeeds {
     result.summary.id == id and is_truthful(db, now, result.summary)
   }

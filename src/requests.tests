@@ -87,6 +87,20 @@ test "the next household doesn't see what the last one asked for" {
   })
 }
 
+test "the next household below doesn't see a request that was closed before it came" {
+  play(() => {
+    court = alder_court()
+    id = asks(court.cy, :below)
+    replies(court.ed, id, :agree)
+    issues(court.meg, id)
+    gil = new_resident(court.meg, "Gil Moreau", "1A")
+    expect can_see(gil, id)
+    court.move_out("ed", "1A")
+    court.move_in("ed", "1C")
+    expect not can_see(gil, id) and not can_see(court.ed, id) and can_see(court.cy, id)
+  })
+}
+
 // ## Through the page
 
 // What the diagram says of each apartment that the request concerns.

@@ -21,6 +21,7 @@ test "someone sees the building only while they live in it" {
     home = manager.send(Server.floor_plan.add(placed("1A", 1, 1)))
     expect anonymous().send(Server.building.doors()) fails e and e.kind is :signed_out
     expect directory(ann) fails e and e.kind is :forbidden
+    expect ann.send(Server.building.settings()) fails e and e.kind is :forbidden
 
     manager.send(Server.residents.move_in(home, id_of(manager, "ann")))
     expect directory(ann) == ["1A: ann"]

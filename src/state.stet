@@ -47,6 +47,11 @@ pub data ApartmentIndexes {
 
 pub ApartmentIndexes is store.Indexes<Text, Apartment> {
   fn add_keys(edit self, _id: Text, apartment: Apartment) {
+    // This tells a proof that looking a user up finds the apartment that they live in.
+    claim every id: Text {
+      @resident.has(id) == ((old @resident).has(id) or apartment.residents.has(id))
+    }
+
     @label.add_unique(unicode.name_key(apartment.label))
     @floor.add(apartment.spot.floor)
     for user_id in apartment.residents { @resident.add_unique(user_id) }

@@ -1,13 +1,22 @@
 // What the words of NOTES.md mean, for claims to use. None of this is run. It reads the saved rows
 // and shares no helper with the code, apart from the geometry, which has claims of its own.
 import time { Date }
+import server/backend { User }
+import ../share/consent { Choice }
 import ./polls { Status }
 import ./state { Outcome, Request, State }
 
-// ## Households
+// ## People
+
+// A resident's rank is 0, and a manager's or an admin's is higher.
+pub spec fn manages(user: User) -> Bool { user.role > 0 }
 
 pub spec fn lives_in(db: State, user_id: Str, apartment_id: Str) -> Bool {
   db.apartments.row(apartment_id) is some(apartment) and apartment.residents.has(user_id)
+}
+
+pub spec fn is_resident(db: State, user_id: Str) -> Bool {
+  any apartment_id: Text { lives_in(db, user_id, apartment_id) }
 }
 
 pub spec fn any_remain(db: State, household: [Text], apartment_id: Str) -> Bool {
@@ -54,5 +63,42 @@ pub spec fn is_true_of(status: Status, db: State, id: Str, request: Request, tod
     :withdrawn => outcome(db, id) == some(:withdrawn)
     :revoked => outcome(db, id) == some(:revoked)
     :lapsed => has_lapsed(db, id, request, today)
+  }
+}
+
+// ## Who has a say, and who sees
+
+// An apartment's answer counts while someone who lived there when it was given still does.
+pub spec fn choice(db: State, request_id: Str, apartment_id: Str) -> Choice? {
+  answer = db.answers.row((request_id, apartment_id)) else return none
+  if any_remain(db, answer.household, apartment_id) { answer.choice } else { none }
+}
+
+// Whether an apartment lies in a request's affected directions, on today's floor plan.
+pub spec fn is_reached(db: State, request: Request, apartment_id: Str) -> Bool {
+  home = db.apartments.row(request.apartment_id) else request.apartment
+  db.apartments.row(apartment_id) is some(other)
+    and home.spot.reaches(other.spot, request.subject.reach)
+}
+
+// Whether those who live in an apartment now may see a request.
+pub spec fn concerns(db: State, id: Str, request: Request, apartment_id: Str, today: Date) -> Bool {
+  if apartment_id == request.apartment_id { return asker_remains(db, request) }
+  has_to_have_answered = has_lapsed(db, id, request, today)
+  decision = db.decisions.row(id)
+    else return is_reached(db, request, apartment_id)
+      and (if has_to_have_answered { choice(db, id, apartment_id) is not none })
+
+  any voice in decision.poll.voices {
+    voice.apartment_id == apartment_id
+      and any_remain(db, voice.apartment.residents, apartment_id)
+      and (if has_to_have_answered { voice.choice is not none })
+  }
+}
+
+pub spec fn may_see(db: State, user: User, id: Str, today: Date) -> Bool {
+  request = db.requests.row(id) else return false
+  manages(user) or any home_id: Text {
+    lives_in(db, user.id, home_id) and concerns(db, id, request, home_id, today)
   }
 }
