@@ -1,10 +1,15 @@
 // Who may see and do what. Queries and mutations get their rows from these functions, and don't
 // test the user themselves. An export that takes `Staff` is only for managers.
+part privacy
+
 import calls
 import time { Date }
-import server/backend { User }
+import server/backend { Now, User }
 import server/private_rows { Private }
+import ../share/consent { Choice }
+import ./overview
 import ./polls { Status }
+import ./requests
 import ./roles { Role }
 import ./state { Apartment, Entry, Poll, Request, State }
 import ./terms
@@ -72,15 +77,39 @@ pub fn case(db: State, user: User, now: Moment, id: Str) -> Case {
 
 // Returns all that the user may see, newest first.
 pub fn cases(db: State, user: User, now: Moment) -> List<Case> {
+  claim every case in result { is_fair(case, db, user, now) }
   claim every id: Text {
     if terms.may_see(db, user, id, db.building.date_at(now)) {
       any case in result { case.id == id }
     }
   }
 
+  each_case(db, user, now).filter_map(found => found)
+}
+
+// Has none for each request that the user may not see. privacy.stet compares these one by one.
+fn each_case(db: State, user: User, now: Moment) -> List<Case?> {
+  claim every found in result {
+    if found is some(case) { is_fair(case, db, user, now) }
+  }
+
+  claim every id: Text {
+    if terms.may_see(db, user, id, db.building.date_at(now)) {
+      any found in result { found?.id == id }
+    }
+  }
+
   today = db.building.date_at(now)
   newest_first = db.requests.all().reversed().to_list()
-  newest_first.filter_map(((id, request)) => visible_case(db, user, today, id, request))
+  newest_first.map(((id, request)) => visible_case(db, user, today, id, request))
+}
+
+// Whether a case is a saved request that the user may see, with its true status.
+spec fn is_fair(case: Case, db: State, user: User, now: Moment) -> Bool {
+  today = db.building.date_at(now)
+  identical(db.requests.row(case.id), some(case.request))
+    and terms.may_see(db, user, case.id, today)
+    and terms.is_true_of(case.status, db, case.id, case.request, today)
 }
 
 fn visible_case(db: State, user: User, today: Date, id: Str, request: Request) -> Case? {
@@ -112,6 +141,12 @@ fn visible_case(db: State, user: User, today: Date, id: Str, request: Request) -
     is_for_manager: is_manager(user),
     is_for_household: request.apartment.residents.has(user.id),
   }
+}
+
+// What the user's apartment has answered, if it has a say.
+pub fn Case.own_choice(self) -> Choice? {
+  home_id = try @home?.id
+  @poll.voices.first_where(voice => voice.apartment_id == home_id)?.choice
 }
 
 // A household that moves in later doesn't inherit what the one before it could see.

@@ -14,10 +14,10 @@ pub data Ballot { request_id: Text, apartment_id: Text, choice: Choice?, revisio
 
 // Returns none unless the user's apartment has a say.
 pub fn ballot(db: State, case: Case) -> Ballot? {
+  if case.standing is not :neighbor { return none }
   apartment_id = try case.home?.id
-  voice = try case.poll.voices.first_where(it => it.apartment_id == apartment_id)
   revision = db.answers.get((case.id, apartment_id))?.revision
-  Ballot { request_id: case.id, apartment_id, choice: voice.choice, revision }
+  Ballot { request_id: case.id, apartment_id, choice: case.own_choice(), revision }
 }
 
 export mutation give(

@@ -4,7 +4,6 @@ import time
 import server/backend { Now, User }
 import ../share/consent
 import ./access { Case }
-import ./answers
 import ./diagrams { Tile }
 import ./requests { Summary }
 import ./state { State }
@@ -23,16 +22,20 @@ export query cards(user: User, db: State, now: Now) -> List<Card> {
     terms.may_see(db, user, card.summary.id, db.building.date_at(now))
   }
 
-  access.cases(db, user, now).filter_map(case => Card {
-    pile: try pile_of(db, case),
+  cards_of(db, access.cases(db, user, now))
+}
+
+fn cards_of(db: State, cases: [Case]) -> List<Card> {
+  cases.filter_map(case => Card {
+    pile: try pile_of(case),
     summary: Summary(db, case),
     diagram: diagrams.of_case(db, case),
   })
 }
 
 // Returns none for a request that's left to the full list.
-fn pile_of(db: State, case: Case) -> Pile? {
-  if case.allows(:answer) and consent.is_awaited(answers.ballot(db, case)?.choice, case.today) {
+fn pile_of(case: Case) -> Pile? {
+  if case.allows(:answer) and consent.is_awaited(case.own_choice(), case.today) {
     return :to_answer
   }
 
