@@ -45,6 +45,8 @@ pub fn floor_plan(db: State, user: User) -> List<(Text, Apartment)> {
 // ## Requests
 
 pub fn home_to_ask_from(db: State, user: User) -> Home {
+  claim succeeds == terms.is_resident(db, user.id)
+
   home_of(db, user)
     else fail calls.forbidden("Only someone who lives here can ask for an exception.")
 }
@@ -108,6 +110,7 @@ fn each_case(db: State, user: User, now: Moment) -> List<Case?> {
 spec fn is_fair(case: Case, db: State, user: User, now: Moment) -> Bool {
   today = db.building.date_at(now)
   identical(db.requests.row(case.id), some(case.request))
+    and case.today == today
     and terms.may_see(db, user, case.id, today)
     and terms.is_true_of(case.status, db, case.id, case.request, today)
 }
@@ -178,6 +181,10 @@ pub type Action = answer | withdraw | issue | decline | revoke
 
 // Returns the request if the user may do `action` to it. Otherwise the page shows why they may not.
 pub fn case_to(action: Action, db: State, user: User, now: Moment, id: Str) -> Case {
+  // The store's rules would all hold if everything were refused, so this says exactly what isn't.
+  claim succeeds == terms.may_do(action, db, user, id, db.building.date_at(now))
+  claim if succeeds { result.id == id and is_fair(result, db, user, now) }
+
   found = case(db, user, now, id)
   if found.refusal(action) is some(reason) { fail calls.forbidden(reason) }
   found

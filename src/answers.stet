@@ -28,6 +28,12 @@ export mutation give(
   choice: Choice,
   note: Note,
 ) {
+  // It saves what they chose, for the request and the apartment that they were looking at.
+  spec key = (seen.value.request_id, seen.value.apartment_id)
+  claim if succeeds {
+    db.answers.row(key)?.choice == choice and db.answers.differs_only_at(old db.answers, key)
+  }
+
   case = access.case_to(:answer, db, user, tx.now, seen.value.request_id)
   home = case.home else panic("a neighbor has a home")
   seen.check_unchanged(

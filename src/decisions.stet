@@ -5,6 +5,7 @@ import ../share/subject { Note }
 import ./access { Action, Case }
 import ./conversation
 import ./polls { Status }
+import ./rules
 import ./state { Decision, Label, Outcome, State }
 
 // What someone was looking at when they decided. The status has the date that a permission would
@@ -23,6 +24,11 @@ pub fn Basis.new(case: Case) -> Basis {
 
 // The manager doesn't choose the end date, which comes from the answers.
 export mutation issue(user: User, edit db: State, edit tx: Tx, seen: Seen<Basis>, note: Note) {
+  // It ends on the day that the manager was shown.
+  claim if succeeds {
+    seen.value.status is :open(:agreed(ends)) and has_decided(old db, db, seen, :permitted(ends))
+  }
+
   case = case_as_seen(:issue, db, user, tx.now, seen)
   :open(:agreed(ends)) = case.status else panic("only an agreed request may be issued")
   proof polls.agreement_is_consent(db, case.id, case.request, case.today, ends)
@@ -30,24 +36,44 @@ export mutation issue(user: User, edit db: State, edit tx: Tx, seen: Seen<Basis>
 }
 
 export mutation decline(user: User, edit db: State, edit tx: Tx, seen: Seen<Basis>, note: Note) {
+  claim if succeeds { has_decided(old db, db, seen, :declined) }
+
   case = case_as_seen(:decline, db, user, tx.now, seen)
   check_has_reason(note)
   decide(edit db, edit tx, case, :declined, note)
 }
 
 export mutation revoke(user: User, edit db: State, edit tx: Tx, seen: Seen<Basis>, note: Note) {
+  claim if succeeds { has_decided(old db, db, seen, :revoked) }
+
   case = case_as_seen(:revoke, db, user, tx.now, seen)
   check_has_reason(note)
   decide(edit db, edit tx, case, :revoked, note)
 }
 
 export mutation withdraw(user: User, edit db: State, edit tx: Tx, seen: Seen<Basis>, note: Note) {
+  claim if succeeds { has_decided(old db, db, seen, :withdrawn) }
+
   case = case_as_seen(:withdraw, db, user, tx.now, seen)
   decide(edit db, edit tx, case, :withdrawn, note)
 }
 
+// Whether the request that was on the screen has that outcome, and no other request's has changed.
+spec fn has_decided(before: State, after: State, seen: Seen<Basis>, outcome: Outcome) -> Bool {
+  after.decisions.row(seen.value.request_id)?.outcome == outcome
+    and after.decisions.differs_only_at(before.decisions, seen.value.request_id)
+}
+
 fn case_as_seen(action: Action, db: State, user: User, now: Moment, seen: Seen<Basis>) -> Case {
+  claim if succeeds and not db.decisions.has(result.id) {
+    rules.is_accurate(db, result.id, result.poll)
+  }
+
   case = access.case_to(action, db, user, now, seen.value.request_id)
+  if case.status is :open(_) {
+    proof polls.open_poll_is_accurate(db, case.id, case.request)
+  }
+
   seen.check_unchanged(
     Basis(case),
     message: "The answers have changed since you saw them. Have a look, and try again.",

@@ -148,3 +148,10 @@ pub proof fn agreement_is_consent(
     }
   }
 }
+
+// What this module works out for an open request is what the store's rule wants recorded.
+pub proof fn open_poll_is_accurate(db: State, request_id: Str, request: Request) {
+  require identical(db.requests.row(request_id), some(request))
+  require db.apartments.has(request.apartment_id) and not db.decisions.has(request_id)
+  claim rules.is_accurate(db, request_id, poll_of(db, request_id, request))
+}

@@ -14,6 +14,8 @@ import ./state { Label, Request, State }
 import ./terms
 
 export mutation ask(user: User, edit db: State, edit tx: Tx, subject: Subject) -> Text {
+  claim if succeeds { db.requests.row(result)?.subject == subject }
+
   home = access.home_to_ask_from(db, user)
   id = tx.new_id()
   db.requests.insert(id, Request {

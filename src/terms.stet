@@ -3,6 +3,7 @@
 import time { Date }
 import server/backend { User }
 import ../share/consent { Choice }
+import ./access { Action }
 import ./polls { Status }
 import ./state { Outcome, Request, State }
 
@@ -17,6 +18,10 @@ pub spec fn lives_in(db: State, user_id: Str, apartment_id: Str) -> Bool {
 
 pub spec fn is_resident(db: State, user_id: Str) -> Bool {
   any apartment_id: Text { lives_in(db, user_id, apartment_id) }
+}
+
+pub spec fn is_occupied(db: State, apartment_id: Str) -> Bool {
+  db.apartments.row(apartment_id) is some(apartment) and apartment.residents.size > 0
 }
 
 pub spec fn any_remain(db: State, household: [Text], apartment_id: Str) -> Bool {
@@ -100,5 +105,32 @@ pub spec fn may_see(db: State, user: User, id: Str, today: Date) -> Bool {
   request = db.requests.row(id) else return false
   manages(user) or any home_id: Text {
     lives_in(db, user.id, home_id) and concerns(db, id, request, home_id, today)
+  }
+}
+
+// ## Who may do what
+
+// Every occupied apartment in the affected directions agrees, or allows a trial that hasn't passed.
+pub spec fn all_consent(db: State, id: Str, request: Request, today: Date) -> Bool {
+  every apartment_id: Text {
+    if is_reached(db, request, apartment_id) and is_occupied(db, apartment_id) {
+      choice(db, id, apartment_id) == some(:agree)
+        or (choice(db, id, apartment_id) is some(:trial(until)) and today <= until)
+    }
+  }
+}
+
+pub spec fn may_do(action: Action, db: State, user: User, id: Str, today: Date) -> Bool {
+  request = db.requests.row(id) else return false
+  match action {
+    :answer => is_open(db, id, request) and any home_id: Text {
+      lives_in(db, user.id, home_id) and is_reached(db, request, home_id)
+    }
+    :withdraw => is_open(db, id, request)
+      and request.apartment.residents.has(user.id)
+      and lives_in(db, user.id, request.apartment_id)
+    :issue => manages(user) and is_open(db, id, request) and all_consent(db, id, request, today)
+    :decline => manages(user) and is_open(db, id, request)
+    :revoke => manages(user) and is_in_force(db, id, request, today)
   }
 }
