@@ -9,7 +9,12 @@ The brief leaves these open. Each says what the app does until the owner decides
 4. **Is the trial date itself allowed?** Yes. A permission lasts to the end of that day, in the building's time zone.
 5. **What happens when people move?** A request, a permission and an answer each belong to the household: the people who lived in the apartment at the time. Each counts for as long as one of them still lives there, and counts again if one of them is moved back in, so that a mistaken move can be undone. Someone who moves in next door gets a say in open requests, but not in a permission that's already issued.
 6. **What may someone do who moves in with a household?** While one of that household stays, they see what it sees, and can change the apartment's answers. They can't withdraw a request that was asked before they came, since that can't be undone, and they may only be the next tenant arriving early.
-7. **Is the manager trusted with the floor plan?** Yes. Who gets a say follows from it, so a manager who records it falsely can leave a neighbor out. A closed request keeps a record of who was asked, and of which apartments were vacant.
+7. **Is the manager trusted with the floor plan, and with who lives where?** Yes. "Resident" and "occupied" in every rule below mean what the manager has recorded, so a manager acting alone can get round a refusal:
+   - They can move the residents out, move in themselves, move the residents back, change the answer and issue the permission. The conversation then shows the refusal, and the new answer under the manager's name.
+   - They can do the same with a second account that they invite, under any name.
+   - They can record the apartment as vacant or as somewhere else, and issue without it. The refusal stays in the conversation, but its residents can no longer see the request.
+
+   A closed request keeps a record of who was asked, and of which apartments were vacant. The moves themselves are shown to nobody. To stop this, someone other than the manager would have to confirm each move.
 
 ## Rules that always hold
 
@@ -25,15 +30,16 @@ The brief leaves these open. Each says what the app does until the owner decides
 - No two apartments take up the same space or have the same name.
 - Nobody lives in two apartments.
 - An apartment isn't removed while someone lives in it.
-- A manager can't move themselves in with other people, which would let them answer for that apartment.
+- A manager can't move themselves into an apartment while it's occupied. They can empty it first (question 7).
 
 ### Requests and answers
 - Only someone who lives in an apartment asks for it, and only that household withdraws the request: someone who lived there when it was asked, and still does.
 - A request is never reworded or deleted, so neighbors agree to just what they read.
-- Each apartment has one answer to a request, and only its own residents can give or change it. A manager can't.
+- Each apartment has one answer to a request, and only its own residents can give or change it. A manager can't, unless they're recorded as living there, which is in their own hands (question 7).
 - Only the apartments in the affected directions answer, and only while the request is open.
 - A request whose household has all moved out isn't answered or decided.
-- A request, its answers and its conversation are seen only by the household that asked, the neighbors who have a say, and the managers. A later household in one of those apartments doesn't see it, unless it's still open and they now have a say.
+- A request, its answers and its conversation are seen only by the household that asked, the neighbors who have a say, and the managers. A household that replaces the one that asked doesn't see it, and nor does one that moves in next door after it has closed or lapsed.
+- Each answer and decision is added to the request's conversation, in the name of the account that made it.
 - Nothing in a request's conversation is changed or removed, and nobody writes in another's name.
 
 ### Permissions

@@ -18,9 +18,13 @@ import ./routes
 import ./rules
 import ./state { database }
 
-// Reading a conversation takes a Case, which access.stet gives only to those it concerns. The rule
-// looks at nothing but the author.
-claim never uses private_rows.read_as except [access.entry, rules.entries_are_signed]
+// Reading a conversation takes a Case, which access.stet gives only to those it concerns. The rules
+// look at nothing but a new entry's author and its event.
+claim never uses private_rows.read_as except [
+  access.entry,
+  rules.entries_are_signed,
+  rules.steps_are_recorded,
+]
 
 fn main() {
   system.private_file_modes()  // so that this machine's other users can't read what it saves

@@ -8,7 +8,7 @@ import ./answers { ballot_of, day, replies, status_of }
 import ./decisions { basis_of, issues }
 import ./floor_plan { placed }
 import ./main { play }
-import ./requests { asks, awaited }
+import ./requests { asks, awaited, can_see }
 
 with scenarios
 
@@ -135,5 +135,47 @@ test "a manager who lives here answers for their own apartment alone, and still 
     replies(court.meg, id, :agree)
     expect awaited(court.ann, id) == ["2A"]
     expect issues(court.meg, asks(court.meg, :beside)) fails e and e.kind is :forbidden
+  })
+}
+
+// ## Where the rules stop
+// The manager is trusted with who lives where. These show what that allows, and what trace it
+// leaves.
+
+test "a manager who moves people about can answer for an apartment, but only in their own name" {
+  play(() => {
+    court = alder_court()
+    id = asks(court.ann, :beside)
+    replies(court.cy, id, :refuse)
+    court.move_out("cy", "2A")
+    court.move_in("meg", "2A")
+    court.move_in("cy", "2A")
+    replies(court.meg, id, :agree)
+    issues(court.meg, id)
+    court.move_out("meg", "2A")
+
+    detail = court.cy.send(Server.requests.detail(id))
+    expect detail.summary.status == :permitted(none)
+    expect detail.messages.map(message => (message.author, message.event)) == [
+      ("Cy Tanaka", :answered(:refuse)),
+      ("meg", :answered(:agree)),
+      ("meg", :decided(:permitted(none))),
+    ]
+    expect detail.diagram.first_where(tile => tile.label == "2A")?.names == ["meg", "Cy Tanaka"]
+  })
+}
+
+test "a manager who moves a neighbor out can issue without them, and their refusal stays on record" {
+  play(() => {
+    court = alder_court()
+    id = asks(court.ann, :beside)
+    replies(court.cy, id, :refuse)
+    court.move_out("cy", "2A")
+    issues(court.meg, id)
+    court.move_in("cy", "2A")
+
+    detail = court.ann.send(Server.requests.detail(id))
+    expect detail.summary.status == :permitted(none) and detail.basis.vacant == ["2A", "2C"]
+    expect detail.messages[0].event == :answered(:refuse) and not can_see(court.cy, id)
   })
 }

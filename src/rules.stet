@@ -6,7 +6,7 @@ import server/saved_state { Tx }
 import ../share/consent { Choice }
 import ../share/geometry { Reach }
 import ./roles { Role }
-import ./state { Apartment, Poll, State, Voice }
+import ./state { Apartment, Event, Poll, State, Voice }
 
 fn is_by_manager(tx: Tx) -> Bool { tx.role >= Role.manager.rank() }
 
@@ -221,5 +221,25 @@ pub fn entries_are_signed(before: State, after: State, tx: Tx) -> Bool {
   after.entries.all_changes(before.entries, ((request_id, _), _, now) => {
     stored = now else return true
     stored.read(private_rows.read_as(request_id))?.author_id == tx.user_id
+  })
+}
+
+// A manager can get to answer by moving people about. This and `entries_are_signed` make sure that
+// whoever sees the request can then read who answered.
+pub fn steps_are_recorded(before: State, after: State) -> Bool {
+  after.answers.all_changes(before.answers, ((request_id, _), _, now) => {
+    answer = now else return true
+    adds_entry(before, after, request_id, :answered(answer.choice))
+  })
+    and after.decisions.all_changes(before.decisions, (request_id, _, now) => {
+      decision = now else return true
+      adds_entry(before, after, request_id, :decided(decision.outcome))
+    })
+}
+
+fn adds_entry(before: State, after: State, request_id: Str, event: Event) -> Bool {
+  not after.entries.all_changes(before.entries, (_, _, now) => {
+    stored = now else return true
+    stored.read(private_rows.read_as(request_id))?.event != event
   })
 }

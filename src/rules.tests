@@ -7,7 +7,7 @@ import ../share/geometry { Spot }
 import ../share/subject { Subject }
 import ./answers { day }
 import ./polls
-import ./state { Answer, Apartment, Decision, Entry, Outcome, Poll, Request, Voice }
+import ./state { Answer, Apartment, Decision, Entry, Event, Outcome, Poll, Request, Voice }
 
 fn apartment(label: Str, floor: Int, position: Int, residents: List<Text> = []) -> Apartment {
   Apartment { label, spot: Spot { floor, position }, residents }
@@ -40,14 +40,8 @@ fn answer(edit db: State, apartment_id: Str, choice: Choice) {
   db.answers.put(("piano", apartment_id), Answer { choice, household, revision: "1" })
 }
 
-fn entry_by(author_id: Str) -> Private<Entry> {
-  Private("piano", Entry {
-    author_id,
-    apartment: none,
-    at: Moment.epoch(),
-    event: :wrote,
-    note: "Hm",
-  })
+fn entry_by(author_id: Str, event: Event = :wrote) -> Private<Entry> {
+  Private("piano", Entry { author_id, apartment: none, at: Moment.epoch(), event, note: "Hm" })
 }
 
 fn request_from(db: State, apartment_id: Str, asked_by: Str) -> Request {
@@ -66,7 +60,22 @@ fn broken_rule(user_id: Str, make_edit: fn(edit State)) -> Text? {
   broken_rule_in(sample(), user_id, make_edit)
 }
 
+// This also adds each new answer and decision to the conversation, as a mutation would.
 fn broken_rule_in(before: State, user_id: Str, make_edit: fn(edit State)) -> Text? {
+  broken_rule_as_is(before, user_id, db => {
+    make_edit(edit db)
+    for (key, given) in db.answers.all().to_list() {
+      if before.answers.get(key) == given { continue }
+      db.entries.put(("piano", key.1), entry_by(user_id, :answered(given.choice)))
+    }
+
+    if db.decisions.get("piano") is some(decision) and before.decisions.get("piano") != decision {
+      db.entries.put(("piano", "last"), entry_by(user_id, :decided(decision.outcome)))
+    }
+  })
+}
+
+fn broken_rule_as_is(before: State, user_id: Str, make_edit: fn(edit State)) -> Text? {
   role = if user_id == "meg" { Role.manager } else { Role.resident }
   var after = copy before, tx = saved_state.fake_tx(user_id, day(3, 10).start_of_day(), role.rank())
   make_edit(edit after)
@@ -292,4 +301,23 @@ test "revoking leaves the record as it was, whoever has moved since" {
     after.decisions.remove("piano")
     decide(edit after, :revoked)
   }) == "a decision is final, but for revoking"
+}
+
+test "each answer and decision is added to its own request's conversation, just as it was made" {
+  rule = "each answer and decision is added to the conversation"
+  expect broken_rule_as_is(sample(), "bo", db => answer(edit db, "1A", :agree)) == rule
+  expect broken_rule_as_is(sample(), "meg", db => decide(edit db, :declined)) == rule
+
+  (request_id, event, broken) = each<(Text, Event, Text?)>(
+    ("piano", :answered(:agree), none),
+    ("piano", :answered(:refuse), rule),
+    ("piano", :wrote, rule),
+    ("drums", :answered(:agree), rule),
+  )
+
+  entry = Entry { author_id: "bo", apartment: none, at: Moment.epoch(), event, note: "" }
+  expect broken_rule_as_is(sample(), "bo", db => {
+    answer(edit db, "1A", :agree)
+    db.entries.put((request_id, "2"), Private(request_id, entry))
+  }) == broken
 }

@@ -225,6 +225,12 @@ pub State is saved_state.Stored {
     kept_authors =
       tx.keeps_rule("nobody writes in another's name", rules.entries_are_signed(before, after, tx))
     proved require kept_authors
+
+    kept_record = tx.keeps_rule(
+      "each answer and decision is added to the conversation",
+      rules.steps_are_recorded(before, after),
+    )
+    proved require kept_record
   }
 
   // These are true of all the rows, and a release tests them on the rows that it starts with.
