@@ -14,6 +14,8 @@ pub data Spot { floor: Floor, position: Position, width: Position = 1 }
 pub fn Spot.end(self) -> Int { @position + @width }
 
 pub fn Spot.overlaps(self, other: Spot) -> Bool {
+  claim result == has_room_at(self, other, 0, 0)
+
   @floor == other.floor and @position < other.end() and other.position < @end()
 }
 

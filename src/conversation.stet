@@ -6,6 +6,7 @@ import ../share/subject { Note }
 import ./access { Case }
 import ./account
 import ./notifications
+import ./rules
 import ./state { Entry, Event, Label, State }
 
 export mutation write(user: User, edit db: State, edit tx: Tx, request_id: Text, note: Note) {
@@ -16,6 +17,8 @@ export mutation write(user: User, edit db: State, edit tx: Tx, request_id: Text,
 
 // Adds to the conversation, and lets the others know.
 pub fn record(edit db: State, edit tx: Tx, case: Case, event: Event, note: Note) {
+  claim if succeeds { rules.adds_entry(old db.entries, db.entries, case.id, event) }
+
   apartment = case.home?.apartment.label
   entry = Entry { author_id: tx.user_id, apartment, at: tx.now, event, note }
   db.entries.insert((case.id, tx.new_id()), Private(case.id, entry))

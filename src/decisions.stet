@@ -87,6 +87,8 @@ fn check_has_reason(note: Str) {
 }
 
 fn decide(edit db: State, edit tx: Tx, case: Case, outcome: Outcome, note: Note) {
+  claim if succeeds and rules.steps_are_recorded(old db, db) returns is_recorded { is_recorded }
+
   db.decisions.put(case.id, Decision { outcome, poll: case.poll })
   conversation.record(edit db, edit tx, case, :decided(outcome), note)
 }

@@ -83,6 +83,14 @@ pub fn find(db: State, id: Str) -> Apartment {
 
 // Refuses to put the apartment `id` where another is, or to give it another's name.
 fn check_fits(db: State, id: Str, placement: Placement) {
+  claim if succeeds {
+    every other_id: Text {
+      if other_id != id and db.apartments.row(other_id) is some(other) {
+        not other.spot.overlaps(placement.spot)
+      }
+    }
+  }
+
   Placement { label, spot } = placement
   if db.apartments.find(it => it.label, unicode.name_key(label)) is some((other_id, other))
       and other_id != id {

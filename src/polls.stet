@@ -8,6 +8,16 @@ import ./terms
 
 // Returns every apartment in the affected directions, whether or not anyone lives there.
 pub fn adjoining(db: State, home: Apartment, reach: Reach) -> List<(Text, Apartment)> {
+  claim every row in result {
+    identical(db.apartments.row(row.0), some(row.1)) and home.spot.reaches(row.1.spot, reach)
+  }
+
+  claim every id: Text {
+    if db.apartments.row(id) is some(other) and home.spot.reaches(other.spot, reach) {
+      any row in result { row.0 == id }
+    }
+  }
+
   db.apartments.all().to_list().filter(((_, other)) => home.spot.reaches(other.spot, reach))
 }
 
@@ -44,6 +54,10 @@ spec fn is_current(poll: Poll, db: State, request_id: Str, request: Request) -> 
 
 // An earlier household's answer doesn't speak for those who live there now.
 fn choice_of(db: State, request_id: Str, apartment_id: Str, apartment: Apartment) -> Choice? {
+  claim if identical(db.apartments.row(apartment_id), some(apartment)) {
+    result == terms.choice(db, request_id, apartment_id)
+  }
+
   answer = try db.answers.get((request_id, apartment_id))
   if apartment.houses_any(answer.household) { answer.choice } else { none }
 }

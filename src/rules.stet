@@ -1,12 +1,13 @@
 // The tests behind `State.rules`. Each compares the data before and after a change. They're written
 // apart from the mutations and their helpers, so that one slip can't be in both.
 import time { Date }
-import server/private_rows
+import server/private_rows { Private }
 import server/saved_state { Tx }
+import server/store
 import ../share/consent { Choice }
 import ../share/geometry { Reach }
 import ./roles { Role }
-import ./state { Apartment, Event, Poll, State, Voice }
+import ./state { Apartment, Entry, Event, Poll, State, Voice }
 
 fn is_by_manager(tx: Tx) -> Bool { tx.role >= Role.manager.rank() }
 
@@ -229,16 +230,18 @@ pub fn entries_are_signed(before: State, after: State, tx: Tx) -> Bool {
 pub fn steps_are_recorded(before: State, after: State) -> Bool {
   after.answers.all_changes(before.answers, ((request_id, _), _, now) => {
     answer = now else return true
-    adds_entry(before, after, request_id, :answered(answer.choice))
+    adds_entry(before.entries, after.entries, request_id, :answered(answer.choice))
   })
     and after.decisions.all_changes(before.decisions, (request_id, _, now) => {
       decision = now else return true
-      adds_entry(before, after, request_id, :decided(decision.outcome))
+      adds_entry(before.entries, after.entries, request_id, :decided(decision.outcome))
     })
 }
 
-fn adds_entry(before: State, after: State, request_id: Str, event: Event) -> Bool {
-  not after.entries.all_changes(before.entries, (_, _, now) => {
+pub type Entries = store.Table<(Text, Text), Private<Entry>>
+
+pub fn adds_entry(before: Entries, after: Entries, request_id: Str, event: Event) -> Bool {
+  not after.all_changes(before, (_, _, now) => {
     stored = now else return true
     stored.read(private_rows.read_as(request_id))?.event != event
   })

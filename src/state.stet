@@ -12,6 +12,7 @@ import ../share/geometry { Spot }
 import ../share/subject { Note, Subject, Title }
 import ./roles { Role }
 import ./rules
+import ./terms
 
 // A form shows the message that follows each `where`.
 pub type UserName = Text
@@ -47,7 +48,11 @@ pub data ApartmentIndexes {
 
 pub ApartmentIndexes is store.Indexes<Text, Apartment> {
   fn add_keys(edit self, _id: Text, apartment: Apartment) {
-    // This tells a proof that looking a user up finds the apartment that they live in.
+    // These tell a proof what a lookup by floor or by resident finds.
+    claim every floor: Int {
+      @floor.has(floor) == ((old @floor).has(floor) or floor == apartment.spot.floor)
+    }
+
     claim every id: Text {
       @resident.has(id) == ((old @resident).has(id) or apartment.residents.has(id))
     }
@@ -231,6 +236,11 @@ pub State is saved_state.Stored {
       rules.steps_are_recorded(before, after),
     )
     proved require kept_record
+
+    // `invariants` checks this as each change is saved.
+    if not tx.skips_proof {
+      proved require if terms.are_all_apart(before) { terms.are_all_apart(after) }
+    }
   }
 
   // These are true of all the rows, and a release tests them on the rows that it starts with.

@@ -7,6 +7,21 @@ import ./access { Action }
 import ./polls { Status }
 import ./state { Outcome, Request, State }
 
+// ## The floor plan
+
+// No position on any floor is in two apartments.
+pub spec fn are_all_apart(db: State) -> Bool {
+  every id: Text {
+    every other_id: Text {
+      if db.apartments.row(id) is some(one) and db.apartments.row(other_id) is some(other) {
+        id == other_id or not one.spot.overlaps(other.spot)
+      }
+    }
+  }
+}
+
+pub proof fn new_building_is_apart() { claim are_all_apart(State {}) }
+
 // ## People
 
 // A resident's rank is 0, and a manager's or an admin's is higher.
