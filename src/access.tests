@@ -1,9 +1,10 @@
+import calls { Edit }
 import server/access_test { Customer }
 import server/scenarios { TestClient, anonymous }
 import server/two_worlds
 import ../share/subject { Subject }
 import ./account { joined, signed_in }
-import ./alder_court { alder_court }
+import ./alder_court { alder_court, apartment_id }
 import ./answers { ballot_of, replies }
 import ./decisions { basis_of, issues }
 import ./floor_plan { placed }
@@ -16,11 +17,28 @@ import ./residents
 // each export by itself. What the app is meant to share is listed here.
 test "each route keeps users apart" with scenarios {
   set_time_limit(5m)
-  access_test.run(play, set_up_users, [
+  access_test.run(with_floors, set_up_users, [
     :shared("/_calls/account/join"),
     :shared("/_calls/reset/*"),
     :shared("/_calls/building/doors /_calls/building/settings"),
   ])
+}
+
+// Each user has a floor, well away from the other's. An apartment can be added only once, and the
+// test can't try such a call if a set-up makes it early, so these are there before the set-ups.
+fn with_floors(scene: fn()) {
+  play(() => {
+    admin = signed_in("admin")
+    for name in access_test.names {
+      admin.send(Server.floor_plan.add_floors(floor_of(name), floor_of(name), 2, :letters))
+    }
+
+    scene()
+  })
+}
+
+fn floor_of(name: Str) -> Int {
+  if name == access_test.names[0] { 10 } else { 20 }
 }
 
 // The test above lets a `:shared` route send anything. This one plays a scene twice, changing only
@@ -30,12 +48,20 @@ test "only staff can tell what a member's email address is" with scenarios {
   set_time_limit(5m)
   two_worlds.run(play, worlds => {
     (admin, (bo, _)) = (signed_in("admin"), invited("bo"))
+    (narrow, wide) = (placed("1A", 1, 1), placed("1A", 1, 1, width: 2))
+    id = admin.send(Server.floor_plan.add(narrow))
     _ = worlds.secretly_either(
       owner: admin,
       outsiders: [bo, anonymous()],
       () => admin.post_call(Server.people.invite("Ann", "ann@example.com", :resident)),
       () => admin.post_call(Server.people.invite("Ann", "amy@example.com", :resident)),
     )
+
+    // The test can't make up these calls, whose arguments have to agree.
+    for outsider in [bo, anonymous()] {
+      _ = outsider.post_call(Server.floor_plan.add_floors(2, 2, 1, :letters))
+      _ = outsider.post_call(Server.floor_plan.change(id, Edit.of(narrow, wide)))
+    }
   })
 }
 
@@ -82,6 +108,7 @@ fn set_up_users(name: Str) -> Customer {
   ((clerk, _), (leaver, leaver_id)) =
     (invited("clerk-{name}", :manager), invited("left-{name}", :manager))
   settle_in(name, user, admin, housemate_id: leaver_id)
+  extend_plan(floor_of(name) + 5, admin)
   Customer {
     people: [user],
     staff: [copy admin, copy clerk],  // They may see every user's data.
@@ -91,12 +118,11 @@ fn set_up_users(name: Str) -> Customer {
   }
 }
 
-// Gives a user a home and a neighbor, well away from the other user's, and requests at each stage.
+// Gives a user a home, a neighbor, and requests at each stage.
 fn settle_in(name: Str, user: TestClient, admin: TestClient, housemate_id: Str) {
   neighbor = joined("next-{name}")
-  floor = if name == access_test.names[0] { 10 } else { 20 }
-  home = admin.send(Server.floor_plan.add(placed("{floor}A", floor, 1)))
-  next_door = admin.send(Server.floor_plan.add(placed("{floor}B", floor, 2)))
+  (home, next_door) =
+    (apartment_id(admin, "{floor_of(name)}A"), apartment_id(admin, "{floor_of(name)}B"))
   admin.send(Server.residents.move_in(home, id_of(admin, name)))
   admin.send(Server.residents.move_in(home, housemate_id))
   admin.send(Server.residents.move_in(next_door, id_of(admin, "next-{name}")))
@@ -109,4 +135,12 @@ fn settle_in(name: Str, user: TestClient, admin: TestClient, housemate_id: Str) 
   issues(admin, grill)
   admin.send(Server.decisions.revoke(basis_of(admin, grill), "Too much smoke, {name}"))
   admin.send(Server.decisions.decline(basis_of(admin, dog), "No dogs, {name}"))
+}
+
+// Each of these works only once. They come last, so that everyone else can try them first.
+fn extend_plan(floor: Int, admin: TestClient) {
+  admin.send(Server.floor_plan.add_floors(floor + 1, floor + 1, 1, :letters))
+  (narrow, wide) = (placed("{floor}A", floor, 1), placed("{floor}A", floor, 1, width: 2))
+  id = admin.send(Server.floor_plan.add(narrow))
+  _ = admin.send(Server.floor_plan.change(id, Edit.of(narrow, wide)))
 }

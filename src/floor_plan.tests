@@ -1,4 +1,4 @@
-import server/scenarios { TestClient }
+import server/scenarios { TestClient, anonymous }
 import ./account { joined, signed_in }
 import ./main { play }
 import ./people { invited }
@@ -24,10 +24,33 @@ test "an apartment can't take another's name or space" {
   })
 }
 
-test "only a manager adds an apartment" {
+// Makes each call that changes the floor plan, and returns the replies' statuses.
+fn try_changes(client: TestClient, home_id: Str, shed_id: Str) -> List<Int> {
+  widening = Edit.of(placed("1A", 1, 1), placed("Flat", 1, 1, width: 2))
+  [
+    client.post_call(Server.floor_plan.add(placed("2A", 2, 1))).status(),
+    client.post_call(Server.floor_plan.add_floors(3, 3, 2, :letters)).status(),
+    client.post_call(Server.floor_plan.change(home_id, widening)).status(),
+    client.post_call(Server.floor_plan.remove(shed_id, Seen.of(placed("Shed", 0, 1)))).status(),
+  ]
+}
+
+// The manager then makes each of the same calls, so it wasn't their arguments that were refused.
+test "only a manager adds, changes or removes an apartment" {
   play(() => {
-    expect joined("ann").send(Server.floor_plan.add(placed("1A", 1, 1))) fails e
-      and e.kind is :forbidden
+    (manager, (resident, resident_id)) = (signed_in("admin"), invited("bo"))
+    home = manager.send(Server.floor_plan.add(placed("1A", 1, 1)))
+    shed = manager.send(Server.floor_plan.add(placed("Shed", 0, 1)))
+    manager.send(Server.residents.move_in(home, resident_id))
+
+    expect try_changes(anonymous(), home, shed) == [401, 401, 401, 401]
+    for client in [joined("ann"), resident] {
+      expect try_changes(client, home, shed) == [403, 403, 403, 403]
+    }
+
+    expect labels(manager) == ["1A", "Shed"]
+    expect try_changes(manager, home, shed) == [200, 200, 200, 200]
+    expect labels(manager) == ["Flat", "2A", "3A", "3B"]
   })
 }
 
