@@ -1,0 +1,306 @@
+// Runs generated steps on the real server and on a plain model of NOTES.md, and compares them after
+// each. The claims stop short of some of this: that a fair call is accepted, and who is mailed.
+//
+//   2 | Left: Ann | Right: Bo
+//   1 | Cellar: Cy              It can be shifted, to lie under Right.
+import calls { Edit, Seen }
+import server/scenarios { Checkpoint, TestClient, checkpoint, kill, start, wait }
+import ./account { signed_in }
+import ./answers { Ballot, day }
+import ./conversation
+import ./decisions { basis_of }
+import ./floor_plan { placed }
+import ./main { play }
+import ./people { invited }
+import ./requests { asks }
+import ./residents
+import ./state { Outcome }
+
+type Person = ann | bo | cy | meg  // Meg is a manager.
+type Flat = left | right | cellar
+type Reply = agree | refuse | trial_to_today | trial_to_tomorrow | trial_to_yesterday
+
+// A step that's about a request goes to the newest.
+type Step =
+  | move_in(Person, Flat)
+  | move_out(Person)
+  | shift_cellar
+  | ask(Person, Reach)
+  | answer(Person, Reply)
+  | all_agree
+  | issue
+  | decline
+  | revoke
+  | withdraw(Person)
+  | write(Person)
+  | next_day
+  | crash
+
+type Steps = List<Step> where it.size <= 16
+
+// ## The model
+
+data Given { choice: Choice, household: List<Person> }
+
+data Asked {
+  id: Text,
+  flat: Flat,
+  household: List<Person>,
+  reach: Reach,
+  answers: Map<Flat, Given> = Map(),
+  outcome: Outcome? = none,
+  neighbors_then: Map<Flat, List<Person>> = Map(),  // when it was closed
+}
+
+data Model {
+  homes: Map<Person, Flat> = Map(),
+  is_shifted: Bool = false,
+  day_of_march: Int = 1,
+  requests: List<Asked> = [],
+}
+
+fn Model.today(self) -> Date { day(3, @day_of_march) }
+
+fn Model.living_in(self, flat: Flat) -> List<Person> {
+  Person.all.filter(it => @homes.get(it) == flat)
+}
+
+fn Model.has_any(self, flat: Flat, household: [Person]) -> Bool {
+  household.any(person => @homes.get(person) == flat)
+}
+
+fn Model.reached(self, asked: Asked) -> List<Flat> {
+  over_cellar = if @is_shifted { Flat.right } else { Flat.left }
+  Flat.all.filter(other => {
+    side: Reach? = match (asked.flat, other) {
+      (:left, :right) | (:right, :left) => :beside
+      (flat, :cellar) if flat == over_cellar => :below
+      (:cellar, flat) if flat == over_cellar => :above
+      else => none
+    }
+
+    side is some(direction) and (asked.reach == direction or asked.reach is :all_around)
+  })
+}
+
+fn Model.choice(self, asked: Asked, flat: Flat) -> Choice? {
+  given = try asked.answers.get(flat)
+  if @has_any(flat, given.household) { given.choice } else { none }
+}
+
+fn Model.verdict(self, asked: Asked) -> Verdict {
+  var is_waiting = false, ends: Date? = none
+  for flat in @reached(asked) {
+    if @living_in(flat).is_empty() { continue }
+    match @choice(asked, flat) {
+      some(:refuse) => return :refused
+      some(:agree) => {}
+      some(:trial(until)) if until >= @today() => ends = min(until, ends else until)
+      else => is_waiting = true
+    }
+  }
+
+  if is_waiting { :waiting } else { :agreed(ends) }
+}
+
+fn Model.status(self, asked: Asked) -> Status {
+  has_left = not @has_any(asked.flat, asked.household)
+  match asked.outcome {
+    none => if has_left { :lapsed } else { :open(@verdict(asked)) }
+    some(:permitted(some(last_day))) if @today() > last_day => :expired(last_day)
+    some(:permitted(ends)) => if has_left { :lapsed } else { :permitted(ends) }
+    some(:declined) => :declined
+    some(:withdrawn) => :withdrawn
+    some(:revoked) => :revoked
+  }
+}
+
+fn Model.sees(self, person: Person, asked: Asked) -> Bool {
+  if person is :meg { return true }
+  home = @homes.get(person) else return false
+  if home == asked.flat { return @has_any(home, asked.household) }
+  if asked.outcome is not none {
+    return @has_any(home, asked.neighbors_then.get(home) else [])
+  }
+
+  @reached(asked).has(home) and (@status(asked) is :open(_) or @choice(asked, home) is not none)
+}
+
+// ## Taking a step in both
+
+data World {
+  admin: TestClient,
+  clients: List<TestClient>,
+  user_ids: List<Text>,
+  flat_ids: List<Text>,
+  model: Model = Model {},
+}
+
+fn World.client(self, person: Person) -> read TestClient { @clients[Int(person)] }
+
+fn World.take_step(edit self, step: Step) {
+  match step {
+    :move_in(person, flat) => {
+      @take_move_out(person)
+      @admin.send(Server.residents.move_in(@flat_ids[Int(flat)], @user_ids[Int(person)]))
+      @model.homes[person] = flat
+    }
+    :move_out(person) => @take_move_out(person)
+    :shift_cellar => {
+      (from, to) = if @model.is_shifted { (2, 1) } else { (1, 2) }
+      shifting = Edit.of(placed("Cellar", 1, from), placed("Cellar", 1, to))
+      _ = @admin.send(Server.floor_plan.change(@flat_ids[Int(Flat.cellar)], shifting))
+      @model.is_shifted = not @model.is_shifted
+    }
+    :ask(person, reach) => if @model.homes.get(person) is some(flat) {
+      id = asks(@client(person), reach)
+      @model.requests.push(Asked { id, flat, household: @model.living_in(flat), reach })
+    } else {
+      expect asks(@client(person), reach) fails e and e.kind is :forbidden
+    }
+    :answer(person, reply) => @take_answer(person, reply)
+    :all_agree => for person in Person.all { @take_answer(person, :agree) }
+    :issue | :decline | :revoke | :withdraw(_) => @take_decision(step)
+    :write(person) => {
+      sent = @client(person).post_call(Server.conversation.write(@newest().id, "Hello"))
+      expect sent.status() == if @model.sees(person, @newest()) { 200 } else { 404 }
+    }
+    :next_day => {
+      wait(24h)
+      @model.day_of_march += 1
+    }
+    :crash => {
+      kill()
+      start([])
+    }
+  }
+}
+
+fn World.newest(self) -> Asked { @model.requests.last() else panic("a scene begins with one") }
+
+fn World.take_move_out(edit self, person: Person) {
+  flat = @model.homes.swap_remove(person) else return
+  @admin.send(Server.residents.move_out(@flat_ids[Int(flat)], @user_ids[Int(person)]))
+}
+
+fn World.take_answer(edit self, person: Person, reply: Reply) {
+  (asked, today) = (@newest(), @model.today())
+  choice: Choice = match reply {
+    :agree => :agree
+    :refuse => :refuse
+    :trial_to_today => :trial(today)
+    :trial_to_tomorrow => :trial(today.plus_days(1) else never)
+    :trial_to_yesterday => :trial(today.plus_days(-1) else never)
+  }
+
+  // Someone who isn't offered a ballot makes one up.
+  home = @model.homes.get(person) else asked.flat
+  offered = if @model.sees(person, asked) {
+    @client(person).send(Server.requests.detail(asked.id)).ballot
+  } else {
+    none
+  }
+
+  ballot = offered else Ballot {
+    request_id: asked.id,
+    apartment_id: @flat_ids[Int(home)],
+    choice: none,
+    revision: none,
+  }
+
+  sent = @client(person).post_call(Server.answers.give(Seen.of(ballot), choice, ""))
+
+  has_say = @model.status(asked) is :open(_) and @model.reached(asked).has(home)
+  is_fair = has_say and reply is not :trial_to_yesterday
+  expect (offered is not none) == has_say
+    and (sent.status() == 200) == is_fair
+    and sent.status() < 500
+  if is_fair {
+    given = Given { choice, household: @model.living_in(home) }
+    @model.requests[@model.requests.size - 1].answers[home] = given
+  }
+}
+
+fn World.take_decision(edit self, step: Step) {
+  var asked = @newest()
+  (seen, meg) = (basis_of(@admin, asked.id), @client(:meg))
+  sent = match step {
+    :issue => meg.post_call(Server.decisions.issue(seen, ""))
+    :decline => meg.post_call(Server.decisions.decline(seen, "No"))
+    :revoke => meg.post_call(Server.decisions.revoke(seen, "No"))
+    :withdraw(person) => @client(person).post_call(Server.decisions.withdraw(seen, ""))
+    else => panic("that's no decision")
+  }
+
+  outcome: Outcome? = match (step, @model.status(asked)) {
+    (:issue, :open(:agreed(ends))) => :permitted(ends)
+    (:decline, :open(_)) => :declined
+    (:revoke, :permitted(_)) => :revoked
+    (:withdraw(person), :open(_))
+      if asked.household.has(person) and @model.homes.get(person) == asked.flat => :withdrawn
+    else => none
+  }
+
+  expect (sent.status() == 200) == (outcome is not none) and sent.status() < 500
+  if outcome is none { return }
+  if asked.outcome is none {
+    asked.neighbors_then = Map.of(@model.reached(asked), flat => (flat, @model.living_in(flat)))
+  }
+
+  asked.outcome = outcome
+  @model.requests[@model.requests.size - 1] = asked
+}
+
+// Each person's list is the model's, and nobody has been mailed about what they can't see.
+fn World.compare(self, since: Checkpoint) {
+  wait(30s)
+  for person in Person.all {
+    listed = @client(person).send(Server.requests.list()).map(it => (it.id, it.status))
+    visible = @model.requests.reversed().filter(asked => @model.sees(person, asked))
+    expect listed == visible.map(asked => (asked.id, @model.status(asked)))
+    is_mailed = not since.outgoing_calls("MAIL {person.name}@example.com").is_empty()
+    expect not is_mailed or @model.sees(person, @newest())
+  }
+}
+
+fn run_steps(steps: [Step]) {
+  play(() => {
+    (admin, people) = (
+      signed_in("admin"),
+      Person.all.map(it => invited(it.name, if it is :meg { :manager } else { :resident })),
+    )
+    flats = [placed("Left", 2, 1), placed("Right", 2, 2), placed("Cellar", 1, 1)]
+    var world = World {
+      clients: people.map(it => it.0),
+      user_ids: people.map(it => it.1),
+      flat_ids: flats.map(flat => admin.send(Server.floor_plan.add(flat))),
+      admin,
+    }
+
+    for step in [
+      Step.move_in(:ann, :left), :move_in(:bo, :right), :move_in(:cy, :cellar),
+      :ask(:ann, :all_around),
+    ] {
+      world.take_step(step)
+    }
+
+    wait(30s)
+    for step in steps {
+      since = checkpoint()
+      world.take_step(step)
+      world.compare(since)
+    }
+  })
+}
+
+test "the server agrees with a plain model of the rules" (steps: Steps) with scenarios {
+  set_time_limit(5m)
+  run_steps(steps)
+}
+
+// Few generated runs get as far as a permission by themselves.
+test "the server agrees with that model once a trial is permitted" (steps: Steps) with scenarios {
+  set_time_limit(5m)
+  permitting: List<Step> = [:all_agree, :answer(:cy, :trial_to_tomorrow), :issue]
+  run_steps(permitting + steps)
+}
