@@ -4,8 +4,9 @@ import server/scenarios { TestClient, anonymous }
 import server/two_worlds
 import ../share/subject { Subject }
 import ./account { joined, signed_in }
-import ./alder_court { alder_court, apartment_id }
+import ./alder_court { alder_court, apartment_id, new_resident }
 import ./answers { ballot_of, replies }
+import ./conversation
 import ./decisions { basis_of, issues }
 import ./floor_plan { placed }
 import ./main { play }
@@ -85,6 +86,25 @@ test "other residents can't tell what was asked, or how it was answered" with sc
       asking = Server.requests.ask(subject)
       _ = worlds.secretly(owner: court.ann, outsiders, () => court.ann.post_call(asking))
     }
+  })
+}
+
+// Gil has taken over from Cy, who asked, and Hal from Ed, who was asked.
+test "later households can't tell what's said about an earlier one's request" with scenarios {
+  set_time_limit(5m)
+  two_worlds.run(play, worlds => {
+    court = alder_court()
+    id = asks(court.cy, :below)
+    replies(court.ed, id, :agree)
+    issues(court.meg, id)
+    court.move_out("cy", "2A")
+    court.move_out("ed", "1A")
+    outsiders = [
+      new_resident(court.meg, "Gil Moreau", "2A"),
+      new_resident(court.meg, "Hal Ito", "1A"),
+    ]
+    writing = Server.conversation.write(id, "They took the piano with them")
+    _ = worlds.secretly(owner: court.meg, outsiders, () => court.meg.post_call(writing))
   })
 }
 

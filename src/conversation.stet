@@ -8,8 +8,13 @@ import ./account
 import ./notifications
 import ./rules
 import ./state { Entry, Event, Label, State }
+import ./terms
 
 export mutation write(user: User, edit db: State, edit tx: Tx, request_id: Text, note: Note) {
+  claim if succeeds {
+    terms.may_see(old db, user, request_id, db.building.date_at(old tx.now))
+  }
+
   case = access.case(db, user, tx.now, request_id)
   if note.is_blank() { fail calls.invalid("Write a message first.", field: "note") }
   record(edit db, edit tx, case, :wrote, note)
