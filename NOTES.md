@@ -62,4 +62,4 @@ The brief leaves these open. Each says what the app does until the owner decides
 - Declining and revoking need a reason, which everyone concerned can read.
 - Neighbors are mailed when they're asked, and managers when a permission is ready to issue. The household is mailed about every answer, and both it and the neighbors about messages and decisions. A mail has only a headline and a link. Someone who moves in later isn't mailed, and finds what's waiting on their home screen.
 - A manager's home screen lists the trials that end within 14 days.
-- A request whose household has all moved out is shown as lapsed. Of the neighbors, only those who had answered still see it. A permission whose last day is over is shown as ended, whoever lives there.
+- A request whose household has all moved out is shown as lapsed, with their names on its diagram. Of the neighbors, only those who had answered still see it. A permission whose last day is over is shown as ended, whoever lives there.

@@ -7,6 +7,7 @@ import time { Date }
 import server/backend { Now, User }
 import server/private_rows { Private }
 import ../share/consent { Choice }
+import ./diagrams
 import ./overview
 import ./polls { Status }
 import ./requests

@@ -37,7 +37,14 @@ export query previews(user: User, db: State) -> List<Preview> {
 }
 
 pub fn of_case(db: State, case: Case) -> List<Tile> {
-  draw(db, case.poll, voice => mark_in(case, voice))
+  draw(db, poll_to_draw(case), voice => mark_in(case, voice))
+}
+
+// Once a request has lapsed, whoever lives in its apartment isn't who asked.
+fn poll_to_draw(case: Case) -> Poll {
+  var poll = copy case.poll
+  if case.status is :lapsed { poll.home.residents = case.request.apartment.residents }
+  poll
 }
 
 fn mark_in(case: Case, voice: Voice) -> Mark {

@@ -33,9 +33,14 @@ pub fn detail_keeps_secret(
   if id != secret_id and db.requests.get(id) is some(request) {
     // The lemma is only about calls that return, so this makes them.
     today = db.building.date_at(now)
-    _found =
-      (visible_case(db, user, today, id, request), visible_case(other, user, today, id, request))
+    found = visible_case(db, user, today, id, request)
+    other_found = visible_case(other, user, today, id, request)
     proof other_case_is_alike(db, other, secret_id, user, today, id, request)
+    prove identical(found, other_found)
+    if found is some(case) {
+      (diagram, other_diagram) = (diagrams.of_case(db, case), diagrams.of_case(other, case))
+      prove identical(diagram, other_diagram)
+    }
   }
 
   reply = outcome(() => requests.detail(user, db, now, id))

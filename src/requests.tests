@@ -87,6 +87,17 @@ test "the next household doesn't see what the last one asked for" {
   })
 }
 
+test "a lapsed request's diagram names the household that asked, and not the next one" {
+  play(() => {
+    court = alder_court()
+    id = asks(court.cy)
+    court.move_out("cy", "2A")
+    _ = new_resident(court.meg, "Gil Moreau", "2A")
+    diagram = court.meg.send(Server.requests.detail(id)).diagram
+    expect diagram.first_where(tile => tile.mark is :asking)?.names == ["Cy Tanaka"]
+  })
+}
+
 test "the next household below doesn't see a request that was closed before it came" {
   play(() => {
     court = alder_court()
