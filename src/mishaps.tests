@@ -3,8 +3,10 @@ import calls { Seen }
 import tasks
 import test_tabs { css }
 import server/scenarios { kill, start, wait }
+import ../share/subject { Subject }
 import ./alder_court { alder_court, apartment_id }
 import ./answers { ballot_of, day, replies, status_of }
+import ./conversation
 import ./decisions { basis_of, issues }
 import ./floor_plan { placed }
 import ./main { play }
@@ -135,6 +137,26 @@ test "a manager who lives here answers for their own apartment alone, and still 
     replies(court.meg, id, :agree)
     expect awaited(court.ann, id) == ["2A"]
     expect issues(court.meg, asks(court.meg, :beside)) fails e and e.kind is :forbidden
+  })
+}
+
+// Nothing is ever deleted, and a screen that has grown too large can't be opened again.
+test "a resident can't go on asking or writing without end" {
+  set_time_limit(2m)
+  play(() => {
+    court = alder_court()
+    id = asks(court.ed, :below)
+    subject = Subject { topic: :piano, title: "A piano", details: "", reach: :below }
+    is_asking = each(true, false)
+    statuses = List.filled_by(120, _ => {
+      if is_asking {
+        return court.ed.post_call(Server.requests.ask(subject)).status()
+      }
+
+      court.ed.post_call(Server.conversation.write(id, "Hello")).status()
+    })
+
+    expect statuses == List.filled(99, 200) + List.filled(21, 403)
   })
 }
 
