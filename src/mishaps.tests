@@ -2,7 +2,7 @@
 import calls { Seen }
 import tasks
 import test_tabs { css }
-import server/scenarios { kill, start, wait }
+import server/scenarios { Reply, TestClient, kill, start, wait }
 import ../share/subject { Subject }
 import ./alder_court { alder_court, apartment_id }
 import ./answers { ballot_of, day, replies, status_of }
@@ -157,6 +157,43 @@ test "a resident can't go on asking or writing without end" {
     })
 
     expect statuses == List.filled(99, 200) + List.filled(21, 403)
+  })
+}
+
+type Deed = ask | withdraw | write | agree | refuse | trial
+type Round = List<Deed> where 1 <= it.size <= 3
+
+// Bo has a say in `id`, and asks about the floor below, where nobody lives.
+fn post_deed(bo: TestClient, deed: Deed, id: Str) -> Reply {
+  subject = Subject { topic: :piano, title: "Drums", details: "", reach: :below }
+  match deed {
+    :ask => bo.post_call(Server.requests.ask(subject))
+    :withdraw => {
+      newest = bo.send(Server.requests.list())[0].id
+      bo.post_call(Server.decisions.withdraw(basis_of(bo, newest), ""))
+    }
+    :write => bo.post_call(Server.conversation.write(id, "Hello"))
+    :agree => bo.post_call(Server.answers.give(ballot_of(bo, id), :agree, ""))
+    :refuse => bo.post_call(Server.answers.give(ballot_of(bo, id), :refuse, ""))
+    :trial => bo.post_call(Server.answers.give(ballot_of(bo, id), :trial(day(4, 1)), ""))
+  }
+}
+
+// The most is 100 requests, answers and messages, each followed by a withdrawal or a refusal, and
+// the refusal that came before them.
+test "whatever a resident does over and over, a day's worth of it stays small" (round: Round) {
+  set_time_limit(5m)
+  play(() => {
+    court = alder_court()
+    id = asks(court.ann, :below)
+    var saved = 0
+    loop {
+      statuses = round.map(deed => post_deed(court.bo, deed, id).status())
+      expect statuses.all(status => status is 200 | 403)
+      if not statuses.has(200) { break }
+      saved += statuses.count(status => status == 200)
+      expect saved <= 201
+    }
   })
 }
 
