@@ -15,6 +15,7 @@ The brief leaves these open. Each says what the app does until the owner decides
    - They can record the apartment as vacant or as somewhere else, and issue without it. The refusal stays in the conversation, but its residents can no longer see the request.
 
    A closed request keeps a record of who was asked, and of which apartments were vacant. The moves themselves are shown to nobody. To stop this, someone other than the manager would have to confirm each move.
+8. **How much may one resident send?** 100 requests, answers and messages a day in all, in the building's time zone. The brief sets no limit, but without one a script can fill everyone's screens until they no longer open. A real resident shouldn't notice it.
 
 ## Rules that always hold
 
@@ -41,6 +42,7 @@ The brief leaves these open. Each says what the app does until the owner decides
 - A request, its answers and its conversation are seen only by the household that asked, the neighbors who have a say, and the managers. A household that replaces the one that asked doesn't see it, and nor does one that moves in next door after it has closed or lapsed.
 - Each answer and decision is added to the request's conversation, in the name of the account that made it.
 - Nothing in a request's conversation is changed or removed, and nobody writes in another's name.
+- Someone who isn't a manager asks, answers or writes at most 100 times a day. That never keeps them from withdrawing, or from refusing if their apartment hasn't already, and neither counts.
 
 ### Permissions
 - Only a manager issues, declines or revokes.

@@ -4,8 +4,11 @@ import server/backend { Tx, User }
 import ../share/consent { Choice }
 import ../share/subject { Note }
 import ./access { Case }
+import ./allowance
 import ./conversation
 import ./notifications
+import ./polls
+import ./rules
 import ./state { Answer, State }
 
 // An apartment's answer as one of its residents saw it. They send this back with a new one, so that
@@ -34,6 +37,11 @@ export mutation give(
     db.answers.row(key)?.choice == choice and db.answers.differs_only_at(old db.answers, key)
   }
 
+  // The store's rule on what's counted needs this.
+  claim if succeeds and not access.is_manager(user) {
+    db.tallies.row(user.id) != (old db).tallies.row(user.id) or rules.turns_to_refusal(old db, db)
+  }
+
   case = access.case_to(:answer, db, user, tx.now, seen.value.request_id)
   home = case.home else panic("a neighbor has a home")
   seen.check_unchanged(
@@ -45,9 +53,17 @@ export mutation give(
     fail calls.invalid("That day has passed. Choose today or a later one.", field: "choice.trial")
   }
 
+  // Nobody is held to an agreement, or kept silent, because they've said too much today.
+  earlier = polls.choice_of(db, case.id, home.id, home.apartment)
+  turns_to_refusal = choice is :refuse and earlier is not some(:refuse)
+  if not turns_to_refusal { allowance.spend(edit db, user, tx.now) }
+
   answer = Answer { choice, household: home.apartment.residents, revision: tx.new_id() }
   db.answers.put((case.id, home.id), answer)
   conversation.record(edit db, edit tx, case, :answered(choice), note)
+  prove earlier == rules.counted_choice(old db, case.id, home.id, home.apartment)
+  prove home.apartment.residents.has(user.id)
+  prove if turns_to_refusal { rules.turns_to_refusal(old db, db) }
 
   is_agreed = access.case(db, user, tx.now, case.id).status is :open(:agreed(_))
   if is_agreed and case.status is not :open(:agreed(_)) {

@@ -5,6 +5,7 @@ import server/private_rows { Private }
 import ../share/subject { Note }
 import ./access { Case }
 import ./account
+import ./allowance
 import ./notifications
 import ./rules
 import ./state { Entry, Event, Label, State }
@@ -17,6 +18,7 @@ export mutation write(user: User, edit db: State, edit tx: Tx, request_id: Text,
 
   case = access.case(db, user, tx.now, request_id)
   if note.is_blank() { fail calls.invalid("Write a message first.", field: "note") }
+  allowance.spend(edit db, user, tx.now)
   record(edit db, edit tx, case, :wrote, note)
 }
 

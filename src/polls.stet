@@ -53,7 +53,7 @@ spec fn is_current(poll: Poll, db: State, request_id: Str, request: Request) -> 
 }
 
 // An earlier household's answer doesn't speak for those who live there now.
-fn choice_of(db: State, request_id: Str, apartment_id: Str, apartment: Apartment) -> Choice? {
+pub fn choice_of(db: State, request_id: Str, apartment_id: Str, apartment: Apartment) -> Choice? {
   claim if identical(db.apartments.row(apartment_id), some(apartment)) {
     result == terms.choice(db, request_id, apartment_id)
   }

@@ -4,6 +4,7 @@ import server/backend { Now, Tx, User }
 import ../share/subject { Subject }
 import ./access { Action, Case }
 import ./account
+import ./allowance
 import ./answers { Ballot }
 import ./conversation { Message }
 import ./decisions { Basis }
@@ -17,6 +18,7 @@ export mutation ask(user: User, edit db: State, edit tx: Tx, subject: Subject) -
   claim if succeeds { db.requests.row(result)?.subject == subject }
 
   home = access.home_to_ask_from(db, user)
+  allowance.spend(edit db, user, tx.now)
   id = tx.new_id()
   db.requests.insert(id, Request {
     apartment_id: home.id,

@@ -246,3 +246,37 @@ pub fn adds_entry(before: Entries, after: Entries, request_id: Str, event: Event
     stored.read(private_rows.read_as(request_id))?.event != event
   })
 }
+
+// ## How much one account adds
+
+pub fn tallies_rise(before: State, after: State, tx: Tx) -> Bool {
+  after.tallies.all_changes(before.tallies, (user_id, was, now) => {
+    tally = now else return false
+    earlier = if was is some(last) and last.day == tally.day { last.count } else { 0 }
+    user_id == tx.user_id
+      and tally.day == before.building.date_at(tx.now)
+      and earlier < 100
+      and tally.count == earlier + 1
+  })
+}
+
+// A withdrawal and a turn to refusal go uncounted. Neither can be repeated without a counted step.
+pub fn additions_are_counted(before: State, after: State, tx: Tx) -> Bool {
+  if is_by_manager(tx) or after.tallies.get(tx.user_id) != before.tallies.get(tx.user_id) {
+    return true
+  }
+
+  if not after.requests.all_changes(before.requests, (_, _, _) => false) { return false }
+  turns_to_refusal(before, after)
+    or after.entries.all_changes(before.entries, ((request_id, _), _, _) => {
+      after.decisions.has(request_id) and not before.decisions.has(request_id)
+    })
+}
+
+pub fn turns_to_refusal(before: State, after: State) -> Bool {
+  not after.answers.all_changes(before.answers, ((request_id, id), _, now) => {
+    apartment = before.apartments.get(id) else return true
+    now?.choice != some(:refuse)
+      or counted_choice(before, request_id, id, apartment) == some(:refuse)
+  })
+}

@@ -7,7 +7,7 @@ import ../share/geometry { Spot }
 import ../share/subject { Subject }
 import ./answers { day }
 import ./polls
-import ./state { Answer, Apartment, Decision, Entry, Event, Outcome, Poll, Request, Voice }
+import ./state { Answer, Apartment, Decision, Entry, Event, Outcome, Poll, Request, Tally, Voice }
 
 fn apartment(label: Str, floor: Int, position: Int, residents: List<Text> = []) -> Apartment {
   Apartment { label, spot: Spot { floor, position }, residents }
@@ -62,7 +62,7 @@ fn broken_rule(user_id: Str, make_edit: fn(edit State)) -> Text? {
 
 // This also adds each new answer and decision to the conversation, as a mutation would.
 fn broken_rule_in(before: State, user_id: Str, make_edit: fn(edit State)) -> Text? {
-  broken_rule_as_is(before, user_id, db => {
+  broken_rule_unrecorded(before, user_id, db => {
     make_edit(edit db)
     for (key, given) in db.answers.all().to_list() {
       if before.answers.get(key) == given { continue }
@@ -75,7 +75,15 @@ fn broken_rule_in(before: State, user_id: Str, make_edit: fn(edit State)) -> Tex
   })
 }
 
-fn broken_rule_as_is(before: State, user_id: Str, make_edit: fn(edit State)) -> Text? {
+// This also counts the edit, as the user's first of the day.
+fn broken_rule_unrecorded(before: State, user_id: Str, make_edit: fn(edit State)) -> Text? {
+  broken_rule_uncounted(before, user_id, db => {
+    make_edit(edit db)
+    db.tallies.put(user_id, Tally { day: day(3, 10), count: 1 })
+  })
+}
+
+fn broken_rule_uncounted(before: State, user_id: Str, make_edit: fn(edit State)) -> Text? {
   role = if user_id == "meg" { Role.manager } else { Role.resident }
   var after = copy before, tx = saved_state.fake_tx(user_id, day(3, 10).start_of_day(), role.rank())
   make_edit(edit after)
@@ -305,8 +313,8 @@ test "revoking leaves the record as it was, whoever has moved since" {
 
 test "each answer and decision is added to its own request's conversation, just as it was made" {
   rule = "each answer and decision is added to the conversation"
-  expect broken_rule_as_is(sample(), "bo", db => answer(edit db, "1A", :agree)) == rule
-  expect broken_rule_as_is(sample(), "meg", db => decide(edit db, :declined)) == rule
+  expect broken_rule_unrecorded(sample(), "bo", db => answer(edit db, "1A", :agree)) == rule
+  expect broken_rule_unrecorded(sample(), "meg", db => decide(edit db, :declined)) == rule
 
   (request_id, event, broken) = each<(Text, Event, Text?)>(
     ("piano", :answered(:agree), none),
@@ -316,8 +324,50 @@ test "each answer and decision is added to its own request's conversation, just 
   )
 
   entry = Entry { author_id: "bo", apartment: none, at: Moment.epoch(), event, note: "" }
-  expect broken_rule_as_is(sample(), "bo", db => {
+  expect broken_rule_unrecorded(sample(), "bo", db => {
     answer(edit db, "1A", :agree)
     db.entries.put((request_id, "2"), Private(request_id, entry))
+  }) == broken
+}
+
+test "a day's tally only goes up, by its owner, and stops at 100" {
+  rule = "a day's tally only goes up, and stops at 100"
+  (last_day, last_count, user_id, new_day, count, broken) = each<(Int, Int, Text, Int, Int, Text?)>(
+    (10, 99, "bo", 10, 100, none),
+    (9, 100, "bo", 10, 1, none),
+    (10, 100, "bo", 10, 101, rule),
+    (10, 100, "bo", 10, 1, rule),
+    (10, 100, "bo", 11, 1, rule),
+    (10, 99, "ann", 10, 100, rule),
+  )
+
+  var db = sample()
+  db.tallies.put("bo", Tally { day: day(3, last_day), count: last_count })
+  tally = Tally { day: day(3, new_day), count }
+  expect broken_rule_uncounted(db, user_id, after => after.tallies.put("bo", tally)) == broken
+  expect broken_rule_uncounted(db, user_id, after => after.tallies.remove("bo")) == rule
+}
+
+test "what a resident adds is counted, unless they withdraw or turn to refusal" {
+  rule = "what a resident adds is counted"
+  request = request_from(sample(), "1A", "bo")
+  expect broken_rule_uncounted(sample(), "bo", db => db.requests.put("new", request)) == rule
+
+  (user_id, event, broken) = each<(Text, Event, Text?)>(
+    ("bo", :wrote, rule),
+    ("meg", :wrote, none),
+    ("cy", :answered(:agree), rule),
+    ("cy", :answered(:refuse), none),
+    ("bo", :answered(:refuse), rule),
+    ("ann", :decided(:withdrawn), none),
+  )
+
+  expect broken_rule_uncounted(sample(), user_id, db => {
+    if event is :answered(choice) {
+      answer(edit db, if user_id == "bo" { "1A" } else { "2B" }, choice)
+    }
+
+    if event is :decided(outcome) { decide(edit db, outcome) }
+    db.entries.put(("piano", "2"), entry_by(user_id, event))
   }) == broken
 }

@@ -92,6 +92,9 @@ pub type Event = wrote | answered(Choice) | decided(Outcome)
 // One step in a request's conversation. `apartment` is where its author lived at the time.
 pub data Entry { author_id: Text, apartment: Label?, at: Moment, event: Event, note: Note }
 
+// How many requests, answers and messages someone added on the last day that they added any.
+pub data Tally { day: Date, count: Int }
+
 pub type State {
   pub building: Building = Building {},
 
@@ -109,6 +112,7 @@ pub type State {
   // By request and id. What neighbors say to each other would hurt most to leak, so each row is
   // private, with its request as the owner.
   pub entries: store.Table<(Text, Text), Private<Entry>> = store.Table(),
+  pub tallies: store.Table<Text, Tally> = store.Table(),  // by user id
 }
 
 pub State is store.Tables
@@ -142,6 +146,7 @@ pub State is saved_state.Stored {
       answers: _,
       decisions: _,
       entries: _,
+      tallies: _,
     } = after
 
     kept_names = tx.keeps_rule(
@@ -236,6 +241,18 @@ pub State is saved_state.Stored {
       rules.steps_are_recorded(before, after),
     )
     proved require kept_record
+
+    kept_tallies = tx.keeps_rule(
+      "a day's tally only goes up, and stops at 100",
+      rules.tallies_rise(before, after, tx),
+    )
+    proved require kept_tallies
+
+    kept_count = tx.keeps_rule(
+      "what a resident adds is counted",
+      rules.additions_are_counted(before, after, tx),
+    )
+    proved require kept_count
 
     // `invariants` checks this as each change is saved.
     if not tx.skips_proof {
