@@ -142,6 +142,18 @@ test "a resident sees who each direction goes to, and asks" with test_tabs {
   })
 }
 
+test "picking a topic leaves a direction that the resident has picked" with test_tabs {
+  play(() => {
+    court = alder_court()
+    tab = court.ann.open_tab("/ask")
+    tab.click("Beside")
+    tab.click("Balcony grill")
+    tab.type("In a few words", "A gas grill")
+    tab.click("Send the request")
+    expect court.ann.send(Server.requests.list())[0].subject.reach == :beside
+  })
+}
+
 test "the diagram shows just the apartments that touch, each in its place" with test_tabs {
   play(() => {
     tab = alder_court().ed.open_tab("/ask")
