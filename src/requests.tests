@@ -1,7 +1,7 @@
 import test_tabs { BrowserTab, css }
 import server/scenarios { TestClient, anonymous, wait }
 import ../share/geometry { Reach }
-import ../share/subject { Title }
+import ../share/subject { Title, Topic }
 import ./account { joined }
 import ./alder_court { alder_court, new_resident }
 import ./answers { day, replies }
@@ -153,6 +153,59 @@ test "picking a topic leaves a direction that the resident has picked" with test
     expect court.ann.send(Server.requests.list())[0].subject.reach == :beside
   })
 }
+
+type Filling = topic(Topic) | reach(Reach) | title | details | reload
+type Fillings = List<Filling> where it.size <= 6
+
+test "a request is sent as it was filled in, in any order and through a reload" (
+  fillings: Fillings,
+  is_asking_again: Bool,
+) with test_tabs {
+  set_time_limit(3m)
+  play(() => {
+    court = alder_court()
+    address = if is_asking_again { "/ask/{asks(court.ann, :beside, "A cello")}" } else { "/ask" }
+    tab = court.ann.open_tab(address)
+    var topic = Topic.piano, title: Text = "A cello", details: Text = ""
+    var picked: Reach? = if is_asking_again { :beside } else { none }
+    if not is_asking_again { tab.type("In a few words", title) }
+    for i, filling in fillings {
+      match filling {
+        :topic(new_topic) => {
+          topic = new_topic
+          tab.click(topic_labels[Int(topic)])
+        }
+        :reach(reach) => {
+          picked = reach
+          tab.click(reach_labels[Int(reach)])
+        }
+        :title => {
+          title = "Title {i}"
+          tab.type("In a few words", title)
+        }
+        :details => {
+          details = "Details {i}"
+          tab.type("Details", details)
+        }
+        :reload => {
+          wait(3s)
+          tab.reload()
+        }
+      }
+    }
+
+    shown = Reach.all.first_where(it => tab.is_checked(reach_labels[Int(it)])) else panic("none is")
+    tab.click("Send the request")
+    sent = court.ann.send(Server.requests.list()).first()?.subject
+    expect sent == Subject { topic, title, details, reach: picked else shown }
+  })
+}
+
+const topic_labels: List<Text> = [
+  "Piano or music", "Hard floor", "Balcony grill", "Pet", "Renovation", "Something else",
+]
+
+const reach_labels: List<Text> = ["Below", "Above", "Beside", "All around"]
 
 test "the diagram shows just the apartments that touch, each in its place" with test_tabs {
   play(() => {
