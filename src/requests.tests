@@ -154,6 +154,20 @@ test "picking a topic leaves a direction that the resident has picked" with test
   })
 }
 
+test "the arrow keys pick a direction too, and the next request starts afresh" with test_tabs {
+  play(() => {
+    court = alder_court()
+    tab = court.ann.open_tab("/ask")
+    tab.press_in("All around", "arrowleft")
+    tab.click("Hard floor")
+    tab.type("In a few words", "Oak boards")
+    tab.click("Send the request")
+    expect court.ann.send(Server.requests.list())[0].subject.reach == :beside
+    tab.click("Ask")
+    expect tab.value("In a few words") == "" and tab.is_checked("All around")
+  })
+}
+
 type Filling = topic(Topic) | reach(Reach) | title | details | reload
 type Fillings = List<Filling> where it.size <= 6
 

@@ -1,9 +1,10 @@
 // Where a resident asks for an exception, and sees who that will go to.
+import drafts
 import editing { Draft }
 import locale
 import router
 import ../../share/geometry { Reach }
-import ../../share/subject { Subject, Topic }
+import ../../share/subject { Note, Subject, Title, Topic }
 import ../../src/diagrams { Preview }
 import ../../src/requests
 import ./diagram { Diagram }
@@ -34,18 +35,26 @@ table suggestion(topic: Topic) -> (Reach, Str) {
   :other      => (:all_around, "A washing machine in the hall closet")
 }
 
+// `picked` is none until the resident picks a direction. Till then, it follows the topic.
+data Entered { topic: Topic, title: Title, details: Note, picked: Reach? }
+
 view AskForm(previews: [Preview], earlier: Subject?) {
-  var draft = Draft<Subject>.blank().preset((edit new) => {
-    if earlier is some(subject) {
-      new.set(subject)
+  var draft = Draft<Entered>.blank().preset((edit new) => {
+    if earlier is some(Subject { topic, title, details, reach }) {
+      new.set(Entered { topic, title, details, picked: reach })
     } else {
       new.topic.set(:piano)
-      new.reach.set(suggestion(:piano).0)
     }
   })
 
   live suggested = suggestion(@draft.topic.value() else :other)
-  live tiles = previews.first_where(it => some(it.reach) == @draft.reach.value())?.diagram else []
+  live direction = Reach.from_name(@draft.picked.text()) else @suggested.0
+  live tiles = previews.first_where(it => it.reach == @direction)?.diagram else []
+
+  fn ask(entered: Entered, reach: Reach) -> Text {
+    Entered { topic, title, details, .. } = entered
+    await Server.requests.ask(Subject { topic, title, details, reach })
+  }
 
   <title>"Ask for an exception"</title>
   <header>
@@ -59,7 +68,7 @@ view AskForm(previews: [Preview], earlier: Subject?) {
     edits={edit @draft}
     key={1}
     on.submit={
-      id = await Server.requests.ask(form)
+      id = await ask(form)
       form.reset()
       router.push("/requests/{id}")
     }
@@ -69,12 +78,7 @@ view AskForm(previews: [Preview], earlier: Subject?) {
         <legend>"What is it about?"</legend>
         for topic in Topic.all {
           <label>
-            <input
-              type="radio"
-              value={topic.name}
-              checked={edit @draft.topic}
-              on.change={@draft.reach.set(suggestion(topic).0)}
-            />
+            <input type="radio" value={topic.name} checked={edit @draft.topic}/>
             <ChoiceFace wording={words.topic(topic)}/>
           </label>
         }
@@ -99,7 +103,14 @@ view AskForm(previews: [Preview], earlier: Subject?) {
         <legend>"Who does it affect?"</legend>
         for reach in Reach.all {
           <label>
-            <input type="radio" value={reach.name} checked={edit @draft.reach}/>
+            // A click counts even if it's on the direction that was suggested.
+            <input
+              type="radio"
+              name="reach"
+              value={reach.name}
+              checked={reach == @direction}
+              on.click={@draft.picked.set(reach)}
+            />
             <ChoiceFace wording={words.reach(reach)}/>
           </label>
         }
@@ -109,6 +120,7 @@ view AskForm(previews: [Preview], earlier: Subject?) {
         <p role="status">{audience(diagram.awaited(@tiles))}</p>
         <button class="primary end">"Send the request"</button>
       </div>
+      <drafts.Autosave name="request"/>
     </div>
   </form>
 }
