@@ -5,6 +5,7 @@ import ./floor_plan { placed }
 import ./main { play }
 import ./people { id_of, invited }
 import ./building
+import ./roles { Role }
 
 with scenarios
 
@@ -138,5 +139,40 @@ test "a manager who is invited to an apartment before accepting is still a manag
     tab.type("Their email", "meg@example.com")
     tab.click("Invite to 1A")
     expect admin.send(Server.people.list()).map(it => it.role) == [:admin, :manager]
+  })
+}
+
+type Housing = invite_to_apartment | move_in_at_apartment | move_in_from_list
+
+test "giving someone a home leaves everyone's role as it was" with test_tabs {
+  set_time_limit(2m)
+  play(() => {
+    (admin, role) = (signed_in("admin"), Role.all[each(0..Role.all.size)])
+    admin.send(Server.floor_plan.add_floors(1, 1, 1, :letters))
+    admin.send(Server.people.invite("meg", "meg@example.com", role))
+    tab = admin.open_tab("/building")
+    match Housing.all[each(0..Housing.all.size)] {
+      :invite_to_apartment => {
+        tab.click("Apartment 1A")
+        tab.click("Invite someone new")
+        tab.type("Their name", "meg")
+        tab.type("Their email", "meg@example.com")
+        tab.click("Invite to 1A")
+      }
+      :move_in_at_apartment => {
+        tab.click("Apartment 1A")
+        tab.type("Someone who has an account", "meg (meg@example.com)")
+        tab.click("Move in")
+      }
+      :move_in_from_list => {
+        tab.click("People")
+        tab.click("Move in meg@example.com")
+        tab.type("Their apartment", "1A")
+        tab.click("Move them in")
+      }
+    }
+
+    expect directory(admin) == ["1A: meg"]
+    expect admin.send(Server.people.list()).map(it => it.role) == [:admin, role]
   })
 }
