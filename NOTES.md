@@ -56,6 +56,7 @@ The brief leaves these open. Each says what the app does until the owner decides
 ## Other rules that a user would notice
 - An apartment can be several positions wide, and so can have several neighbors above or below. An empty position, such as a stairwell, keeps apartments apart.
 - Floors run from -9 to 200, with 0 as the ground floor, and each has up to 40 positions.
+- Inviting someone again, before they've accepted, sends a new link. From an apartment's panel that leaves their role as it is.
 - An apartment is occupied as soon as someone is assigned to it, even if they haven't accepted their invitation or their account is disabled.
 - The form suggests a direction for each topic, until the resident picks one. Asking again keeps the earlier direction. A request that isn't sent yet stays on the device for that account, even through a sign-out, until it's sent or discarded.
 - A refusal doesn't close a request. The neighbor can still change their mind.

@@ -54,26 +54,30 @@ export query list(staff: Staff) -> List<Person> {
 }
 
 // Adds a member, and mails them a link. Until they've used it, inviting them again sends a new one.
+// Without a `role`, they keep the one that they have, and someone new is a resident.
 // Checking the mail settings needs a port, which a transaction can't use. So this returns `After`,
 // and Invitation's `save` is the transaction.
 export mutation invite(
   _: Staff,
   name: UserName,
   email: Text,
-  role: Role,
+  role: Role?,
   apartment_id: Text? = none,
 ) -> After<Invitation, ()> {
   account_mail.check_can_send()
   After(Invitation { name, email, role, apartment_id })
 }
 
-data Invitation { name: UserName, email: Text, role: Role, apartment_id: Text? }
+data Invitation { name: UserName, email: Text, role: Role?, apartment_id: Text? }
 
 Invitation is backend.Change {
   fn save(self, staff: Staff, edit db: State, edit tx: Tx) {
-    if @role is not :resident { roles.check_at_least(staff.role, :admin) }
+    if @role is not (none | some(:resident)) { roles.check_at_least(staff.role, :admin) }
     member = password_reset.invite(edit tx, @email, members.as_staff(staff), database)
-    members.set_role(edit tx, member.id, @role.rank(), members.as_staff(staff), database)
+    if @role is some(role) {
+      members.set_role(edit tx, member.id, role.rank(), members.as_staff(staff), database)
+    }
+
     db.names.put(member.id, @name)
     if @apartment_id is some(id) { residents.add_resident(edit db, tx, id, member.id) }
   }

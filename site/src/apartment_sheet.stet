@@ -103,7 +103,7 @@ view MoveInForm(door: Door) {
 
 view InviteForm(door: Door) {
   fn invite(name: UserName, email: Text) {
-    await Server.people.invite(name, email, :resident, door.id)
+    await Server.people.invite(name, email, none, door.id)
     toasts.show("{name} has been sent a link to join.", kind: :success)
   }
 
