@@ -6,6 +6,8 @@ import ./answers { ballot_of, day, replies, status_of }
 import ./building { Settings }
 import ./floor_plan { placed }
 import ./main { play }
+import ./people { id_of }
+import ./residents
 import ./requests { asks, can_see, drawn_marks }
 
 with scenarios
@@ -289,5 +291,21 @@ test "a closed request keeps its diagram when the floor plan changes" {
     _ = court.meg.send(Server.floor_plan.change(apartment_id(court.meg, "1B"), renaming))
     diagram = court.bo.send(Server.requests.detail(id)).diagram
     expect diagram.map(tile => Text(tile.label)).join(" ") == "Loft 3C 2A 2B 2C 1A 1B 1C"
+  })
+}
+
+test "a closed request still names someone whose invitation has since been withdrawn" {
+  play(() => {
+    court = alder_court()
+    next_door = apartment_id(court.meg, "2C")
+    court.meg.send(Server.people.invite("Gil Moreau", "gil@example.com", :resident, next_door))
+    id = asks(court.ann, :beside)
+    court.meg.send(Server.decisions.decline(basis_of(court.meg, id), "2C hasn't answered."))
+    gil_id = id_of(court.meg, "gil")
+    court.meg.send(Server.people.withdraw(gil_id))
+    diagram = court.ann.send(Server.requests.detail(id)).diagram
+    expect diagram.first_where(tile => tile.label == "2C")?.names == ["Gil Moreau"]
+    expect court.meg.send(Server.residents.move_in(next_door, gil_id)) fails e
+      and e.message == "That person has no account any more."
   })
 }
