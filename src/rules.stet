@@ -15,6 +15,11 @@ pub fn names_are_set_fairly(before: State, after: State, tx: Tx) -> Bool {
   is_by_manager(tx) or after.names.all_changes(before.names, (id, _, _) => id == tx.user_id)
 }
 
+// Requests, decisions and conversations hold only people's ids, and are kept for good.
+pub fn names_stay(before: State, after: State) -> Bool {
+  after.names.all_changes(before.names, (_, _, now) => now is not none)
+}
+
 // ## The floor plan
 
 pub fn only_managers_lay_out(before: State, after: State, tx: Tx) -> Bool {

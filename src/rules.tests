@@ -97,6 +97,14 @@ test "only a manager sets someone else's name" {
     == "only a manager sets someone else's name"
 }
 
+test "a name is never removed" {
+  var db = sample()
+  db.names.put("ann", "Ann")
+  expect broken_rule_in(db, "meg", after => after.names.put("ann", "Anne")) is none
+  expect broken_rule_in(db, each("ann", "meg"), after => after.names.remove("ann"))
+    == "a name is never removed"
+}
+
 test "only a manager changes the floor plan" {
   rule = "only a manager changes the floor plan"
   attic = apartment("3A", 3, 1)

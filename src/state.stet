@@ -155,6 +155,9 @@ pub State is saved_state.Stored {
     )
     proved require kept_names
 
+    kept_people = tx.keeps_rule("a name is never removed", rules.names_stay(before, after))
+    proved require kept_people
+
     kept_plan = tx.keeps_rule(
       "only a manager changes the floor plan",
       rules.only_managers_lay_out(before, after, tx),
