@@ -51,7 +51,7 @@ The brief leaves these open. Each says what the app does until the owner decides
 - A permission is in force through its last day, unless it's revoked or its household has all moved out.
 - No permission is issued on a trial whose date has passed.
 - A decision is final, except that a permission can be revoked.
-- A decision records the apartments in the affected directions, with their residents and answers, exactly as they were at that moment.
+- A decision records the apartments in the affected directions, with their residents and answers, exactly as they were at that moment. A person's name stays there even if their invitation is withdrawn.
 
 ## Other rules that a user would notice
 - An apartment can be several positions wide, and so can have several neighbors above or below. An empty position, such as a stairwell, keeps apartments apart.

@@ -8,6 +8,7 @@ import ./state { database, State }
 
 pub type UserName = state.UserName
 
+// An earlier release removed a name when its invitation was withdrawn.
 pub fn name_of(db: State, user_id: Str) -> Text { db.names.get(user_id) else "" }
 
 // `home` is the label of their apartment.

@@ -83,10 +83,10 @@ Invitation is backend.Change {
   }
 }
 
-// Removes someone who hasn't accepted, which ends their link and frees their address.
+// Removes someone who hasn't accepted, which ends their link and frees their address. Their name
+// stays, since a request may have it on record.
 export mutation withdraw(staff: Staff, edit db: State, edit tx: Tx, id: Text) {
   members.withdraw_invitation(edit tx, id, members.as_staff(staff), database)
-  db.names.remove(id)
   if db.apartments.find(it => it.resident, id) is some((apartment_id, _)) {
     residents.remove_resident(edit db, apartment_id, id)
   }

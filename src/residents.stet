@@ -1,6 +1,7 @@
 // Who lives where, which a manager decides.
 import calls
 import server/backend { Staff, Tx }
+import ./account
 import ./floor_plan
 import ./state { State }
 
@@ -21,9 +22,13 @@ export mutation move_out(_: Staff, edit db: State, apartment_id: Text, person_id
 
 pub fn add_resident(edit db: State, tx: Tx, apartment_id: Str, person_id: Str) {
   var apartment = floor_plan.find(db, apartment_id)
-  name = db.names.get(person_id) else fail calls.not_found("That person has no account any more.")
+  if tx.members.get(person_id) is none {
+    fail calls.not_found("That person has no account any more.")
+  }
+
   if apartment.residents.has(person_id) { return }
   if db.apartments.find(it => it.resident, person_id) is some((_, current)) {
+    name = account.name_of(db, person_id)
     fail calls.invalid("{name} lives in {current.label}. Move them out of there first.")
   }
 
