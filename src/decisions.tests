@@ -281,6 +281,22 @@ test "a permission that needed nobody's answer says so, and has no end" with tes
   })
 }
 
+test "a permission's date of issue is the building's, wherever it's read" with test_tabs {
+  play(() => {
+    court = alder_court()
+    in_honolulu = Settings { name: "Alder Court", zone: "Pacific/Honolulu" }
+    moving = Edit.of(court.meg.send(Server.building.settings()), in_honolulu)
+    _ = court.meg.send(Server.building.change_settings(moving))
+
+    // It's just after 23:00 on February 28 there, and the tab is in UTC.
+    id = asks(court.ann, :below)
+    replies(court.bo, id, :trial(day(2, 28)))
+    issues(court.meg, id)
+    expect court.ann.open_tab("/requests/{id}").texts(css(".permit dd"))
+      == ["February 28, 2027", "1B", "meg, February 28, 2027"]
+  })
+}
+
 test "a closed request keeps its diagram when the floor plan changes" {
   play(() => {
     court = alder_court()
