@@ -13,6 +13,8 @@ limits src/main.stet
 // The sites that the page may load from or send to. It checks each address against this as it runs (stet doc NEEDS, Pages).
 limits site
   may connect to self
+  // A date is the building's, so the server works it out. These would use the device's time zone.
+  nobody may use locale.moment_date, locale.local_date, locale.date_time
 
 ui site/
 shared share/  // Both the server and the page may import these files, so anyone can read them.
