@@ -1,5 +1,6 @@
 // What has been said and done about a request, in order.
 import calls
+import time { Date }
 import server/backend { Tx, User }
 import server/private_rows { Private }
 import ../share/subject { Note }
@@ -38,6 +39,7 @@ pub data Message {
   author: Text,
   apartment: Label?,
   at: Moment,
+  day: Date,  // in the building's time zone
   event: Event,
   note: Text,
 }
@@ -51,6 +53,7 @@ pub fn messages(db: State, case: Case) -> List<Message> {
       author: account.name_of(db, entry.author_id),
       apartment: entry.apartment,
       at: entry.at,
+      day: db.building.date_at(entry.at),
       event: entry.event,
       note: entry.note,
     }

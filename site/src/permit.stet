@@ -31,7 +31,7 @@ pub view Permit(detail: Detail, ends: Date?) {
         <dd class="written">{issuing.note}</dd>
       }
       <dt>"Issued by"</dt>
-      <dd>"{issuing.author}, {locale.moment_date(issuing.at, :long)}"</dd>
+      <dd>"{issuing.author}, {locale.date(issuing.day, :long)}"</dd>
     </dl>
   </article>
 }
