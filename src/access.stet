@@ -114,6 +114,7 @@ spec fn is_fair(case: Case, db: State, user: User, now: Moment) -> Bool {
     and case.today == today
     and terms.may_see(db, user, case.id, today)
     and terms.is_true_of(case.status, db, case.id, case.request, today)
+    and terms.fits_answers(case.status, db, case.id, case.request, today)
 }
 
 fn visible_case(db: State, user: User, today: Date, id: Str, request: Request) -> Case? {

@@ -111,6 +111,9 @@ pub fn status(db: State, request_id: Str, request: Request, poll: Poll, today: D
   claim (result is :permitted(_)) == terms.is_in_force(db, request_id, request, today)
   claim (result is :lapsed) == terms.has_lapsed(db, request_id, request, today)
   claim terms.is_true_of(result, db, request_id, request, today)
+  claim if db.decisions.has(request_id) or is_current(poll, db, request_id, request) {
+    terms.fits_answers(result, db, request_id, request, today)
+  }
 
   match db.decisions.get(request_id)?.outcome {
     some(:declined) => :declined

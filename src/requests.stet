@@ -58,6 +58,7 @@ pub spec fn is_truthful(db: State, now: Moment, summary: Summary) -> Bool {
   db.requests.row(summary.id) is some(request)
     and summary.subject == request.subject
     and terms.is_true_of(summary.status, db, summary.id, request, db.building.date_at(now))
+    and terms.fits_answers(summary.status, db, summary.id, request, db.building.date_at(now))
 }
 
 // Gives the requests that the user may see, newest first.

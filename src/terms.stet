@@ -135,6 +135,26 @@ pub spec fn all_consent(db: State, id: Str, request: Request, today: Date) -> Bo
   }
 }
 
+pub spec fn any_refuse(db: State, id: Str, request: Request) -> Bool {
+  any apartment_id: Text {
+    is_reached(db, request, apartment_id) and choice(db, id, apartment_id) == some(:refuse)
+  }
+}
+
+// Whether an open request is called refused, ready to issue or waiting just as its answers say.
+pub spec fn fits_answers(
+  status: Status,
+  db: State,
+  id: Str,
+  request: Request,
+  today: Date,
+) -> Bool {
+  if status is :open(verdict) {
+    (verdict is :refused) == any_refuse(db, id, request)
+      and (verdict is :agreed(_)) == all_consent(db, id, request, today)
+  }
+}
+
 pub spec fn may_do(action: Action, db: State, user: User, id: Str, today: Date) -> Bool {
   request = db.requests.row(id) else return false
   match action {
