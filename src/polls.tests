@@ -1,5 +1,6 @@
 // Runs generated steps on the real server and on a plain model of NOTES.md, and compares them after
-// each. The claims stop short of some of this: that a fair call is accepted, and who is mailed.
+// each. The claims stop short of some of this: that a fair call is accepted, what the diagram
+// shows, what's waiting on each home screen, and who is mailed.
 //
 //   2 | Left: Ann | Right: Bo
 //   1 | Cellar: Cy              It can be shifted, to lie under Right.
@@ -9,8 +10,10 @@ import ./account { signed_in }
 import ./answers { Ballot, day }
 import ./conversation
 import ./decisions { basis_of }
+import ./diagrams { Mark }
 import ./floor_plan { placed }
 import ./main { play }
+import ./overview { Pile }
 import ./people { invited }
 import ./requests { asks }
 import ./residents
@@ -50,6 +53,7 @@ data Asked {
   answers: Map<Flat, Given> = Map(),
   outcome: Outcome? = none,
   neighbors_then: Map<Flat, List<Person>> = Map(),  // when it was closed
+  choices_then: Map<Flat, Choice?> = Map(),
 }
 
 data Model {
@@ -124,6 +128,34 @@ fn Model.sees(self, person: Person, asked: Asked) -> Bool {
   }
 
   @reached(asked).has(home) and (@status(asked) is :open(_) or @choice(asked, home) is not none)
+}
+
+// What the diagram says of an apartment other than the one that asks.
+fn Model.mark(self, asked: Asked, flat: Flat) -> Mark {
+  (residents, choice) = if asked.outcome is none {
+    if not @reached(asked).has(flat) { return :bystander }
+    (@living_in(flat), @choice(asked, flat))
+  } else {
+    (
+      copy asked.neighbors_then.get(flat) else return :bystander,
+      asked.choices_then.get(flat) else none,
+    )
+  }
+
+  if residents.is_empty() { return :vacant }
+  is_open = @status(asked) is :open(_)
+  given = choice else return if is_open { :awaited } else { :silent }
+  if is_open and given is :trial(until) and until < @today() { return :trial_passed(until) }
+  :answered(given)
+}
+
+// What a request is waiting for this person to do.
+fn Model.task(self, person: Person, asked: Asked) -> Pile? {
+  if @homes.get(person) is some(home) and @mark(asked, home) is :awaited | :trial_passed(_) {
+    return :to_answer
+  }
+
+  if person is :meg and @status(asked) is :open(:agreed(_)) { :to_issue } else { none }
 }
 
 // ## Taking a step in both
@@ -245,21 +277,33 @@ fn World.take_decision(edit self, step: Step) {
   if outcome is none { return }
   if asked.outcome is none {
     asked.neighbors_then = Map.of(@model.reached(asked), flat => (flat, @model.living_in(flat)))
+    asked.choices_then = Map.of(Flat.all, flat => (flat, @model.choice(asked, flat)))
   }
 
   asked.outcome = outcome
   @model.requests[@model.requests.size - 1] = asked
 }
 
-// Each person's list is the model's, and nobody has been mailed about what they can't see.
+// Each person's list and tasks are the model's, and so is the newest diagram. Nobody has been
+// mailed about what they can't see.
 fn World.compare(self, since: Checkpoint) {
   wait(30s)
   for person in Person.all {
     listed = @client(person).send(Server.requests.list()).map(it => (it.id, it.status))
     visible = @model.requests.reversed().filter(asked => @model.sees(person, asked))
     expect listed == visible.map(asked => (asked.id, @model.status(asked)))
+    cards = @client(person).send(Server.overview.cards())
+    expect cards.filter(it => it.pile is :to_answer | :to_issue).map(it => (it.summary.id, it.pile))
+      == visible.filter_map(asked => (asked.id, try @model.task(person, asked)))
     is_mailed = not since.outgoing_calls("MAIL {person.name}@example.com").is_empty()
     expect not is_mailed or @model.sees(person, @newest())
+  }
+
+  newest = @newest()
+  diagram = @admin.send(Server.requests.detail(newest.id)).diagram
+  for flat in Flat.all {
+    drawn = diagram.first_where(tile => tile.label.lower_ascii() == flat.name)?.mark else :bystander
+    expect drawn == if flat == newest.flat { :asking } else { @model.mark(newest, flat) }
   }
 }
 
