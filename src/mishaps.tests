@@ -1,16 +1,20 @@
 // What happens between people, and when the network or the server fails them.
-import calls { Seen }
+import calls { Edit, Seen }
 import tasks
 import test_tabs { css }
-import server/scenarios { Reply, TestClient, kill, start, wait }
+import server/scenarios { Reply, TestClient, anonymous, checkpoint, kill, start, wait }
 import ../share/subject { Subject }
-import ./alder_court { alder_court, apartment_id }
+import ./account { mailed_code, signed_in }
+import ./alder_court { alder_court, apartment_id, new_resident }
 import ./answers { ballot_of, day, replies, status_of }
+import ./building { Settings }
 import ./conversation
 import ./decisions { basis_of, issues }
 import ./floor_plan { placed }
 import ./main { play }
+import ./people
 import ./requests { asks, awaited, can_see }
+import ./reset
 
 with scenarios
 
@@ -198,8 +202,8 @@ test "whatever a resident does over and over, a day's worth of it stays small" (
 }
 
 // ## Where the rules stop
-// The manager is trusted with who lives where. These show what that allows, and what trace it
-// leaves.
+// The manager is trusted with who lives where, and with the time zone. These show what that allows,
+// and what trace it leaves.
 
 test "a manager who moves people about can answer for an apartment, but only in their own name" {
   play(() => {
@@ -236,5 +240,59 @@ test "a manager who moves a neighbor out can issue without them, and their refus
     detail = court.ann.send(Server.requests.detail(id))
     expect detail.summary.status == :permitted(none) and detail.basis.vacant == ["2A", "2C"]
     expect detail.messages[0].event == :answered(:refuse) and not can_see(court.cy, id)
+  })
+}
+
+test "a second account can change a refusal under the refuser's own name, and they aren't mailed" {
+  play(() => {
+    court = alder_court()
+    id = asks(court.ann, :beside)
+    replies(court.cy, id, :refuse)
+    wait(30s)
+    (since, home) = (checkpoint(), apartment_id(court.meg, "2A"))
+    court.meg.send(Server.people.invite("Cy Tanaka", "double@example.com", :resident, home))
+    anonymous().send(Server.reset.set_password(mailed_code("double", since), "a-password"))
+    replies(signed_in("double"), id, :agree)
+    court.move_out("double", "2A")
+    wait(30s)
+    expect since.outgoing_calls("MAIL cy@example.com").is_empty()
+
+    issues(court.meg, id)
+    detail = court.cy.send(Server.requests.detail(id))
+    expect detail.messages[..2].map(message => (message.author, message.event))
+      == [("Cy Tanaka", :answered(:refuse)), ("Cy Tanaka", :answered(:agree))]
+    expect detail.diagram.first_where(tile => tile.label == "2A")?.names == ["Cy Tanaka"]
+  })
+}
+
+test "a lapsed permission can't be revoked, and comes back over a neighbor who was never asked" {
+  play(() => {
+    court = alder_court()
+    id = asks(court.cy, :below)
+    replies(court.ed, id, :agree)
+    issues(court.meg, id)
+    court.move_out("cy", "2A")
+    expect court.meg.send(Server.decisions.revoke(basis_of(court.meg, id), "Gone")) fails e
+      and e.message == "There's no permission in force to revoke."
+
+    court.move_out("ed", "1A")
+    gil = new_resident(court.meg, "Gil Moreau", "1A")
+    court.move_in("cy", "2A")
+    expect status_of(court.cy, id) == :permitted(none) and not can_see(gil, id)
+  })
+}
+
+test "changing the time zone can bring back a permission that has just ended" {
+  play(() => {
+    court = alder_court()
+    id = asks(court.ann, :below)
+    replies(court.bo, id, :trial(day(3, 1)))
+    issues(court.meg, id)
+    wait(15h)
+    expect status_of(court.ann, id) == :expired(day(3, 1))
+    in_chicago = Settings { name: "Alder Court", zone: "America/Chicago" }
+    moving = Edit.of(court.meg.send(Server.building.settings()), in_chicago)
+    _ = court.meg.send(Server.building.change_settings(moving))
+    expect status_of(court.ann, id) == :permitted(day(3, 1))
   })
 }
