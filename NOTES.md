@@ -1,21 +1,7 @@
 # Notes
 
 ## Open questions
-The brief leaves these open. Each says what the app does until the owner decides otherwise.
-
-1. **Can a neighbor change their answer once the permission is issued?** No. People buy a piano on the strength of a permission, so the answers are then final. A neighbor who isn't sure allows a trial, and a manager can revoke a permission, with a reason.
-2. **How far does a direction reach?** Only to the apartments that share a floor, a ceiling or a wall. "All around" is those three together, and leaves out apartments that touch only at a corner. A floor is one row, so nobody is "across the hall".
-3. **What if nobody lives in the affected direction?** Then nobody has to agree, and a manager may issue the permission. They're told that nobody was asked, and can decline it instead.
-4. **Is the trial date itself allowed?** Yes. A permission lasts to the end of that day, in the building's time zone. That's the zone as it's set now, so changing it moves the end of every trial, and can bring back a permission that ended less than about a day ago. The alternative is to fix the moment when it's issued.
-5. **What happens when people move?** A request, a permission and an answer each belong to the household: the people who lived in the apartment at the time. Each counts for as long as one of them still lives there, and counts again if one of them is moved back in, so that a mistaken move can be undone. Someone who moves in next door gets a say in open requests, but not in a permission that's already issued, which they can't see either. There's no time limit on coming back, and a lapsed permission can't be revoked until it does. So it can return years later, over neighbors who were never asked. The alternative is to end it for good when its household leaves, or soon after.
-6. **What may someone do who moves in with a household?** While one of that household stays, they see what it sees, and can change the apartment's answers. They can't withdraw a request that was asked before they came, since that can't be undone, and they may only be the next tenant arriving early.
-7. **Is the manager trusted with the floor plan, and with who lives where?** Yes. "Resident" and "occupied" in every rule below mean what the manager has recorded, so a manager acting alone can get round a refusal:
-   - They can move the residents out, move in themselves, move the residents back, change the answer and issue the permission. The conversation then shows the refusal, and the new answer under the manager's name.
-   - They can invite a second account into the apartment, under the refuser's own name, agree from it and move it out again. Nobody else has to be moved. The conversation then reads as if the refuser had changed their mind, and they aren't mailed until the permission is issued.
-   - They can record the apartment as vacant or as somewhere else, and issue without it. The refusal stays in the conversation, but its residents can no longer see the request.
-
-   A closed request keeps a record of who was asked, and of which apartments were vacant. The moves themselves are shown to nobody. To stop this, someone other than the manager would have to confirm each move. Short of that, the app could mail an apartment's residents whenever its answer or its household changes, so that they'd at least know.
-8. **How much may one resident send?** 100 requests, answers and messages a day in all, in the building's time zone. The brief sets no limit, but without one a script can fill everyone's screens until they no longer open. A real resident shouldn't notice it.
+There are none.
 
 ## Rules that always hold
 
@@ -27,28 +13,36 @@ The brief leaves these open. Each says what the app does until the owner decides
 - **An admin** is a manager who also gives out roles.
 
 ### The floor plan
-- Only a manager changes the floor plan, or who lives where.
+- Only a manager changes the floor plan, or who lives where, and they're trusted with both. "Resident" and "occupied" in every rule mean what a manager has recorded. README.md says what that lets one do alone.
 - No two apartments take up the same space or have the same name.
 - Nobody lives in two apartments.
 - An apartment isn't removed while someone lives in it.
-- A manager can't move themselves into an apartment while it's occupied. They can empty it first (question 7).
+- A manager can't move themselves into an apartment while it's occupied. They can empty it first.
+- Below, above and beside reach only the apartments that share a floor, a ceiling or a wall. "All around" is those three together, and leaves out apartments that touch only at a corner. A floor is one row, so nobody is "across the hall".
+
+### Households
+- A request, a permission and an answer each belong to a household: the people who lived in the apartment at the time. Each counts for as long as one of them still lives there, and counts again if one of them is moved back in, however much later.
+- Someone who moves in with a household sees what it sees while one of it stays, and can change the apartment's answers.
+- Someone who moves in next door gets a say in open requests, but not in a permission that's already issued, even one that comes back with its household.
 
 ### Requests and answers
 - Only someone who lives in an apartment asks for it, and only that household withdraws the request: someone who lived there when it was asked, and still does.
 - A request is never reworded or deleted, so neighbors agree to just what they read.
-- Each apartment has one answer to a request, and only its own residents can give or change it. A manager can't, unless they're recorded as living there, which is in their own hands (question 7).
-- Only the apartments in the affected directions answer, and only while the request is open.
+- Each apartment has one answer to a request, and only its own residents can give or change it. A manager can't, unless they're recorded as living there.
+- Only the apartments in the affected directions answer, and only while the request is open. Once a permission is issued, its answers are final.
 - A request whose household has all moved out isn't answered or decided.
 - A request, its answers and its conversation are seen only by the household that asked, the neighbors who have a say, and the managers. A household that replaces the one that asked doesn't see it, and nor does one that moves in next door after it has closed or lapsed.
 - Each answer and decision is added to the request's conversation, in the name of the account that made it.
-- Nothing in a request's conversation is changed or removed, and no account writes as another. Two accounts can have the same name (question 7).
-- Someone who isn't a manager asks, answers or writes at most 100 times a day. That never keeps them from withdrawing, or from refusing if their apartment hasn't already, and neither counts.
+- Nothing in a request's conversation is changed or removed, and no account writes as another. Two accounts can have the same name.
+- Someone who isn't a manager asks, answers or writes at most 100 times a day in all, in the building's time zone. That never keeps them from withdrawing, or from refusing if their apartment hasn't already, and neither counts.
 
 ### Permissions
 - Only a manager issues, declines or revokes.
 - No permission is issued unless every occupied apartment in the affected directions has agreed or allowed a trial. Silence isn't agreement.
+- If nobody lives in those directions, nobody has to agree. The manager is told that nobody was asked, and may issue or decline.
 - A permission ends on the earliest trial date that any of them set. If none set one, it has no end date.
 - A permission is in force through its last day, unless it's revoked or its household has all moved out.
+- That day ends in the building's time zone, as it's set now. So changing the zone moves the end of every trial, and can bring back a permission that ended less than about a day ago.
 - No permission is issued on a trial whose date has passed.
 - A decision is final, except that a permission can be revoked.
 - A decision records the apartments in the affected directions, with their residents and answers, exactly as they were at that moment. A person's name stays there even if their invitation is withdrawn.
