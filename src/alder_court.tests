@@ -43,8 +43,11 @@ pub fn alder_court() -> Court {
 
 // Their email address is made from their first name.
 pub fn new_resident(manager: TestClient, name: Str, label: Str) -> TestClient {
-  (login, since) = (name.cut(' ').0.lower_ascii(), checkpoint())
-  home = apartment_id(manager, label)
+  new_resident_as(name.cut(' ').0.lower_ascii(), manager, name, label)
+}
+
+pub fn new_resident_as(login: Str, manager: TestClient, name: Str, label: Str) -> TestClient {
+  (home, since) = (apartment_id(manager, label), checkpoint())
   manager.send(Server.people.invite(name, "{login}@example.com", :resident, home))
   anonymous().send(Server.reset.set_password(mailed_code(login, since), "a-password"))
   signed_in(login)
