@@ -92,6 +92,15 @@ fn Model.choice(self, asked: Asked, flat: Flat) -> Choice? {
   if @has_any(flat, given.household) { given.choice } else { none }
 }
 
+// While any of those who lived there when it answered remain, only they answer again.
+fn Model.may_answer(self, person: Person, asked: Asked) -> Bool {
+  home = @homes.get(person) else return false
+  remaining = @living_in(home).filter(it => asked.answers.get(home)?.household.has(it) == true)
+  @status(asked) is :open(_)
+    and @reached(asked).has(home)
+    and (remaining.is_empty() or remaining.has(person))
+}
+
 fn Model.verdict(self, asked: Asked) -> Verdict {
   var is_waiting = false, ends: Date? = none
   for flat in @reached(asked) {
@@ -151,7 +160,9 @@ fn Model.mark(self, asked: Asked, flat: Flat) -> Mark {
 
 // What a request is waiting for this person to do.
 fn Model.task(self, person: Person, asked: Asked) -> Pile? {
-  if @homes.get(person) is some(home) and @mark(asked, home) is :awaited | :trial_passed(_) {
+  if @homes.get(person) is some(home)
+      and @mark(asked, home) is :awaited | :trial_passed(_)
+      and @may_answer(person, asked) {
     return :to_answer
   }
 
@@ -242,7 +253,7 @@ fn World.take_answer(edit self, person: Person, reply: Reply) {
 
   sent = @client(person).post_call(Server.answers.give(Seen.of(ballot), choice, ""))
 
-  has_say = @model.status(asked) is :open(_) and @model.reached(asked).has(home)
+  has_say = @model.may_answer(person, asked)
   is_fair = has_say and reply is not :trial_to_yesterday
   expect (offered is not none) == has_say
     and (sent.status() == 200) == is_fair
@@ -284,8 +295,8 @@ fn World.take_decision(edit self, step: Step) {
   @model.requests[@model.requests.size - 1] = asked
 }
 
-// Each person's list and tasks are the model's, and so is the newest diagram. Nobody has been
-// mailed about what they can't see.
+// Each person's list, tasks and ballot are the model's, and so is the newest diagram. Nobody has
+// been mailed about what they can't see.
 fn World.compare(self, since: Checkpoint) {
   wait(30s)
   for person in Person.all {
@@ -295,6 +306,11 @@ fn World.compare(self, since: Checkpoint) {
     cards = @client(person).send(Server.overview.cards())
     expect cards.filter(it => it.pile is :to_answer | :to_issue).map(it => (it.summary.id, it.pile))
       == visible.filter_map(asked => (asked.id, try @model.task(person, asked)))
+    if @model.sees(person, @newest()) {
+      ballot = @client(person).send(Server.requests.detail(@newest().id)).ballot
+      expect (ballot is not none) == @model.may_answer(person, @newest())
+    }
+
     is_mailed = not since.outgoing_calls("MAIL {person.name}@example.com").is_empty()
     expect not is_mailed or @model.sees(person, @newest())
   }
@@ -347,4 +363,13 @@ test "the server agrees with that model once a trial is permitted" (steps: Steps
   set_time_limit(5m)
   permitting: List<Step> = [:all_agree, :answer(:cy, :trial_to_tomorrow), :issue]
   run_steps(permitting + steps)
+}
+
+// Few move a newcomer in after an answer, either.
+test "the server agrees with that model once someone joins a household that has answered" (
+  steps: Steps,
+) with scenarios {
+  set_time_limit(5m)
+  joining: List<Step> = [:answer(:bo, :trial_to_today), :move_in(:meg, :right)]
+  run_steps(joining + steps)
 }

@@ -96,6 +96,15 @@ pub fn residents_answer(before: State, after: State, tx: Tx) -> Bool {
   })
 }
 
+// Nobody who lived there when it was given, and still does, is overruled by someone who didn't.
+pub fn answers_stay_in_household(before: State, after: State, tx: Tx) -> Bool {
+  after.answers.all_changes(before.answers, ((_, apartment_id), was, _) => {
+    answer = was else return true
+    answer.household.has(tx.user_id)
+      or not answer.household.any(user_id => lives_in(before, user_id, apartment_id))
+  })
+}
+
 pub fn neighbors_answer(before: State, after: State) -> Bool {
   after.answers.all_changes(before.answers, ((request_id, apartment_id), _, _) => {
     request = before.requests.get(request_id) else return false

@@ -170,6 +170,18 @@ test "only its residents answer for an apartment" {
   expect broken_rule("bo", db => db.answers.put(("piano", "1A"), for_later_tenants)) == rule
 }
 
+test "nobody who came later changes a household's answer" {
+  rule = "nobody who came later changes a household's answer"
+  choice = each<Choice>(:agree, :refuse, :trial(day(4, 1)))
+  (joined, replaced) = (with_residents("1A", ["bo", "gil"]), with_residents("1A", ["gil"]))
+  expect broken_rule_in(joined, "gil", db => answer(edit db, "1A", choice)) == rule
+  expect broken_rule_in(joined, "bo", db => answer(edit db, "1A", choice)) is none
+  expect broken_rule_in(replaced, "gil", db => answer(edit db, "1A", choice)) is none
+
+  unanswered = with_residents("2B", ["cy", "gil"])
+  expect broken_rule_in(unanswered, "gil", db => answer(edit db, "2B", choice)) is none
+}
+
 test "only adjoining apartments answer" {
   rule = "only adjoining apartments answer"
   expect broken_rule("di", db => answer(edit db, "1B", :agree)) == rule

@@ -189,6 +189,12 @@ pub State is saved_state.Stored {
     )
     proved require kept_answerers
 
+    kept_say = tx.keeps_rule(
+      "nobody who came later changes a household's answer",
+      rules.answers_stay_in_household(before, after, tx),
+    )
+    proved require kept_say
+
     kept_reach =
       tx.keeps_rule("only adjoining apartments answer", rules.neighbors_answer(before, after))
     proved require kept_reach

@@ -155,11 +155,20 @@ pub spec fn fits_answers(
   }
 }
 
+// The apartment's answer was given without this user, by a household of which someone remains.
+pub spec fn came_later(db: State, user_id: Str, request_id: Str, apartment_id: Str) -> Bool {
+  db.answers.row((request_id, apartment_id)) is some(answer)
+    and not answer.household.has(user_id)
+    and any_remain(db, answer.household, apartment_id)
+}
+
 pub spec fn may_do(action: Action, db: State, user: User, id: Str, today: Date) -> Bool {
   request = db.requests.row(id) else return false
   match action {
     :answer => is_open(db, id, request) and any home_id: Text {
-      lives_in(db, user.id, home_id) and is_reached(db, request, home_id)
+      lives_in(db, user.id, home_id)
+        and is_reached(db, request, home_id)
+        and not came_later(db, user.id, id, home_id)
     }
     :withdraw => is_open(db, id, request)
       and request.apartment.residents.has(user.id)
