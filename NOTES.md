@@ -22,7 +22,9 @@ There are none.
 
 ### Households
 - A request, a permission and an answer each belong to a household: the people who lived in the apartment at the time. Each counts for as long as one of them still lives there, and counts again if one of them is moved back in, however much later.
-- Someone who moves in with a household sees what it sees while one of it stays, and can change the apartment's answers.
+- Someone who moves in with a household sees what it sees while one of it stays.
+- Someone who didn't live in an apartment when its present answer was given can't change that answer while anyone who did still lives there, even if it's a trial whose date has passed. They still see the request, and can write in its conversation. Their screen says why they can't answer, and their home screen doesn't ask them to.
+- If an apartment hasn't answered, or nobody from that time is left, any of its residents may answer.
 - Someone who moves in next door gets a say in open requests, but not in a permission that's already issued, even one that comes back with its household.
 
 ### Requests and answers

@@ -66,6 +66,7 @@ pub check Case {
   pub readonly standing: Standing,
   is_for_manager: Bool,
   is_for_household: Bool,  // Whether the user lived in its apartment when it was asked.
+  is_for_newcomer: Bool,   // Whether their own apartment's answer is for others to change.
 }
 
 // Someone who may not see a request gets the same answer as if it didn't exist.
@@ -145,7 +146,14 @@ fn visible_case(db: State, user: User, today: Date, id: Str, request: Request) -
     standing,
     is_for_manager: is_manager(user),
     is_for_household: request.apartment.residents.has(user.id),
+    is_for_newcomer: home is some(own) and is_newcomer(db, user, own, id),
   }
+}
+
+// An answer belongs to those who lived there when it was given, for as long as any of them stay.
+fn is_newcomer(db: State, user: User, home: Home, request_id: Str) -> Bool {
+  answer = db.answers.get((request_id, home.id)) else return false
+  home.apartment.houses_any(answer.household) and not answer.household.has(user.id)
 }
 
 // What the user's apartment has answered, if it has a say.
@@ -196,7 +204,7 @@ pub fn case_to(action: Action, db: State, user: User, now: Moment, id: Str) -> C
 pub fn Case.refusal(self, action: Action) -> Str? {
   // The rules would all hold if everything were refused, so this says exactly when it isn't.
   claim if action is :answer {
-    (result is none) == (@standing is :neighbor and @status is :open(_))
+    (result is none) == (@standing is :neighbor and @status is :open(_) and not @is_for_newcomer)
   }
 
   claim if action is :issue {
@@ -205,7 +213,11 @@ pub fn Case.refusal(self, action: Action) -> Str? {
 
   who_may(action, @standing, is_manager: @is_for_manager, is_household: @is_for_household)
     else when_they_may(action, @status)
+    else if action is :answer and @is_for_newcomer { came_later } else { none }
 }
+
+const came_later =
+  "Your apartment answered before you moved in. Only those who lived there then can change that."
 
 pub fn Case.allows(self, action: Action) -> Bool { @refusal(action) is none }
 

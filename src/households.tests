@@ -9,7 +9,6 @@ import ./answers { Ballot, ballot_of, day, replies, status_of }
 import ./conversation
 import ./decisions { issues }
 import ./main { play }
-import ./overview
 import ./requests { asks }
 
 with scenarios

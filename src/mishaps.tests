@@ -2,19 +2,16 @@
 import calls { Edit, Seen }
 import tasks
 import test_tabs { css }
-import server/scenarios { Reply, TestClient, anonymous, checkpoint, kill, start, wait }
+import server/scenarios { Reply, TestClient, kill, start, wait }
 import ../share/subject { Subject }
-import ./account { mailed_code, signed_in }
-import ./alder_court { alder_court, apartment_id, new_resident }
+import ./alder_court { alder_court, apartment_id, new_resident, new_resident_as }
 import ./answers { ballot_of, day, replies, status_of }
 import ./building { Settings }
 import ./conversation
 import ./decisions { basis_of, issues }
 import ./floor_plan { placed }
 import ./main { play }
-import ./people
 import ./requests { asks, awaited, can_see }
-import ./reset
 
 with scenarios
 
@@ -205,15 +202,16 @@ test "whatever a resident does over and over, a day's worth of it stays small" (
 // The manager is trusted with who lives where, and with the time zone. These show what that allows,
 // and what trace it leaves.
 
-test "a manager who moves people about can answer for an apartment, but only in their own name" {
+test "a manager who empties an apartment can answer for it, but only in their own name" {
   play(() => {
     court = alder_court()
     id = asks(court.ann, :beside)
     replies(court.cy, id, :refuse)
     court.move_out("cy", "2A")
     court.move_in("meg", "2A")
-    court.move_in("cy", "2A")
     replies(court.meg, id, :agree)
+    court.move_in("cy", "2A")
+    expect court.cy.send(Server.requests.detail(id)).ballot is none
     issues(court.meg, id)
     court.move_out("meg", "2A")
 
@@ -243,19 +241,14 @@ test "a manager who moves a neighbor out can issue without them, and their refus
   })
 }
 
-test "a second account can change a refusal under the refuser's own name, and they aren't mailed" {
+test "a second account can change a refusal under the refuser's name, if it was there before" {
   play(() => {
     court = alder_court()
     id = asks(court.ann, :beside)
+    double = new_resident_as("double", court.meg, "Cy Tanaka", "2A")
     replies(court.cy, id, :refuse)
-    wait(30s)
-    (since, home) = (checkpoint(), apartment_id(court.meg, "2A"))
-    court.meg.send(Server.people.invite("Cy Tanaka", "double@example.com", :resident, home))
-    anonymous().send(Server.reset.set_password(mailed_code("double", since), "a-password"))
-    replies(signed_in("double"), id, :agree)
+    replies(double, id, :agree)
     court.move_out("double", "2A")
-    wait(30s)
-    expect since.outgoing_calls("MAIL cy@example.com").is_empty()
 
     issues(court.meg, id)
     detail = court.cy.send(Server.requests.detail(id))

@@ -77,8 +77,9 @@ pub data Detail {
   building: Text,
   diagram: List<Tile>,
   messages: List<Message>,
-  today: Date,      // in the building's time zone
-  ballot: Ballot?,  // if the user may answer
+  today: Date,           // in the building's time zone
+  ballot: Ballot?,       // if the user may answer
+  why_no_ballot: Text?,  // if their apartment may, but they may not
   basis: Basis,
   allowed: List<Action>,
   may_ask_again: Bool,
@@ -91,6 +92,7 @@ export query detail(user: User, db: State, now: Now, id: Text) -> Detail {
   }
 
   case = access.case(db, user, now, id)
+  is_asked = case.standing is :neighbor and case.status is :open(_)
   Detail {
     summary: Summary(db, case),
     building: db.building.name,
@@ -98,6 +100,7 @@ export query detail(user: User, db: State, now: Now, id: Text) -> Detail {
     messages: conversation.messages(db, case),
     today: case.today,
     ballot: if case.allows(:answer) { answers.ballot(db, case) } else { none },
+    why_no_ballot: if is_asked { case.refusal(:answer).map(reason => Text(reason)) } else { none },
     basis: Basis(case),
     allowed: Action.all.filter(action => case.allows(action)),
     may_ask_again: case.standing is :asker and case.status is not :open(_) | :permitted(none),

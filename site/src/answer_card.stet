@@ -69,6 +69,14 @@ pub view AnswerCard(ballot: Ballot, today: Date) {
   </section>
 }
 
+// For someone whose apartment has a say, but who can't answer for it.
+pub view NoAnswerCard(reason: Str) {
+  <section class="card stack answer">
+    <h2>"Your apartment's answer"</h2>
+    <p>{reason}</p>
+  </section>
+}
+
 // These have the names of Choice's cases, by which the form is read.
 type Option = agree | trial | refuse
 

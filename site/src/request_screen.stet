@@ -2,7 +2,7 @@
 import icons { Icon }
 import locale
 import ../../src/requests
-import ./answer_card { AnswerCard }
+import ./answer_card { AnswerCard, NoAnswerCard }
 import ./conversation_list { ConversationList }
 import ./diagram { Diagram }
 import ./layout { Shell }
@@ -35,6 +35,7 @@ view RequestScreen(id: Text) at "/requests/{id}" in Shell {
     <div class="stack">
       <StatusCard detail={@detail}/>
       if @detail.ballot is some(ballot) { <AnswerCard ballot={ballot} today={@detail.today}/> }
+      if @detail.why_no_ballot is some(reason) { <NoAnswerCard reason={reason}/> }
       <ConversationList request_id={id} messages={@detail.messages}/>
     </div>
   </div>
