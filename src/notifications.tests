@@ -1,24 +1,44 @@
 import calls { Edit }
 import server/scenarios { Checkpoint, checkpoint, last_as_reply, wait }
-import ./alder_court { alder_court, new_resident }
-import ./answers { replies }
+import ./account { joined }
+import ./alder_court { alder_court, apartment_id, new_resident, new_resident_as }
+import ./answers { ballot_of, day, replies }
 import ./decisions { issues }
-import ./floor_plan { Placement }
+import ./floor_plan { Placement, placed }
 import ./main { play }
 import ./people { id_of }
 import ./requests { asks }
 import ./conversation
 import ./building
+import ./residents
 
 with scenarios
+
+const logins: List<Text> = [
+  "admin", "meg", "ann", "al", "bo", "bea", "cy", "ed", "flo", "gil", "hal", "ida", "double",
+]
 
 // Who has been mailed, once for each mail.
 fn mailed(since: Checkpoint) -> Text {
   wait(30s)
-  logins = ["admin", "meg", "ann", "al", "bo", "bea", "cy", "ed", "flo", "gil"]
   logins
     .flat_map(login => since.outgoing_calls("MAIL {login}@example.com").map(_ => Text(login)))
     .join(" ")
+}
+
+// Who is mailed because of these steps alone.
+pub fn mailed_by(steps: fn()) -> Text {
+  wait(30s)
+  since = checkpoint()
+  steps()
+  mailed(since)
+}
+
+// Each mail to them, as its headline and then its link.
+pub fn mails_to(login: Str, since: Checkpoint) -> List<Text> {
+  since.outgoing_calls("MAIL {login}@example.com").map(call => {
+    last_as_reply([call]).body.lines().filter(line => not line.is_empty()).join(" ")
+  })
 }
 
 test "each step is mailed to those it matters to, and to nobody else" {
@@ -37,11 +57,11 @@ test "each step is mailed to those it matters to, and to nobody else" {
 
     since = checkpoint()
     replies(court.bo, id, :agree)
-    expect mailed(since) == "admin meg ann al"
+    expect mailed(since) == "admin meg ann al bea"
 
     since = checkpoint()
     replies(court.bea, id, :agree)
-    expect mailed(since) == "ann al"
+    expect mailed(since) == "ann al bo"
 
     since = checkpoint()
     issues(court.meg, id)
@@ -87,5 +107,102 @@ test "an apartment's name can't break a mail's subject" {
     since = checkpoint()
     _ = asks(court.ann, :beside)
     expect mailed(since) == "cy"
+    moving_out = Server.residents.move_out(door.id, id_of(court.meg, "al"))
+    expect mailed_by(() => court.meg.send(moving_out)) == "ann al"
+  })
+}
+
+// ## What happens at home
+
+test "a refuser hears of a second account in their home, and it hears of their next answer" {
+  play(() => {
+    court = alder_court()
+    id = asks(court.ann, :beside)
+    replies(court.cy, id, :refuse)
+    wait(30s)
+    var since = checkpoint()
+    _ = new_resident_as("double", court.meg, "Cy Tanaka", "2A")
+    expect mailed(since) == "cy double"
+    expect mails_to("cy", since) == ["Someone has been moved into 2A. https://app.example/building"]
+
+    since = checkpoint()
+    replies(court.cy, id, :agree, "A secret")
+    expect mailed(since) == "admin meg ann al double"
+    expect mails_to("double", since)
+      == ["A housemate has answered 2B's request. https://app.example/requests/{id}"]
+  })
+}
+
+test "a move is mailed to those who lived there just before, but not to whoever made it" {
+  play(() => {
+    court = alder_court()
+    replies(court.cy, asks(court.ann, :beside), :refuse)
+    wait(30s)
+    since = checkpoint()
+    court.move_out("cy", "2A")
+    expect mailed(since) == "cy"
+    court.move_in("meg", "2A")
+    court.move_in("cy", "2A")
+    expect mailed(since) == "cy"
+    expect mails_to("cy", since) == ["You have been moved out of 2A. https://app.example/"]
+    expect mailed_by(() => court.move_out("meg", "2A")) == "cy"
+  })
+}
+
+test "an answer is mailed to the rest of the apartment, whenever they moved in" {
+  play(() => {
+    (court, _) = (alder_court(), joined("gil"))
+    id = asks(court.ann, :below)
+    expect mailed_by(() => replies(court.bo, id, :agree)) == "admin meg ann al bea"
+    expect mailed_by(() => court.move_in("gil", "1B")) == "bo bea"
+    expect mailed_by(() => replies(court.bea, id, :trial(day(4, 1)))) == "ann al bo gil"
+  })
+}
+
+test "whoever is moved out is mailed, and so are those who stay" {
+  play(() => {
+    (court, _) = (alder_court(), joined("gil"))
+    court.move_in("gil", "2A")
+    wait(30s)
+    since = checkpoint()
+    court.move_out("cy", "2A")
+    expect mailed(since) == "cy gil"
+    expect mails_to("gil", since)
+      == ["Someone has been moved out of 2A. https://app.example/building"]
+  })
+}
+
+test "a call that's refused, or moves nobody, mails nobody" {
+  play(() => {
+    (court, gil) = (alder_court(), joined("gil"))
+    (id, home) = (asks(court.ann, :below), apartment_id(court.meg, "1B"))
+    replies(court.bo, id, :agree)
+    court.move_in("gil", "1B")
+    renaming = Edit.of(placed("1B", 1, 2), placed("Garden", 1, 2))
+    expect mailed_by(() => {
+      court.move_in("bo", "1B")
+      court.move_out("ed", "1B")
+      expect court.move_in("ed", "1B") fails e and e.kind is :invalid
+      expect gil.send(Server.answers.give(ballot_of(court.bo, id), :refuse, "")) fails e
+        and e.kind is :forbidden
+      _ = court.meg.send(Server.floor_plan.change(home, renaming))
+    }) == ""
+  })
+}
+
+test "invitations count as moves, and those who haven't accepted one get only that" {
+  play(() => {
+    court = alder_court()
+    home = apartment_id(court.meg, "1B")
+    inviting_hal = Server.people.invite("Hal Ito", "hal@example.com", none, home)
+    inviting_ida = Server.people.invite("Ida Berg", "ida@example.com", none, home)
+    expect mailed_by(() => court.meg.send(inviting_hal)) == "bo bea hal"
+    expect mailed_by(() => court.meg.send(inviting_ida)) == "bo bea ida"
+    expect mailed_by(() => court.meg.send(Server.people.withdraw(id_of(court.meg, "ida"))))
+      == "bo bea"
+
+    // Inviting someone again moves nobody.
+    expect mailed_by(() => court.meg.send(inviting_hal)) == "hal"
+    expect mailed_by(() => court.move_out("hal", "1B")) == "bo bea"
   })
 }
