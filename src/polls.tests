@@ -13,6 +13,7 @@ import ./decisions { basis_of }
 import ./diagrams { Mark }
 import ./floor_plan { placed }
 import ./main { play }
+import ./notifications { mails_to }
 import ./overview { Pile }
 import ./people { invited }
 import ./requests { asks }
@@ -20,7 +21,13 @@ import ./residents
 import ./state { Outcome }
 
 type Person = ann | bo | cy | meg  // Meg is a manager.
-type Flat = left | right | cellar
+
+table Flat | label: Str {
+  left     | "Left"
+  right    | "Right"
+  cellar   | "Cellar"
+}
+
 type Reply = agree | refuse | trial_to_today | trial_to_tomorrow | trial_to_yesterday
 
 // A step that's about a request goes to the newest.
@@ -61,12 +68,19 @@ data Model {
   is_shifted: Bool = false,
   day_of_march: Int = 1,
   requests: List<Asked> = [],
+  news: List<(Person, Text)> = [],  // the headlines about their homes that this step has earned
 }
 
 fn Model.today(self) -> Date { day(3, @day_of_march) }
 
 fn Model.living_in(self, flat: Flat) -> List<Person> {
   Person.all.filter(it => @homes.get(it) == flat)
+}
+
+fn Model.tell(edit self, flat: Flat, headline: Str, except: Person? = none) {
+  for person in @living_in(flat) {
+    if person != except { @news.push((person, headline)) }
+  }
 }
 
 fn Model.has_any(self, flat: Flat, household: [Person]) -> Bool {
@@ -186,6 +200,7 @@ fn World.take_step(edit self, step: Step) {
     :move_in(person, flat) => {
       @take_move_out(person)
       @admin.send(Server.residents.move_in(@flat_ids[Int(flat)], @user_ids[Int(person)]))
+      @model.tell(flat, "Someone has been moved into {flat.label}")
       @model.homes[person] = flat
     }
     :move_out(person) => @take_move_out(person)
@@ -224,6 +239,8 @@ fn World.newest(self) -> Asked { @model.requests.last() else panic("a scene begi
 fn World.take_move_out(edit self, person: Person) {
   flat = @model.homes.swap_remove(person) else return
   @admin.send(Server.residents.move_out(@flat_ids[Int(flat)], @user_ids[Int(person)]))
+  @model.tell(flat, "Someone has been moved out of {flat.label}")
+  @model.news.push((person, "You have been moved out of {flat.label}"))
 }
 
 fn World.take_answer(edit self, person: Person, reply: Reply) {
@@ -261,6 +278,7 @@ fn World.take_answer(edit self, person: Person, reply: Reply) {
   if is_fair {
     given = Given { choice, household: @model.living_in(home) }
     @model.requests[@model.requests.size - 1].answers[home] = given
+    @model.tell(home, "A housemate has answered {asked.flat.label}'s request", except: person)
   }
 }
 
@@ -295,8 +313,8 @@ fn World.take_decision(edit self, step: Step) {
   @model.requests[@model.requests.size - 1] = asked
 }
 
-// Each person's list, tasks and ballot are the model's, and so is the newest diagram. Nobody has
-// been mailed about what they can't see.
+// Each person's list, tasks, ballot and mail about their home are the model's, and so is the newest
+// diagram. Nobody has been mailed about a request that they can't see.
 fn World.compare(self, since: Checkpoint) {
   wait(30s)
   for person in Person.all {
@@ -311,16 +329,22 @@ fn World.compare(self, since: Checkpoint) {
       expect (ballot is not none) == @model.may_answer(person, @newest())
     }
 
-    is_mailed = not since.outgoing_calls("MAIL {person.name}@example.com").is_empty()
-    expect not is_mailed or @model.sees(person, @newest())
+    mails = mails_to(person.name, since)
+    expect mails.map(mail => Text(mail.cut('.').0)).filter(it => is_about_home(it)).sorted()
+      == @model.news.filter(it => it.0 == person).map(it => it.1).sorted()
+    expect not mails.any(mail => mail.contains("/requests/")) or @model.sees(person, @newest())
   }
 
   newest = @newest()
   diagram = @admin.send(Server.requests.detail(newest.id)).diagram
   for flat in Flat.all {
-    drawn = diagram.first_where(tile => tile.label.lower_ascii() == flat.name)?.mark else :bystander
+    drawn = diagram.first_where(tile => tile.label == flat.label)?.mark else :bystander
     expect drawn == if flat == newest.flat { :asking } else { @model.mark(newest, flat) }
   }
+}
+
+fn is_about_home(headline: Str) -> Bool {
+  headline.contains(" moved ") or headline.starts_with("A housemate ")
 }
 
 fn run_steps(steps: [Step]) {
@@ -347,6 +371,7 @@ fn run_steps(steps: [Step]) {
     wait(30s)
     for step in steps {
       since = checkpoint()
+      world.model.news.clear()
       world.take_step(step)
       world.compare(since)
     }
