@@ -49,6 +49,12 @@ There are none.
 - A decision is final, except that a permission can be revoked.
 - A decision records the apartments in the affected directions, with their residents and answers, exactly as they were at that moment. A person's name stays there even if their invitation is withdrawn.
 
+### Mail about your home
+- When an apartment's answer is given or changed, its other residents are mailed.
+- When someone is moved or invited into an apartment, or taken out of it, everyone who lived there just before is mailed, including the person taken out. Withdrawing an invitation counts as taking out. The headline names the apartment, and says whether someone came or left.
+- Mail about moves skips anyone who hasn't accepted their invitation.
+- Every mail has only a headline and a link, and nobody is mailed about what they did themselves. A call that's refused, or moves nobody, mails nobody.
+
 ## Other rules that a user would notice
 - An apartment can be several positions wide, and so can have several neighbors above or below. An empty position, such as a stairwell, keeps apartments apart.
 - Floors run from -9 to 200, with 0 as the ground floor, and each has up to 40 positions.
@@ -60,6 +66,8 @@ There are none.
 - To go on after a trial, a resident asks again, and every neighbor answers afresh.
 - If a housemate has just changed the apartment's answer, or the answers have changed under a manager's eyes, the press is refused once and they're shown what's new.
 - Declining and revoking need a reason, which everyone concerned can read.
-- Neighbors are mailed when they're asked, and managers when a new request or an answer makes a permission ready to issue. If a move or a change to the floor plan does that, or brings in another neighbor, it only shows on their home screens. The household is mailed about every answer, and both it and the neighbors about messages and decisions. A mail has only a headline and a link. Someone who moves in later isn't mailed, and finds what's waiting on their home screen.
+- Neighbors are mailed when they're asked, and managers when a new request or an answer makes a permission ready to issue. If a move or a change to the floor plan does that, or brings in another neighbor, it only shows on their home screens. The household is mailed about every answer, and both it and the neighbors about messages and decisions. Someone who moves in later isn't mailed, and finds what's waiting on their home screen.
+- A mail about a move links to the building's screen, or to the home screen if its reader has no apartment by then.
+- A mail to an account that's disabled when it's due to be sent is dropped, and doesn't come when the account is enabled again.
 - A manager's home screen lists the trials that end within 14 days.
 - A request whose household has all moved out is shown as lapsed, with their names on its diagram. Of the neighbors, only those who had answered still see it. A permission whose last day is over is shown as ended, whoever lives there.

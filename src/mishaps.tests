@@ -2,8 +2,9 @@
 import calls { Edit, Seen }
 import tasks
 import test_tabs { css }
-import server/scenarios { Reply, TestClient, kill, start, wait }
+import server/scenarios { Reply, TestClient, checkpoint, kill, start, wait }
 import ../share/subject { Subject }
+import ./account { joined }
 import ./alder_court { alder_court, apartment_id, new_resident, new_resident_as }
 import ./answers { ballot_of, day, replies, status_of }
 import ./building { Settings }
@@ -11,7 +12,10 @@ import ./conversation
 import ./decisions { basis_of, issues }
 import ./floor_plan { placed }
 import ./main { play }
+import ./notifications { mailed_by, mails_to }
+import ./people { id_of }
 import ./requests { asks, awaited, can_see }
+import ./residents
 
 with scenarios
 
@@ -50,6 +54,29 @@ test "if a neighbor refuses just as the manager issues, exactly one of them succ
       expect sent.count(reply => reply.status() == 200) == 1
       expect status_of(court.ann, id)
         == if sent[0].status() == 200 { :permitted(none) } else { :open(:refused) }
+    })
+  })
+}
+
+test "if someone moves in just as the apartment answers, they hear of it just if it's theirs too" {
+  set_time_limit(2m)
+  play(() => {
+    (court, gil) = (alder_court(), joined("gil"))
+    id = asks(court.ann, :beside)
+    answering = Server.answers.give(ballot_of(court.cy, id), :refuse, "")
+    moving = Server.residents.move_in(apartment_id(court.meg, "2A"), id_of(court.meg, "gil"))
+    wait(30s)
+    since = checkpoint()
+    simulate(only: [], () => {
+      sent = tasks.map_index(2, i => match i {
+        0 => court.cy.post_call(answering)
+        else => court.meg.post_call(moving)
+      })
+
+      wait(30s)
+      expect sent.all(reply => reply.status() == 200) and mails_to("cy", since).size == 1
+      may_answer = gil.send(Server.requests.detail(id)).ballot is not none
+      expect mails_to("gil", since).size == if may_answer { 1 } else { 0 }
     })
   })
 }
@@ -247,7 +274,7 @@ test "a second account can change a refusal under the refuser's name, if it was 
     id = asks(court.ann, :beside)
     double = new_resident_as("double", court.meg, "Cy Tanaka", "2A")
     replies(court.cy, id, :refuse)
-    replies(double, id, :agree)
+    expect mailed_by(() => replies(double, id, :agree)) == "admin meg ann al cy"
     court.move_out("double", "2A")
 
     issues(court.meg, id)
@@ -255,6 +282,25 @@ test "a second account can change a refusal under the refuser's name, if it was 
     expect detail.messages[..2].map(message => (message.author, message.event))
       == [("Cy Tanaka", :answered(:refuse)), ("Cy Tanaka", :answered(:agree))]
     expect detail.diagram.first_where(tile => tile.label == "2A")?.names == ["Cy Tanaka"]
+  })
+}
+
+test "a manager who disables a refuser for a while can replace their answer with no mail to them" {
+  play(() => {
+    court = alder_court()
+    (id, cy_id) = (asks(court.ann, :beside), id_of(court.meg, "cy"))
+    replies(court.cy, id, :refuse)
+    expect mailed_by(() => {
+      court.meg.send(Server.people.set_disabled(cy_id, true))
+      court.move_out("cy", "2A")
+      court.move_in("meg", "2A")
+      replies(court.meg, id, :agree)
+      court.move_in("cy", "2A")
+      wait(1m)
+      court.meg.send(Server.people.set_disabled(cy_id, false))
+    }) == "admin ann al"
+
+    expect status_of(court.ann, id) == :open(:agreed(none))
   })
 }
 

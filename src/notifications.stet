@@ -1,5 +1,6 @@
-// Mail that tells people when a request needs them, or has moved on. A mail may be sent after its
-// reader has moved out, so it has only a headline and a link, and nothing that anyone wrote.
+// Mail that tells people when a request needs them or has moved on, and when someone comes to their
+// home or leaves it. A mail may be sent after its reader has moved out, so it has only a headline
+// and a link, and nothing that anyone wrote.
 import error
 import json { Json }
 import smtp
@@ -9,9 +10,10 @@ import server/mail
 import ./access { Case }
 import ./mail_settings { Mailer }
 import ./roles { Role }
-import ./state { database, Event, State }
+import ./state { Apartment, database, Event, State }
 
-data Notification { user_id: Text, request_id: Text, headline: Text }
+// One that's about a move has no request.
+data Notification { user_id: Text, request_id: Text?, headline: Text }
 Notification is Json { is_saved = true }
 
 data Notifications {}
@@ -23,21 +25,26 @@ Notifications is jobs.Queue {
 
 pub fn announce_request(db: State, edit tx: Tx, case: Case) {
   headline = "{case.poll.home.label} is asking for your answer"
-  notify(edit tx, case, access.people_with(:neighbor, db, case), headline)
+  notify(edit tx, case.id, access.people_with(:neighbor, db, case), headline)
   if case.status is :open(:agreed(_)) { announce_ready(edit tx, case) }
 }
 
 pub fn announce_ready(edit tx: Tx, case: Case) {
   managers = tx.members.list().items.filter(member => member.role >= Role.manager.rank())
   headline = "{case.poll.home.label}'s permission is ready to issue"
-  notify(edit tx, case, managers.map(member => member.id), headline)
+  notify(edit tx, case.id, managers.map(member => member.id), headline)
 }
 
-// The household hears of everything. Its neighbors aren't troubled with each other's answers.
+// The household hears of everything. Of the answers, a neighbor hears only of their own
+// apartment's.
 pub fn announce(db: State, edit tx: Tx, case: Case, event: Event) {
   var readers = access.people_with(:asker, db, case)
   if event is not :answered(_) { readers += access.people_with(:neighbor, db, case) }
-  notify(edit tx, case, readers, headline_of(event, case.poll.home.label))
+  notify(edit tx, case.id, readers, headline_of(event, case.poll.home.label))
+  if event is :answered(_) and case.home is some(home) {
+    headline = "A housemate has answered {case.poll.home.label}'s request"
+    notify(edit tx, case.id, home.apartment.residents, headline)
+  }
 }
 
 table headline_of(event: Event, label: Str) -> Text {
@@ -49,11 +56,34 @@ table headline_of(event: Event, label: Str) -> Text {
   :decided(:revoked)      | _ => "{label}'s permission has been revoked"
 }
 
+// The store calls this in every change, so no route can move someone unannounced.
+pub fn announce_moves(before: State, after: State, edit tx: Tx) {
+  _ = after.apartments.all_changes(before.apartments, (_, was, now) => {
+    if was is some(apartment) { announce_move(edit tx, apartment, now?.residents else []) }
+    true
+  })
+}
+
+// Tells those who lived in an apartment, and have joined, that it now has these residents.
+fn announce_move(edit tx: Tx, was: Apartment, residents: [Text]) {
+  readers = was.residents.filter(id => tx.members.get(id) is some(member) and not member.invited)
+  if residents.any(id => not was.residents.has(id)) {
+    notify(edit tx, none, readers, "Someone has been moved into {was.label}")
+  }
+
+  if was.residents.any(id => not residents.has(id)) {
+    staying = readers.filter(id => residents.has(id))
+    leaving = readers.filter(id => not residents.has(id))
+    notify(edit tx, none, staying, "Someone has been moved out of {was.label}")
+    notify(edit tx, none, leaving, "You have been moved out of {was.label}")
+  }
+}
+
 // Nobody is told of what they did themselves.
-fn notify(edit tx: Tx, case: Case, readers: [Text], headline: Str) {
+fn notify(edit tx: Tx, request_id: Text?, readers: [Text], headline: Str) {
   for user_id in readers {
     if user_id == tx.user_id { continue }
-    Notifications {}.add(edit tx, user_id, Notification { user_id, request_id: case.id, headline })
+    Notifications {}.add(edit tx, user_id, Notification { user_id, request_id, headline })
   }
 }
 
@@ -70,7 +100,7 @@ fn send(mailer: Mailer, site_url: Href, job: jobs.Job<Notification>) {
   address = smtp.Address.parse_international(reader.name)
     else fail jobs.give_up(error.other("the address isn't valid"))
 
-  link: Href = "{site_url}/requests/{job.value.request_id}"
+  link = link_of(site_url, job.value)
   message = smtp.Mail {
     sender: smtp.Mailbox { name: "", address: mailer.sender },
     to: [smtp.Mailbox { name: "", address }],
@@ -79,4 +109,11 @@ fn send(mailer: Mailer, site_url: Href, job: jobs.Job<Notification>) {
   }
 
   jobs.require_sent(mail.try_send_smtp(mailer.relay, job.idempotency_key, message))
+}
+
+// The building's screen shows who lives where, but not to someone who has no apartment.
+fn link_of(site_url: Href, notification: Notification) -> Href {
+  if notification.request_id is some(id) { return "{site_url}/requests/{id}" }
+  has_home = database.state().apartments.find(it => it.resident, notification.user_id) is not none
+  if has_home { "{site_url}/building" } else { "{site_url}/" }
 }

@@ -10,6 +10,7 @@ import server/store
 import ../share/consent { Choice }
 import ../share/geometry { Spot }
 import ../share/subject { Note, Subject, Title }
+import ./notifications
 import ./roles { Role }
 import ./rules
 import ./terms
@@ -133,6 +134,10 @@ pub State is saved_state.Stored {
   keeps_members = true
   keeps_jobs = true
   staff_role = Role.manager.rank()  // The lowest rank for an export that takes `Staff`.
+
+  fn add_to_change(before: State, edit after: State, edit tx: saved_state.Tx) {
+    notifications.announce_moves(before, after, edit tx)
+  }
 
   // This runs after every change, whichever mutation, job or sign-up made it. If a rule is broken,
   // nothing is saved. Each `proved require` has `stet prove` show that no change would break it.
