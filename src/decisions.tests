@@ -6,6 +6,7 @@ import ./answers { ballot_of, day, replies, status_of }
 import ./building { Settings }
 import ./floor_plan { placed }
 import ./main { play }
+import ./notifications { mailed_by }
 import ./people { id_of }
 import ./residents
 import ./requests { asks, can_see, drawn_marks }
@@ -170,7 +171,73 @@ test "a permission is in force just while one of those who asked lives there" {
   })
 }
 
+test "a manager can revoke a lapsed permission with a reason, and it doesn't come back" {
+  play(() => {
+    court = alder_court()
+    id = asks(court.cy, :below)
+    replies(court.ed, id, :agree)
+    issues(court.meg, id)
+    court.move_out("cy", "2A")
+    expect status_of(court.meg, id) == :lapsed
+    expect court.ed.send(Server.decisions.revoke(basis_of(court.ed, id), "Gone")) fails e
+      and e.message == "Only a manager can do that."
+
+    seen = basis_of(court.meg, id)
+    expect court.meg.send(Server.decisions.revoke(seen, " ")) fails e
+      and e.message == "Give them a reason."
+    expect mailed_by(() => court.meg.send(Server.decisions.revoke(seen, "Gone"))) == "ed"
+    gil = new_resident(court.meg, "Gil Moreau", "2A")
+    expect status_of(court.ed, id) == :revoked and not can_see(gil, id)
+    court.move_in("cy", "2A")
+    expect status_of(court.cy, id) == :revoked
+  })
+}
+
+test "what has lapsed can't be revoked if it was never issued, or once its last day is over" {
+  play(() => {
+    court = alder_court()
+    (issued, pending) = (asks(court.cy, :below), asks(court.cy, :below))
+    replies(court.ed, issued, :trial(day(3, 5)))
+    issues(court.meg, issued)
+    court.move_out("cy", "2A")
+    seen = basis_of(court.meg, pending)
+    expect court.meg.send(Server.decisions.revoke(seen, "Gone")) fails e
+      and e.message == "There's no permission in force to revoke."
+    expect court.meg.send(Server.decisions.decline(seen, "Gone")) fails e
+      and e.message == "The household that asked has moved out."
+
+    wait(4 * 24h)
+    expect court.meg.send(Server.requests.detail(issued)).allowed == [:revoke]
+    wait(24h)
+    expect status_of(court.meg, issued) == :expired(day(3, 5))
+    expect court.meg.send(Server.decisions.revoke(basis_of(court.meg, issued), "Gone")) fails e
+      and e.message == "There's no permission in force to revoke."
+  })
+}
+
 // ## Through the page
+
+test "a manager revokes a lapsed permission from its screen, even if its apartment is gone"
+    with test_tabs {
+  play(() => {
+    court = alder_court()
+    (id, home) = (asks(court.cy, :below), apartment_id(court.meg, "2A"))
+    replies(court.ed, id, :agree)
+    issues(court.meg, id)
+    court.move_out("cy", "2A")
+    if each(false, true) {
+      court.meg.send(Server.floor_plan.remove(home, Seen.of(placed("2A", 2, 1))))
+    }
+
+    tab = court.meg.open_tab("/requests/{id}")
+    expect tab.texts(css(".standing h2")) == ["Lapsed"]
+    tab.click("Revoke the permission")
+    tab.type("Reason", "They took the piano.")
+    tab.click("Revoke")
+    expect tab.texts(css(".standing h2")) == ["Revoked"] and tab.count(css(".standing button")) == 0
+    expect drawn_marks(tab) == ["2A: Asking", "1A: Agreed"]
+  })
+}
 
 test "a manager follows the answers and issues, and the resident gets the permission"
     with test_tabs {
