@@ -297,6 +297,7 @@ fn World.take_decision(edit self, step: Step) {
     (:issue, :open(:agreed(ends))) => :permitted(ends)
     (:decline, :open(_)) => :declined
     (:revoke, :permitted(_)) => :revoked
+    (:revoke, :lapsed) if asked.outcome is not none => :revoked
     (:withdraw(person), :open(_))
       if asked.household.has(person) and @model.homes.get(person) == asked.flat => :withdrawn
     else => none

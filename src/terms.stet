@@ -175,6 +175,20 @@ pub spec fn may_do(action: Action, db: State, user: User, id: Str, today: Date) 
       and lives_in(db, user.id, request.apartment_id)
     :issue => manages(user) and is_open(db, id, request) and all_consent(db, id, request, today)
     :decline => manages(user) and is_open(db, id, request)
-    :revoke => manages(user) and is_in_force(db, id, request, today)
+    :revoke => manages(user) and is_running(db, id, today)
+  }
+}
+
+// A manager is never left unable to end a permission that could be in force again after some moves.
+pub proof fn what_can_return_can_be_revoked(
+  db: State,
+  moved: State,
+  user: User,
+  id: Str,
+  today: Date,
+) {
+  require identical(moved, State { ..db, apartments: moved.apartments }) and manages(user)
+  claim if db.requests.row(id) is some(request) and is_in_force(moved, id, request, today) {
+    may_do(:revoke, db, user, id, today)
   }
 }
