@@ -32,7 +32,7 @@ There are none.
 - A request is never reworded or deleted, so neighbors agree to just what they read.
 - Each apartment has one answer to a request, and only its own residents can give or change it. A manager can't, unless they're recorded as living there.
 - Only the apartments in the affected directions answer, and only while the request is open. Once a permission is issued, its answers are final.
-- A request whose household has all moved out isn't answered or decided.
+- A request that was never issued isn't answered or decided while its household has all moved out.
 - A request, its answers and its conversation are seen only by the household that asked, the neighbors who have a say, and the managers. A household that replaces the one that asked doesn't see it, and nor does one that moves in next door after it has closed or lapsed.
 - Each answer and decision is added to the request's conversation, in the name of the account that made it.
 - Nothing in a request's conversation is changed or removed, and no account writes as another. Two accounts can have the same name.
@@ -47,6 +47,7 @@ There are none.
 - That day ends in the building's time zone, as it's set now. So changing the zone moves the end of every trial, and can bring back a permission that ended less than about a day ago.
 - No permission is issued on a trial whose date has passed.
 - A decision is final, except that a permission can be revoked.
+- A manager can revoke a permission until its last day is over, even while it's lapsed. It's then shown as revoked, whoever lives there. If nobody revokes it, it comes back with its household.
 - A decision records the apartments in the affected directions, with their residents and answers, exactly as they were at that moment. A person's name stays there even if their invitation is withdrawn.
 
 ### Mail about your home

@@ -64,6 +64,7 @@ pub check Case {
   pub readonly today: Date,
   pub readonly home: Home?,  // the user's own
   pub readonly standing: Standing,
+  is_decided: Bool,
   is_for_manager: Bool,
   is_for_household: Bool,  // Whether the user lived in its apartment when it was asked.
   is_for_newcomer: Bool,   // Whether their own apartment's answer is for others to change.
@@ -144,6 +145,7 @@ fn visible_case(db: State, user: User, today: Date, id: Str, request: Request) -
     today,
     home,
     standing,
+    is_decided: db.decisions.has(id),
     is_for_manager: is_manager(user),
     is_for_household: request.apartment.residents.has(user.id),
     is_for_newcomer: home is some(own) and is_newcomer(db, user, own, id),
@@ -212,7 +214,7 @@ pub fn Case.refusal(self, action: Action) -> Str? {
   }
 
   who_may(action, @standing, is_manager: @is_for_manager, is_household: @is_for_household)
-    else when_they_may(action, @status)
+    else when_they_may(action, @status, @is_decided)
     else if action is :answer and @is_for_newcomer { came_later } else { none }
 }
 
@@ -232,16 +234,18 @@ table who_may(action: Action, standing: Standing, is_manager: Bool, is_household
   _         | _         | false | _     => "Only a manager can do that."
 }
 
-table when_they_may(action: Action, status: Status) -> Str? {
-  :revoke | :permitted(_)   => none
-  :revoke | _               => "There's no permission in force to revoke."
-  :issue  | :open(:waiting) => "Some neighbors still have to answer."
-  :issue  | :open(:refused) => "A neighbor has refused."
-  _       | :open(_)        => none
-  _       | :lapsed         => "The household that asked has moved out."
-  _       | :withdrawn      => "This request has been withdrawn."
-  _       | :declined       => "A manager has declined this request."
-  _       | _               => "The permission has already been issued."
+// A lapsed request that has been decided is a permission, which would come back with its household.
+table when_they_may(action: Action, status: Status, is_decided: Bool) -> Str? {
+  :revoke | :permitted(_)   | _    => none
+  :revoke | :lapsed         | true => none
+  :revoke | _               | _    => "There's no permission in force to revoke."
+  :issue  | :open(:waiting) | _    => "Some neighbors still have to answer."
+  :issue  | :open(:refused) | _    => "A neighbor has refused."
+  _       | :open(_)        | _    => none
+  _       | :lapsed         | _    => "The household that asked has moved out."
+  _       | :withdrawn      | _    => "This request has been withdrawn."
+  _       | :declined       | _    => "A manager has declined this request."
+  _       | _               | _    => "The permission has already been issued."
 }
 
 // Returns none if the entry belongs to another request.

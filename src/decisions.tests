@@ -231,6 +231,7 @@ test "a manager revokes a lapsed permission from its screen, even if its apartme
 
     tab = court.meg.open_tab("/requests/{id}")
     expect tab.texts(css(".standing h2")) == ["Lapsed"]
+    expect tab.has_text(css(".standing p"), "Unless it's revoked, this comes back if they do.")
     tab.click("Revoke the permission")
     tab.type("Reason", "They took the piano.")
     tab.click("Revoke")

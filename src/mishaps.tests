@@ -304,16 +304,13 @@ test "a manager who disables a refuser for a while can replace their answer with
   })
 }
 
-test "a lapsed permission can't be revoked, and comes back over a neighbor who was never asked" {
+test "a lapsed permission that nobody revokes comes back over a neighbor who was never asked" {
   play(() => {
     court = alder_court()
     id = asks(court.cy, :below)
     replies(court.ed, id, :agree)
     issues(court.meg, id)
     court.move_out("cy", "2A")
-    expect court.meg.send(Server.decisions.revoke(basis_of(court.meg, id), "Gone")) fails e
-      and e.message == "There's no permission in force to revoke."
-
     court.move_out("ed", "1A")
     gil = new_resident(court.meg, "Gil Moreau", "1A")
     court.move_in("cy", "2A")

@@ -80,9 +80,15 @@ fn household_remains(db: State, request_id: Str) -> Bool {
   request.apartment.residents.any(user_id => home.residents.has(user_id))
 }
 
-pub fn lapsed_requests_rest(before: State, after: State) -> Bool {
+// A lapsed permission may still be revoked, through its last day.
+pub fn lapsed_requests_rest(before: State, after: State, tx: Tx) -> Bool {
   after.answers.all_changes(before.answers, ((id, _), _, _) => household_remains(before, id))
-    and after.decisions.all_changes(before.decisions, (id, _, _) => household_remains(before, id))
+    and after.decisions.all_changes(before.decisions, (id, was, now) => {
+      if household_remains(before, id) { return true }
+      (some(:permitted(ends)), some(:revoked)) = (was?.outcome, now?.outcome) else return false
+      last_day = ends else return true
+      before.building.date_at(tx.now) <= last_day
+    })
 }
 
 // ## Answers

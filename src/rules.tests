@@ -272,8 +272,8 @@ test "a decision and its answers are final, but a permission can be revoked" {
 test "a request is answered or decided only while one of its household remains" {
   (residents, rule) = each<(List<Text>, Text?)>(
     (["gil", "ann"], none),
-    (["gil"], "a lapsed request isn't answered or decided"),
-    ([], "a lapsed request isn't answered or decided"),
+    (["gil"], "a lapsed request isn't answered or decided, but for revoking"),
+    ([], "a lapsed request isn't answered or decided, but for revoking"),
   )
 
   var db = with_answers(:agree, :agree)
@@ -281,6 +281,18 @@ test "a request is answered or decided only while one of its household remains" 
   expect broken_rule_in(db, "bo", after => answer(edit after, "1A", :refuse)) == rule
   expect broken_rule_in(db, "meg", after => decide(edit after, :permitted(none))) == rule
   expect broken_rule_in(db, "meg", after => decide(edit after, :declined)) == rule
+}
+
+test "a lapsed permission can be revoked through its last day" {
+  (ends, rule) = each<(Date?, Text?)>(
+    (none, none),
+    (day(3, 10), none),
+    (day(3, 9), "a lapsed request isn't answered or decided, but for revoking"),
+  )
+
+  var db = with_residents("2A", [])
+  decide(edit db, :permitted(ends))
+  expect broken_rule_in(db, "meg", after => decide(edit after, :revoked)) == rule
 }
 
 fn voice(take apartment: Apartment, choice: Choice? = none) -> Voice {

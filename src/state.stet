@@ -231,8 +231,8 @@ pub State is saved_state.Stored {
     proved require kept_decisions
 
     kept_lapses = tx.keeps_rule(
-      "a lapsed request isn't answered or decided",
-      rules.lapsed_requests_rest(before, after),
+      "a lapsed request isn't answered or decided, but for revoking",
+      rules.lapsed_requests_rest(before, after, tx),
     )
     proved require kept_lapses
 

@@ -76,6 +76,8 @@ fn explanation(detail: Detail) -> Text {
     :declined => "The manager's reason is in the conversation."
     :revoked => "It's no longer allowed. The manager's reason is in the conversation."
     :withdrawn => "The household took this request back."
+    :lapsed if detail.allowed.has(:revoke) =>
+      "The household that asked has moved out. Unless it's revoked, this comes back if they do."
     :lapsed => "The household that asked has moved out, so this no longer counts."
   }
 }
