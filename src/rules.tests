@@ -7,7 +7,9 @@ import ../share/geometry { Spot }
 import ../share/subject { Subject }
 import ./answers { day }
 import ./polls
-import ./state { Answer, Apartment, Decision, Entry, Event, Outcome, Poll, Request, Tally, Voice }
+import ./state {
+  Answer, Apartment, Decision, Entry, Event, Label, Outcome, Poll, Request, Tally, Voice,
+}
 
 fn apartment(label: Str, floor: Int, position: Int, residents: List<Text> = []) -> Apartment {
   Apartment { label, spot: Spot { floor, position }, residents }
@@ -30,7 +32,7 @@ fn sample() -> State {
   }
 
   db.requests.insert("piano", request_from(db, "2A", "ann"))
-  db.entries.insert(("piano", "1"), entry_by("bo"))
+  db.entries.insert(("piano", "1"), entry_by(db, "bo"))
   answer(edit db, "1A", :refuse)
   db
 }
@@ -40,8 +42,9 @@ fn answer(edit db: State, apartment_id: Str, choice: Choice) {
   db.answers.put(("piano", apartment_id), Answer { choice, household, revision: "1" })
 }
 
-fn entry_by(author_id: Str, event: Event = :wrote) -> Private<Entry> {
-  Private("piano", Entry { author_id, apartment: none, at: Moment.epoch(), event, note: "Hm" })
+fn entry_by(db: State, author_id: Str, event: Event = :wrote) -> Private<Entry> {
+  home = db.apartments.find(it => it.resident, author_id)?.1.label
+  Private("piano", Entry { author_id, apartment: home, at: Moment.epoch(), event, note: "Hm" })
 }
 
 fn request_from(db: State, apartment_id: Str, asked_by: Str) -> Request {
@@ -66,11 +69,11 @@ fn broken_rule_in(before: State, user_id: Str, make_edit: fn(edit State)) -> Tex
     make_edit(edit db)
     for (key, given) in db.answers.all().to_list() {
       if before.answers.get(key) == given { continue }
-      db.entries.put(("piano", key.1), entry_by(user_id, :answered(given.choice)))
+      db.entries.put(("piano", key.1), entry_by(db, user_id, :answered(given.choice)))
     }
 
     if db.decisions.get("piano") is some(decision) and before.decisions.get("piano") != decision {
-      db.entries.put(("piano", "last"), entry_by(user_id, :decided(decision.outcome)))
+      db.entries.put(("piano", "last"), entry_by(db, user_id, :decided(decision.outcome)))
     }
   })
 }
@@ -152,8 +155,8 @@ test "a request is never changed" {
 }
 
 test "a conversation is only added to, and in one's own name" {
-  expect broken_rule("cy", db => db.entries.put(("piano", "2"), entry_by("cy"))) is none
-  expect broken_rule("meg", db => db.entries.put(("piano", "2"), entry_by("cy")))
+  expect broken_rule("cy", db => db.entries.put(("piano", "2"), entry_by(db, "cy"))) is none
+  expect broken_rule("meg", db => db.entries.put(("piano", "2"), entry_by(db, "cy")))
     == "nobody writes in another's name"
   expect broken_rule(each("bo", "meg"), db => db.entries.remove(("piano", "1")))
     == "a conversation is only added to"
@@ -355,11 +358,58 @@ test "each answer and decision is added to its own request's conversation, just 
     ("drums", :answered(:agree), rule),
   )
 
-  entry = Entry { author_id: "bo", apartment: none, at: Moment.epoch(), event, note: "" }
+  entry = Entry { author_id: "bo", apartment: "1A", at: Moment.epoch(), event, note: "" }
   expect broken_rule_unrecorded(sample(), "bo", db => {
     answer(edit db, "1A", :agree)
     db.entries.put((request_id, "2"), Private(request_id, entry))
   }) == broken
+}
+
+const told_truly = "each answer and decision in a conversation really happened"
+
+test "a conversation doesn't tell of an answer or a decision that wasn't saved" {
+  // Bo's refusal is saved, but it wasn't given just now.
+  (user_id, event) = each<(Text, Event)>(
+    ("bo", :answered(:agree)),
+    ("bo", :answered(:refuse)),
+    ("cy", :answered(:trial(day(4, 1)))),
+    ("meg", :answered(:agree)),
+    ("bo", :decided(:permitted(none))),
+    ("meg", :decided(:permitted(none))),
+    ("meg", :decided(:declined)),
+    ("ann", :decided(:withdrawn)),
+  )
+
+  expect broken_rule(user_id, db => db.entries.put(("piano", "2"), entry_by(db, user_id, event)))
+    == told_truly
+}
+
+test "a real answer is no cover for an entry about another choice, request or apartment" {
+  (request_id, label, choice) = each<(Text, Label, Choice)>(
+    ("piano", "1A", :refuse),
+    ("drums", "1A", :agree),
+    ("piano", "2B", :agree),
+  )
+
+  event = Event.answered(choice)
+  entry = Entry { author_id: "bo", apartment: label, at: Moment.epoch(), event, note: "" }
+  expect broken_rule("bo", db => {
+    answer(edit db, "1A", :agree)
+    db.entries.put((request_id, "2"), Private(request_id, entry))
+  }) == told_truly
+}
+
+test "a decision isn't told again later, or as another one" {
+  var db = with_answers(:agree, :agree)
+  issuing = entry_by(db, "meg", :decided(:permitted(none)))
+  expect broken_rule_in(db, "meg", after => {
+    decide(edit after, :declined)
+    after.entries.put(("piano", "2"), issuing)
+  }) == told_truly
+
+  decide(edit db, :permitted(none))
+  expect broken_rule_in(db, "meg", after => after.entries.put(("piano", "2"), issuing))
+    == told_truly
 }
 
 test "a day's tally only goes up, by its owner, and stops at 100" {
@@ -400,6 +450,6 @@ test "what a resident adds is counted, unless they withdraw or turn to refusal" 
     }
 
     if event is :decided(outcome) { decide(edit db, outcome) }
-    db.entries.put(("piano", "2"), entry_by(user_id, event))
+    db.entries.put(("piano", "2"), entry_by(db, user_id, event))
   }) == broken
 }
