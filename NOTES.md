@@ -35,6 +35,7 @@ There are none.
 - A request that was never issued isn't answered or decided while its household has all moved out.
 - A request, its answers and its conversation are seen only by the household that asked, the neighbors who have a say, and the managers. A household that replaces the one that asked doesn't see it, and nor does one that moves in next door after it has closed or lapsed.
 - Each answer and decision is added to the request's conversation, in the name of the account that made it.
+- Every answer and decision in a conversation really happened.
 - Nothing in a request's conversation is changed or removed, and no account writes as another. Two accounts can have the same name.
 - Someone who isn't a manager asks, answers or writes at most 100 times a day in all, in the building's time zone. That never keeps them from withdrawing, or from refusing if their apartment hasn't already, and neither counts.
 

@@ -58,11 +58,14 @@ export mutation give(
   turns_to_refusal = choice is :refuse and earlier is not some(:refuse)
   if not turns_to_refusal { allowance.spend(edit db, user, tx.now) }
 
+  // The new revision is what shows that an answer was given, when it's the same as the last one.
   answer = Answer { choice, household: home.apartment.residents, revision: tx.new_id() }
+  if db.answers.get((case.id, home.id)) == answer { panic("an id is never given out twice") }
   db.answers.put((case.id, home.id), answer)
   conversation.record(edit db, edit tx, case, :answered(choice), note)
   prove earlier == rules.counted_choice(old db, case.id, home.id, home.apartment)
   prove home.apartment.residents.has(user.id)
+  prove (old db).apartments.find(it => it.resident, user.id)?.0 == home.id
   prove if turns_to_refusal { rules.turns_to_refusal(old db, db) }
 
   is_agreed = access.case(db, user, tx.now, case.id).status is :open(:agreed(_))

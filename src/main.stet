@@ -19,10 +19,11 @@ import ./rules
 import ./state { database }
 
 // Reading a conversation takes a Case, which access.stet gives only to those it concerns. The rules
-// look at nothing but a new entry's author and its event.
+// look at nothing but a new entry's author, their apartment and its event.
 claim never uses private_rows.read_as except [
   access.entry,
   rules.entries_are_signed,
+  rules.entries_are_true,
   rules.steps_are_recorded,
 ]
 

@@ -267,6 +267,27 @@ pub fn adds_entry(before: Entries, after: Entries, request_id: Str, event: Event
   })
 }
 
+// The converse of `steps_are_recorded`. What was saved earlier doesn't make an entry true, since
+// someone else may have done that.
+pub fn entries_are_true(before: State, after: State, tx: Tx) -> Bool {
+  after.entries.all_changes(before.entries, ((request_id, _), _, now) => {
+    stored = now else return true
+    entry = stored.read(private_rows.read_as(request_id)) else return false
+    match entry.event {
+      :wrote => true
+      :answered(choice) => {
+        (home_id, home) = before.apartments.find(it => it.resident, tx.user_id) else return false
+        answer = after.answers.get((request_id, home_id)) else return false
+        answer.choice == choice
+          and before.answers.get((request_id, home_id)) != answer
+          and entry.apartment == home.label
+      }
+      :decided(outcome) => after.decisions.get(request_id)?.outcome == outcome
+        and before.decisions.get(request_id)?.outcome != outcome
+    }
+  })
+}
+
 // ## How much one account adds
 
 pub fn tallies_rise(before: State, after: State, tx: Tx) -> Bool {

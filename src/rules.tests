@@ -39,7 +39,8 @@ fn sample() -> State {
 
 fn answer(edit db: State, apartment_id: Str, choice: Choice) {
   household = db.apartments.get(apartment_id)?.residents else []
-  db.answers.put(("piano", apartment_id), Answer { choice, household, revision: "1" })
+  revision = "{db.answers.get(("piano", apartment_id))?.revision else ""}1"
+  db.answers.put(("piano", apartment_id), Answer { choice, household, revision })
 }
 
 fn entry_by(db: State, author_id: Str, event: Event = :wrote) -> Private<Entry> {

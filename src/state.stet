@@ -256,6 +256,12 @@ pub State is saved_state.Stored {
     )
     proved require kept_record
 
+    kept_truth = tx.keeps_rule(
+      "each answer and decision in a conversation really happened",
+      rules.entries_are_true(before, after, tx),
+    )
+    proved require kept_truth
+
     kept_tallies = tx.keeps_rule(
       "a day's tally only goes up, and stops at 100",
       rules.tallies_rise(before, after, tx),
