@@ -38,6 +38,10 @@ def timed(path, **arguments):
     return result
 
 
+def seen(part, request_id):
+    return call("requests/detail", id=request_id)[part]
+
+
 def sign_in():
     for _ in range(300):
         try:
@@ -53,8 +57,9 @@ def fill_and_read():
     doors = {door["label"]: door["id"] for door in timed("building/doors")}
     assert len(doors) == 210 * 40
 
-    call("residents/move_in", apartment_id=doors["1220"], person_id=call("people/list")[0]["id"])
-    for label in ["1120", "1219", "1321"]:
+    admin_id = call("people/list")[0]["id"]
+    call("residents/move_in", apartment_id=doors["1220"], person_id=admin_id)
+    for label in ["1120", "1219", "1220", "1321"]:
         email = f"{label}@example.com"
         call("people/invite", name=label, email=email, role="resident", apartment_id=doors[label])
 
@@ -67,6 +72,19 @@ def fill_and_read():
     assert len(timed("overview/cards")) == REQUESTS
     basis = timed("requests/detail", id=request_id)["basis"]
     assert (basis["asked"], basis["vacant"]) == (["1120", "1219"], ["1221", "1320"]), basis
+
+    # The admin gets a permission, moves next door and answers from there.
+    permit_id = call("requests/ask", subject={**subject, "reach": "above"})
+    call("decisions/issue", seen=seen("basis", permit_id), note="")
+    timed("residents/move_out", apartment_id=doors["1220"], person_id=admin_id)
+    timed("residents/move_in", apartment_id=doors["1221"], person_id=admin_id)
+    timed("answers/give", seen=seen("ballot", request_id), choice="refuse", note="x" * 2000)
+
+    # It lapses when the last of its household is taken out.
+    housemate = next(person for person in call("people/list") if person["home"] == "1220")
+    timed("people/withdraw", id=housemate["id"])
+    assert seen("basis", permit_id)["status"] == "lapsed"
+    timed("decisions/revoke", seen=seen("basis", permit_id), note="x" * 2000)
 
 
 with tempfile.TemporaryDirectory() as folder, open(f"{folder}/log", "w") as log:
