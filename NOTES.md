@@ -32,7 +32,7 @@ There are none.
 - A request is never reworded or deleted, so neighbors agree to just what they read.
 - Each apartment has one answer to a request, and only its own residents can give or change it. A manager can't, unless they're recorded as living there.
 - Only the apartments in the affected directions answer, and only while the request is open. Once a permission is issued, its answers are final.
-- A request that was never issued isn't answered or decided while its household has all moved out.
+- A request that was never issued isn't answered or decided while none of its household lives there.
 - A request, its answers and its conversation are seen only by the household that asked, the neighbors who have a say, and the managers. A household that replaces the one that asked doesn't see it, and nor does one that moves in next door after it has closed or lapsed.
 - Each answer and decision is added to the request's conversation, in the name of the account that made it.
 - Every answer and decision in a conversation really happened.
@@ -51,11 +51,12 @@ There are none.
 - A manager can revoke a permission until its last day is over, even while it's lapsed. It's then shown as revoked, whoever lives there. If nobody revokes it, it comes back with its household.
 - A decision records the apartments in the affected directions, with their residents and answers, exactly as they were at that moment. A person's name stays there even if their invitation is withdrawn.
 
-### Mail about your home
+### Mail
+- While someone's account is active, they're mailed whenever someone else answers for their apartment or changes who lives in it.
 - When an apartment's answer is given or changed, its other residents are mailed.
 - When someone is moved or invited into an apartment, or taken out of it, everyone who lived there just before is mailed, including the person taken out. Withdrawing an invitation counts as taking out. The headline names the apartment, and says whether someone came or left.
 - Mail about moves skips anyone who hasn't accepted their invitation.
-- Every mail has only a headline and a link, and nobody is mailed about what they did themselves. A call that's refused, or moves nobody, mails nobody.
+- A mail about a request or a move has only a headline and a link, and nobody is mailed about what they did themselves. A call that's refused, or moves nobody, mails nobody.
 
 ## Other rules that a user would notice
 - An apartment can be several positions wide, and so can have several neighbors above or below. An empty position, such as a stairwell, keeps apartments apart.

@@ -16,7 +16,7 @@ with scenarios
 const came_later =
   "Your apartment answered before you moved in. Only those who lived there then can change that."
 
-// They aren't offered a ballot, and are turned down if they send their housemate's.
+// They're turned down if they send their housemate's ballot, and aren't offered one.
 fn expect_no_say(newcomer: TestClient, seen: Seen<Ballot>) {
   for choice in [Choice.agree, :trial(day(4, 1)), :refuse] {
     expect newcomer.send(Server.answers.give(seen, choice, "")) fails e and e.message == came_later

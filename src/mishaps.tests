@@ -225,7 +225,7 @@ test "whatever a resident does over and over, a day's worth of it stays small" (
   })
 }
 
-// ## Where the rules stop
+// ## What a manager can still do alone
 // The manager is trusted with who lives where, and with the time zone. These show what that allows,
 // and what trace it leaves.
 
