@@ -8,8 +8,8 @@ There are none.
 ### Who may do what
 - **A visitor** can only sign in or create an account.
 - **Someone with an account but no apartment** sees nothing of the building until a manager moves them in.
-- **A resident** sees the floor plan and the names on the doors. They ask for exceptions for their own apartment, and answer for it.
-- **A manager** lays out the building, moves people in and out, sees every request, and issues, declines and revokes permissions. Only managers see email addresses. A manager who lives in the building is a resident too.
+- **A resident** sees the floor plan, the names on the doors and the house rules. They ask for exceptions for their own apartment, and answer for it.
+- **A manager** lays out the building, moves people in and out, sets the house rules, sees every request, adds directions, and issues, declines and revokes permissions. Only managers see email addresses. A manager who lives in the building is a resident too.
 - **An admin** is a manager who also gives out roles.
 
 ### The floor plan
@@ -27,6 +27,20 @@ There are none.
 - If an apartment hasn't answered, or nobody from that time is left, any of its residents may answer.
 - Someone who moves in next door gets a say in open requests, but not in a permission that's already issued, even one that comes back with its household.
 
+### House rules
+- Each of the six topics has one house rule: a wording of up to 2,000 characters, and the directions that must be asked. Either may be empty, and at first both are.
+- Only a manager changes a house rule. Residents and managers can read them, and nobody else can.
+- A request is asked in one, two or all three directions, which include all that its rule requires at that moment.
+- A request and its permit show the rule's wording as it was when the request was asked. One from before there were house rules has none.
+
+### Adding a direction
+- A request never loses a direction, so nobody's refusal is dropped by changing a rule. Once it's decided, it never gains one.
+- When a house rule gains a direction, so does every undecided request on that topic that lacks it, even a lapsed one.
+- Otherwise only a manager adds directions, to one open request and with a reason. That's refused if it adds nothing.
+- An added direction counts just like one that the resident picked, and the answers already given stand.
+- Each addition is one entry in the conversation, in the manager's name. It says which directions were added, and gives the reason or says that the house rule changed. The conversation tells of just the additions that happened.
+- Nobody new sees a request while it's lapsed, whatever directions it gains.
+
 ### Requests and answers
 - Only someone who lives in an apartment asks for it, and only that household withdraws the request: someone who lived there when it was asked, and still does.
 - A request is never reworded or deleted, so neighbors agree to just what they read.
@@ -42,6 +56,7 @@ There are none.
 ### Permissions
 - Only a manager issues, declines or revokes.
 - No permission is issued unless every occupied apartment in the affected directions has agreed or allowed a trial. Silence isn't agreement.
+- No permission is issued unless every occupied apartment in the directions that its house rule then requires has agreed or allowed a trial.
 - If nobody lives in those directions, nobody has to agree. The manager is told that nobody was asked, and may issue or decline.
 - A permission ends on the earliest trial date that any of them set. If none set one, it has no end date.
 - A permission is in force through its last day, unless it's revoked or its household has all moved out.
@@ -55,6 +70,7 @@ There are none.
 - While someone's account is active, they're mailed whenever someone else answers for their apartment or changes who lives in it.
 - When an apartment's answer is given or changed, its other residents are mailed.
 - When someone is moved or invited into an apartment, or taken out of it, everyone who lived there just before is mailed, including the person taken out. Withdrawing an invitation counts as taking out. The headline names the apartment, and says whether someone came or left.
+- When an open request gains a direction, its household is mailed, and the newly reached neighbors are mailed that they're asked. The earlier neighbors aren't, and for a lapsed request nobody is.
 - Mail about moves skips anyone who hasn't accepted their invitation.
 - A mail about a request or a move has only a headline and a link, and nobody is mailed about what they did themselves. A call that's refused, or moves nobody, mails nobody.
 
@@ -63,11 +79,14 @@ There are none.
 - Floors run from -9 to 200, with 0 as the ground floor, and each has up to 40 positions.
 - Inviting someone again, before they've accepted, sends a new link. From an apartment's panel that leaves their role as it is.
 - An apartment is occupied as soon as someone is assigned to it, even if they haven't accepted their invitation or their account is disabled.
-- The form suggests a direction for each topic, until the resident picks one. Asking again keeps the earlier direction. A request that isn't sent yet stays on the device for that account, even through a sign-out, until it's sent or discarded.
+- The form shows the topic's house rule, whose directions are ticked and can't be unticked. If the rule has none, the form suggests some, until the resident ticks or unticks one. Asking again starts with all of the earlier request's directions, and the rule's.
+- An open form follows changes to the rule. If it's sent before it has caught up, and lacks a direction, it's refused with the reason, and what was typed is kept.
+- A request's screen and its permit name all of its directions.
+- A request that isn't sent yet stays on the device for that account, even through a sign-out, until it's sent or discarded.
 - A refusal doesn't close a request. The neighbor can still change their mind.
 - A trial can't be set to end before today. If its date passes while the request is open, that apartment has to answer again.
 - To go on after a trial, a resident asks again, and every neighbor answers afresh.
-- If a housemate has just changed the apartment's answer, or the answers have changed under a manager's eyes, the press is refused once and they're shown what's new.
+- If a housemate has just changed the apartment's answer, another manager has just changed a house rule, or the answers have changed under a manager's eyes, the press is refused once and they're shown what's new.
 - Declining and revoking need a reason, which everyone concerned can read.
 - Neighbors are mailed when they're asked, and managers when a new request or an answer makes a permission ready to issue. If a move or a change to the floor plan does that, or brings in another neighbor, it only shows on their home screens. The household is mailed about every answer, and both it and the neighbors about messages and decisions. Someone who moves in later isn't mailed, and finds what's waiting on their home screen.
 - A mail about a move links to the building's screen, or to the home screen if its reader has no apartment by then.
