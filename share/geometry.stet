@@ -1,4 +1,5 @@
 // The building as a cross-section: a row for each floor, and a column for each position.
+import bytes { Bytes }
 
 pub const max_position = 40
 
@@ -24,15 +25,46 @@ pub fn Spot.overlaps(self, other: Spot) -> Bool {
 // Where a neighbor is, as seen from an apartment.
 pub type Side = below | above | beside
 
-// Who a request affects.
-pub type Reach = below | above | beside | all_around
+// Any of the three directions, such as those that a request affects.
+pub data Reach { below: Bool = false, above: Bool = false, beside: Bool = false }
 
-pub table Reach.covers(self, side: Side) -> Bool {
-  :all_around | _       => true
-  :below      | :below  => true
-  :above      | :above  => true
-  :beside     | :beside => true
-  _           | _       => false
+pub const all_around = Reach { below: true, above: true, beside: true }
+
+pub Reach is Bytes {
+  version = 2
+
+  fn upgrade(take old: ReachV1) -> Reach {
+    match old {
+      :below => Reach { below: true }
+      :above => Reach { above: true }
+      :beside => Reach { beside: true }
+      :all_around => all_around
+    }
+  }
+}
+
+// How it was saved when a resident had these four to choose from.
+type ReachV1 = below | above | beside | all_around
+pub ReachV1 is Bytes
+
+pub fn Reach.of(is_covered: fn(Side) -> Bool) -> Reach {
+  Reach { below: is_covered(:below), above: is_covered(:above), beside: is_covered(:beside) }
+}
+
+pub fn Reach.covers(self, side: Side) -> Bool {
+  match side {
+    :below => @below
+    :above => @above
+    :beside => @beside
+  }
+}
+
+pub fn Reach.is_empty(self) -> Bool { self == Reach {} }
+
+// As in "those below and beside".
+pub fn Reach.in_words(self) -> Text {
+  if self == all_around { return "all around" }
+  Side.all.filter(side => @covers(side)).map(side => side.name).join(" and ")
 }
 
 // Returns none unless the two share a floor, a ceiling or a wall.
@@ -70,15 +102,19 @@ pub fn Spot.reaches(self, other: Spot, reach: Reach) -> Bool {
 
 // If I can disturb you, you can disturb me, and nobody is their own neighbor.
 pub proof fn adjoining_is_mutual(mine: Spot, yours: Spot) {
-  claim mine.reaches(yours, :below) == yours.reaches(mine, :above)
-  claim mine.reaches(yours, :beside) == yours.reaches(mine, :beside)
-  claim not mine.reaches(mine, :all_around)
+  claim mine.reaches(yours, Reach { below: true }) == yours.reaches(mine, Reach { above: true })
+  claim mine.reaches(yours, Reach { beside: true }) == yours.reaches(mine, Reach { beside: true })
+  claim not mine.reaches(mine, all_around)
 }
 
 // Each direction reaches just its own side, and "all around" reaches all three.
-pub proof fn reach_follows_sides(mine: Spot, yours: Spot) {
-  claim mine.reaches(yours, :below) == (mine.side_of(yours) == some(:below))
-  claim mine.reaches(yours, :above) == (mine.side_of(yours) == some(:above))
-  claim mine.reaches(yours, :beside) == (mine.side_of(yours) == some(:beside))
-  claim mine.reaches(yours, :all_around) == (mine.side_of(yours) is not none)
+pub proof fn reach_follows_sides(mine: Spot, yours: Spot, reach: Reach) {
+  claim mine.reaches(yours, reach) == match mine.side_of(yours) {
+    some(:below) => reach.below
+    some(:above) => reach.above
+    some(:beside) => reach.beside
+    none => false
+  }
+
+  claim mine.reaches(yours, all_around) == (mine.side_of(yours) is not none)
 }

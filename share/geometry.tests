@@ -23,10 +23,19 @@ fn picture(home: Spot, reach: Reach) -> List<Text> {
 
 test "each direction reaches the apartments that share a surface, and no corners" {
   home = Spot { floor: 2, position: 3, width: 2 }
-  expect picture(home, :below) == ["......", "......", "..HH..", "..xx..", "......"]
-  expect picture(home, :above) == ["......", "..xx..", "..HH..", "......", "......"]
-  expect picture(home, :beside) == ["......", "......", ".xHHx.", "......", "......"]
-  expect picture(home, :all_around) == ["......", "..xx..", ".xHHx.", "..xx..", "......"]
+  expect picture(home, Reach { below: true }) == ["......", "......", "..HH..", "..xx..", "......"]
+  expect picture(home, Reach { above: true }) == ["......", "..xx..", "..HH..", "......", "......"]
+  expect picture(home, Reach { beside: true }) == ["......", "......", ".xHHx.", "......", "......"]
+  expect picture(home, all_around) == ["......", "..xx..", ".xHHx.", "..xx..", "......"]
+  expect picture(home, Reach { above: true, beside: true })
+    == ["......", "..xx..", ".xHHx.", "......", "......"]
+  expect picture(home, Reach {}) == ["......", "......", "..HH..", "......", "......"]
+}
+
+test "two directions are both named, and three are all around" {
+  expect Reach { above: true }.in_words() == "above"
+  expect Reach { below: true, beside: true }.in_words() == "below and beside"
+  expect Reach { below: true, above: true, beside: true }.in_words() == "all around"
 }
 
 test "the basement is below the ground floor" {

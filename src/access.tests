@@ -2,7 +2,7 @@ import calls { Edit }
 import server/access_test { Customer }
 import server/scenarios { TestClient, anonymous }
 import server/two_worlds
-import ../share/subject { Subject }
+import ../share/subject { Subject, Topic }
 import ./account { joined, signed_in }
 import ./alder_court { alder_court, apartment_id, new_resident }
 import ./answers { ballot_of, replies }
@@ -11,7 +11,7 @@ import ./decisions { basis_of, issues }
 import ./floor_plan { placed }
 import ./main { play }
 import ./people { id_of, invited }
-import ./requests { asks }
+import ./requests { Way, asks }
 import ./residents
 
 // This fails if a user can see or change what's another's, or use what's only for staff. It finds
@@ -82,7 +82,7 @@ test "other residents can't tell what was asked, or how it was answered" with sc
         () => court.bo.post_call(Server.answers.give(ballot, :refuse, "Never")),
       )
     } else {
-      subject = Subject { topic: :pet, title: "A python", details: "", reach: :below }
+      subject = Subject { topic: :pet, title: "A python", details: "", reach: Way.below.reach() }
       asking = Server.requests.ask(subject)
       _ = worlds.secretly(owner: court.ann, outsiders, () => court.ann.post_call(asking))
     }
@@ -148,7 +148,10 @@ fn settle_in(name: Str, user: TestClient, admin: TestClient, housemate_id: Str) 
   admin.send(Server.residents.move_in(next_door, id_of(admin, "next-{name}")))
   admin.send(Server.people.invite("new-{name}", "new-{name}@example.com", :resident, home))
 
-  _ = asks(user, :beside, "The piano of {name}")
+  for topic in Topic.all {
+    _ = asks(user, :beside, "The {topic.name} of {name}", topic: topic)
+  }
+
   replies(user, asks(neighbor, :beside, "The drums beside {name}"), :refuse, "No, says {name}")
   (grill, dog) =
     (asks(user, :above, "The grill of {name}"), asks(user, :above, "The dog of {name}"))

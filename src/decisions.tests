@@ -265,8 +265,10 @@ test "a manager follows the answers and issues, and the resident gets the permis
     tab.click("Issue")
 
     ann = court.ann.open_tab("/requests/{id}")
-    expect ann.texts(css(".permit dd"))
-      == ["March 15, 2027", "1B, 2A, and Loft", "Not after nine.", "meg, March 1, 2027"]
+    expect ann.texts(css(".permit dd")) == [
+      "March 15, 2027", "Those all around", "1B, 2A, and Loft", "Not after nine.",
+      "meg, March 1, 2027",
+    ]
     expect ann.is_visible("It's on trial, and its last day is in 14 days.")
     expect ann.count(css(".standing button")) == 0
     ann.close()
@@ -344,7 +346,7 @@ test "a permission that needed nobody's answer says so, and has no end" with tes
     issues(court.meg, id)
     tab = court.ed.open_tab("/requests/{id}")
     expect tab.texts(css(".permit dd"))
-      == ["No end date", "Nobody had to be asked", "meg, March 1, 2027"]
+      == ["No end date", "Those below", "Nobody had to be asked", "meg, March 1, 2027"]
     expect not tab.is_visible("Ask again")
   })
 }
@@ -361,7 +363,7 @@ test "a permission's date of issue is the building's, wherever it's read" with t
     replies(court.bo, id, :trial(day(2, 28)))
     issues(court.meg, id)
     expect court.ann.open_tab("/requests/{id}").texts(css(".permit dd"))
-      == ["February 28, 2027", "1B", "meg, February 28, 2027"]
+      == ["February 28, 2027", "Those below", "1B", "meg, February 28, 2027"]
   })
 }
 

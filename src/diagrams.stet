@@ -21,14 +21,15 @@ pub type Mark =
 
 pub data Tile { label: Label, spot: Spot, names: List<Text>, mark: Mark }
 
-pub data Preview { key reach: Reach, diagram: List<Tile> }
+pub data Preview { reach: Reach, diagram: List<Tile> }
 
-// Shows a resident who would be asked, for each choice of direction.
+// Shows a resident who would be asked, for each choice of directions.
 export query previews(user: User, db: State) -> List<Preview> {
   claim succeeds == terms.is_resident(db, user.id)
 
   home = access.home_to_ask_from(db, user).apartment
-  Reach.all.map(reach => {
+  choices = List.filled_by(8, bits => Reach.of(side => (bits >> Int(side)) % 2 == 1))
+  choices.map(reach => {
     voices = polls.adjoining(db, home, reach)
       .map(((apartment_id, apartment)) => { Voice { apartment_id, apartment } })
 

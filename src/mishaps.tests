@@ -14,7 +14,7 @@ import ./floor_plan { placed }
 import ./main { play }
 import ./notifications { mailed_by, mails_to }
 import ./people { id_of }
-import ./requests { asks, awaited, can_see }
+import ./requests { Way, asks, awaited, can_see }
 import ./residents
 
 with scenarios
@@ -174,7 +174,7 @@ test "a resident can't go on asking or writing without end" {
   play(() => {
     court = alder_court()
     id = asks(court.ed, :below)
-    subject = Subject { topic: :piano, title: "A piano", details: "", reach: :below }
+    subject = Subject { topic: :piano, title: "A piano", details: "", reach: Way.below.reach() }
     is_asking = each(true, false)
     statuses = List.filled_by(120, _ => {
       if is_asking {
@@ -193,7 +193,7 @@ type Round = List<Deed> where 1 <= it.size <= 3
 
 // Bo has a say in `id`, and asks about the floor below, where nobody lives.
 fn post_deed(bo: TestClient, deed: Deed, id: Str) -> Reply {
-  subject = Subject { topic: :piano, title: "Drums", details: "", reach: :below }
+  subject = Subject { topic: :piano, title: "Drums", details: "", reach: Way.below.reach() }
   match deed {
     :ask => bo.post_call(Server.requests.ask(subject))
     :withdraw => {

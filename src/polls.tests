@@ -6,6 +6,7 @@
 //   1 | Cellar: Cy              It can be shifted, to lie under Right.
 import calls { Edit, Seen }
 import server/scenarios { Checkpoint, TestClient, checkpoint, kill, start, wait }
+import ../share/geometry { Side }
 import ./account { signed_in }
 import ./answers { Ballot, day }
 import ./conversation
@@ -16,7 +17,7 @@ import ./main { play }
 import ./notifications { mails_to }
 import ./overview { Pile }
 import ./people { invited }
-import ./requests { asks }
+import ./requests { Way, asks }
 import ./residents
 import ./state { Outcome }
 
@@ -35,7 +36,7 @@ type Step =
   | move_in(Person, Flat)
   | move_out(Person)
   | shift_cellar
-  | ask(Person, Reach)
+  | ask(Person, Way)
   | answer(Person, Reply)
   | all_agree
   | issue
@@ -56,7 +57,7 @@ data Asked {
   id: Text,
   flat: Flat,
   household: List<Person>,
-  reach: Reach,
+  sides: List<Side>,
   answers: Map<Flat, Given> = Map(),
   outcome: Outcome? = none,
   neighbors_then: Map<Flat, List<Person>> = Map(),  // when it was closed
@@ -90,14 +91,14 @@ fn Model.has_any(self, flat: Flat, household: [Person]) -> Bool {
 fn Model.reached(self, asked: Asked) -> List<Flat> {
   over_cellar = if @is_shifted { Flat.right } else { Flat.left }
   Flat.all.filter(other => {
-    side: Reach? = match (asked.flat, other) {
+    side: Side? = match (asked.flat, other) {
       (:left, :right) | (:right, :left) => :beside
       (flat, :cellar) if flat == over_cellar => :below
       (:cellar, flat) if flat == over_cellar => :above
       else => none
     }
 
-    side is some(direction) and (asked.reach == direction or asked.reach is :all_around)
+    side is some(direction) and asked.sides.has(direction)
   })
 }
 
@@ -210,12 +211,7 @@ fn World.take_step(edit self, step: Step) {
       _ = @admin.send(Server.floor_plan.change(@flat_ids[Int(Flat.cellar)], shifting))
       @model.is_shifted = not @model.is_shifted
     }
-    :ask(person, reach) => if @model.homes.get(person) is some(flat) {
-      id = asks(@client(person), reach)
-      @model.requests.push(Asked { id, flat, household: @model.living_in(flat), reach })
-    } else {
-      expect asks(@client(person), reach) fails e and e.kind is :forbidden
-    }
+    :ask(person, way) => @take_ask(person, way)
     :answer(person, reply) => @take_answer(person, reply)
     :all_agree => for person in Person.all { @take_answer(person, :agree) }
     :issue | :decline | :revoke | :withdraw(_) => @take_decision(step)
@@ -241,6 +237,21 @@ fn World.take_move_out(edit self, person: Person) {
   @admin.send(Server.residents.move_out(@flat_ids[Int(flat)], @user_ids[Int(person)]))
   @model.tell(flat, "Someone has been moved out of {flat.label}")
   @model.news.push((person, "You have been moved out of {flat.label}"))
+}
+
+fn World.take_ask(edit self, person: Person, way: Way) {
+  flat = @model.homes.get(person) else {
+    expect asks(@client(person), way) fails e and e.kind is :forbidden
+    return
+  }
+
+  if way is :nowhere {
+    expect asks(@client(person), way) fails e and e.kind is :invalid
+    return
+  }
+
+  id = asks(@client(person), way)
+  @model.requests.push(Asked { id, flat, household: @model.living_in(flat), sides: way.sides() })
 }
 
 fn World.take_answer(edit self, person: Person, reply: Reply) {

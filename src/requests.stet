@@ -1,4 +1,5 @@
 // Asking for an exception, and reading the requests.
+import calls
 import time { Date }
 import server/backend { Now, Tx, User }
 import ../share/subject { Subject }
@@ -18,6 +19,7 @@ export mutation ask(user: User, edit db: State, edit tx: Tx, subject: Subject) -
   claim if succeeds { db.requests.row(result)?.subject == subject }
 
   home = access.home_to_ask_from(db, user)
+  if subject.reach.is_empty() { fail calls.invalid("Pick at least one direction.") }
   allowance.spend(edit db, user, tx.now)
   id = tx.new_id()
   db.requests.insert(id, Request {

@@ -1,6 +1,6 @@
 import test_tabs { BrowserTab, css }
 import server/scenarios { TestClient, anonymous, wait }
-import ../share/geometry { Reach }
+import ../share/geometry { Reach, Side }
 import ../share/subject { Title, Topic }
 import ./account { joined }
 import ./alder_court { alder_court, new_resident }
@@ -9,12 +9,35 @@ import ./decisions { issues }
 import ./building { drawn_cells }
 import ./floor_plan { placed }
 import ./main { play }
+import ./notifications { mailed_by }
 
 with scenarios
 
+// A name for each choice of directions.
+pub type Way =
+  | below
+  | above
+  | beside
+  | below_and_above
+  | below_and_beside
+  | above_and_beside
+  | all_around
+  | nowhere
+
+pub fn Way.sides(self) -> List<Side> {
+  Side.all.filter(side => self is :all_around or @name.contains(side.name))
+}
+
+pub fn Way.reach(self) -> Reach { Reach.of(side => @sides().has(side)) }
+
 // Returns the request's id.
-pub fn asks(resident: TestClient, reach: Reach = :all_around, title: Title = "A piano") -> Text {
-  resident.send(Server.requests.ask(Subject { topic: :piano, title, details: "", reach }))
+pub fn asks(
+  resident: TestClient,
+  way: Way = :all_around,
+  title: Title = "A piano",
+  topic: Topic = :piano,
+) -> Text {
+  resident.send(Server.requests.ask(Subject { topic, title, details: "", reach: way.reach() }))
 }
 
 pub fn can_see(client: TestClient, id: Str) -> Bool {
@@ -41,6 +64,27 @@ test "the floor plan decides who is asked" {
     expect awaited(court.ann, asks(court.ann, :all_around)) == ["Loft", "2A", "1B"]
     expect awaited(court.flo, asks(court.flo, :below)) == ["2A", "2B"]
     expect awaited(court.bo, asks(court.bo, :below)).is_empty()
+  })
+}
+
+test "a request for two directions goes to just those, and its permit names them" with test_tabs {
+  play(() => {
+    court = alder_court()
+    var id: Text = ""
+    expect mailed_by(() => {
+      id = asks(court.ann, :above_and_beside, "A grill", topic: :grill)
+    }) == "cy flo"
+
+    expect not can_see(court.bo, id)
+    tab = court.ann.open_tab("/requests/{id}")
+    expect drawn_marks(tab) == ["Loft: To answer", "2A: To answer", "2B: Asking", "2C: Vacant"]
+    expect tab.is_visible("Ann Okafor in 2B · Mar 1, 2027 · Affects those above and beside")
+
+    replies(court.flo, id, :trial(day(6, 1)))
+    replies(court.cy, id, :agree)
+    issues(court.meg, id)
+    tab.reload()
+    expect tab.texts(css(".permit dd"))[..2] == ["June 1, 2027", "Those above and beside"]
   })
 }
 
@@ -121,13 +165,19 @@ pub fn drawn_marks(tab: BrowserTab) -> List<Text> {
   List.filled_by(labels.size, i => "{labels[i]}: {marks[i]}")
 }
 
+const box_labels: List<Text> = ["Below", "Above", "Beside", "All around"]
+
+pub fn ticked(tab: BrowserTab) -> List<Text> { box_labels.filter(label => tab.is_checked(label)) }
+
 test "a resident sees who each direction goes to, and asks" with test_tabs {
   play(() => {
     tab = alder_court().ann.open_tab("/ask")
     expect tab.is_visible("This goes to Loft, 2A, and 1B.")
     tab.click("Hard floor")
-    expect tab.is_checked("Below") and drawn_marks(tab) == ["2B: Asking", "1B: To answer"]
+    expect ticked(tab) == ["Below"] and drawn_marks(tab) == ["2B: Asking", "1B: To answer"]
     tab.click("Beside")
+    expect tab.is_visible("This goes to 2A and 1B.")
+    tab.click("Below")
     expect drawn_marks(tab) == ["2A: To answer", "2B: Asking", "2C: Vacant"]
     expect tab.is_visible("This goes to 2A.")
 
@@ -142,7 +192,21 @@ test "a resident sees who each direction goes to, and asks" with test_tabs {
   })
 }
 
-test "picking a topic leaves a direction that the resident has picked" with test_tabs {
+test "a request with no direction is refused, and what was typed stays" with test_tabs {
+  play(() => {
+    court = alder_court()
+    tab = court.ann.open_tab("/ask")
+    tab.type("In a few words", "A piano")
+    tab.click("All around")
+    expect ticked(tab).is_empty() and tab.is_visible("No direction is ticked yet.")
+    tab.click("Send the request")
+    expect tab.is_visible("Pick at least one direction.")
+      and tab.value("In a few words") == "A piano"
+    expect court.meg.send(Server.requests.list()).is_empty()
+  })
+}
+
+test "picking a topic leaves the directions that the resident has picked" with test_tabs {
   play(() => {
     court = alder_court()
     tab = court.ann.open_tab("/ask")
@@ -150,25 +214,25 @@ test "picking a topic leaves a direction that the resident has picked" with test
     tab.click("Balcony grill")
     tab.type("In a few words", "A gas grill")
     tab.click("Send the request")
-    expect court.ann.send(Server.requests.list())[0].subject.reach == :beside
+    expect court.ann.send(Server.requests.list())[0].subject.reach == Way.below_and_above.reach()
   })
 }
 
-test "the arrow keys pick a direction too, and the next request starts afresh" with test_tabs {
+test "the space bar picks a direction too, and the next request starts afresh" with test_tabs {
   play(() => {
     court = alder_court()
     tab = court.ann.open_tab("/ask")
-    tab.press_in("All around", "arrowleft")
+    tab.press_in("Below", "space")
     tab.click("Hard floor")
     tab.type("In a few words", "Oak boards")
     tab.click("Send the request")
-    expect court.ann.send(Server.requests.list())[0].subject.reach == :beside
+    expect court.ann.send(Server.requests.list())[0].subject.reach == Way.above_and_beside.reach()
     tab.click("Ask")
     expect tab.value("In a few words") == "" and tab.is_checked("All around")
   })
 }
 
-type Filling = topic(Topic) | reach(Reach) | title | details | reload
+type Filling = topic(Topic) | side(Side) | all_around | title | details | reload
 type Fillings = List<Filling> where it.size <= 6
 
 test "a request is sent as it was filled in, in any order and through a reload" (
@@ -181,7 +245,7 @@ test "a request is sent as it was filled in, in any order and through a reload" 
     address = if is_asking_again { "/ask/{asks(court.ann, :beside, "A cello")}" } else { "/ask" }
     tab = court.ann.open_tab(address)
     var topic = Topic.piano, title: Text = "A cello", details: Text = ""
-    var picked: Reach? = if is_asking_again { :beside } else { none }
+    var picked: Reach? = if is_asking_again { Way.beside.reach() } else { none }
     if not is_asking_again { tab.type("In a few words", title) }
     for i, filling in fillings {
       match filling {
@@ -189,9 +253,15 @@ test "a request is sent as it was filled in, in any order and through a reload" 
           topic = new_topic
           tab.click(topic_labels[Int(topic)])
         }
-        :reach(reach) => {
-          picked = reach
-          tab.click(reach_labels[Int(reach)])
+        :side(side) => {
+          was = picked else ticked_reach(tab)
+          picked = Reach.of(it => was.covers(it) != (it == side))
+          tab.click(box_labels[Int(side)])
+        }
+        :all_around => {
+          was = picked else ticked_reach(tab)
+          picked = Reach.of(_ => was != Way.all_around.reach())
+          tab.click("All around")
         }
         :title => {
           title = "Title {i}"
@@ -208,7 +278,13 @@ test "a request is sent as it was filled in, in any order and through a reload" 
       }
     }
 
-    shown = Reach.all.first_where(it => tab.is_checked(reach_labels[Int(it)])) else panic("none is")
+    // A request needs a direction.
+    if picked == Way.nowhere.reach() {
+      picked = Way.below.reach()
+      tab.click("Below")
+    }
+
+    shown = ticked_reach(tab)
     tab.click("Send the request")
     sent = court.ann.send(Server.requests.list()).first()?.subject
     expect sent == Subject { topic, title, details, reach: picked else shown }
@@ -219,12 +295,14 @@ const topic_labels: List<Text> = [
   "Piano or music", "Hard floor", "Balcony grill", "Pet", "Renovation", "Something else",
 ]
 
-const reach_labels: List<Text> = ["Below", "Above", "Beside", "All around"]
+fn ticked_reach(tab: BrowserTab) -> Reach {
+  Reach.of(side => tab.is_checked(box_labels[Int(side)]))
+}
 
 test "the diagram shows just the apartments that touch, each in its place" with test_tabs {
   play(() => {
     tab = alder_court().ed.open_tab("/ask")
-    tab.click("Below")
+    tab.click("Hard floor")
     expect tab.is_visible("Nobody lives there, so it goes straight to the manager.")
     expect drawn_cells(tab) == [
       "2A row 1, columns 1 to 1",
@@ -246,8 +324,8 @@ test "a wide neighbor is cut off at the diagram's edge" with test_tabs {
 test "asking again starts from the earlier request" with test_tabs {
   play(() => {
     court = alder_court()
-    tab = court.al.open_tab("/ask/{asks(court.ann, :above, "A cello")}")
-    expect tab.value("In a few words") == "A cello" and tab.is_checked("Above")
+    tab = court.al.open_tab("/ask/{asks(court.ann, :above_and_beside, "A cello")}")
+    expect tab.value("In a few words") == "A cello" and ticked(tab) == ["Above", "Beside"]
     tab.click("Send the request")
     expect court.flo.send(Server.requests.list()).map(it => it.asked_by)
       == ["Al Okafor", "Ann Okafor"]

@@ -3,7 +3,7 @@
 import server/private_rows { Private }
 import server/saved_state
 import ../share/consent { Choice }
-import ../share/geometry { Spot }
+import ../share/geometry { Spot, all_around }
 import ../share/subject { Subject }
 import ./answers { day }
 import ./polls
@@ -54,7 +54,7 @@ fn request_from(db: State, apartment_id: Str, asked_by: Str) -> Request {
     apartment: db.apartments.get(apartment_id) else panic("it's in the sample"),
     asked_by,
     asked_at: Moment.epoch(),
-    subject: Subject { topic: :piano, title: "A piano", details: "", reach: :all_around },
+    subject: Subject { topic: :piano, title: "A piano", details: "", reach: all_around },
   }
 }
 

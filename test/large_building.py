@@ -10,6 +10,7 @@ import uuid
 
 PORT = int(os.environ["PORT"])
 REQUESTS = 1000
+ALL_AROUND = {"below": True, "above": True, "beside": True}
 cookie = ""
 
 
@@ -64,7 +65,7 @@ def fill_and_read():
         call("people/invite", name=label, email=email, role="resident", apartment_id=doors[label])
 
     # An open request costs more to list than a closed one, so all of them are left open.
-    subject = {"topic": "piano", "title": "A piano", "details": "x" * 2000, "reach": "all_around"}
+    subject = {"topic": "piano", "title": "A piano", "details": "x" * 2000, "reach": ALL_AROUND}
     for _ in range(REQUESTS):
         request_id = call("requests/ask", subject=subject)
 
@@ -74,7 +75,7 @@ def fill_and_read():
     assert (basis["asked"], basis["vacant"]) == (["1120", "1219"], ["1221", "1320"]), basis
 
     # The admin gets a permission, moves next door and answers from there.
-    permit_id = call("requests/ask", subject={**subject, "reach": "above"})
+    permit_id = call("requests/ask", subject={**subject, "reach": {"above": True}})
     call("decisions/issue", seen=seen("basis", permit_id), note="")
     timed("residents/move_out", apartment_id=doors["1220"], person_id=admin_id)
     timed("residents/move_in", apartment_id=doors["1221"], person_id=admin_id)

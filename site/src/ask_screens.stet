@@ -3,11 +3,12 @@ import drafts
 import editing { Draft }
 import locale
 import router
-import ../../share/geometry { Reach }
+import ../../share/geometry { Reach, all_around }
 import ../../share/subject { Note, Subject, Title, Topic }
 import ../../src/diagrams { Preview }
 import ../../src/requests
 import ./diagram { Diagram }
+import ./direction_boxes { DirectionBoxes }
 import ./layout { ChoiceFace, Field, Shell }
 import ./words
 
@@ -27,15 +28,16 @@ view AskAgainScreen(id: Text) at "/ask/{id}" in Shell {
 
 // What the form suggests once a topic is picked.
 table suggestion(topic: Topic) -> (Reach, Str) {
-  :piano      => (:all_around, "An upright piano in the living room")
-  :hard_floor => (:below, "Oak boards in place of the hall carpet")
-  :grill      => (:above, "An electric grill on the balcony")
-  :pet        => (:all_around, "A second cat")
-  :renovation => (:all_around, "Two Saturdays of work on the kitchen")
-  :other      => (:all_around, "A washing machine in the hall closet")
+  :piano      => (all_around, "An upright piano in the living room")
+  :hard_floor => (Reach { below: true }, "Oak boards in place of the hall carpet")
+  :grill      => (Reach { above: true }, "An electric grill on the balcony")
+  :pet        => (all_around, "A second cat")
+  :renovation => (all_around, "Two Saturdays of work on the kitchen")
+  :other      => (all_around, "A washing machine in the hall closet")
 }
 
-// `picked` is none until the resident picks a direction. Till then, it follows the topic.
+// `picked` is none until the resident ticks or unticks a direction. Till then, they follow the
+// topic.
 data Entered { topic: Topic, title: Title, details: Note, picked: Reach? }
 
 view AskForm(previews: [Preview], earlier: Subject?) {
@@ -48,12 +50,12 @@ view AskForm(previews: [Preview], earlier: Subject?) {
   })
 
   live suggested = suggestion(@draft.topic.value() else :other)
-  live direction = Reach.from_name(@draft.picked.text()) else @suggested.0
-  live tiles = previews.first_where(it => it.reach == @direction)?.diagram else []
+  live picked = @draft.picked.value() else @suggested.0
+  live tiles = previews.first_where(it => it.reach == @picked)?.diagram else []
 
-  fn ask(entered: Entered, reach: Reach) -> Text {
+  fn ask(entered: Entered) -> Text {
     Entered { topic, title, details, .. } = entered
-    await Server.requests.ask(Subject { topic, title, details, reach })
+    await Server.requests.ask(Subject { topic, title, details, reach: @picked })
   }
 
   <title>"Ask for an exception"</title>
@@ -99,25 +101,14 @@ view AskForm(previews: [Preview], earlier: Subject?) {
       </p>
     </div>
     <div class="stack">
-      <fieldset class="choices four">
-        <legend>"Who does it affect?"</legend>
-        for reach in Reach.all {
-          <label>
-            // A click counts even if it's on the direction that was suggested.
-            <input
-              type="radio"
-              name="reach"
-              value={reach.name}
-              checked={reach == @direction}
-              on.click={@draft.picked.set(reach)}
-            />
-            <ChoiceFace wording={words.reach(reach)}/>
-          </label>
-        }
-      </fieldset>
+      <DirectionBoxes
+        legend="Who does it affect?"
+        picked={@picked}
+        on.pick={@draft.picked.set(value)}
+      />
       <Diagram tiles={@tiles} label="Who will be asked"/>
       <div class="row">
-        <p role="status">{audience(diagram.awaited(@tiles))}</p>
+        <p role="status">{audience(@picked, diagram.awaited(@tiles))}</p>
         <button class="primary end">"Send the request"</button>
       </div>
       <drafts.Autosave name="request"/>
@@ -125,7 +116,8 @@ view AskForm(previews: [Preview], earlier: Subject?) {
   </form>
 }
 
-fn audience(labels: [Text]) -> Text {
+fn audience(reach: Reach, labels: [Text]) -> Text {
+  if reach.is_empty() { return "No direction is ticked yet." }
   if labels.is_empty() {
     return "Nobody lives there, so it goes straight to the manager."
   }

@@ -22,6 +22,8 @@ pub view Permit(detail: Detail, ends: Date?) {
     <dl>
       <dt>"Last day"</dt>
       <dd>{ends.map(last_day => locale.date(last_day, :long)) else "No end date"}</dd>
+      <dt>"Affects"</dt>
+      <dd>"Those {detail.summary.subject.reach.in_words()}"</dd>
       <dt>"Agreed by"</dt>
       <dd>
         if asked.is_empty() { "Nobody had to be asked" } else { {words.labels(asked)} }

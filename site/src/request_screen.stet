@@ -22,7 +22,7 @@ view RequestScreen(id: Text) at "/requests/{id}" in Shell {
       <h1>{@subject.title}</h1>
       <p>
         "{@summary.asked_by} in {@summary.apartment} · {locale.date(@summary.asked_on)} · "
-        "Affects those {words.reach(@subject.reach).text.lower_ascii()}"
+        "Affects those {@subject.reach.in_words()}"
       </p>
     </hgroup>
   </header>

@@ -1,7 +1,7 @@
 // How topics, directions and answers are worded and pictured.
 import icons
 import locale
-import ../../share/geometry { Reach }
+import ../../share/geometry { Side }
 import ../../share/subject { Topic }
 import ../../src/diagrams { Mark }
 import ../../src/floor_plan { Label }
@@ -19,12 +19,13 @@ pub table topic(kind: Topic) -> Wording {
   :other      => Wording { text: "Something else", icon: icons.message_circle }
 }
 
-pub table reach(direction: Reach) -> Wording {
-  :below      => Wording { text: "Below", icon: icons.arrow_down }
-  :above      => Wording { text: "Above", icon: icons.arrow_up }
-  :beside     => Wording { text: "Beside", icon: icons.move_horizontal }
-  :all_around => Wording { text: "All around", icon: icons.move }
+pub table side(direction: Side) -> Wording {
+  :below  => Wording { text: "Below", icon: icons.arrow_down }
+  :above  => Wording { text: "Above", icon: icons.arrow_up }
+  :beside => Wording { text: "Beside", icon: icons.move_horizontal }
 }
+
+pub fn all_around() -> Wording { Wording { text: "All around", icon: icons.move } }
 
 // Returns none for an apartment that has nothing to do with the request.
 pub fn mark(shown: Mark) -> Wording? {
