@@ -1,35 +1,14 @@
 #!/usr/bin/env python3
 """Runs the built server with the largest floor plan and years of requests, and times its screens."""
-import http.client
-import json
-import os
-import subprocess
 import tempfile
 import time
-import uuid
 
-PORT = int(os.environ["PORT"])
+from helpers.server import Client, serving
+
 REQUESTS = 1000
 ALL_AROUND = {"below": True, "above": True, "beside": True}
-cookie = ""
-
-
-def call(path, **arguments):
-    global cookie
-    connection = http.client.HTTPConnection("127.0.0.1", PORT, timeout=60)
-    headers = {
-        "Content-Type": "application/json",
-        "Idempotency-Key": str(uuid.uuid4()),
-        "Origin": f"http://127.0.0.1:{PORT}",
-        "Cookie": cookie,
-    }
-    connection.request("POST", f"/_calls/{path}", json.dumps(arguments), headers)
-    reply = connection.getresponse()
-    body = reply.read()
-    connection.close()
-    assert reply.status == 200, (path, reply.status, body)
-    cookie = reply.getheader("Set-Cookie", cookie).split(";")[0]
-    return json.loads(body)
+admin = Client()
+call = admin.call
 
 
 def timed(path, **arguments):
@@ -43,17 +22,8 @@ def seen(part, request_id):
     return call("requests/detail", id=request_id)[part]
 
 
-def sign_in():
-    for _ in range(300):
-        try:
-            return call("account/sign_in", email="admin@example.com", password="a-password")
-        except ConnectionRefusedError:
-            time.sleep(0.1)
-    raise TimeoutError("the server didn't start")
-
-
 def fill_and_read():
-    sign_in()
+    admin.sign_in("admin@example.com")
     timed("floor_plan/add_floors", lowest=-9, highest=200, per_floor=40, naming="numbers")
     doors = {door["label"]: door["id"] for door in timed("building/doors")}
     assert len(doors) == 210 * 40
@@ -88,12 +58,5 @@ def fill_and_read():
     timed("decisions/revoke", seen=seen("basis", permit_id), note="x" * 2000)
 
 
-with tempfile.TemporaryDirectory() as folder, open(f"{folder}/log", "w") as log:
-    settings = {"ADMIN_EMAIL": "admin@example.com", "ADMIN_PASSWORD": "a-password", "SMTP": "log"}
-    environment = {**os.environ, **settings, "DATA": f"{folder}/data"}
-    server = subprocess.Popen([os.environ["PROGRAM"]], env=environment, stdout=log, stderr=log)
-    try:
-        fill_and_read()
-    finally:
-        server.terminate()
-        server.wait()
+with tempfile.TemporaryDirectory() as folder, serving(folder):
+    fill_and_read()

@@ -1,0 +1,2 @@
+
+3985071357 31816 52 2 5638
