@@ -2,6 +2,7 @@
 @import "./styles/building.css";
 @import "./styles/requests.css";
 @import "./styles/home.css";
+@import "./styles/house_rules.css";
 
 /* A front door's blue, which leaves green, amber and red for the neighbors' answers. */
 @palette { color: #2d4f8e; gray: warm }

@@ -21,7 +21,7 @@ test "each route keeps users apart" with scenarios {
   access_test.run(with_floors, set_up_users, [
     :shared("/_calls/account/join"),
     :shared("/_calls/reset/*"),
-    :shared("/_calls/building/doors /_calls/building/settings"),
+    :shared("/_calls/building/doors /_calls/building/settings /_calls/house_rules/list"),
   ])
 }
 
@@ -111,7 +111,7 @@ test "later households can't tell what's said about an earlier one's request" wi
 const only_for_managers = """
   /_calls/people/* /_calls/floor_plan/* /_calls/residents/* /_calls/building/zones
   /_calls/building/change_settings /_calls/decisions/issue /_calls/decisions/decline
-  /_calls/decisions/revoke
+  /_calls/decisions/revoke /_calls/house_rules/change
   """
 
 // List what a lower role may use after `except`, so that a route that's added later is refused too.

@@ -9,6 +9,7 @@ import ./conversation
 import ./decisions
 import ./diagrams
 import ./floor_plan
+import ./house_rules
 import ./notifications
 import ./overview
 import ./people
@@ -33,6 +34,7 @@ pub fn add(edit router: backend.Router) {
   decisions.add_routes(edit router)
   diagrams.add_routes(edit router)
   floor_plan.add_routes(edit router)
+  house_rules.add_routes(edit router)
   overview.add_routes(edit router)
   people.add_routes(edit router)
   requests.add_routes(edit router)

@@ -54,6 +54,12 @@ pub fn nothing_overlaps(before: State, after: State) -> Bool {
   )
 }
 
+// ## House rules
+
+pub fn only_managers_set_house_rules(before: State, after: State, tx: Tx) -> Bool {
+  is_by_manager(tx) or after.house_rules.all_changes(before.house_rules, (_, _, _) => false)
+}
+
 // ## Requests
 
 fn lives_in(db: State, user_id: Str, apartment_id: Str) -> Bool {

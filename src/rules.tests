@@ -8,7 +8,7 @@ import ../share/subject { Subject }
 import ./answers { day }
 import ./polls
 import ./state {
-  Answer, Apartment, Decision, Entry, Event, Label, Outcome, Poll, Request, Tally, Voice,
+  Answer, Apartment, Decision, Entry, Event, HouseRule, Label, Outcome, Poll, Request, Tally, Voice,
 }
 
 fn apartment(label: Str, floor: Int, position: Int, residents: List<Text> = []) -> Apartment {
@@ -135,6 +135,17 @@ test "nobody moves themselves in with other people" {
   shared = apartment("2B", 2, 2, residents: ["cy", "meg"])
   expect broken_rule("meg", db => db.apartments.put("2B", shared))
     == "nobody moves themselves in with other people"
+}
+
+test "only a manager changes a house rule" {
+  rule = "only a manager changes a house rule"
+  var db = sample()
+  db.house_rules.put("pet", HouseRule { wording: "No pets." })
+  lenient = HouseRule { wording: "Cats are fine." }
+  expect broken_rule_in(db, "meg", after => after.house_rules.put("pet", lenient)) is none
+  expect broken_rule_in(db, "ann", after => after.house_rules.put(each("pet", "grill"), lenient))
+    == rule
+  expect broken_rule_in(db, "ann", after => after.house_rules.remove("pet")) == rule
 }
 
 test "only its residents ask for an apartment" {

@@ -8,8 +8,8 @@ import server/private_rows { Private }
 import server/saved_state
 import server/store
 import ../share/consent { Choice }
-import ../share/geometry { Spot }
-import ../share/subject { Note, Subject, Title }
+import ../share/geometry { Reach, Spot }
+import ../share/subject { Note, Subject, Title, Topic }
 import ./notifications
 import ./roles { Role }
 import ./rules
@@ -64,6 +64,9 @@ pub ApartmentIndexes is store.Indexes<Text, Apartment> {
   }
 }
 
+// What the building says about a topic, and the directions that a request about it has to ask.
+pub data HouseRule { wording: Note = "", reach: Reach = Reach {} }
+
 // `apartment` is as it was at the time, so its residents are the household that asked.
 pub data Request {
   apartment_id: Text,
@@ -102,6 +105,7 @@ pub type State {
   // By user id. Show these to others, and not email addresses.
   pub names: store.Table<Text, UserName> = store.Table(),
   pub apartments: store.Table<Text, Apartment, store.InMemory, ApartmentIndexes> = store.Table(),
+  pub house_rules: store.Table<Text, HouseRule> = store.Table(),  // by the topic's name
   pub requests: store.Table<Text, Request> = store.Table(),
 
   // By request and apartment, so an apartment can have only one answer.
@@ -117,6 +121,11 @@ pub type State {
 }
 
 pub State is store.Tables
+
+// A rule that has never been set is empty.
+pub fn State.house_rule(self, topic: Topic) -> HouseRule {
+  @house_rules.get(topic.name) else HouseRule {}
+}
 
 pub const database = saved_state.Database<State>.new()
 
@@ -147,6 +156,7 @@ pub State is saved_state.Stored {
       building: _,
       names: _,
       apartments: _,
+      house_rules: _,
       requests: _,
       answers: _,
       decisions: _,
@@ -178,6 +188,12 @@ pub State is saved_state.Stored {
       rules.nobody_intrudes(before, after, tx),
     )
     proved require kept_households
+
+    kept_house_rules = tx.keeps_rule(
+      "only a manager changes a house rule",
+      rules.only_managers_set_house_rules(before, after, tx),
+    )
+    proved require kept_house_rules
 
     kept_askers = tx.keeps_rule(
       "only its residents ask for an apartment",

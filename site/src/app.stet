@@ -8,6 +8,7 @@ import ./account_screen
 import ./ask_screens
 import ./building_screen
 import ./home_screen
+import ./house_rules_screen
 import ./people_screen
 import ./request_screen
 import ./requests_screen

@@ -41,6 +41,7 @@ pub view Shell(children: view()) in Layout {
         if @me.home is not none { <NavLink section="ask" icon={icons.hand} label="Ask"/> }
         if @me.is_manager or @me.home is not none {
           <NavLink section="requests" icon={icons.list_checks} label="Requests"/>
+          <NavLink section="rules" icon={icons.scroll_text} label="Rules"/>
           <NavLink section="building" icon={icons.building} label="Building"/>
         }
         if @me.is_manager {

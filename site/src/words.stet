@@ -1,7 +1,7 @@
 // How topics, directions and answers are worded and pictured.
 import icons
 import locale
-import ../../share/geometry { Side }
+import ../../share/geometry { Reach, Side }
 import ../../share/subject { Topic }
 import ../../src/diagrams { Mark }
 import ../../src/floor_plan { Label }
@@ -26,6 +26,12 @@ pub table side(direction: Side) -> Wording {
 }
 
 pub fn all_around() -> Wording { Wording { text: "All around", icon: icons.move } }
+
+// What a house rule says about who is asked.
+pub fn requirement(required: Reach) -> Text {
+  if required.is_empty() { return "The resident picks who is asked." }
+  "Those {required.in_words()} have to be asked."
+}
 
 // Returns none for an apartment that has nothing to do with the request.
 pub fn mark(shown: Mark) -> Wording? {

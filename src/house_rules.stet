@@ -1,0 +1,31 @@
+// Each topic's rule, which a manager sets.
+import calls { Seen }
+import server/backend { Staff, User }
+import ../share/geometry { Reach }
+import ../share/subject { Note, Topic }
+import ./access
+import ./state { HouseRule, State }
+import ./terms
+
+// What a manager enters, and residents read.
+pub data Rule { wording: Note, reach: Reach }
+
+fn Rule.new(saved: HouseRule) -> Rule { Rule { wording: saved.wording, reach: saved.reach } }
+
+pub data TopicRule { key topic: Topic, rule: Rule }
+
+export query list(user: User, db: State) -> List<TopicRule> {
+  claim succeeds == (terms.manages(user) or terms.is_resident(db, user.id))
+
+  access.check_belongs(db, user)
+  Topic.all.map(topic => TopicRule { topic, rule: Rule(db.house_rule(topic)) })
+}
+
+export mutation change(_: Staff, edit db: State, topic: Topic, seen: Seen<Rule>, rule: Rule) {
+  seen.check_unchanged(
+    Rule(db.house_rule(topic)),
+    message: "This rule has changed since you saw it. Have a look, and try again.",
+  )
+
+  db.house_rules.put(topic.name, HouseRule { wording: rule.wording, reach: rule.reach })
+}
