@@ -61,6 +61,28 @@ pub fn Reach.covers(self, side: Side) -> Bool {
 
 pub fn Reach.is_empty(self) -> Bool { self == Reach {} }
 
+pub fn Reach.plus(self, other: Reach) -> Reach {
+  claim every side: Side { result.covers(side) == (@covers(side) or other.covers(side)) }
+
+  Reach {
+    below: @below or other.below,
+    above: @above or other.above,
+    beside: @beside or other.beside,
+  }
+}
+
+pub fn Reach.minus(self, other: Reach) -> Reach {
+  claim every side: Side {
+    result.covers(side) == (@covers(side) and not other.covers(side))
+  }
+
+  Reach {
+    below: @below and not other.below,
+    above: @above and not other.above,
+    beside: @beside and not other.beside,
+  }
+}
+
 // As in "those below and beside".
 pub fn Reach.in_words(self) -> Text {
   if self == all_around { return "all around" }

@@ -2,9 +2,12 @@ import test_tabs { BrowserTab, css }
 import server/scenarios { TestClient, anonymous, wait }
 import ./account { joined }
 import ./alder_court { alder_court }
+import ./answers { replies, status_of }
+import ./decisions { issues }
 import ./main { play }
+import ./notifications { mailed_by }
 import ./people { invited }
-import ./requests { Way }
+import ./requests { Way, asks, awaited, ticked }
 
 with scenarios
 
@@ -52,6 +55,23 @@ test "only residents and managers read the rules" {
     }
 
     expect anonymous().send(Server.house_rules.list()) fails e and e.kind is :signed_out
+  })
+}
+
+test "a request that lacks a direction of its rule is refused, and one that has them all isn't" {
+  play(() => {
+    court = alder_court()
+    sets_rule(court.meg, :hard_floor, :below, carpet)
+    expect mailed_by(() => {
+      expect asks(court.ann, :above, topic: :hard_floor) fails e
+        and e.message == "The house rule says that those below have to be asked."
+    }) == ""
+
+    expect court.meg.send(Server.requests.list()).is_empty()
+    expect awaited(court.ann, asks(court.ann, :below_and_above, topic: :hard_floor))
+      == ["Loft", "1B"]
+    expect status_of(court.ed, asks(court.ed, :below, topic: :hard_floor)) == :open(:agreed(none))
+    expect awaited(court.ann, asks(court.ann, :above, topic: :piano)) == ["Loft"]
   })
 }
 
@@ -133,5 +153,91 @@ test "a save is refused once if another manager has changed the rule, and shows 
 
     tab.click("Save")
     expect rule_of(max, :piano) == Rule { wording: "No grand pianos.", reach: Reach {} }
+  })
+}
+
+test "the form shows the topic's rule, with its directions ticked for good" with test_tabs {
+  play(() => {
+    court = alder_court()
+    sets_rule(court.meg, :hard_floor, :below, carpet)
+    sets_rule(court.meg, :pet, :beside)
+    sets_rule(court.meg, :grill, :nowhere, "No open flames.")
+    tab = court.ann.open_tab("/ask")
+    expect tab.count(css(".quoted")) == 0
+
+    // A rule's directions take the suggestion's place, and one that has none leaves it.
+    tab.click("Pet")
+    expect ticked(tab) == ["Beside"]
+    tab.click("Balcony grill")
+    expect ticked(tab) == ["Above"] and tab.is_visible("No open flames.")
+
+    tab.click("Hard floor")
+    expect tab.texts(css(".quoted p")) == [carpet, "Those below have to be asked."]
+    expect ticked(tab) == ["Below"]
+      and tab.is_disabled("Below")
+      and tab.is_visible("This goes to 1B.")
+    tab.click("All around")
+    tab.click("All around")
+    expect ticked(tab) == ["Below"]
+    tab.click("Above")
+    expect tab.is_visible("This goes to Loft and 1B.")
+    tab.type("In a few words", "Oak boards")
+    tab.click("Send the request")
+    expect tab.is_visible("Ann Okafor in 2B · Mar 1, 2027 · Affects those below and above")
+  })
+}
+
+test "a form that's sent behind its rule is refused, and keeps what was typed" with test_tabs {
+  play(() => {
+    court = alder_court()
+    tab = court.ann.open_tab("/ask")
+    tab.click("Balcony grill")
+    tab.type("In a few words", "A gas grill")
+    tab.type("Details", "On Sundays")
+    tab.set_network(:late_request(5s))
+    tab.click("Send the request")
+    sets_rule(court.meg, :grill, :beside)
+    tab.set_network(:ok)
+    wait(20s)
+    expect tab.is_visible("The house rule says that those beside have to be asked.")
+    expect court.meg.send(Server.requests.list()).is_empty()
+    expect tab.value("In a few words") == "A gas grill" and tab.value("Details") == "On Sundays"
+    expect ticked(tab) == ["Above", "Beside"]
+  })
+}
+
+test "asking again starts with the earlier request's directions and the rule's" with test_tabs {
+  play(() => {
+    court = alder_court()
+    id = asks(court.ed, :below)
+    issues(court.meg, id)
+    sets_rule(court.meg, :piano, :beside)
+    tab = court.ed.open_tab("/ask/{id}")
+    expect ticked(tab) == ["Below", "Beside"] and tab.is_disabled("Beside")
+    tab.click("Below")
+    expect ticked(tab) == ["Beside"]
+  })
+}
+
+test "a request and its permit keep the wording that the rule had when it was asked"
+    with test_tabs {
+  play(() => {
+    court = alder_court()
+    sets_rule(court.meg, :piano, :below, "No pianos.")
+    id = asks(court.ann, :below)
+    replies(court.bo, id, :refuse)
+    expect mailed_by(() => sets_rule(court.meg, :piano, :nowhere, "No music after ten.")) == ""
+    detail = court.bo.send(Server.requests.detail(id))
+    expect detail.summary.status == :open(:refused) and detail.messages.size == 1
+    expect detail.basis.asked == ["1B"]
+
+    tab = court.ann.open_tab("/requests/{asks(court.ann, :beside)}")
+    expect tab.texts(css(".quoted p")) == ["No music after ten."]
+    tab.visit("/requests/{id}")
+    expect tab.texts(css(".quoted p")) == ["No pianos."]
+    replies(court.bo, id, :agree)
+    issues(court.meg, id)
+    tab.reload()
+    expect tab.texts(css(".permit dd"))[1..3] == ["Those below", "No pianos."]
   })
 }

@@ -2,6 +2,7 @@
 import calls
 import time { Date }
 import server/backend { Now, Tx, User }
+import ../share/geometry { Reach }
 import ../share/subject { Subject }
 import ./access { Action, Case }
 import ./account
@@ -19,7 +20,8 @@ export mutation ask(user: User, edit db: State, edit tx: Tx, subject: Subject) -
   claim if succeeds { db.requests.row(result)?.subject == subject }
 
   home = access.home_to_ask_from(db, user)
-  if subject.reach.is_empty() { fail calls.invalid("Pick at least one direction.") }
+  rule = db.house_rule(subject.topic)
+  check_directions(subject.reach, rule.reach)
   allowance.spend(edit db, user, tx.now)
   id = tx.new_id()
   db.requests.insert(id, Request {
@@ -28,10 +30,20 @@ export mutation ask(user: User, edit db: State, edit tx: Tx, subject: Subject) -
     asked_by: user.id,
     asked_at: tx.now,
     subject,
+    rule_wording: rule.wording,
   })
 
   notifications.announce_request(db, edit tx, access.case(db, user, tx.now, id))
   id
+}
+
+fn check_directions(picked: Reach, required: Reach) {
+  missing = required.minus(picked)
+  if not missing.is_empty() {
+    fail calls.invalid("The house rule says that those {missing.in_words()} have to be asked.")
+  }
+
+  if picked.is_empty() { fail calls.invalid("Pick at least one direction.") }
 }
 
 // What a list shows of a request.
@@ -76,6 +88,7 @@ export query list(user: User, db: State, now: Now) -> List<Summary> {
 
 pub data Detail {
   summary: Summary,
+  rule_wording: Text,  // as it was when the request was asked
   building: Text,
   diagram: List<Tile>,
   messages: List<Message>,
@@ -93,10 +106,13 @@ export query detail(user: User, db: State, now: Now, id: Text) -> Detail {
     result.summary.id == id and is_truthful(db, now, result.summary)
   }
 
+  claim if succeeds { db.requests.row(id)?.rule_wording == result.rule_wording }
+
   case = access.case(db, user, now, id)
   is_asked = case.standing is :neighbor and case.status is :open(_)
   Detail {
     summary: Summary(db, case),
+    rule_wording: case.request.rule_wording,
     building: db.building.name,
     diagram: diagrams.of_case(db, case),
     messages: conversation.messages(db, case),

@@ -6,8 +6,9 @@ import server/saved_state { Tx }
 import server/store
 import ../share/consent { Choice }
 import ../share/geometry { Reach }
+import ../share/subject { Topic }
 import ./roles { Role }
-import ./state { Apartment, Entry, Event, Poll, State, Voice }
+import ./state { Apartment, Entry, Event, HouseRule, Poll, State, Voice }
 
 fn is_by_manager(tx: Tx) -> Bool { tx.role >= Role.manager.rank() }
 
@@ -58,6 +59,24 @@ pub fn nothing_overlaps(before: State, after: State) -> Bool {
 
 pub fn only_managers_set_house_rules(before: State, after: State, tx: Tx) -> Bool {
   is_by_manager(tx) or after.house_rules.all_changes(before.house_rules, (_, _, _) => false)
+}
+
+pub fn house_rule(db: State, topic: Topic) -> HouseRule {
+  db.house_rules.get(topic.name) else HouseRule {}
+}
+
+pub fn includes(whole: Reach, part: Reach) -> Bool {
+  (whole.below or not part.below)
+    and (whole.above or not part.above)
+    and (whole.beside or not part.beside)
+}
+
+pub fn requests_follow_house_rules(before: State, after: State) -> Bool {
+  after.requests.all_changes(before.requests, (_, was, now) => {
+    (none, some(request)) = (was, now) else return true
+    (rule, reach) = (house_rule(before, request.subject.topic), request.subject.reach)
+    reach != Reach {} and includes(reach, rule.reach) and request.rule_wording == rule.wording
+  })
 }
 
 // ## Requests

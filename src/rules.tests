@@ -7,6 +7,7 @@ import ../share/geometry { Spot, all_around }
 import ../share/subject { Subject }
 import ./answers { day }
 import ./polls
+import ./requests { Way }
 import ./state {
   Answer, Apartment, Decision, Entry, Event, HouseRule, Label, Outcome, Poll, Request, Tally, Voice,
 }
@@ -156,6 +157,25 @@ test "only its residents ask for an apartment" {
     each("ann", "meg"),
     db => db.requests.put("new", request_from(sample(), "1A", "bo")),
   ) == rule
+}
+
+test "a new request has a direction, and its house rule's directions and wording" {
+  rule = "a new request has a direction, and its house rule's directions and wording"
+  (required, way, wording, broken) = each<(Way, Way, Text, Text?)>(
+    (:below, :below, "No pets.", none),
+    (:below, :below_and_above, "No pets.", none),
+    (:below, :above_and_beside, "No pets.", rule),
+    (:above_and_beside, :above, "No pets.", rule),
+    (:above_and_beside, :beside, "No pets.", rule),
+    (:nowhere, :nowhere, "No pets.", rule),
+    (:below, :below, "", rule),
+  )
+
+  var db = sample(), request = request_from(sample(), "1A", "bo")
+  db.house_rules.put("pet", HouseRule { wording: "No pets.", reach: required.reach() })
+  request.subject = Subject { topic: :pet, title: "A cat", details: "", reach: way.reach() }
+  request.rule_wording = wording
+  expect broken_rule_in(db, "bo", after => after.requests.put("new", request)) == broken
 }
 
 test "a request is never changed" {

@@ -67,13 +67,15 @@ pub ApartmentIndexes is store.Indexes<Text, Apartment> {
 // What the building says about a topic, and the directions that a request about it has to ask.
 pub data HouseRule { wording: Note = "", reach: Reach = Reach {} }
 
-// `apartment` is as it was at the time, so its residents are the household that asked.
+// `apartment` is as it was at the time, so its residents are the household that asked. So is
+// `rule_wording`, which is its topic's house rule.
 pub data Request {
   apartment_id: Text,
   apartment: Apartment,
   asked_by: Text,
   asked_at: Moment,
   subject: Subject,
+  rule_wording: Note = "",
 }
 
 // `household` is everyone who lived in the apartment when it answered.
@@ -200,6 +202,12 @@ pub State is saved_state.Stored {
       rules.residents_ask(before, after, tx),
     )
     proved require kept_askers
+
+    kept_terms = tx.keeps_rule(
+      "a new request has a direction, and its house rule's directions and wording",
+      rules.requests_follow_house_rules(before, after),
+    )
+    proved require kept_terms
 
     kept_requests = tx.keeps_rule("a request is never changed", rules.requests_stay(before, after))
     proved require kept_requests

@@ -13,6 +13,7 @@ from pathlib import Path
 from helpers.server import Client, serving
 
 SAVED = Path(__file__).resolve().parent / "before_house_rules"
+NOWHERE = {"below": False, "above": False, "beside": False}
 
 
 def write(log):
@@ -69,6 +70,10 @@ def check():
         "A flute": ["above"],
         "A tuba": ["beside"],
     }, found
+
+    assert all(detail["rule_wording"] == "" for detail in found.values()), found
+    rules = [row["rule"] for row in admin.call("house_rules/list")]
+    assert rules == [{"wording": "", "reach": NOWHERE}] * 6, rules
 
     piano, cello = found["A piano"], found["A cello"]
     assert piano["summary"]["status"] == {"open": "waiting"}, piano

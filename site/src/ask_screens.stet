@@ -6,27 +6,31 @@ import router
 import ../../share/geometry { Reach, all_around }
 import ../../share/subject { Note, Subject, Title, Topic }
 import ../../src/diagrams { Preview }
+import ../../src/house_rules { TopicRule }
 import ../../src/requests
 import ./diagram { Diagram }
 import ./direction_boxes { DirectionBoxes }
+import ./house_rules_screen { RuleText }
 import ./layout { ChoiceFace, Field, Shell }
 import ./words
 
 view AskScreen() at "/ask" in Shell {
   live previews = await Server.diagrams.previews()
+  live rules = await Server.house_rules.list()
 
-  <AskForm previews={@previews} earlier={none}/>
+  <AskForm previews={@previews} rules={@rules} earlier={none}/>
 }
 
 // For going on after a trial, or trying again after a refusal.
 view AskAgainScreen(id: Text) at "/ask/{id}" in Shell {
   live previews = await Server.diagrams.previews()
+  live rules = await Server.house_rules.list()
   live detail = await Server.requests.detail(id)
 
-  <AskForm previews={@previews} earlier={@detail.summary.subject}/>
+  <AskForm previews={@previews} rules={@rules} earlier={@detail.summary.subject}/>
 }
 
-// What the form suggests once a topic is picked.
+// What the form suggests once a topic is picked. A house rule's directions take the place of these.
 table suggestion(topic: Topic) -> (Reach, Str) {
   :piano      => (all_around, "An upright piano in the living room")
   :hard_floor => (Reach { below: true }, "Oak boards in place of the hall carpet")
@@ -40,7 +44,7 @@ table suggestion(topic: Topic) -> (Reach, Str) {
 // topic.
 data Entered { topic: Topic, title: Title, details: Note, picked: Reach? }
 
-view AskForm(previews: [Preview], earlier: Subject?) {
+view AskForm(previews: [Preview], rules: [TopicRule], earlier: Subject?) {
   var draft = Draft<Entered>.blank().preset((edit new) => {
     if earlier is some(Subject { topic, title, details, reach }) {
       new.set(Entered { topic, title, details, picked: reach })
@@ -49,13 +53,23 @@ view AskForm(previews: [Preview], earlier: Subject?) {
     }
   })
 
-  live suggested = suggestion(@draft.topic.value() else :other)
-  live picked = @draft.picked.value() else @suggested.0
-  live tiles = previews.first_where(it => it.reach == @picked)?.diagram else []
+  live chosen_topic = @draft.topic.value() else :other
+  live suggested = suggestion(@chosen_topic)
+  live rule =
+    rules.first_where(it => it.topic == @chosen_topic)?.rule else panic("each topic has one")
+  live picked = @draft.picked.value()
+    else if @rule.reach.is_empty() { @suggested.0 } else { Reach {} }
+  live ticked = @picked.plus(@rule.reach)
+  live tiles = previews.first_where(it => it.reach == @ticked)?.diagram else []
 
   fn ask(entered: Entered) -> Text {
     Entered { topic, title, details, .. } = entered
-    await Server.requests.ask(Subject { topic, title, details, reach: @picked })
+    (picked_then, reach) = (copy @picked, copy @ticked)
+    await Server.requests.ask(Subject { topic, title, details, reach }) catch error {
+      // If the rule has just changed, it would now replace a suggestion that they had accepted.
+      if error.kind is :invalid { @draft.picked.set(picked_then) }
+      fail error
+    }
   }
 
   <title>"Ask for an exception"</title>
@@ -85,6 +99,11 @@ view AskForm(previews: [Preview], earlier: Subject?) {
           </label>
         }
       </fieldset>
+      if not @rule.wording.is_blank() or not @rule.reach.is_empty() {
+        <div class="rule-text quoted">
+          <strong>"The house rule"</strong><RuleText rule={@rule}/>
+        </div>
+      }
       <Field label="In a few words" value={edit @draft.title} placeholder={@suggested.1} required/>
       <div>
         <label>
@@ -103,12 +122,13 @@ view AskForm(previews: [Preview], earlier: Subject?) {
     <div class="stack">
       <DirectionBoxes
         legend="Who does it affect?"
+        fixed={@rule.reach}
         picked={@picked}
         on.pick={@draft.picked.set(value)}
       />
       <Diagram tiles={@tiles} label="Who will be asked"/>
       <div class="row">
-        <p role="status">{audience(@picked, diagram.awaited(@tiles))}</p>
+        <p role="status">{audience(@ticked, diagram.awaited(@tiles))}</p>
         <button class="primary end">"Send the request"</button>
       </div>
       <drafts.Autosave name="request"/>

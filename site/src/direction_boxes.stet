@@ -3,14 +3,18 @@ import ../../share/geometry { Reach, Side, all_around }
 import ./layout { ChoiceFace }
 import ./words
 
-pub view DirectionBoxes(legend: Str, picked: Reach, on.pick: Reach) {
+// Those that are `fixed` are ticked too, and can't be unticked.
+pub view DirectionBoxes(legend: Str, fixed: Reach, picked: Reach, on.pick: Reach) {
+  live ticked = picked.plus(fixed)
+
   <fieldset class="choices four">
     <legend>{legend}</legend>
     for side in Side.all {
       <label>
         <input
           type="checkbox"
-          checked={picked.covers(side)}
+          checked={@ticked.covers(side)}
+          disabled={fixed.covers(side)}
           on.change={on.pick(Reach.of(it => if it == side { checked } else { picked.covers(it) }))}
         />
         <ChoiceFace wording={words.side(side)}/>
@@ -19,7 +23,8 @@ pub view DirectionBoxes(legend: Str, picked: Reach, on.pick: Reach) {
     <label>
       <input
         type="checkbox"
-        checked={picked == all_around}
+        checked={@ticked == all_around}
+        disabled={fixed == all_around}
         on.change={on.pick(Reach.of(_ => checked))}
       />
       <ChoiceFace wording={words.all_around()}/>

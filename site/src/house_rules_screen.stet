@@ -28,7 +28,11 @@ view HouseRulesScreen() at "/rules" in Shell {
         <span class="topic-icon"><Icon name={name.icon}/></span>
         <div class="rule-text"><h2>{name.text}</h2><RuleText rule={row.rule}/></div>
         if @me.is_manager {
-          <button class="small" aria-label="Change the rule for {name.text}" on.click={@opened = row.topic}>
+          <button
+            class="small"
+            aria-label="Change the rule for {name.text}"
+            on.click={@opened = row.topic}
+          >
             "Change"
           </button>
         }
@@ -67,7 +71,9 @@ view RuleDialog(topic: Topic, rule: Rule, on.close) {
           </div>
         </div>
       }
-      <div><label>"Wording" <textarea rows="4" name="wording" value={rule.wording}></textarea></label></div>
+      <div>
+        <label>"Wording" <textarea rows="4" name="wording" value={rule.wording}></textarea></label>
+      </div>
       <fieldset class="choices three">
         <legend>"Who has to be asked?"</legend>
         for side in Side.all {

@@ -24,6 +24,10 @@ pub view Permit(detail: Detail, ends: Date?) {
       <dd>{ends.map(last_day => locale.date(last_day, :long)) else "No end date"}</dd>
       <dt>"Affects"</dt>
       <dd>"Those {detail.summary.subject.reach.in_words()}"</dd>
+      if not detail.rule_wording.is_blank() {
+        <dt>"Exception to"</dt>
+        <dd class="written">{detail.rule_wording}</dd>
+      }
       <dt>"Agreed by"</dt>
       <dd>
         if asked.is_empty() { "Nobody had to be asked" } else { {words.labels(asked)} }

@@ -28,7 +28,14 @@ view RequestScreen(id: Text) at "/requests/{id}" in Shell {
   </header>
   <div class="halves">
     <div class="stack">
-      if @summary.status is :permitted(ends) { <Permit detail={@detail} ends={ends}/> }
+      if @summary.status is :permitted(ends) {
+        <Permit detail={@detail} ends={ends}/>
+      } else if not @detail.rule_wording.is_blank() {
+        <div class="rule-text quoted">
+          <strong>"The house rule when this was asked"</strong>
+          <p class="written">{@detail.rule_wording}</p>
+        </div>
+      }
       if not @subject.details.is_blank() { <p class="written">{@subject.details}</p> }
       <Diagram tiles={@detail.diagram} label="The neighbors' answers"/>
     </div>

@@ -1,4 +1,4 @@
-/* The screen of house rules. */
+/* The house rules, on their own screen and wherever one is quoted. */
 
 .house-rules { display: grid; gap: 0.75rem; max-width: 48rem; padding: 0; list-style: none }
 
@@ -14,3 +14,9 @@
 .rule-text { display: grid; gap: 0.25rem; min-width: 0 }
 .rule-text h2 { margin: 0; font-size: 1.05rem }
 .rule-text p { margin: 0 }
+
+.rule-text.quoted {
+  padding: 0.75rem 1rem;
+  border-radius: var(--radius);
+  background: var(--secondary);
+}

@@ -33,7 +33,7 @@
 
 .topic-icon svg { width: 1.4rem; height: 1.4rem }
 
-/* Radio buttons drawn as tiles. */
+/* Radio buttons and checkboxes drawn as tiles. */
 .choices { display: grid; gap: 0.5rem; min-width: 0; padding: 0; border: 0 }
 .choices.three { grid-template-columns: repeat(3, minmax(0, 1fr)) }
 .choices.four { grid-template-columns: repeat(4, minmax(0, 1fr)) }
@@ -71,6 +71,8 @@
 }
 
 .choices svg { width: 1.35rem; height: 1.35rem; color: var(--tone, var(--primary-text)) }
+.choices input:disabled { cursor: not-allowed }
+.choices input:disabled + span { border-style: dashed }
 .choices input:hover + span { background: var(--muted) }
 .choices input:focus-visible + span { outline: 2px solid var(--ring); outline-offset: 2px }
 
