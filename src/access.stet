@@ -189,7 +189,7 @@ pub fn people_with(standing: Standing, db: State, case: Case) -> List<Text> {
   })
 }
 
-pub type Action = answer | withdraw | issue | decline | revoke
+pub type Action = answer | withdraw | issue | decline | revoke | add_direction
 
 // Returns the request if the user may do `action` to it. Otherwise the page shows why they may not.
 pub fn case_to(action: Action, db: State, user: User, now: Moment, id: Str) -> Case {

@@ -8,6 +8,7 @@ import ./alder_court { alder_court, apartment_id, new_resident }
 import ./answers { ballot_of, replies }
 import ./conversation
 import ./decisions { basis_of, issues }
+import ./directions { adds }
 import ./floor_plan { placed }
 import ./main { play }
 import ./people { id_of, invited }
@@ -111,7 +112,7 @@ test "later households can't tell what's said about an earlier one's request" wi
 const only_for_managers = """
   /_calls/people/* /_calls/floor_plan/* /_calls/residents/* /_calls/building/zones
   /_calls/building/change_settings /_calls/decisions/issue /_calls/decisions/decline
-  /_calls/decisions/revoke /_calls/house_rules/change
+  /_calls/decisions/revoke /_calls/house_rules/change /_calls/directions/add
   """
 
 // List what a lower role may use after `except`, so that a route that's added later is refused too.
@@ -156,6 +157,8 @@ fn settle_in(name: Str, user: TestClient, admin: TestClient, housemate_id: Str) 
   (grill, dog) =
     (asks(user, :above, "The grill of {name}"), asks(user, :above, "The dog of {name}"))
   issues(admin, grill)
+  adds(admin, dog, :below, "It has claws, {name}")
+  adds(admin, dog, :beside, "It barks, {name}")
   admin.send(Server.decisions.revoke(basis_of(admin, grill), "Too much smoke, {name}"))
   admin.send(Server.decisions.decline(basis_of(admin, dog), "No dogs, {name}"))
 }

@@ -82,7 +82,7 @@ fn case_as_seen(action: Action, db: State, user: User, now: Moment, seen: Seen<B
   case
 }
 
-fn check_has_reason(note: Str) {
+pub fn check_has_reason(note: Str) {
   if note.is_blank() { fail calls.invalid("Give them a reason.", field: "note") }
 }
 

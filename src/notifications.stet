@@ -7,10 +7,11 @@ import smtp
 import server/backend { Tx }
 import server/jobs
 import server/mail
+import ../share/geometry { Reach }
 import ./access { Case }
 import ./mail_settings { Mailer }
 import ./roles { Role }
-import ./state { Apartment, database, Event, State }
+import ./state { Apartment, database, Event, Poll, State }
 
 // One that's about a move has no request.
 data Notification { user_id: Text, request_id: Text?, headline: Text }
@@ -23,10 +24,17 @@ Notifications is jobs.Queue {
   Value = Notification
 }
 
-pub fn announce_request(db: State, edit tx: Tx, case: Case) {
-  headline = "{case.poll.home.label} is asking for your answer"
-  notify(edit tx, case.id, access.people_with(:neighbor, db, case), headline)
+pub fn announce_request(edit tx: Tx, case: Case) {
+  ask_neighbors(edit tx, case, case.request.subject.reach)
   if case.status is :open(:agreed(_)) { announce_ready(edit tx, case) }
+}
+
+// Tells those who live in these of an open request's directions that they're asked.
+fn ask_neighbors(edit tx: Tx, case: Case, reach: Reach) {
+  Poll { home, voices } = case.poll
+  reached = voices.filter(voice => home.spot.reaches(voice.apartment.spot, reach))
+  readers = reached.flat_map(voice => voice.apartment.residents)
+  notify(edit tx, case.id, readers, "{home.label} is asking for your answer")
 }
 
 pub fn announce_ready(edit tx: Tx, case: Case) {
@@ -36,15 +44,17 @@ pub fn announce_ready(edit tx: Tx, case: Case) {
 }
 
 // The household hears of everything. Of the answers, a neighbor hears only of their own
-// apartment's.
+// apartment's, and of added directions, only of the one that reaches them.
 pub fn announce(db: State, edit tx: Tx, case: Case, event: Event) {
   var readers = access.people_with(:asker, db, case)
-  if event is not :answered(_) { readers += access.people_with(:neighbor, db, case) }
+  if event is :wrote | :decided(_) { readers += access.people_with(:neighbor, db, case) }
   notify(edit tx, case.id, readers, headline_of(event, case.poll.home.label))
   if event is :answered(_) and case.home is some(home) {
     headline = "A housemate has answered {case.poll.home.label}'s request"
     notify(edit tx, case.id, home.apartment.residents, headline)
   }
+
+  if event is :added(added, _) and case.status is :open(_) { ask_neighbors(edit tx, case, added) }
 }
 
 table headline_of(event: Event, label: Str) -> Text {
@@ -54,6 +64,7 @@ table headline_of(event: Event, label: Str) -> Text {
   :decided(:declined)     | _ => "{label}'s request has been declined"
   :decided(:withdrawn)    | _ => "{label}'s request has been withdrawn"
   :decided(:revoked)      | _ => "{label}'s permission has been revoked"
+  :added(_, _)            | _ => "A direction has been added to {label}'s request"
 }
 
 // The store calls this in every change, so no route can move someone unannounced.

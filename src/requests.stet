@@ -33,7 +33,7 @@ export mutation ask(user: User, edit db: State, edit tx: Tx, subject: Subject) -
     rule_wording: rule.wording,
   })
 
-  notifications.announce_request(db, edit tx, access.case(db, user, tx.now, id))
+  notifications.announce_request(edit tx, access.case(db, user, tx.now, id))
   id
 }
 

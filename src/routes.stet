@@ -8,6 +8,7 @@ import ./building
 import ./conversation
 import ./decisions
 import ./diagrams
+import ./directions
 import ./floor_plan
 import ./house_rules
 import ./notifications
@@ -33,6 +34,7 @@ pub fn add(edit router: backend.Router) {
   conversation.add_routes(edit router)
   decisions.add_routes(edit router)
   diagrams.add_routes(edit router)
+  directions.add_routes(edit router)
   floor_plan.add_routes(edit router)
   house_rules.add_routes(edit router)
   overview.add_routes(edit router)

@@ -6,9 +6,9 @@ import server/saved_state { Tx }
 import server/store
 import ../share/consent { Choice }
 import ../share/geometry { Reach }
-import ../share/subject { Topic }
+import ../share/subject { Subject, Topic }
 import ./roles { Role }
-import ./state { Apartment, Entry, Event, HouseRule, Poll, State, Voice }
+import ./state { Apartment, Cause, Entry, Event, HouseRule, Poll, Request, State, Voice }
 
 fn is_by_manager(tx: Tx) -> Bool { tx.role >= Role.manager.rank() }
 
@@ -86,8 +86,8 @@ fn lives_in(db: State, user_id: Str, apartment_id: Str) -> Bool {
 }
 
 pub fn residents_ask(before: State, after: State, tx: Tx) -> Bool {
-  after.requests.all_changes(before.requests, (_, _, now) => {
-    request = now else return true
+  after.requests.all_changes(before.requests, (_, was, now) => {
+    (none, some(request)) = (was, now) else return true
     request.asked_by == tx.user_id
       and lives_in(before, tx.user_id, request.apartment_id)
       and before.apartments.get(request.apartment_id) == request.apartment
@@ -95,7 +95,28 @@ pub fn residents_ask(before: State, after: State, tx: Tx) -> Bool {
 }
 
 pub fn requests_stay(before: State, after: State) -> Bool {
-  after.requests.all_old_rows(before.requests, _ => false)
+  after.requests.all_changes(before.requests, (_, was, now) => {
+    old_row = was else return true
+    new_row = now else return false
+    reach = new_row.subject.reach
+    includes(reach, old_row.subject.reach)
+      and new_row == Request { ..old_row, subject: Subject { ..old_row.subject, reach } }
+  })
+}
+
+pub fn only_managers_add_directions(before: State, after: State, tx: Tx) -> Bool {
+  after.requests.all_changes(before.requests, (id, was, _) => {
+    was is none or (is_by_manager(tx) and not after.decisions.has(id))
+  })
+}
+
+// The directions that are in `now` and weren't in `was`.
+pub fn gain(was: Reach, now: Reach) -> Reach {
+  Reach {
+    below: now.below and not was.below,
+    above: now.above and not was.above,
+    beside: now.beside and not was.beside,
+  }
 }
 
 // Whether any of the household that asked still lives in its apartment.
@@ -281,6 +302,12 @@ pub fn steps_are_recorded(before: State, after: State) -> Bool {
       decision = now else return true
       adds_entry(before.entries, after.entries, request_id, :decided(decision.outcome))
     })
+    and after.requests.all_changes(before.requests, (request_id, was, now) => {
+      (some(old_row), some(new_row)) = (was, now) else return true
+      added = gain(old_row.subject.reach, new_row.subject.reach)
+      adds_entry(before.entries, after.entries, request_id, :added(added, :reason))
+        or adds_entry(before.entries, after.entries, request_id, :added(added, :house_rule))
+    })
 }
 
 pub type Entries = store.Table<(Text, Text), Private<Entry>>
@@ -309,8 +336,21 @@ pub fn entries_are_true(before: State, after: State, tx: Tx) -> Bool {
       }
       :decided(outcome) => after.decisions.get(request_id)?.outcome == outcome
         and before.decisions.get(request_id)?.outcome != outcome
+      :added(added, cause) => was_added(before, after, request_id, added, cause)
     }
   })
+}
+
+// The request gained just these directions. Its house rule gained them too, if that's the cause
+// given, and otherwise the request hasn't lapsed.
+pub fn was_added(before: State, after: State, request_id: Str, added: Reach, cause: Cause) -> Bool {
+  was = before.requests.get(request_id)?.subject else return false
+  now = after.requests.get(request_id)?.subject else return false
+  added != Reach {} and added == gain(was.reach, now.reach) and match cause {
+    :reason => household_remains(before, request_id)
+    :house_rule =>
+      includes(gain(house_rule(before, was.topic).reach, house_rule(after, was.topic).reach), added)
+  }
 }
 
 // ## How much one account adds

@@ -9,7 +9,8 @@ import ./answers { day }
 import ./polls
 import ./requests { Way }
 import ./state {
-  Answer, Apartment, Decision, Entry, Event, HouseRule, Label, Outcome, Poll, Request, Tally, Voice,
+  Answer, Apartment, Cause, Decision, Entry, Event, HouseRule, Label, Outcome, Poll, Request, Tally,
+  Voice,
 }
 
 fn apartment(label: Str, floor: Int, position: Int, residents: List<Text> = []) -> Apartment {
@@ -178,12 +179,68 @@ test "a new request has a direction, and its house rule's directions and wording
   expect broken_rule_in(db, "bo", after => after.requests.put("new", request)) == broken
 }
 
-test "a request is never changed" {
-  rule = "a request is never changed"
+test "a request is never changed, but for gaining directions" {
+  rule = "a request is never changed, but for gaining directions"
   expect broken_rule("meg", db => db.requests.remove("piano")) == rule
   expect broken_rule("ann", db => {
     _ = db.requests.update("piano", request => { request.subject.title = "Drums" })
   }) == rule
+}
+
+// Returns the sample, with the request in these directions.
+fn asked(way: Way) -> State {
+  var db = sample()
+  redirect(edit db, way)
+  db
+}
+
+fn redirect(edit db: State, way: Way) {
+  _ = db.requests.update("piano", request => { request.subject.reach = way.reach() })
+}
+
+fn tell_of_adding(edit db: State, user_id: Str, way: Way, cause: Cause = :reason) {
+  db.entries.put(
+    ("piano", "{way.name} {cause.name}"),
+    entry_by(db, user_id, :added(way.reach(), cause)),
+  )
+}
+
+test "a request never loses a direction, and isn't reworded as it gains one" {
+  rule = "a request is never changed, but for gaining directions"
+  way = each<Way>(:nowhere, :above_and_beside, :below_and_above, :below_and_beside)
+  expect broken_rule("meg", db => redirect(edit db, way)) == rule
+  expect broken_rule_in(asked(:below), "meg", db => {
+    redirect(edit db, :all_around)
+    _ = db.requests.update("piano", request => { request.rule_wording = "Pianos are fine." })
+  }) == rule
+}
+
+test "only a manager adds a direction, and only until the request is decided" {
+  rule = "only a manager adds a direction, and only until the request is decided"
+  (user_id, is_decided, broken) =
+    each<(Text, Bool, Text?)>(("meg", false, none), ("ann", false, rule), ("meg", true, rule))
+
+  var db = asked(:below)
+  if is_decided { decide(edit db, :declined) }
+  expect broken_rule_in(db, user_id, after => {
+    redirect(edit after, :below_and_beside)
+    tell_of_adding(edit after, user_id, :beside)
+  }) == broken
+}
+
+test "a conversation tells of just the directions that were added, and of the true cause" {
+  untold = "each answer, decision and new direction is added to the conversation"
+  expect broken_rule_in(asked(:below), "meg", db => redirect(edit db, :all_around)) == untold
+  expect broken_rule("meg", db => tell_of_adding(edit db, "meg", each<Way>(:below, :nowhere)))
+    == told_truly
+
+  (way, cause) =
+    each<(Way, Cause)>((:above, :reason), (:all_around, :reason), (:above_and_beside, :house_rule))
+  expect broken_rule_in(asked(:below), "meg", db => {
+    redirect(edit db, :all_around)
+    tell_of_adding(edit db, "meg", :above_and_beside)
+    tell_of_adding(edit db, "meg", way, cause: cause)
+  }) == told_truly
 }
 
 test "a conversation is only added to, and in one's own name" {
@@ -379,7 +436,7 @@ test "revoking leaves the record as it was, whoever has moved since" {
 }
 
 test "each answer and decision is added to its own request's conversation, just as it was made" {
-  rule = "each answer and decision is added to the conversation"
+  rule = "each answer, decision and new direction is added to the conversation"
   expect broken_rule_unrecorded(sample(), "bo", db => answer(edit db, "1A", :agree)) == rule
   expect broken_rule_unrecorded(sample(), "meg", db => decide(edit db, :declined)) == rule
 
@@ -397,7 +454,7 @@ test "each answer and decision is added to its own request's conversation, just 
   }) == broken
 }
 
-const told_truly = "each answer and decision in a conversation really happened"
+const told_truly = "each answer, decision and new direction in a conversation really happened"
 
 test "a conversation doesn't tell of an answer or a decision that wasn't saved" {
   // Bo's refusal is saved, but it wasn't given just now.

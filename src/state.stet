@@ -68,7 +68,8 @@ pub ApartmentIndexes is store.Indexes<Text, Apartment> {
 pub data HouseRule { wording: Note = "", reach: Reach = Reach {} }
 
 // `apartment` is as it was at the time, so its residents are the household that asked. So is
-// `rule_wording`, which is its topic's house rule.
+// `rule_wording`, which is its topic's house rule. Nothing in it changes, but for gaining
+// directions.
 pub data Request {
   apartment_id: Text,
   apartment: Apartment,
@@ -93,7 +94,10 @@ pub type Outcome = permitted(ends: Date?) | declined | withdrawn | revoked
 // The poll is kept as it was when the request was closed, whoever moves in or out afterward.
 pub data Decision { outcome: Outcome, poll: Poll }
 
-pub type Event = wrote | answered(Choice) | decided(Outcome)
+// Why a request gained directions: for the reason in the entry's note, or because its rule did.
+pub type Cause = reason | house_rule
+
+pub type Event = wrote | answered(Choice) | decided(Outcome) | added(Reach, Cause)
 
 // One step in a request's conversation. `apartment` is where its author lived at the time.
 pub data Entry { author_id: Text, apartment: Label?, at: Moment, event: Event, note: Note }
@@ -209,8 +213,17 @@ pub State is saved_state.Stored {
     )
     proved require kept_terms
 
-    kept_requests = tx.keeps_rule("a request is never changed", rules.requests_stay(before, after))
+    kept_requests = tx.keeps_rule(
+      "a request is never changed, but for gaining directions",
+      rules.requests_stay(before, after),
+    )
     proved require kept_requests
+
+    kept_additions = tx.keeps_rule(
+      "only a manager adds a direction, and only until the request is decided",
+      rules.only_managers_add_directions(before, after, tx),
+    )
+    proved require kept_additions
 
     kept_answerers = tx.keeps_rule(
       "only its residents answer for an apartment",
@@ -275,13 +288,13 @@ pub State is saved_state.Stored {
     proved require kept_authors
 
     kept_record = tx.keeps_rule(
-      "each answer and decision is added to the conversation",
+      "each answer, decision and new direction is added to the conversation",
       rules.steps_are_recorded(before, after),
     )
     proved require kept_record
 
     kept_truth = tx.keeps_rule(
-      "each answer and decision in a conversation really happened",
+      "each answer, decision and new direction in a conversation really happened",
       rules.entries_are_true(before, after, tx),
     )
     proved require kept_truth

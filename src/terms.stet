@@ -174,7 +174,7 @@ pub spec fn may_do(action: Action, db: State, user: User, id: Str, today: Date) 
       and request.apartment.residents.has(user.id)
       and lives_in(db, user.id, request.apartment_id)
     :issue => manages(user) and is_open(db, id, request) and all_consent(db, id, request, today)
-    :decline => manages(user) and is_open(db, id, request)
+    :decline | :add_direction => manages(user) and is_open(db, id, request)
     :revoke => manages(user) and is_running(db, id, today)
   }
 }

@@ -53,5 +53,7 @@ fn deed(event: Event) -> Text {
     :decided(:declined) => "declined the request"
     :decided(:withdrawn) => "withdrew the request"
     :decided(:revoked) => "revoked the permission"
+    :added(added, :reason) => "added those {added.in_words()}"
+    :added(added, :house_rule) => "added those {added.in_words()}, because the house rule changed"
   }
 }

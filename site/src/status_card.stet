@@ -1,13 +1,15 @@
-// Where a request stands, and the buttons that close it.
+// Where a request stands, and the buttons that close it or add to its directions.
 import calls
 import icons { Icon }
 import locale
 import time { Date }
 import widgets/dialog { Dialog }
+import ../../share/geometry { all_around }
 import ../../share/subject { Note }
 import ../../src/access { Action }
 import ../../src/decisions { Basis }
 import ../../src/requests { Detail }
+import ./add_direction_dialog { AddDirectionDialog }
 import ./diagram
 import ./layout { FormButtons, NoteField }
 import ./words
@@ -23,6 +25,7 @@ pub view StatusCard(detail: Detail) {
   live decision = calls.deciding_on(detail.basis)
   live status = words.status(detail.summary.status)
   var confirming: Step? = none
+  var is_adding = false
 
   fn take_step(step: Step, note: Note) {
     match step {
@@ -42,11 +45,17 @@ pub view StatusCard(detail: Detail) {
       for step in Step.all if detail.allowed.has(step.action) {
         <button class.primary={step is :issue} on.click={@confirming = step}>{step.button}</button>
       }
+      if detail.allowed.has(:add_direction) and detail.summary.subject.reach != all_around {
+        <button on.click={@is_adding = true}>"Add a direction"</button>
+      }
       if detail.may_ask_again {
         <a class="button" href="/ask/{detail.summary.id}">"Ask again"</a>
       }
     </div>
   </section>
+  if @is_adding {
+    <AddDirectionDialog summary={detail.summary} on.close={@is_adding = false}/>
+  }
   if @confirming is some(step) {
     <Dialog aria-label={step.button} on.close={@confirming = none}>
       <form on.submit={await take_step(step, form)}>
