@@ -18,6 +18,11 @@ import ./terms
 pub fn is_manager(user: User) -> Bool { user.role >= Role.manager.rank() }
 pub fn is_admin(user: User) -> Bool { user.role >= Role.admin.rank() }
 
+// For an export that needs a manager's `User`, to get requests with.
+pub fn check_manages(user: User) {
+  if not is_manager(user) { fail calls.forbidden("Only a manager can do that.") }
+}
+
 pub data Home { id: Text, apartment: Apartment }
 
 // Returns the apartment that the user lives in.

@@ -2,7 +2,7 @@
 import calls
 import server/backend { Tx, User }
 import ../share/geometry { Reach }
-import ../share/subject { Note }
+import ../share/subject { Note, Topic }
 import ./access
 import ./conversation
 import ./decisions
@@ -25,6 +25,15 @@ export mutation add(
 
   decisions.check_has_reason(note)
   widen(user, edit db, edit tx, request_id, added, :reason, note)
+}
+
+// Gives every undecided request on the topic the directions that its house rule has just gained.
+pub fn follow_rule(manager: User, edit db: State, edit tx: Tx, topic: Topic, gained: Reach) {
+  for (id, request) in db.requests.all().to_list() {
+    added = gained.minus(request.subject.reach)
+    if request.subject.topic != topic or db.decisions.has(id) or added.is_empty() { continue }
+    widen(manager, edit db, edit tx, id, added, :house_rule, "")
+  }
 }
 
 fn widen(user: User, edit db: State, edit tx: Tx, id: Str, added: Reach, cause: Cause, note: Note) {

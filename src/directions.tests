@@ -3,8 +3,10 @@ import server/scenarios { TestClient, checkpoint, wait }
 import ./alder_court { alder_court }
 import ./answers { day, replies, status_of }
 import ./decisions { basis_of, issues }
+import ./house_rules { sets_rule }
 import ./main { play }
 import ./notifications { mailed_by, mails_to }
+import ./people { invited }
 import ./requests { Way, asks, awaited, can_see, drawn_marks, ticked }
 import ./overview
 
@@ -95,6 +97,89 @@ test "a manager can't add a direction to a request that's closed or lapsed" {
     expect adds(court.meg, id, :below) fails e and e.kind is :forbidden
     expect directions_of(court.meg, id) == "above"
     expect not court.meg.send(Server.requests.detail(id)).allowed.has(:add_direction)
+  })
+}
+
+// ## When a house rule changes
+
+test "an open request gains its rule's new direction, and has to wait for those it reaches"
+    with test_tabs {
+  play(() => {
+    (court, (max, _)) = (alder_court(), invited("max", :manager))
+    (piano, pet) = (asks(court.ann, :beside), asks(court.ann, :beside, topic: :pet))
+    for id in [piano, pet] { replies(court.cy, id, :agree) }
+    tab = court.meg.open_tab("/requests/{piano}")
+    tab.click("Issue the permission")
+
+    expect mailed_by(() => sets_rule(max, :piano, :below)) == "ann al bo bea"
+    expect directions_of(court.bo, piano) == "below and beside"
+    expect drawn_marks(tab) == ["2A: Agreed", "2B: Asking", "2C: Vacant", "1B: To answer"]
+    expect tab.texts(css(".conversation li p")) == [
+      "Cy Tanaka (2A) agreed",
+      "max (manager) added those below, because the house rule changed",
+    ]
+    expect directions_of(court.cy, pet) == "beside" and events_in(court.cy, pet).size == 1
+
+    // The first press is stopped by the page, and the second by the server.
+    for _ in 0..2 { tab.click("Issue") }
+    expect tab.is_visible("Some neighbors still have to answer.")
+    expect status_of(court.ann, piano) == :open(:waiting)
+    replies(court.bo, piano, :trial(day(4, 1)))
+    issues(court.meg, piano)
+    expect status_of(court.ann, piano) == :permitted(day(4, 1))
+  })
+}
+
+test "each request gains just what it lacks, and keeps it when the rule changes again" {
+  play(() => {
+    court = alder_court()
+    ids = [Way.below, :above_and_beside, :below_and_above].map(way => asks(court.ann, way))
+    sets_rule(court.meg, :piano, :below_and_above)
+    expect mailed_by(() => sets_rule(court.meg, :piano, :above)) == ""
+    expect ids.map(id => directions_of(court.ann, id))
+      == ["below and above", "all around", "below and above"]
+    expect ids.map(id => events_in(court.ann, id).map(it => it.1))
+      == [[:added(Way.above.reach(), :house_rule)], [:added(Way.below.reach(), :house_rule)], []]
+  })
+}
+
+test "a decided request stays as it was, whatever its rule becomes" with test_tabs {
+  play(() => {
+    court = alder_court()
+    (issued, withdrawn) = (asks(court.ann, :beside), asks(court.ann, :beside))
+    replies(court.cy, issued, :agree)
+    issues(court.meg, issued)
+    court.ann.send(Server.decisions.withdraw(basis_of(court.ann, withdrawn), ""))
+
+    expect mailed_by(() => sets_rule(court.meg, :piano, :all_around)) == ""
+    expect status_of(court.ann, issued) == :permitted(none)
+    for id in [issued, withdrawn] {
+      expect adds(court.meg, id, :below) fails e and e.kind is :forbidden
+      expect directions_of(court.ann, id) == "beside"
+      expect not can_see(court.bo, id) and not can_see(court.flo, id)
+    }
+
+    tab = court.ann.open_tab("/requests/{withdrawn}")
+    tab.click("Ask again")
+    expect ticked(tab) == ["Below", "Above", "Beside", "All around"]
+  })
+}
+
+test "a lapsed request gains a direction in silence, and asks for it once it's back" {
+  play(() => {
+    court = alder_court()
+    id = asks(court.cy, :above, topic: :hard_floor)
+    replies(court.flo, id, :agree)
+    court.move_out("cy", "2A")
+    expect adds(court.meg, id, :below) fails e and e.kind is :forbidden
+    for way in [Way.below, :nowhere] {
+      expect mailed_by(() => sets_rule(court.meg, :hard_floor, way)) == ""
+      expect not can_see(court.ed, id) and can_see(court.flo, id)
+    }
+
+    court.move_in("cy", "2A")
+    expect directions_of(court.cy, id) == "below and above" and awaited(court.cy, id) == ["1A"]
+    expect status_of(court.cy, id) == :open(:waiting) and is_asked(court.ed, id)
   })
 }
 

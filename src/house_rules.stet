@@ -1,9 +1,10 @@
 // Each topic's rule, which a manager sets.
 import calls { Seen }
-import server/backend { Staff, User }
+import server/backend { Tx, User }
 import ../share/geometry { Reach }
 import ../share/subject { Note, Topic }
 import ./access
+import ./directions
 import ./state { HouseRule, State }
 import ./terms
 
@@ -21,11 +22,21 @@ export query list(user: User, db: State) -> List<TopicRule> {
   Topic.all.map(topic => TopicRule { topic, rule: Rule(db.house_rule(topic)) })
 }
 
-export mutation change(_: Staff, edit db: State, topic: Topic, seen: Seen<Rule>, rule: Rule) {
+export mutation change(
+  user: User,
+  edit db: State,
+  edit tx: Tx,
+  topic: Topic,
+  seen: Seen<Rule>,
+  rule: Rule,
+) {
+  access.check_manages(user)
+  saved = db.house_rule(topic)
   seen.check_unchanged(
-    Rule(db.house_rule(topic)),
+    Rule(saved),
     message: "This rule has changed since you saw it. Have a look, and try again.",
   )
 
   db.house_rules.put(topic.name, HouseRule { wording: rule.wording, reach: rule.reach })
+  directions.follow_rule(user, edit db, edit tx, topic, rule.reach.minus(saved.reach))
 }

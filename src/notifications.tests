@@ -15,7 +15,7 @@ import ./residents
 with scenarios
 
 const logins: List<Text> = [
-  "admin", "meg", "ann", "al", "bo", "bea", "cy", "ed", "flo", "gil", "hal", "ida", "double",
+  "admin", "meg", "max", "ann", "al", "bo", "bea", "cy", "ed", "flo", "gil", "hal", "ida", "double",
 ]
 
 // Who has been mailed, once for each mail.

@@ -79,6 +79,22 @@ pub fn requests_follow_house_rules(before: State, after: State) -> Bool {
   })
 }
 
+// This holds of all the rows, so it looks again whenever a request or its rule changes.
+pub fn undecided_requests_keep_up(before: State, after: State) -> Bool {
+  after.requests.all_changes(before.requests, (id, _, now) => {
+    request = now else return true
+    keeps_up(after, id, request)
+  })
+    and after.house_rules.all_changes(before.house_rules, (_, _, _) => {
+      after.requests.all().to_list().all(((id, request)) => keeps_up(after, id, request))
+    })
+}
+
+pub fn keeps_up(db: State, id: Str, request: Request) -> Bool {
+  db.decisions.has(id)
+    or includes(request.subject.reach, house_rule(db, request.subject.topic).reach)
+}
+
 // ## Requests
 
 fn lives_in(db: State, user_id: Str, apartment_id: Str) -> Bool {
@@ -185,6 +201,17 @@ pub fn permissions_have_consent(before: State, after: State, tx: Tx) -> Bool {
   after.decisions.all_changes(before.decisions, (request_id, _, now) => {
     some(:permitted(ends)) = now?.outcome else return true
     has_consent(before, request_id, ends, today: before.building.date_at(tx.now))
+  })
+}
+
+// This doesn't look at the request's own directions, so it holds even if they've fallen behind.
+pub fn permissions_follow_house_rules(before: State, after: State) -> Bool {
+  after.decisions.all_changes(before.decisions, (request_id, _, now) => {
+    some(:permitted(ends)) = now?.outcome else return true
+    request = before.requests.get(request_id) else return false
+    home = before.apartments.get(request.apartment_id) else return false
+    required = asked_apartments(before, home, house_rule(after, request.subject.topic).reach)
+    required.all(((id, other)) => has_allowed(before, request_id, id, other, ends))
   })
 }
 

@@ -243,6 +243,42 @@ test "a conversation tells of just the directions that were added, and of the tr
   }) == told_truly
 }
 
+fn require_for_pianos(edit db: State, way: Way) {
+  db.house_rules.put("piano", HouseRule { reach: way.reach() })
+}
+
+test "an undecided request gains what its house rule gains, even if it has lapsed" {
+  var db = if each(true, false) { sample() } else { with_residents("2A", []) }
+  redirect(edit db, :below)
+  expect broken_rule_in(db, "meg", after => require_for_pianos(edit after, :beside))
+    == "an undecided request has its house rule's directions"
+  expect broken_rule_in(db, "meg", after => {
+    require_for_pianos(edit after, :beside)
+    redirect(edit after, :below_and_beside)
+    tell_of_adding(edit after, "meg", :beside, cause: :house_rule)
+  }) is none
+}
+
+test "a lapsed request gains a direction only from its house rule" {
+  var db = with_residents("2A", [])
+  redirect(edit db, :below)
+  expect broken_rule_in(db, "meg", after => {
+    redirect(edit after, :below_and_beside)
+    tell_of_adding(edit after, "meg", :beside)
+  }) == told_truly
+}
+
+test "a permission needs those whom its house rule requires, even if its request lacks them" {
+  rule = "a permission has the consent that its house rule requires"
+  (required, broken) = each<(Way, Text?)>((:below_and_above, none), (:beside, rule))
+  var db = with_answers(:agree, each(some(Choice.refuse), none))
+  redirect(edit db, :below)
+  expect broken_rule_in(db, "meg", after => {
+    require_for_pianos(edit after, required)
+    decide(edit after, :permitted(none))
+  }) == broken
+}
+
 test "a conversation is only added to, and in one's own name" {
   expect broken_rule("cy", db => db.entries.put(("piano", "2"), entry_by(db, "cy"))) is none
   expect broken_rule("meg", db => db.entries.put(("piano", "2"), entry_by(db, "cy")))

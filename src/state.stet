@@ -311,14 +311,23 @@ pub State is saved_state.Stored {
     )
     proved require kept_count
 
-    // `invariants` checks this as each change is saved.
+    has_required_consent = rules.permissions_follow_house_rules(before, after)
+    tx.guard_rule("a permission has the consent that its house rule requires", has_required_consent)
+
+    // `invariants` checks the first two as each change is saved.
     if not tx.skips_proof {
       proved require if terms.are_all_apart(before) { terms.are_all_apart(after) }
+      proved require if terms.all_follow_rules(before) { terms.all_follow_rules(after) }
+      proved require if terms.all_follow_rules(before) { has_required_consent }
     }
   }
 
   // These are true of all the rows, and a release tests them on the rows that it starts with.
   fn invariants(before: State, after: State, edit checks: saved_state.Checks) {
     checks.guard_rule("no two apartments overlap", rules.nothing_overlaps(before, after))
+    checks.guard_rule(
+      "an undecided request has its house rule's directions",
+      rules.undecided_requests_keep_up(before, after),
+    )
   }
 }

@@ -3,6 +3,8 @@
 import time { Date }
 import server/backend { User }
 import ../share/consent { Choice }
+import ../share/geometry { Side }
+import ../share/subject { Topic }
 import ./access { Action }
 import ./polls { Status }
 import ./state { Outcome, Request, State }
@@ -21,6 +23,25 @@ pub spec fn are_all_apart(db: State) -> Bool {
 }
 
 pub proof fn new_building_is_apart() { claim are_all_apart(State {}) }
+
+// ## House rules
+
+pub spec fn requires(db: State, topic: Topic, side: Side) -> Bool {
+  db.house_rules.row(topic.name) is some(rule) and rule.reach.covers(side)
+}
+
+// Every undecided request, even a lapsed one, has each direction that its house rule requires.
+pub spec fn all_follow_rules(db: State) -> Bool {
+  every id: Text {
+    if db.requests.row(id) is some(Request { subject, .. }) and not db.decisions.has(id) {
+      every side: Side {
+        if requires(db, subject.topic, side) { subject.reach.covers(side) }
+      }
+    }
+  }
+}
+
+pub proof fn new_building_follows_rules() { claim all_follow_rules(State {}) }
 
 // ## People
 

@@ -83,6 +83,9 @@ view RuleDialog(topic: Topic, rule: Rule, on.close) {
           </label>
         }
       </fieldset>
+      <p class="muted">
+        "A direction that you add is also added to every undecided request on this topic, and stays there even if you take it out of the rule."
+      </p>
       <FormButtons submit="Save" on.cancel={on.close()}/>
     </form>
   </Dialog>
