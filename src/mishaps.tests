@@ -4,13 +4,15 @@ import tasks
 import test_tabs { css }
 import server/scenarios { Reply, TestClient, checkpoint, kill, start, wait }
 import ../share/subject { Subject }
-import ./account { joined }
+import ./account { joined, signed_in }
 import ./alder_court { alder_court, apartment_id, new_resident, new_resident_as }
 import ./answers { ballot_of, day, replies, status_of }
 import ./building { Settings }
 import ./conversation
 import ./decisions { basis_of, issues }
+import ./directions { directions_of, events_in }
 import ./floor_plan { placed }
+import ./house_rules { Rule, rule_of }
 import ./main { play }
 import ./notifications { mailed_by, mails_to }
 import ./people { id_of }
@@ -77,6 +79,64 @@ test "if someone moves in just as the apartment answers, they hear of it just if
       expect sent.all(reply => reply.status() == 200) and mails_to("cy", since).size == 1
       may_answer = gil.send(Server.requests.detail(id)).ballot is not none
       expect mails_to("gil", since).size == if may_answer { 1 } else { 0 }
+    })
+  })
+}
+
+fn requiring(manager: TestClient, way: Way) -> (Seen<Rule>, Rule) {
+  (Seen.of(rule_of(manager, :piano)), Rule { wording: "", reach: way.reach() })
+}
+
+test "if a rule changes just as one request is issued and another asked, neither gets round it" {
+  set_time_limit(2m)
+  play(() => {
+    (court, admin) = (alder_court(), signed_in("admin"))
+    id = asks(court.ann, :beside)
+    replies(court.cy, id, :agree)
+    (basis, (seen, rule)) = (basis_of(court.meg, id), requiring(admin, :below))
+    subject = Subject { topic: :piano, title: "A harp", details: "", reach: Way.above.reach() }
+    wait(30s)
+    simulate(only: [], () => {
+      sent = tasks.map_index(3, i => match i {
+        0 => admin.post_call(Server.house_rules.change(:piano, seen, rule))
+        1 => court.meg.post_call(Server.decisions.issue(basis, ""))
+        else => court.cy.post_call(Server.requests.ask(subject))
+      })
+
+      expect sent[0].status() == 200
+        and sent[1].status() is 200 | 403
+        and sent[2].status() is 200 | 400
+      (is_issued, is_asked) = (sent[1].status() == 200, sent[2].status() == 200)
+      expect status_of(court.ann, id) == if is_issued { :permitted(none) } else { :open(:waiting) }
+      expect directions_of(court.ann, id) == if is_issued { "beside" } else { "below and beside" }
+      expect court.ed.send(Server.requests.list()).size == if is_asked { 1 } else { 0 }
+    })
+  })
+}
+
+test "if two managers add the same direction at once, it's added once" {
+  set_time_limit(2m)
+  play(() => {
+    (court, admin) = (alder_court(), signed_in("admin"))
+    (id, (seen, rule)) = (asks(court.ann, :beside), requiring(admin, :below))
+    wait(30s)
+    since = checkpoint()
+    simulate(only: [], () => {
+      sent = tasks.map_index(2, i => match i {
+        0 => admin.post_call(Server.house_rules.change(:piano, seen, rule))
+        else => court.meg.post_call(Server.directions.add(id, rule.reach, "It's loud."))
+      })
+
+      wait(30s)
+      expect sent[0].status() == 200 and sent[1].status() is 200 | 400
+      expect events_in(court.ann, id)
+        == if sent[1].status() == 200 {
+          [("meg", :added(rule.reach, :reason))]
+        } else {
+          [("Admin", :added(rule.reach, :house_rule))]
+        }
+
+      expect mails_to("bo", since).size == 1
     })
   })
 }

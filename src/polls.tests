@@ -7,19 +7,22 @@
 import calls { Edit, Seen }
 import server/scenarios { Checkpoint, TestClient, checkpoint, kill, start, wait }
 import ../share/geometry { Side }
+import ../share/subject { Topic }
 import ./account { signed_in }
 import ./answers { Ballot, day }
 import ./conversation
 import ./decisions { basis_of }
 import ./diagrams { Mark }
+import ./directions
 import ./floor_plan { placed }
+import ./house_rules { sets_rule }
 import ./main { play }
 import ./notifications { mails_to }
 import ./overview { Pile }
 import ./people { invited }
 import ./requests { Way, asks }
 import ./residents
-import ./state { Outcome }
+import ./state { Event, Outcome }
 
 type Person = ann | bo | cy | meg  // Meg is a manager.
 
@@ -31,12 +34,20 @@ table Flat | label: Str {
 
 type Reply = agree | refuse | trial_to_today | trial_to_tomorrow | trial_to_yesterday
 
+// Two topics are enough to show that a rule leaves the others alone.
+table Matter | topic: Topic {
+  piano      | :piano
+  pet        | :pet
+}
+
 // A step that's about a request goes to the newest.
 type Step =
   | move_in(Person, Flat)
   | move_out(Person)
   | shift_cellar
-  | ask(Person, Way)
+  | ask(Person, Way, Matter)
+  | set_rule(Matter, Way)
+  | add(Person, Way)
   | answer(Person, Reply)
   | all_agree
   | issue
@@ -57,7 +68,10 @@ data Asked {
   id: Text,
   flat: Flat,
   household: List<Person>,
+  matter: Matter,
+  wording: Text,
   sides: List<Side>,
+  additions: List<Event> = [],
   answers: Map<Flat, Given> = Map(),
   outcome: Outcome? = none,
   neighbors_then: Map<Flat, List<Person>> = Map(),  // when it was closed
@@ -68,8 +82,10 @@ data Model {
   homes: Map<Person, Flat> = Map(),
   is_shifted: Bool = false,
   day_of_march: Int = 1,
+  required: Map<Matter, List<Side>> = Map(),
+  wordings: Map<Matter, Text> = Map(),
   requests: List<Asked> = [],
-  news: List<(Person, Text)> = [],  // the headlines about their homes that this step has earned
+  news: List<(Person, Text)> = [],  // the headlines that this step has earned, of those modeled
 }
 
 fn Model.today(self) -> Date { day(3, @day_of_march) }
@@ -100,6 +116,20 @@ fn Model.reached(self, asked: Asked) -> List<Flat> {
 
     side is some(direction) and asked.sides.has(direction)
   })
+}
+
+// Gives a request those of the sides that it lacks.
+fn Model.widen(edit self, index: Int, sides: [Side], cause: state.Cause) {
+  was = copy @requests[index]
+  added = sides.filter(side => not was.sides.has(side))
+  if added.is_empty() { return }
+  @requests[index].sides += added
+  @requests[index].additions.push(:added(Reach.of(side => added.has(side)), cause))
+  if @status(was) is :lapsed { return }
+  @tell(was.flat, "A direction has been added to {was.flat.label}'s request", except: :meg)
+  for flat in @reached(@requests[index]).filter(it => not @reached(was).has(it)) {
+    @tell(flat, "{was.flat.label} is asking for your answer", except: :meg)
+  }
 }
 
 fn Model.choice(self, asked: Asked, flat: Flat) -> Choice? {
@@ -211,7 +241,9 @@ fn World.take_step(edit self, step: Step) {
       _ = @admin.send(Server.floor_plan.change(@flat_ids[Int(Flat.cellar)], shifting))
       @model.is_shifted = not @model.is_shifted
     }
-    :ask(person, way) => @take_ask(person, way)
+    :ask(person, way, matter) => @take_ask(person, way, matter)
+    :set_rule(matter, way) => @take_set_rule(matter, way)
+    :add(person, way) => @take_add(person, way)
     :answer(person, reply) => @take_answer(person, reply)
     :all_agree => for person in Person.all { @take_answer(person, :agree) }
     :issue | :decline | :revoke | :withdraw(_) => @take_decision(step)
@@ -239,19 +271,54 @@ fn World.take_move_out(edit self, person: Person) {
   @model.news.push((person, "You have been moved out of {flat.label}"))
 }
 
-fn World.take_ask(edit self, person: Person, way: Way) {
+fn World.take_ask(edit self, person: Person, way: Way, matter: Matter) {
   flat = @model.homes.get(person) else {
-    expect asks(@client(person), way) fails e and e.kind is :forbidden
+    expect asks(@client(person), way, topic: matter.topic) fails e and e.kind is :forbidden
     return
   }
 
-  if way is :nowhere {
-    expect asks(@client(person), way) fails e and e.kind is :invalid
+  sides = way.sides()
+  if sides.is_empty() or (@model.required.get(matter) else []).any(side => not sides.has(side)) {
+    expect asks(@client(person), way, topic: matter.topic) fails e and e.kind is :invalid
     return
   }
 
-  id = asks(@client(person), way)
-  @model.requests.push(Asked { id, flat, household: @model.living_in(flat), sides: way.sides() })
+  asked = Asked {
+    id: asks(@client(person), way, topic: matter.topic),
+    flat,
+    household: @model.living_in(flat),
+    matter,
+    wording: @model.wordings.get(matter) else "",
+    sides,
+  }
+
+  for other in @model.reached(asked) {
+    @model.tell(other, "{flat.label} is asking for your answer")
+  }
+
+  @model.requests.push(asked)
+}
+
+fn World.take_set_rule(edit self, matter: Matter, way: Way) {
+  wording: Text = "Ask {way.name} about a {matter.name}."
+  sets_rule(@client(:meg), matter.topic, way, wording)
+  @model.required[matter] = way.sides()
+  @model.wordings[matter] = wording
+  for i, asked in copy @model.requests {
+    if asked.matter == matter and asked.outcome is none {
+      @model.widen(i, way.sides(), :house_rule)
+    }
+  }
+}
+
+fn World.take_add(edit self, person: Person, way: Way) {
+  asked = @newest()
+  sent = @client(person).post_call(Server.directions.add(asked.id, way.reach(), "It's loud."))
+  is_fair = person is :meg
+    and @model.status(asked) is :open(_)
+    and way.sides().any(side => not asked.sides.has(side))
+  expect (sent.status() == 200) == is_fair and sent.status() < 500
+  if is_fair { @model.widen(@model.requests.size - 1, way.sides(), :reason) }
 }
 
 fn World.take_answer(edit self, person: Person, reply: Reply) {
@@ -325,8 +392,8 @@ fn World.take_decision(edit self, step: Step) {
   @model.requests[@model.requests.size - 1] = asked
 }
 
-// Each person's list, tasks, ballot and mail about their home are the model's, and so is the newest
-// diagram. Nobody has been mailed about a request that they can't see.
+// Each person's list, tasks, ballot and mail are the model's, and so are the newest diagram and
+// each request's directions. Nobody has been mailed about a request that they can't see.
 fn World.compare(self, since: Checkpoint) {
   wait(30s)
   for person in Person.all {
@@ -342,9 +409,18 @@ fn World.compare(self, since: Checkpoint) {
     }
 
     mails = mails_to(person.name, since)
-    expect mails.map(mail => Text(mail.cut('.').0)).filter(it => is_about_home(it)).sorted()
+    expect mails.map(mail => Text(mail.cut('.').0)).filter(it => is_modeled(it)).sorted()
       == @model.news.filter(it => it.0 == person).map(it => it.1).sorted()
-    expect not mails.any(mail => mail.contains("/requests/")) or @model.sees(person, @newest())
+    for mail in mails {
+      if mail.cut_text("/requests/").1 is some(id) { expect visible.any(asked => asked.id == id) }
+    }
+  }
+
+  for asked in @model.requests {
+    detail = @admin.send(Server.requests.detail(asked.id))
+    expect Side.all.all(side => detail.summary.subject.reach.covers(side) == asked.sides.has(side))
+    expect detail.rule_wording == asked.wording
+    expect detail.messages.map(it => it.event).filter(it => it is :added(_, _)) == asked.additions
   }
 
   newest = @newest()
@@ -355,11 +431,11 @@ fn World.compare(self, since: Checkpoint) {
   }
 }
 
-fn is_about_home(headline: Str) -> Bool {
-  headline.contains(" moved ") or headline.starts_with("A housemate ")
+fn is_modeled(headline: Str) -> Bool {
+  [" moved ", "A housemate ", " is asking ", "A direction "].any(words => headline.contains(words))
 }
 
-fn run_steps(steps: [Step]) {
+fn run_steps(steps: [Step], first_way: Way = :all_around) {
   play(() => {
     (admin, people) = (
       signed_in("admin"),
@@ -374,8 +450,10 @@ fn run_steps(steps: [Step]) {
     }
 
     for step in [
-      Step.move_in(:ann, :left), :move_in(:bo, :right), :move_in(:cy, :cellar),
-      :ask(:ann, :all_around),
+      Step.move_in(:ann, :left),
+      :move_in(:bo, :right),
+      :move_in(:cy, :cellar),
+      :ask(:ann, first_way, :piano),
     ] {
       world.take_step(step)
     }
@@ -409,4 +487,23 @@ test "the server agrees with that model once someone joins a household that has 
   set_time_limit(5m)
   joining: List<Step> = [:answer(:bo, :trial_to_today), :move_in(:meg, :right)]
   run_steps(joining + steps)
+}
+
+// A request that's all around has nothing to gain.
+test "the server agrees with that model when a request begins with one direction" (
+  steps: Steps,
+  reply: Reply,
+  has_lapsed: Bool,
+  last_rule: Way,
+) with scenarios {
+  set_time_limit(5m)
+  var opening: List<Step> = [:answer(:bo, reply)]
+  if has_lapsed { opening.push(:move_out(:ann)) }
+  closing: List<Step> = [
+    :add(:meg, :above),
+    :set_rule(:piano, last_rule),
+    :move_in(:ann, :left),
+    :issue,
+  ]
+  run_steps(opening + steps + closing, first_way: :beside)
 }
