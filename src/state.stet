@@ -143,6 +143,9 @@ pub const store_options: saved_state.Options = saved_state.Options {
     // So that an admin who leaves can be removed by another.
     top_role: Role.admin.rank(),
   },
+  // A house rule's change rewrites every request that it adds to. This leaves room for as many of
+  // the greatest length as a list can hold.
+  max_change_bytes: 128 << 20,
 }
 
 pub State is saved_state.Stored {

@@ -34,10 +34,23 @@ def fill_and_read():
         email = f"{label}@example.com"
         call("people/invite", name=label, email=email, role="resident", apartment_id=doors[label])
 
+    blank = {"wording": "", "reach": {}}
+    rule = {"wording": "x" * 2000, "reach": {"above": True}}
+    timed("house_rules/change", topic="piano", seen=blank, rule=rule)
+    timed("house_rules/list")
+    assert len(timed("diagrams/previews")) == 8
+
     # An open request costs more to list than a closed one, so all of them are left open.
-    subject = {"topic": "piano", "title": "A piano", "details": "x" * 2000, "reach": ALL_AROUND}
+    subject = {"topic": "piano", "title": "A piano", "details": "x" * 2000, "reach": rule["reach"]}
     for _ in range(REQUESTS):
         request_id = call("requests/ask", subject=subject)
+
+    # One of them is given a direction, and then the rule gives each whatever it lacks.
+    timed("directions/add", request_id=request_id, reach={"below": True}, note="x" * 2000)
+    strict = {**rule, "reach": ALL_AROUND}
+    timed("house_rules/change", topic="piano", seen=rule, rule=strict)
+    timed("house_rules/change", topic="piano", seen=strict, rule=rule)
+    assert all(it["subject"]["reach"] == ALL_AROUND for it in call("requests/list"))
 
     assert len(timed("requests/list")) == REQUESTS
     assert len(timed("overview/cards")) == REQUESTS
@@ -45,7 +58,7 @@ def fill_and_read():
     assert (basis["asked"], basis["vacant"]) == (["1120", "1219"], ["1221", "1320"]), basis
 
     # The admin gets a permission, moves next door and answers from there.
-    permit_id = call("requests/ask", subject={**subject, "reach": {"above": True}})
+    permit_id = call("requests/ask", subject=subject)
     call("decisions/issue", seen=seen("basis", permit_id), note="")
     timed("residents/move_out", apartment_id=doors["1220"], person_id=admin_id)
     timed("residents/move_in", apartment_id=doors["1221"], person_id=admin_id)
