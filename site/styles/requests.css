@@ -82,6 +82,16 @@
   background: var(--tint, var(--selected));
 }
 
+/* A tick shows that several can be picked. */
+.choices input[type=checkbox]:checked + span::before {
+  content: "✓" / "";
+  position: absolute;
+  top: 0.2rem;
+  left: 0.5rem;
+  color: var(--primary-text);
+  pointer-events: none;
+}
+
 @media (max-width: 56rem) {
   .halves { grid-template-columns: minmax(0, 1fr); gap: 1.5rem }
   .choices label > span { font-size: 0.85rem }
