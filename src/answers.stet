@@ -42,6 +42,24 @@ export mutation give(
     db.tallies.row(user.id) != (old db).tallies.row(user.id) or rules.turns_to_refusal(old db, db)
   }
 
+  // And its rules on who answers, and on what a conversation tells, need this.
+  claim if succeeds {
+    (old db).apartments.find(it => it.resident, user.id) is some((home_id, home))
+      and home_id == key.1
+      and identical((old db).apartments.row(home_id), some(home))
+      and home.residents.has(user.id)
+      and db.answers.row(key)?.household == home.residents
+      and db.answers.row(key) != (old db).answers.row(key)
+      and every entry_key: (Text, Text) {
+        if not identical(db.entries.row(entry_key), (old db).entries.row(entry_key)) {
+          entry_key.0 == key.0
+            and conversation.entry_at(db, entry_key) is some(entry)
+            and entry.event == :answered(choice)
+            and entry.apartment == home.label
+        }
+      }
+  }
+
   case = access.case_to(:answer, db, user, tx.now, seen.value.request_id)
   home = case.home else panic("a neighbor has a home")
   seen.check_unchanged(

@@ -26,11 +26,53 @@ export mutation write(user: User, edit db: State, edit tx: Tx, request_id: Text,
 // Adds to the conversation, and lets the others know.
 pub fn record(edit db: State, edit tx: Tx, case: Case, event: Event, note: Note) {
   claim if succeeds { rules.adds_entry(old db.entries, db.entries, case.id, event) }
+  claim if succeeds { has_added(old db, db, case.id, tx.user_id, event) }
+  claim if succeeds {
+    every key: (Text, Text) {
+      if not (old db).entries.has(key) and entry_at(db, key) is some(added) {
+        added.apartment == case.home?.apartment.label
+      }
+    }
+  }
 
   apartment = case.home?.apartment.label
   entry = Entry { author_id: tx.user_id, apartment, at: tx.now, event, note }
-  db.entries.insert((case.id, tx.new_id()), Private(case.id, entry))
+  new_key = (copy case.id, tx.new_id())
+  db.entries.insert(new_key, Private(case.id, entry))
+  prove is_added_at(old db, db, new_key, tx.user_id, event)
   notifications.announce(db, edit tx, case, event)
+}
+
+// The conversations are as they were, but for one new entry in this request's.
+pub spec fn has_added(
+  before: State,
+  after: State,
+  request_id: Str,
+  author_id: Str,
+  event: Event,
+) -> Bool {
+  any key: (Text, Text) {
+    key.0 == request_id and is_added_at(before, after, key, author_id, event)
+  }
+}
+
+pub spec fn is_added_at(
+  before: State,
+  after: State,
+  key: (Text, Text),
+  author_id: Str,
+  event: Event,
+) -> Bool {
+  not before.entries.has(key)
+    and after.entries.differs_only_at(before.entries, key)
+    and entry_at(after, key) is some(entry)
+    and entry.author_id == author_id
+    and entry.event == event
+}
+
+pub spec fn entry_at(db: State, key: (Text, Text)) -> Entry? {
+  stored = db.entries.row(key) else return none
+  stored.read(private_rows.read_as(key.0))
 }
 
 // `apartment` is where the author lived at the time. A manager may have none.

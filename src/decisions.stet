@@ -32,6 +32,7 @@ export mutation issue(user: User, edit db: State, edit tx: Tx, seen: Seen<Basis>
   case = case_as_seen(:issue, db, user, tx.now, seen)
   :open(:agreed(ends)) = case.status else panic("only an agreed request may be issued")
   proof polls.agreement_is_consent(db, case.id, case.request, case.today, ends)
+  proof polls.consent_covers_house_rule(db, case.id, case.request, case.today, ends)
   decide(edit db, edit tx, case, :permitted(ends), note)
 }
 

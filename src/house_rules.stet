@@ -17,6 +17,17 @@ pub data TopicRule { key topic: Topic, rule: Rule }
 
 export query list(user: User, db: State) -> List<TopicRule> {
   claim succeeds == (terms.manages(user) or terms.is_resident(db, user.id))
+  claim if succeeds {
+    every row in result {
+      terms.has_rule(db, row.topic, row.rule.wording, row.rule.reach)
+    }
+  }
+
+  claim if succeeds {
+    every topic: Topic {
+      any row in result { row.topic == topic }
+    }
+  }
 
   access.check_belongs(db, user)
   Topic.all.map(topic => TopicRule { topic, rule: Rule(db.house_rule(topic)) })
@@ -30,6 +41,13 @@ export mutation change(
   seen: Seen<Rule>,
   rule: Rule,
 ) {
+  // It saves what was sent, over just what the manager saw, and leaves the other topics alone.
+  claim if succeeds {
+    terms.has_rule(old db, topic, seen.value.wording, seen.value.reach)
+      and terms.has_rule(db, topic, rule.wording, rule.reach)
+      and db.house_rules.differs_only_at(old db.house_rules, topic.name)
+  }
+
   access.check_manages(user)
   saved = db.house_rule(topic)
   seen.check_unchanged(

@@ -166,6 +166,27 @@ pub proof fn agreement_is_consent(
   }
 }
 
+// A request has every direction of its house rule, so those who consent include all that it names.
+pub proof fn consent_covers_house_rule(
+  db: State,
+  request_id: Str,
+  request: Request,
+  today: Date,
+  ends: Date?,
+) {
+  require identical(db.requests.row(request_id), some(request))
+  require rules.has_consent(db, request_id, ends, today) and not db.decisions.has(request_id)
+  claim if terms.all_follow_rules(db) and db.apartments.row(request.apartment_id) is some(home) {
+    every row in rules.asked_apartments(
+      db,
+      home,
+      rules.house_rule(db, request.subject.topic).reach,
+    ) {
+      rules.has_allowed(db, request_id, row.0, row.1, ends)
+    }
+  }
+}
+
 // What this module works out for an open request is what the store's rule wants recorded.
 pub proof fn open_poll_is_accurate(db: State, request_id: Str, request: Request) {
   require identical(db.requests.row(request_id), some(request))

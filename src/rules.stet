@@ -332,8 +332,7 @@ pub fn steps_are_recorded(before: State, after: State) -> Bool {
     and after.requests.all_changes(before.requests, (request_id, was, now) => {
       (some(old_row), some(new_row)) = (was, now) else return true
       added = gain(old_row.subject.reach, new_row.subject.reach)
-      adds_entry(before.entries, after.entries, request_id, :added(added, :reason))
-        or adds_entry(before.entries, after.entries, request_id, :added(added, :house_rule))
+      tells_of_gain(before.entries, after.entries, request_id, added)
     })
 }
 
@@ -343,6 +342,15 @@ pub fn adds_entry(before: Entries, after: Entries, request_id: Str, event: Event
   not after.all_changes(before, (_, _, now) => {
     stored = now else return true
     stored.read(private_rows.read_as(request_id))?.event != event
+  })
+}
+
+// One change can add to thousands of requests, so this reads just the one conversation.
+pub fn tells_of_gain(before: Entries, after: Entries, request_id: Str, added: Reach) -> Bool {
+  after.all().under(request_id).to_list().any(((key, stored)) => {
+    if before.has(key) { return false }
+    some(:added(told, _)) = stored.read(private_rows.read_as(request_id))?.event else return false
+    told == added
   })
 }
 

@@ -231,6 +231,9 @@ test "only a manager adds a direction, and only until the request is decided" {
 test "a conversation tells of just the directions that were added, and of the true cause" {
   untold = "each answer, decision and new direction is added to the conversation"
   expect broken_rule_in(asked(:below), "meg", db => redirect(edit db, :all_around)) == untold
+  var foretold = asked(:below)
+  tell_of_adding(edit foretold, "meg", :above_and_beside)
+  expect broken_rule_in(foretold, "meg", db => redirect(edit db, :all_around)) == untold
   expect broken_rule("meg", db => tell_of_adding(edit db, "meg", each<Way>(:below, :nowhere)))
     == told_truly
 

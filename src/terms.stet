@@ -3,10 +3,11 @@
 import time { Date }
 import server/backend { User }
 import ../share/consent { Choice }
-import ../share/geometry { Side }
-import ../share/subject { Topic }
+import ../share/geometry { Reach, Side }
+import ../share/subject { Subject, Topic }
 import ./access { Action }
 import ./polls { Status }
+import ./rules
 import ./state { Outcome, Request, State }
 
 // ## The floor plan
@@ -25,6 +26,11 @@ pub spec fn are_all_apart(db: State) -> Bool {
 pub proof fn new_building_is_apart() { claim are_all_apart(State {}) }
 
 // ## House rules
+
+pub spec fn has_rule(db: State, topic: Topic, wording: Str, reach: Reach) -> Bool {
+  rule = db.house_rules.row(topic.name) else return wording == "" and reach == Reach {}
+  rule.wording == wording and rule.reach == reach
+}
 
 pub spec fn requires(db: State, topic: Topic, side: Side) -> Bool {
   db.house_rules.row(topic.name) is some(rule) and rule.reach.covers(side)
@@ -160,6 +166,16 @@ pub spec fn any_refuse(db: State, id: Str, request: Request) -> Bool {
   any apartment_id: Text {
     is_reached(db, request, apartment_id) and choice(db, id, apartment_id) == some(:refuse)
   }
+}
+
+// No refusal is dropped, and no request is made ready to issue, by a change to its directions that
+// the store's rule lets through.
+pub proof fn gaining_drops_nobody(db: State, id: Str, request: Request, reach: Reach, today: Date) {
+  require rules.includes(reach, request.subject.reach)
+
+  spec wider = Request { ..request, subject: Subject { ..request.subject, reach } }
+  claim if any_refuse(db, id, request) { any_refuse(db, id, wider) }
+  claim if all_consent(db, id, wider, today) { all_consent(db, id, request, today) }
 }
 
 // Whether an open request is called refused, ready to issue or waiting just as its answers say.

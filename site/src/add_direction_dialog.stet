@@ -10,6 +10,7 @@ pub view AddDirectionDialog(summary: Summary, on.close) {
   var picked = Reach {}
 
   <Dialog aria-label="Add a direction" on.close={on.close()}>
+    // allow(unchecked-edit): This only adds, and replaces nothing.
     <form
       on.submit={
         await Server.directions.add(summary.id, @picked, form)
