@@ -39,7 +39,7 @@ There are none.
 - Otherwise only a manager adds directions, to one open request and with a reason. That's refused if it adds nothing.
 - An added direction counts just like one that the resident picked, and the answers already given stand.
 - Each addition is one entry in the conversation, in the manager's name. It says which directions were added, and gives the reason or says that the house rule changed. The conversation tells of just the additions that happened.
-- Nobody new sees a request while it's lapsed, whatever directions it gains.
+- Nobody new sees a request while it's lapsed, whatever directions it gains. Of the neighbors, only an apartment that has answered it can.
 
 ### Requests and answers
 - Only someone who lives in an apartment asks for it, and only that household withdraws the request: someone who lived there when it was asked, and still does.
@@ -81,6 +81,7 @@ There are none.
 - An apartment is occupied as soon as someone is assigned to it, even if they haven't accepted their invitation or their account is disabled.
 - The form shows the topic's house rule, whose directions are ticked and can't be unticked. If the rule has none, the form suggests some, until the resident ticks or unticks one. Asking again starts with all of the earlier request's directions, and the rule's.
 - An open form follows changes to the rule. If it's sent before it has caught up, and lacks a direction, it's refused with the reason, and what was typed is kept.
+- Directions that a manager adds by hand may include some that the request already has. The entry names only the new ones.
 - A request's screen and its permit name all of its directions.
 - A request that isn't sent yet stays on the device for that account, even through a sign-out, until it's sent or discarded.
 - A refusal doesn't close a request. The neighbor can still change their mind.
