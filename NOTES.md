@@ -1,7 +1,7 @@
 # Notes
 
 ## Open questions
-There are none.
+- **Should "Asked before" tell a reader of requests that they may not see?** Its ticket asks for the apartment's earlier requests, and doesn't name the rule about who sees a request. That rule is kept, so they're neither listed nor counted. A neighbor who wasn't asked last time, or a new household, therefore isn't told that the last one was declined. A manager sees them all.
 
 ## Rules that always hold
 
@@ -53,6 +53,11 @@ There are none.
 - Nothing in a request's conversation is changed or removed, and no account writes as another. Two accounts can have the same name.
 - Someone who isn't a manager asks, answers or writes at most 100 times a day in all, in the building's time zone. That never keeps them from withdrawing, or from refusing if their apartment hasn't already, and neither counts.
 
+### Asked before
+- Each line under "Asked before" is a real request that the same apartment asked earlier on the same topic.
+- A line's status is the one that the request's own screen gives at that moment.
+- Only the requests that the reader may see are listed or counted, so the list gives no sign of any other.
+
 ### Permissions
 - Only a manager issues, declines or revokes.
 - No permission is issued unless every occupied apartment in the affected directions has agreed or allowed a trial. Silence isn't agreement.
@@ -83,6 +88,8 @@ There are none.
 - An open form follows changes to the rule. If it's sent before it has caught up, and lacks a direction, it's refused with the reason, and what was typed is kept.
 - Directions that a manager adds by hand may include some that the request already has. The entry names only the new ones.
 - A request's screen and its permit name all of its directions.
+- A request's screen lists the apartment's earlier requests on its topic under "Asked before", whatever its own status or theirs. Earlier means asked before it, even on the same day. It makes no difference who asked, whether "Ask again" was used, or whether the apartment has been renamed. One that's removed and added again is another apartment.
+- Each line has the title as a link, the date it was asked, and its directions and status today. The newest five are shown, newest first, and a last line counts any others, as in "and 2 more". With nothing to list there's no heading. The list fits on a phone, and isn't on the printed permit.
 - A request that isn't sent yet stays on the device for that account, even through a sign-out, until it's sent or discarded.
 - A refusal doesn't close a request. The neighbor can still change their mind.
 - A trial can't be set to end before today. If its date passes while the request is open, that apartment has to answer again.
