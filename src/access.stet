@@ -114,6 +114,14 @@ fn each_case(db: State, user: User, now: Moment) -> List<Case?> {
   newest_first.map(((id, request)) => visible_case(db, user, today, id, request))
 }
 
+// Returns the ids of the same apartment's earlier requests on the same topic, newest first. Seeing
+// one request gives no right to another, so this has only those that the user may see.
+pub fn earlier_ids(db: State, user: User, later: Case) -> List<Text> {
+  series = (later.request.apartment_id, later.request.subject.topic.name)
+  rows = db.requests.all_with_key(it => it.series, series).before(later.id).reversed().to_list()
+  rows.filter_map(((id, request)) => visible_case(db, user, later.today, id, request)?.id)
+}
+
 // Whether a case is a saved request that the user may see, with its true status.
 spec fn is_fair(case: Case, db: State, user: User, now: Moment) -> Bool {
   today = db.building.date_at(now)

@@ -90,6 +90,24 @@ test "other residents can't tell what was asked, or how it was answered" with sc
   })
 }
 
+// Cy is asked about Ann's last six requests, which fill the list of what she has asked before.
+test "a neighbor can't tell from a later request that there was an earlier one" with scenarios {
+  set_time_limit(5m)
+  two_worlds.run(play, worlds => {
+    court = alder_court()
+    subject = Subject { topic: :pet, title: "A python", details: "", reach: Way.below.reach() }
+    asking = Server.requests.ask(subject)
+    _ = worlds.secretly(
+      owner: court.ann,
+      [court.cy, anonymous()],
+      () => court.ann.post_call(asking),
+    )
+    for _ in 0..6 {
+      _ = court.cy.send(Server.requests.detail(asks(court.ann, :beside, topic: :pet)))
+    }
+  })
+}
+
 // Gil has taken over from Cy, who asked, and Hal from Ed, who was asked.
 test "later households can't tell what's said about an earlier one's request" with scenarios {
   set_time_limit(5m)

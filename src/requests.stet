@@ -86,8 +86,23 @@ export query list(user: User, db: State, now: Now) -> List<Summary> {
   access.cases(db, user, now).map(case => Summary(db, case))
 }
 
+// The apartment's earlier requests on a topic: the newest few, and how many more there are.
+pub data History { newest: List<Summary>, left_over: Int }
+
+const max_history_lines = 5
+
+fn history_of(db: State, user: User, now: Moment, case: Case) -> History {
+  ids = access.earlier_ids(db, user, case)
+  shown = min(ids.size, max_history_lines)
+  History {
+    newest: ids[..shown].map(id => Summary(db, access.case(db, user, now, id))),
+    left_over: ids.size - shown,
+  }
+}
+
 pub data Detail {
   summary: Summary,
+  history: History,
   rule_wording: Text,  // as it was when the request was asked
   building: Text,
   diagram: List<Tile>,
@@ -112,6 +127,7 @@ export query detail(user: User, db: State, now: Now, id: Text) -> Detail {
   is_asked = case.standing is :neighbor and case.status is :open(_)
   Detail {
     summary: Summary(db, case),
+    history: history_of(db, user, now, case),
     rule_wording: case.request.rule_wording,
     building: db.building.name,
     diagram: diagrams.of_case(db, case),

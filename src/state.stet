@@ -79,6 +79,15 @@ pub data Request {
   rule_wording: Note = "",
 }
 
+// By the apartment's id and the topic's name.
+pub data RequestIndexes { series: store.Index<(Text, Text)> }
+
+pub RequestIndexes is store.Indexes<Text, Request> {
+  fn add_keys(edit self, _id: Text, request: Request) {
+    @series.add((request.apartment_id, request.subject.topic.name))
+  }
+}
+
 // `household` is everyone who lived in the apartment when it answered.
 pub data Answer { choice: Choice, household: List<Text>, revision: Text }
 
@@ -112,7 +121,9 @@ pub type State {
   pub names: store.Table<Text, UserName> = store.Table(),
   pub apartments: store.Table<Text, Apartment, store.InMemory, ApartmentIndexes> = store.Table(),
   pub house_rules: store.Table<Text, HouseRule> = store.Table(),  // by the topic's name
-  pub requests: store.Table<Text, Request> = store.Table(),
+
+  // By id, and the ids sort in the order that they were asked.
+  pub requests: store.Table<Text, Request, store.InMemory, RequestIndexes> = store.Table(),
 
   // By request and apartment, so an apartment can have only one answer.
   pub answers: store.Table<(Text, Text), Answer> = store.Table(),
