@@ -1,13 +1,17 @@
 // The list of earlier requests on a request's screen.
-import calls { Seen }
-import server/scenarios { TestClient, kill, start }
+import calls { Edit, Seen }
+import test_tabs { BrowserTab, css }
+import server/scenarios { TestClient, becomes_true, kill, start, wait }
+import ../share/subject { Title }
+import ./account { signed_in }
 import ./alder_court { alder_court, apartment_id, new_resident }
-import ./answers { replies }
+import ./answers { day, replies }
 import ./decisions { basis_of, issues }
 import ./directions { adds }
 import ./floor_plan { placed }
 import ./main { play }
-import ./requests { asks }
+import ./notifications { mailed_by }
+import ./requests { asks, awaited }
 
 with scenarios
 
@@ -95,5 +99,175 @@ test "requests stay with their apartment, and follow neither its resident nor it
     _ = court.meg.send(Server.floor_plan.add(place))
     gil = new_resident(court.meg, "Gil Moreau", "1A")
     expect history(court.meg, asks(gil, :below, "A tuba")) == ([], 0)
+  })
+}
+
+// ## Through the page
+
+fn screen_of(client: TestClient, id: Str) -> BrowserTab { client.open_tab("/requests/{id}") }
+
+fn titles(tab: BrowserTab) -> List<Text> { tab.texts(css(".asked-before a")) }
+
+fn lines(tab: BrowserTab) -> List<Text> {
+  (facts, statuses) =
+    (tab.texts(css(".asked-before small")), tab.texts(css(".asked-before .badge")))
+  List.filled_by(facts.size, i => "{titles(tab)[i]} · {facts[i]} · {statuses[i]}")
+}
+
+fn has_list(tab: BrowserTab) -> Bool {
+  expect tab.is_visible("Conversation")  // So it's a request's screen, and not a refusal.
+  tab.is_visible("Asked before")
+}
+
+test "asking again after a trial shows the trial, and then that it has ended" with test_tabs {
+  play(() => {
+    court = alder_court()
+    first = asks(court.ann, :below, "An upright piano")
+    tab = screen_of(court.ann, first)
+    expect not has_list(tab)
+    tab.close()
+    replies(court.bo, first, :trial(day(4, 1)))
+    issues(court.meg, first)
+
+    wait(24h * 24)
+    var second: Text = ""
+    expect mailed_by(() => { second = asks(court.ann, :below, "Keep the piano") }) == "bo bea"
+    expect awaited(court.ann, second) == ["1B"]
+    for client in [court.ann, court.bo, court.meg] {
+      later = screen_of(client, second)
+      expect has_list(later)
+        and lines(later)
+          == ["An upright piano · Mar 1, 2027 · Those below · Permitted until Apr 1, 2027"]
+      later.click("An upright piano")
+      expect later.address() == "/requests/{first}" and not has_list(later)
+      expect later.texts(css(".permit h2")) == ["An upright piano"]
+      later.close()
+    }
+
+    wait(24h * 8)
+    ann = signed_in("ann")  // Her session has run out by 2 April.
+    expect lines(screen_of(ann, second))
+      == ["An upright piano · Mar 1, 2027 · Those below · Ended on Apr 1, 2027"]
+    expect not has_list(screen_of(ann, first))
+  })
+}
+
+test "a line follows its request's status, and stays once the later one is decided" with test_tabs {
+  play(() => {
+    court = alder_court()
+    oak = asks(court.ann, :below, "Oak", topic: :hard_floor)
+    replies(court.bo, oak, :refuse)
+    cork = asks(court.al, :above, "Cork", topic: :hard_floor)
+    replies(court.flo, cork, :agree)
+    tab = screen_of(court.meg, cork)
+    expect tab.texts(css(".standing h2")) == ["Ready to issue"]
+    expect lines(tab) == ["Oak · Mar 1, 2027 · Those below · Refused for now"]
+
+    // Flo wasn't asked about the oak.
+    above = screen_of(court.flo, cork)
+    expect not has_list(above) and not above.received_text().contains("Oak")
+
+    court.ann.send(Server.decisions.withdraw(basis_of(court.ann, oak), ""))
+    withdrawn: List<Text> = ["Oak · Mar 1, 2027 · Those below · Withdrawn"]
+    expect becomes_true(10s, () => lines(tab) == withdrawn)
+    tab.click("Decline the request")
+    tab.type("Reason", "Cork is too thin.")
+    tab.click("Decline")
+    expect tab.texts(css(".standing h2")) == ["Declined"] and lines(tab) == withdrawn
+  })
+}
+
+test "another topic, or another apartment's request, isn't listed" with test_tabs {
+  play(() => {
+    court = alder_court()
+    for id in [
+      asks(court.ann, :above, topic: :pet),
+      asks(court.cy, :above),
+      asks(court.ann, :above),
+    ] {
+      for client in [court.meg, court.flo] { expect not has_list(screen_of(client, id)) }
+    }
+  })
+}
+
+test "the newest five are shown, and a last line counts the rest" with test_tabs {
+  play(() => {
+    court = alder_court()
+    var ids = List<Text>()
+    for n in 1..=8 {
+      ids.push(asks(court.ann, :beside, "Grill {n}", topic: :grill))
+    }
+
+    tab = screen_of(court.cy, ids[7])
+    expect titles(tab) == ["Grill 7", "Grill 6", "Grill 5", "Grill 4", "Grill 3"]
+    expect tab.texts(css(".asked-before li"))[5..] == ["and 2 more"]
+    tab.click("Grill 7")
+    expect titles(tab) == ["Grill 6", "Grill 5", "Grill 4", "Grill 3", "Grill 2"]
+    expect tab.texts(css(".asked-before li"))[5..] == ["and 1 more"]
+    tab.click("Grill 6")
+    expect titles(tab) == ["Grill 5", "Grill 4", "Grill 3", "Grill 2", "Grill 1"]
+    expect tab.count(css(".asked-before li")) == 5
+  })
+}
+
+test "a line outlasts a renaming, and has its request's directions of today" with test_tabs {
+  play(() => {
+    court = alder_court()
+    dog = asks(court.ann, :below, "A dog", topic: :pet)
+    renaming = Edit.of(placed("2B", 2, 2), placed("2 Middle", 2, 2))
+    _ = court.meg.send(Server.floor_plan.change(apartment_id(court.meg, "2B"), renaming))
+    cat = asks(court.ann, :below, "A cat", topic: :pet)
+    tab = screen_of(court.ann, cat)
+    expect lines(tab) == ["A dog · Mar 1, 2027 · Those below · Waiting for neighbors"]
+
+    adds(court.meg, dog, :beside, "It barks.")
+    for neighbor in [court.bo, court.cy] { replies(neighbor, dog, :agree) }
+    expect becomes_true(10s, () => {
+      lines(tab) == ["A dog · Mar 1, 2027 · Those below and beside · Ready to issue"]
+    })
+
+    expect tab.is_visible("Ann Okafor in 2 Middle · Mar 1, 2027 · Affects those below")
+    expect tab.is_visible("0 of 1 answered. Still to answer: 1B.")
+  })
+}
+
+fn fits_a_phone(tab: BrowserTab) -> Bool {
+  tab.resize(320, 700)
+  boxes = tab.bounding_boxes(css(".asked-before :is(a, small, .badge)"))
+  not tab.overflows_horizontally(css("html"))
+    and not tab.overflows_horizontally(css(".asked-before"))
+    and boxes.all(box => box.x >= 0.0 and box.x + box.width <= 320.0)
+}
+
+test "a permit's screen has the list, which fits a phone and isn't printed" with test_tabs {
+  play(() => {
+    court = alder_court()
+    kitchen = asks(court.cy, :above, "Kitchen", topic: :renovation)
+    replies(court.flo, kitchen, :agree)
+    issues(court.meg, kitchen)
+    court.meg.send(Server.decisions.revoke(basis_of(court.meg, kitchen), "Too much dust"))
+    bathroom = asks(court.cy, :above, "Bathroom", topic: :renovation)
+    replies(court.flo, bathroom, :agree)
+    issues(court.meg, bathroom)
+
+    tab = screen_of(court.cy, bathroom)
+    expect tab.texts(css(".permit h2")) == ["Bathroom"]
+    expect lines(tab) == ["Kitchen · Mar 1, 2027 · Those above · Revoked"]
+    expect fits_a_phone(tab) and tab.screen().contains("Kitchen")
+    tab.set_printing(true)
+    printed = tab.screen()
+    expect printed.contains("Bathroom")
+    expect not printed.contains("Kitchen") and not printed.contains("Asked before")
+  })
+}
+
+test "the longest title and status fit a phone too" with test_tabs {
+  play(() => {
+    court = alder_court()
+    first = asks(court.ann, :below_and_beside, Title.of("W".repeat(80)) else never)
+    for neighbor in [court.bo, court.cy] { replies(neighbor, first, :trial(day(11, 30))) }
+    issues(court.meg, first)
+    tab = screen_of(court.ann, asks(court.ann))
+    expect titles(tab) == ["W".repeat(80)] and fits_a_phone(tab)
   })
 }

@@ -3,6 +3,7 @@ import icons { Icon }
 import locale
 import ../../src/requests
 import ./answer_card { AnswerCard, NoAnswerCard }
+import ./asked_before { AskedBefore }
 import ./conversation_list { ConversationList }
 import ./diagram { Diagram }
 import ./layout { Shell }
@@ -38,6 +39,7 @@ view RequestScreen(id: Text) at "/requests/{id}" in Shell {
       }
       if not @subject.details.is_blank() { <p class="written">{@subject.details}</p> }
       <Diagram tiles={@detail.diagram} label="The neighbors' answers"/>
+      <AskedBefore history={@detail.history}/>
     </div>
     <div class="stack">
       <StatusCard detail={@detail}/>

@@ -122,6 +122,10 @@
   background: var(--secondary);
 }
 
+.halves .asked-before { --gap: 0.25rem }
+.asked-before li { flex-wrap: wrap; gap: 0.25rem 1rem }
+.asked-before li > div { flex: 1 1 12rem; min-width: 0; overflow-wrap: anywhere }
+
 .standing { border-inline-start: 4px solid var(--tone, var(--input)) }
 .standing h2 { display: flex; align-items: center; gap: 0.5rem }
 .standing h2 svg { flex: none; color: var(--tone, var(--muted-foreground)) }
@@ -160,9 +164,10 @@
 .permit dt { color: var(--muted-foreground) }
 .permit dd { margin: 0 }
 
-/* A printed permission leaves out the neighbors' notes, since it may be pinned up. */
+/* A printed permission leaves out the neighbors' notes and other requests, as it may be pinned up. */
 @media print {
-  main:has(.permit) :is(.request-header, .standing, .conversation, .close-up, .permit button) {
+  main:has(.permit)
+    :is(.request-header, .standing, .conversation, .close-up, .asked-before, .permit button) {
     display: none;
   }
 
