@@ -20,7 +20,7 @@ import ./main { play }
 import ./notifications { mails_to }
 import ./overview { Pile }
 import ./people { invited }
-import ./requests { Way, asks }
+import ./requests { History, Way, asks }
 import ./residents
 import ./state { Event, Outcome }
 
@@ -182,6 +182,19 @@ fn Model.sees(self, person: Person, asked: Asked) -> Bool {
   }
 
   @reached(asked).has(home) and (@status(asked) is :open(_) or @choice(asked, home) is not none)
+}
+
+// All that belongs under "Asked before" for this person, newest first.
+fn Model.asked_before(self, person: Person, later: Asked) -> List<Asked> {
+  var found = List<Asked>()
+  for asked in @requests {
+    if asked.id == later.id { break }
+    if asked.flat == later.flat and asked.matter == later.matter and @sees(person, asked) {
+      found.insert(0, asked)
+    }
+  }
+
+  found
 }
 
 // What the diagram says of an apartment other than the one that asks.
@@ -393,7 +406,8 @@ fn World.take_decision(edit self, step: Step) {
 }
 
 // Each person's list, tasks, ballot and mail are the model's, and so are the newest diagram and
-// each request's directions. Nobody has been mailed about a request that they can't see.
+// each request's directions and history. Nobody has been mailed about a request that they can't
+// see.
 fn World.compare(self, since: Checkpoint) {
   wait(30s)
   for person in Person.all {
@@ -404,8 +418,9 @@ fn World.compare(self, since: Checkpoint) {
     expect cards.filter(it => it.pile is :to_answer | :to_issue).map(it => (it.summary.id, it.pile))
       == visible.filter_map(asked => (asked.id, try @model.task(person, asked)))
     if @model.sees(person, @newest()) {
-      ballot = @client(person).send(Server.requests.detail(@newest().id)).ballot
-      expect (ballot is not none) == @model.may_answer(person, @newest())
+      shown = @client(person).send(Server.requests.detail(@newest().id))
+      expect (shown.ballot is not none) == @model.may_answer(person, @newest())
+      @compare_history(shown.history, @model.asked_before(person, @newest()))
     }
 
     mails = mails_to(person.name, since)
@@ -421,6 +436,7 @@ fn World.compare(self, since: Checkpoint) {
     expect Side.all.all(side => detail.summary.subject.reach.covers(side) == asked.sides.has(side))
     expect detail.rule_wording == asked.wording
     expect detail.messages.map(it => it.event).filter(it => it is :added(_, _)) == asked.additions
+    @compare_history(detail.history, @model.asked_before(:meg, asked))
   }
 
   newest = @newest()
@@ -429,6 +445,13 @@ fn World.compare(self, since: Checkpoint) {
     drawn = diagram.first_where(tile => tile.label == flat.label)?.mark else :bystander
     expect drawn == if flat == newest.flat { :asking } else { @model.mark(newest, flat) }
   }
+}
+
+fn World.compare_history(self, sent: History, earlier: [Asked]) {
+  shown = if earlier.size > 5 { earlier[..5] } else { earlier }
+  expect sent.newest.map(it => (it.id, it.status, it.subject.reach))
+    == shown.map(it => (it.id, @model.status(it), Reach.of(side => it.sides.has(side))))
+  expect sent.left_over == earlier.size - shown.size
 }
 
 fn is_modeled(headline: Str) -> Bool {
@@ -506,4 +529,27 @@ test "the server agrees with that model when a request begins with one direction
     :issue,
   ]
   run_steps(opening + steps + closing, first_way: :beside)
+}
+
+// Few ask about the same thing often enough to fill the list of what was asked before.
+test "the server agrees with that model when an apartment keeps asking" (
+  steps: Steps,
+  ways: (Way, Way, Way),
+) with scenarios {
+  set_time_limit(5m)
+  opening: List<Step> = [
+    :all_agree,
+    :answer(:cy, :trial_to_today),
+    :issue,
+    :ask(:ann, ways.0, :piano),
+    :answer(:bo, :refuse),
+    :ask(:ann, :below, :piano),
+    :decline,
+    :ask(:ann, ways.1, :piano),
+    :ask(:ann, :beside, :piano),
+    :ask(:ann, ways.2, :piano),
+    :ask(:ann, :all_around, :piano),
+  ]
+  closing = Person.all.map(person => Step.ask(person, :all_around, :piano))
+  run_steps(opening + steps + closing)
 }
