@@ -119,7 +119,15 @@ fn each_case(db: State, user: User, now: Moment) -> List<Case?> {
 pub fn earlier_ids(db: State, user: User, later: Case) -> List<Text> {
   series = (later.request.apartment_id, later.request.subject.topic.name)
   rows = db.requests.all_with_key(it => it.series, series).before(later.id).reversed().to_list()
-  rows.filter_map(((id, request)) => visible_case(db, user, later.today, id, request)?.id)
+  rows.filter(((id, request)) => is_visible(db, user, later.today, id, request)).map(row => row.0)
+}
+
+// For a request that may only be counted, since a whole case goes through the floor plan.
+fn is_visible(db: State, user: User, today: Date, id: Str, request: Request) -> Bool {
+  if is_manager(user) { return true }
+  home = home_of(db, user) else return false
+  poll = polls.partial_poll(db, id, request, home.id, home.apartment)
+  standing_of(home, request, poll, polls.status(db, id, request, poll, today)) is not :outsider
 }
 
 // Whether a case is a saved request that the user may see, with its true status.

@@ -38,6 +38,25 @@ pub fn poll_of(db: State, request_id: Str, request: Request) -> Poll {
   Poll { home, voices }
 }
 
+// Enough of a poll to tell whether one apartment has a say, without going through the floor plan.
+// It may leave out the others, so its verdict means nothing.
+pub fn partial_poll(
+  db: State,
+  request_id: Str,
+  request: Request,
+  apartment_id: Str,
+  apartment: Apartment,
+) -> Poll {
+  if db.decisions.get(request_id) is some(decision) { return decision.poll }
+  home = db.apartments.get(request.apartment_id) else request.apartment
+  if not home.spot.reaches(apartment.spot, request.subject.reach) {
+    return Poll { home, voices: [] }
+  }
+
+  choice = choice_of(db, request_id, apartment_id, apartment)
+  Poll { home, voices: [Voice { apartment_id, apartment, choice }] }
+}
+
 // Whether a poll has just the apartments that the request reaches now, with the answers that count.
 spec fn is_current(poll: Poll, db: State, request_id: Str, request: Request) -> Bool {
   (every voice in poll.voices {

@@ -80,6 +80,13 @@ def check():
     assert awaited(piano) == ["Loft", "1B"], piano
     assert cello["summary"]["status"] == {"permitted": None}, cello
 
+    # A saved request is listed under the next one from its apartment.
+    assert all(it["history"] == {"newest": [], "left_over": 0} for it in found.values()), found
+    cy = Client("cy")
+    again = cy.call("requests/ask", subject=cello["summary"]["subject"])
+    history = cy.call("requests/detail", id=again)["history"]
+    assert history == {"newest": [cello["summary"]], "left_over": 0}, history
+
 
 with tempfile.TemporaryDirectory() as folder:
     data = Path(folder) / "data"

@@ -54,7 +54,9 @@ def fill_and_read():
 
     assert len(timed("requests/list")) == REQUESTS
     assert len(timed("overview/cards")) == REQUESTS
-    basis = timed("requests/detail", id=request_id)["basis"]
+    detail = timed("requests/detail", id=request_id)
+    basis, history = detail["basis"], detail["history"]
+    assert (len(history["newest"]), history["left_over"]) == (5, REQUESTS - 6), history
     assert (basis["asked"], basis["vacant"]) == (["1120", "1219"], ["1221", "1320"]), basis
 
     # The admin gets a permission, moves next door and answers from there.
