@@ -117,13 +117,23 @@ fn each_case(db: State, user: User, now: Moment) -> List<Case?> {
 // Returns the ids of the same apartment's earlier requests on the same topic, newest first. Seeing
 // one request gives no right to another, so this has only those that the user may see.
 pub fn earlier_ids(db: State, user: User, later: Case) -> List<Text> {
+  proved require identical(db.requests.row(later.id), some(later.request))
+  claim every id: Text {
+    result.has(id) == terms.is_in_history(db, user, id, later.id, later.today)
+  }
+
+  claim terms.is_newest_first(result)
+
   series = (later.request.apartment_id, later.request.subject.topic.name)
-  rows = db.requests.all_with_key(it => it.series, series).before(later.id).reversed().to_list()
-  rows.filter(((id, request)) => is_visible(db, user, later.today, id, request)).map(row => row.0)
+  ids = db.requests.all_with_key(it => it.series, series).keys()
+  ids.filter(id => id < later.id and is_visible(db, user, later.today, id)).reversed()
 }
 
 // For a request that may only be counted, since a whole case goes through the floor plan.
-fn is_visible(db: State, user: User, today: Date, id: Str, request: Request) -> Bool {
+fn is_visible(db: State, user: User, today: Date, id: Str) -> Bool {
+  claim result == terms.may_see(db, user, id, today)
+
+  request = db.requests.get(id) else return false
   if is_manager(user) { return true }
   home = home_of(db, user) else return false
   poll = polls.partial_poll(db, id, request, home.id, home.apartment)

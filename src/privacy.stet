@@ -40,6 +40,7 @@ pub fn detail_keeps_secret(
     if found is some(case) {
       (diagram, other_diagram) = (diagrams.of_case(db, case), diagrams.of_case(other, case))
       prove identical(diagram, other_diagram)
+      compare_histories(db, other, secret_id, user, now, case) catch _ { return proof_only(false) }
     }
   }
 
@@ -126,6 +127,42 @@ fn compare_cases(db: State, other: State, secret_id: Text, user: User, now: Now)
   }
 
   prove identical(found, other_found)
+}
+
+// The secret request is neither listed nor counted in either, and the rest are alike in both.
+fn compare_histories(db: State, other: State, secret_id: Text, user: User, now: Now, later: Case) {
+  proved require differ_in_secret(db, other, secret_id, user, now)
+  proved require identical(db.requests.row(later.id), some(later.request))
+  proved require later.today == db.building.date_at(now)
+  claim succeeds
+    and identical(
+      requests.history_of(db, user, now, later),
+      requests.history_of(other, user, now, later),
+    )
+
+  today = later.today
+  ids = earlier_ids(db, user, later)
+  prove every id: Text {
+    terms.may_see(db, user, id, today) == terms.may_see(other, user, id, today)
+  }
+
+  proof terms.history_is_unique(ids, db, user, later.id, today)
+  proof terms.history_is_unique(ids, other, user, later.id, today)
+  history = requests.history_of(db, user, now, later)
+  other_history = requests.history_of(other, user, now, later)
+  (lines, other_lines) = (history.newest, other_history.newest)
+  prove lines.size == other_lines.size and history.left_over == other_history.left_over
+  for i in 0..lines.size {
+    invariant every j in 0..i { identical(lines[j], other_lines[j]) }
+
+    id = lines[i].id
+    prove id == other_lines[i].id and id != secret_id
+    (found, other_found) = (case(db, user, now, id), case(other, user, now, id))
+    proof other_case_is_alike(db, other, secret_id, user, today, id, found.request)
+    prove identical(found, other_found)
+  }
+
+  prove identical(history, other_history)
 }
 
 proof fn other_case_is_alike(

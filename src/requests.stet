@@ -91,13 +91,40 @@ pub data History { newest: List<Summary>, left_over: Int }
 
 const max_history_lines = 5
 
-fn history_of(db: State, user: User, now: Moment, case: Case) -> History {
+pub fn history_of(db: State, user: User, now: Moment, case: Case) -> History {
+  proved require identical(db.requests.row(case.id), some(case.request))
+  proved require case.today == db.building.date_at(now)
+  claim succeeds and is_history_of(terms.history(db, user, case.id, case.today), result, db, now)
+  claim succeeds
+    and every line in result.newest { terms.is_in_history(db, user, line.id, case.id, case.today) }
+
+  claim succeeds and every line in result.newest {
+    identical(line, Summary(db, access.case(db, user, now, line.id)))
+  }
+
   ids = access.earlier_ids(db, user, case)
   shown = min(ids.size, max_history_lines)
+  proof terms.history_is_unique(ids, db, user, case.id, case.today)
   History {
-    newest: ids[..shown].map(id => Summary(db, access.case(db, user, now, id))),
+    newest: ids[..shown].map(id => line_for(db, user, now, id)),
     left_over: ids.size - shown,
   }
+}
+
+// A line is worked out in the same way as its own screen's summary.
+fn line_for(db: State, user: User, now: Moment, id: Str) -> Summary {
+  claim succeeds == terms.may_see(db, user, id, db.building.date_at(now))
+  claim if succeeds { result.id == id and is_truthful(db, now, result) }
+
+  Summary(db, access.case(db, user, now, id))
+}
+
+// Whether it has the first five of these requests, as they are at that moment, and counts the rest.
+spec fn is_history_of(ids: [Text], history: History, db: State, now: Moment) -> Bool {
+  lines = history.newest
+  lines.size == min(ids.size, 5)
+    and history.left_over == ids.size - lines.size
+    and every i in 0..lines.size { lines[i].id == ids[i] and is_truthful(db, now, lines[i]) }
 }
 
 pub data Detail {
@@ -122,6 +149,16 @@ export query detail(user: User, db: State, now: Now, id: Text) -> Detail {
   }
 
   claim if succeeds { db.requests.row(id)?.rule_wording == result.rule_wording }
+  claim if succeeds {
+    is_history_of(terms.history(db, user, id, db.building.date_at(now)), result.history, db, now)
+  }
+
+  // No line tells of a request that's another apartment's, on another topic, later or hidden.
+  claim if succeeds {
+    every line in result.history.newest {
+      terms.is_in_history(db, user, line.id, id, db.building.date_at(now))
+    }
+  }
 
   case = access.case(db, user, now, id)
   is_asked = case.standing is :neighbor and case.status is :open(_)
@@ -139,4 +176,20 @@ export query detail(user: User, db: State, now: Now, id: Text) -> Detail {
     allowed: Action.all.filter(action => case.allows(action)),
     may_ask_again: case.standing is :asker and case.status is not :open(_) | :permitted(none),
   }
+}
+
+// A line's link opens, and that screen says just what the line did. Nothing calls this.
+pub fn line_matches_its_screen(
+  db: State,
+  user: User,
+  now: Now,
+  id: Text,
+  index: Int,
+) -> ProofOnly<Bool> fails nothing {
+  claim result
+
+  lines = (detail(user, db, now, id) catch _ { return proof_only(true) }).history.newest
+  line = lines.get(index) else return proof_only(true)
+  own = detail(user, db, now, line.id) catch _ { return proof_only(false) }
+  proof_only(identical(line, own.summary))
 }

@@ -150,6 +150,52 @@ pub spec fn may_see(db: State, user: User, id: Str, today: Date) -> Bool {
   }
 }
 
+// ## Asked before
+
+// Both are saved, from one apartment and on one topic, and the first was asked first.
+pub spec fn was_asked_before(db: State, id: Str, later_id: Str) -> Bool {
+  db.requests.row(id) is some(request)
+    and db.requests.row(later_id) is some(later)
+    and request.apartment_id == later.apartment_id
+    and request.subject.topic == later.subject.topic
+    and id < later_id
+}
+
+pub spec fn is_in_history(db: State, user: User, id: Str, later_id: Str, today: Date) -> Bool {
+  was_asked_before(db, id, later_id) and may_see(db, user, id, today)
+}
+
+// The ids of all that belongs under a request's "Asked before" for this user, newest first.
+pub spec fn history(db: State, user: User, later_id: Str, today: Date) -> [Text] {
+  ids = db.requests.entries().map(row => row.0)
+  ids.filter(id => is_in_history(db, user, id, later_id, today)).reversed()
+}
+
+pub spec fn is_newest_first(ids: [Text]) -> Bool {
+  every i in 0..ids.size {
+    every j in 0..i { ids[i] < ids[j] }
+  }
+}
+
+// There's only one way to list just those, newest first.
+pub proof fn history_is_unique(ids: [Text], db: State, user: User, later_id: Str, today: Date) {
+  require every id: Text { ids.has(id) == is_in_history(db, user, id, later_id, today) }
+  require is_newest_first(ids)
+  claim identical(ids, history(db, user, later_id, today))
+
+  wanted = history(db, user, later_id, today)
+  all_ids = db.requests.entries().map(row => row.0)
+  prove every i in 0..all_ids.size {
+    every j in 0..i { all_ids[j] < all_ids[i] }
+  }
+
+  prove is_newest_first(wanted)
+  prove every id in ids { all_ids.has(id) }
+  prove every id in ids { wanted.has(id) }
+  prove every id in wanted { ids.has(id) }
+  same_members_sorted(ids, wanted, (a, b) => b < a)
+}
+
 // ## Who may do what
 
 // Every occupied apartment in the affected directions agrees, or allows a trial that hasn't passed.

@@ -13,12 +13,16 @@ pub view AskedBefore(history: History) {
         <li>
           <div>
             <a href="/requests/{summary.id}">{summary.subject.title}</a>
-            <small>"{locale.date(summary.asked_on)} · Those {summary.subject.reach.in_words()}"</small>
+            <small>
+              "{locale.date(summary.asked_on)} · Those {summary.subject.reach.in_words()}"
+            </small>
           </div>
           <StatusBadge status={summary.status}/>
         </li>
       }
-      if history.left_over > 0 { <li class="muted">"and {history.left_over.with_commas()} more"</li> }
+      if history.left_over > 0 {
+        <li class="muted">"and {history.left_over.with_commas()} more"</li>
+      }
     </ul>
   </section>
 }
