@@ -1,0 +1,106 @@
+// A manager doesn't issue or decline over an answer that they haven't been shown.
+import test_tabs { BrowserTab, css }
+import server/scenarios { TestClient, wait }
+import ../share/subject { Note }
+import ./alder_court { alder_court }
+import ./answers { day, replies, status_of }
+import ./conversation
+import ./main { play }
+import ./notifications { mailed_by }
+import ./requests { asks, awaited }
+
+with scenarios, test_tabs
+
+fn opens(client: TestClient, id: Str, button: Str) -> BrowserTab {
+  tab = client.open_tab("/requests/{id}")
+  tab.click(button)
+  tab
+}
+
+// Each answer in the dialog, followed by its note if it has one.
+fn answers_in_dialog(tab: BrowserTab) -> List<Text> { tab.texts(css("dialog li p")) }
+
+fn was_stopped(tab: BrowserTab) -> Bool { tab.count(css("dialog .form-error")) == 1 }
+
+test "a manager who is declining is stopped once by answers that leave the request waiting" {
+  play(() => {
+    court = alder_court()
+    id = asks(court.ann)
+    tab = opens(court.meg, id, "Decline the request")
+    tab.type("Reason", "Nobody has answered")
+    replies(court.bo, id, :agree)
+    replies(court.cy, id, :agree)
+    expect mailed_by(() => tab.click("Decline")) == ""
+    expect was_stopped(tab) and awaited(court.ann, id) == ["Loft"]
+    expect answers_in_dialog(tab) == ["Bo Lindqvist (1B) agreed", "Cy Tanaka (2A) agreed"]
+    expect tab.value("Reason") == "Nobody has answered"
+    tab.click("Decline")
+    expect status_of(court.ann, id) == :declined and tab.is_visible("Nobody has answered")
+  })
+}
+
+test "a manager who is declining is stopped once if one refusal gives way to another" {
+  play(() => {
+    court = alder_court()
+    id = asks(court.ann, :all_around, "A grill", topic: :grill)
+    replies(court.cy, id, :refuse)
+    tab = opens(court.meg, id, "Decline the request")
+    tab.type("Reason", "Cy is against it")
+    replies(court.bo, id, :refuse)
+    replies(court.cy, id, :agree)
+    tab.click("Decline")
+    expect was_stopped(tab) and status_of(court.ann, id) == :open(:refused)
+    expect answers_in_dialog(tab) == ["Bo Lindqvist (1B) refused", "Cy Tanaka (2A) agreed"]
+    tab.click("Decline")
+    expect status_of(court.ann, id) == :declined
+  })
+}
+
+test "a manager who is issuing on a phone is stopped for each new note, even on the same choice" {
+  play(() => {
+    court = alder_court()
+    id = asks(court.ann, :below_and_beside)
+    replies(court.cy, id, :trial(day(4, 1)))
+    replies(court.bo, id, :agree)
+    tab = court.meg.open_tab("/requests/{id}")
+    tab.resize(360, 700)
+    tab.click("Issue the permission")
+
+    var shown = List<Text>()
+    for note in [Note.of("Only before 8 pm") else never, "Only before 7 pm"] {
+      replies(court.bo, id, :trial(day(5, 1)), note)
+      tab.click("Issue")
+      expect was_stopped(tab) and status_of(court.ann, id) == :open(:agreed(day(4, 1)))
+      shown += ["Bo Lindqvist (1B) allowed a trial until May 1, 2027", note]
+      expect answers_in_dialog(tab) == shown and not tab.overflows_horizontally(css("dialog"))
+      expect tab.bounding_boxes(css("dialog li p")).all(box => {
+        box.x >= 0.0 and box.x + box.width <= 360.0 and box.y >= 0.0 and box.y + box.height <= 700.0
+      })
+    }
+
+    tab.click("Issue")
+    expect status_of(court.ann, id) == :permitted(day(4, 1))
+  })
+}
+
+test "a message or another request's answer doesn't stop issuing, nor an answer withdrawing" {
+  play(() => {
+    court = alder_court()
+    (piano, grill) = (asks(court.ann, :below), asks(court.ann, :below, "A grill", topic: :grill))
+    replies(court.bo, piano, :agree)
+    megs_tab = opens(court.meg, piano, "Issue the permission")
+    court.bo.send(Server.conversation.write(piano, "When does it come?"))
+    replies(court.bo, grill, :agree)
+    delay = each(0s, 30s)  // whether the page has heard of it by then
+    wait(delay)
+    megs_tab.click("Issue")
+    expect status_of(court.ann, piano) == :permitted(none)
+
+    pet = asks(court.ann, :all_around, "A cat", topic: :pet)
+    anns_tab = opens(court.ann, pet, "Withdraw the request")
+    replies(court.bo, pet, :agree)
+    wait(delay)
+    anns_tab.click("Withdraw")
+    expect status_of(court.ann, pet) == :withdrawn
+  })
+}
