@@ -1,8 +1,9 @@
 // A manager doesn't issue or decline over an answer that they haven't been shown.
 import test_tabs { BrowserTab, css }
 import server/scenarios { TestClient, wait }
+import ../share/consent { Choice }
 import ../share/subject { Note }
-import ./alder_court { alder_court }
+import ./alder_court { Court, alder_court }
 import ./answers { day, replies, status_of }
 import ./conversation
 import ./main { play }
@@ -102,5 +103,123 @@ test "a message or another request's answer doesn't stop issuing, nor an answer 
     wait(delay)
     anns_tab.click("Withdraw")
     expect status_of(court.ann, pet) == :withdrawn
+  })
+}
+
+// ## Whatever happens under an open dialog
+
+table Neighbor | who: Str {
+  bo           | "Bo Lindqvist (1B)"
+  bea          | "Bea Marchetti (1B)"
+  cy           | "Cy Tanaka (2A)"
+}
+
+table Reply   | choice: Choice    | deed: Str {
+  agree       | :agree            | "agreed"
+  refuse      | :refuse           | "refused"
+  short_trial | :trial(day(4, 1)) | "allowed a trial until Apr 1, 2027"
+  long_trial  | :trial(day(5, 1)) | "allowed a trial until May 1, 2027"
+}
+
+type Step =
+  | answer(Neighbor, Reply, has_note: Bool)
+  | answer_another_request(Neighbor)
+  | write(Neighbor)
+  | pause  // long enough for the page to hear of it all
+  | press
+  | press_overtaken_by(Neighbor, Reply)
+
+type Steps = List<Step> where it.size <= 8
+
+data Sitting {
+  court: Court,
+  id: Text,
+  tab: BrowserTab,
+  is_issuing: Bool,
+  is_refusing: (Bool, Bool) = (false, false),  // 1B and 2A
+  lines: List<Text> = [],                      // of the answers since the dialog opened
+  has_unseen_answer: Bool = false,
+}
+
+fn Sitting.client(self, neighbor: Neighbor) -> read TestClient {
+  match neighbor {
+    :bo => @court.bo
+    :bea => @court.bea
+    :cy => @court.cy
+  }
+}
+
+fn Sitting.answer(edit self, neighbor: Neighbor, reply: Reply, has_note: Bool) {
+  note = Note.of(if has_note { "Note {@lines.size}" } else { "" }) else never
+  replies(@client(neighbor), @id, reply.choice, note)
+  if neighbor is :cy {
+    @is_refusing.1 = reply is :refuse
+  } else {
+    @is_refusing.0 = reply is :refuse
+  }
+
+  @lines.push("{neighbor.who} {reply.deed}")
+  if has_note { @lines.push(note) }
+  @has_unseen_answer = true
+}
+
+fn Sitting.press(self) {
+  @tab.click(if @is_issuing { "Issue" } else { "Decline" })
+}
+
+// Checks what a press has led to, and returns whether it went through.
+fn Sitting.check_press(edit self) -> Bool {
+  lacks_consent = @is_issuing and @is_refusing != (false, false)
+  goes_through = not @has_unseen_answer and not lacks_consent
+  expect (status_of(@court.ann, @id) is not :open(_)) == goes_through
+  if not goes_through {
+    expect was_stopped(@tab) and answers_in_dialog(@tab) == @lines
+    expect @tab.value(css("dialog textarea")) == "As I typed it"
+  }
+
+  @has_unseen_answer = false
+  goes_through
+}
+
+test "a press goes through just if the manager has been shown every answer" (
+  is_issuing: Bool,
+  steps: Steps,
+) {
+  set_time_limit(5m)
+  play(() => {
+    court = alder_court()
+    (id, other_id) = (asks(court.ann, :below_and_beside), asks(court.ann, :below_and_beside))
+    for neighbor in [court.bo, court.cy] { replies(neighbor, id, :agree, "Said earlier") }
+    tab = opens(
+      court.meg,
+      id,
+      if is_issuing { "Issue the permission" } else { "Decline the request" },
+    )
+    tab.type(css("dialog textarea"), "As I typed it")
+
+    var sitting = Sitting { court, id, tab, is_issuing }
+    closing: List<Step> = [:press, :press]
+    for step in steps + closing {
+      match step {
+        :answer(neighbor, reply, has_note) => sitting.answer(neighbor, reply, has_note)
+        :answer_another_request(neighbor) => replies(sitting.client(neighbor), other_id, :refuse)
+        :write(neighbor) => sitting.client(neighbor).send(Server.conversation.write(id, "Hello"))
+        :pause => wait(30s)
+        :press => {
+          sitting.press()
+          if sitting.check_press() { return }
+        }
+        :press_overtaken_by(neighbor, reply) => {
+          // With an answer already waiting, the page may stop the press without sending it.
+          if sitting.has_unseen_answer { continue }
+          tab.set_network(:late_request(5s))
+          sitting.press()
+          sitting.answer(neighbor, reply, has_note: true)
+          wait(30s)
+          tab.set_network(:ok)
+          expect not sitting.check_press()
+        }
+      }
+    }
   })
 }
