@@ -67,6 +67,7 @@
 - A permission is in force through its last day, unless it's revoked or its household has all moved out.
 - That day ends in the building's time zone, as it's set now. So changing the zone moves the end of every trial, and can bring back a permission that ended less than about a day ago.
 - No permission is issued on a trial whose date has passed.
+- No request is issued or declined while it has an answer newer than those that the manager was shown.
 - A decision is final, except that a permission can be revoked.
 - A manager can revoke a permission until its last day is over, even while it's lapsed. It's then shown as revoked, whoever lives there. If nobody revokes it, it comes back with its household.
 - A decision records the apartments in the affected directions, with their residents and answers, exactly as they were at that moment. A person's name stays there even if their invitation is withdrawn.
@@ -94,7 +95,8 @@
 - A refusal doesn't close a request. The neighbor can still change their mind.
 - A trial can't be set to end before today. If its date passes while the request is open, that apartment has to answer again.
 - To go on after a trial, a resident asks again, and every neighbor answers afresh.
-- If a housemate has just changed the apartment's answer, another manager has just changed a house rule, or the answers have changed under a manager's eyes, the press is refused once and they're shown what's new.
+- If a housemate has just changed the apartment's answer, or another manager has just changed a house rule, the press is refused once and they're shown what's new. So is any decision, if the request's status or whom it asks has changed under the decider's eyes.
+- Issue or Decline is also refused once if the request has been answered since the dialog opened, even with the same choice again. The dialog then lists every answer since it opened, with its note, and keeps what was typed. The next press goes through, unless there's another new answer. A plain message doesn't stop anyone.
 - Declining and revoking need a reason, which everyone concerned can read.
 - Neighbors are mailed when they're asked, and managers when a new request or an answer makes a permission ready to issue. If a move or a change to the floor plan does that, or brings in another neighbor, it only shows on their home screens. The household is mailed about every answer, and both it and the neighbors about messages and decisions. Someone who moves in later isn't mailed, and finds what's waiting on their home screen.
 - A mail about a move links to the building's screen, or to the home screen if its reader has no apartment by then.

@@ -7,7 +7,7 @@ import ./account { joined, signed_in }
 import ./alder_court { alder_court, apartment_id, new_resident }
 import ./answers { ballot_of, replies }
 import ./conversation
-import ./decisions { basis_of, issues }
+import ./decisions { basis_of, declines, issues }
 import ./directions { adds }
 import ./floor_plan { placed }
 import ./main { play }
@@ -180,7 +180,7 @@ fn settle_in(name: Str, user: TestClient, admin: TestClient, housemate_id: Str) 
   adds(admin, dog, :below, "It has claws, {name}")
   adds(admin, dog, :beside, "It barks, {name}")
   admin.send(Server.decisions.revoke(basis_of(admin, grill), "Too much smoke, {name}"))
-  admin.send(Server.decisions.decline(basis_of(admin, dog), "No dogs, {name}"))
+  declines(admin, dog, "No dogs, {name}")
 }
 
 // Each of these works only once. They come last, so that everyone else can try them first.

@@ -6,7 +6,7 @@ import ../share/subject { Title }
 import ./account { signed_in }
 import ./alder_court { alder_court, apartment_id, new_resident }
 import ./answers { day, replies }
-import ./decisions { basis_of, issues }
+import ./decisions { basis_of, declines, issues }
 import ./directions { adds }
 import ./floor_plan { placed }
 import ./main { play }
@@ -78,7 +78,7 @@ test "a new neighbor isn't told of a request that was closed before they came" {
   play(() => {
     court = alder_court()
     cello = asks(court.cy, :below, "A cello")
-    court.meg.send(Server.decisions.decline(basis_of(court.meg, cello), "Too loud"))
+    declines(court.meg, cello, "Too loud")
     court.move_out("ed", "1A")
     hal = new_resident(court.meg, "Hal Ito", "1A")
     harp = asks(court.cy, :below, "A harp")

@@ -75,6 +75,27 @@ pub spec fn entry_at(db: State, key: (Text, Text)) -> Entry? {
   stored.read(private_rows.read_as(key.0))
 }
 
+// How often a request has been answered. Each answer counts, even the same choice given again.
+pub spec fn answers_given(db: State, request_id: Str) -> Int {
+  rows_of(db, request_id).count(row => entry_at(db, row.0)?.event is some(:answered(_)))
+}
+
+spec fn rows_of(db: State, request_id: Str) -> [((Text, Text), Private<Entry>)] {
+  db.entries.entries().filter(row => row.0.0 == request_id)
+}
+
+pub fn answer_count(db: State, case: Case) -> Int {
+  claim result == answers_given(db, case.id)
+
+  rows = db.entries.all().under(case.id).to_list()
+  spec wanted = rows_of(db, case.id)
+  prove every row in rows { wanted.has(row) }
+  prove every row in wanted { rows.has(row) }
+  proof same_members_sorted(rows, wanted, (a, b) => a.0 < b.0)
+  prove identical(rows, wanted)
+  rows.count(row => access.entry(case, row.1)?.event is some(:answered(_)))
+}
+
 // `apartment` is where the author lived at the time. A manager may have none.
 pub data Message {
   key id: Text,

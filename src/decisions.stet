@@ -22,24 +22,44 @@ pub fn Basis.new(case: Case) -> Basis {
   }
 }
 
-// The manager doesn't choose the end date, which comes from the answers.
-export mutation issue(user: User, edit db: State, edit tx: Tx, seen: Seen<Basis>, note: Note) {
+// The manager doesn't choose the end date, which comes from the answers. `answers_seen` is how many
+// of those they've been shown in the conversation, which is only ever added to.
+export mutation issue(
+  user: User,
+  edit db: State,
+  edit tx: Tx,
+  seen: Seen<Basis>,
+  answers_seen: Seen<Int>,
+  note: Note,
+) {
   // It ends on the day that the manager was shown.
   claim if succeeds {
     seen.value.status is :open(:agreed(ends)) and has_decided(old db, db, seen, :permitted(ends))
   }
 
+  claim if succeeds { has_seen_every_answer(old db, seen, answers_seen) }
+
   case = case_as_seen(:issue, db, user, tx.now, seen)
+  answers_seen.check_unchanged(conversation.answer_count(db, case), message: answers_changed)
   :open(:agreed(ends)) = case.status else panic("only an agreed request may be issued")
   proof polls.agreement_is_consent(db, case.id, case.request, case.today, ends)
   proof polls.consent_covers_house_rule(db, case.id, case.request, case.today, ends)
   decide(edit db, edit tx, case, :permitted(ends), note)
 }
 
-export mutation decline(user: User, edit db: State, edit tx: Tx, seen: Seen<Basis>, note: Note) {
+export mutation decline(
+  user: User,
+  edit db: State,
+  edit tx: Tx,
+  seen: Seen<Basis>,
+  answers_seen: Seen<Int>,
+  note: Note,
+) {
   claim if succeeds { has_decided(old db, db, seen, :declined) }
+  claim if succeeds { has_seen_every_answer(old db, seen, answers_seen) }
 
   case = case_as_seen(:decline, db, user, tx.now, seen)
+  answers_seen.check_unchanged(conversation.answer_count(db, case), message: answers_changed)
   check_has_reason(note)
   decide(edit db, edit tx, case, :declined, note)
 }
@@ -65,6 +85,12 @@ spec fn has_decided(before: State, after: State, seen: Seen<Basis>, outcome: Out
     and after.decisions.differs_only_at(before.decisions, seen.value.request_id)
 }
 
+spec fn has_seen_every_answer(db: State, seen: Seen<Basis>, answers_seen: Seen<Int>) -> Bool {
+  answers_seen.value == conversation.answers_given(db, seen.value.request_id)
+}
+
+const answers_changed = "The answers have changed since you saw them. Have a look, and try again."
+
 fn case_as_seen(action: Action, db: State, user: User, now: Moment, seen: Seen<Basis>) -> Case {
   claim if succeeds and not db.decisions.has(result.id) {
     rules.is_accurate(db, result.id, result.poll)
@@ -75,11 +101,7 @@ fn case_as_seen(action: Action, db: State, user: User, now: Moment, seen: Seen<B
     proof polls.open_poll_is_accurate(db, case.id, case.request)
   }
 
-  seen.check_unchanged(
-    Basis(case),
-    message: "The answers have changed since you saw them. Have a look, and try again.",
-  )
-
+  seen.check_unchanged(Basis(case), message: answers_changed)
   case
 }
 

@@ -17,8 +17,16 @@ pub fn basis_of(client: TestClient, id: Str) -> Seen<Basis> {
   Seen.of(client.send(Server.requests.detail(id)).basis)
 }
 
+pub fn answers_seen_by(client: TestClient, id: Str) -> Seen<Int> {
+  Seen.of(client.send(Server.requests.detail(id)).messages.count(it => it.event is :answered(_)))
+}
+
 pub fn issues(manager: TestClient, id: Str, note: Note = "") {
-  manager.send(Server.decisions.issue(basis_of(manager, id), note))
+  manager.send(Server.decisions.issue(basis_of(manager, id), answers_seen_by(manager, id), note))
+}
+
+pub fn declines(manager: TestClient, id: Str, note: Note) {
+  manager.send(Server.decisions.decline(basis_of(manager, id), answers_seen_by(manager, id), note))
 }
 
 test "a permission needs every occupied apartment, and ends on the earliest trial date" {
@@ -43,8 +51,8 @@ test "only a manager issues, declines or revokes, and only the household withdra
     replies(court.bo, id, :agree)
     (resident, seen) =
       (if each(true, false) { court.ann } else { court.bo }, basis_of(court.meg, id))
-    expect resident.send(Server.decisions.issue(seen, "")) fails e and e.kind is :forbidden
-    expect resident.send(Server.decisions.decline(seen, "No")) fails e and e.kind is :forbidden
+    expect issues(resident, id) fails e and e.kind is :forbidden
+    expect declines(resident, id, "No") fails e and e.kind is :forbidden
     for other in [court.bo, court.meg] {
       expect other.send(Server.decisions.withdraw(seen, "")) fails e and e.kind is :forbidden
     }
@@ -75,9 +83,14 @@ test "a closed request takes no more answers or decisions" {
     id = asks(court.ann, :below)
     replies(court.bo, id, :agree)
     (seen, ballot) = (basis_of(court.meg, id), ballot_of(court.bo, id))
+    answers_seen = answers_seen_by(court.meg, id)
     (closer, closing, status) = match each(1, 2, 3) {
-      1 => (court.meg, Server.decisions.issue(seen, ""), Status.permitted(none))
-      2 => (court.meg, Server.decisions.decline(seen, "Ask all around."), Status.declined)
+      1 => (court.meg, Server.decisions.issue(seen, answers_seen, ""), Status.permitted(none))
+      2 => (
+        court.meg,
+        Server.decisions.decline(seen, answers_seen, "Ask all around."),
+        Status.declined,
+      )
       else => (court.al, Server.decisions.withdraw(seen, ""), Status.withdrawn)
     }
 
@@ -96,7 +109,7 @@ test "a manager doesn't issue on terms that they haven't seen" {
     replies(court.bo, id, :agree)
     seen = basis_of(court.meg, id)
     replies(court.bea, id, :trial(day(3, 5)))
-    expect court.meg.send(Server.decisions.issue(seen, "")) fails e
+    expect court.meg.send(Server.decisions.issue(seen, answers_seen_by(court.meg, id), "")) fails e
       and e.message.starts_with("The answers have changed")
   })
 }
@@ -203,7 +216,7 @@ test "what has lapsed can't be revoked if it was never issued, or once its last 
     seen = basis_of(court.meg, pending)
     expect court.meg.send(Server.decisions.revoke(seen, "Gone")) fails e
       and e.message == "There's no permission in force to revoke."
-    expect court.meg.send(Server.decisions.decline(seen, "Gone")) fails e
+    expect declines(court.meg, pending, "Gone") fails e
       and e.message == "The household that asked has moved out."
 
     wait(4 * 24h)
@@ -386,7 +399,7 @@ test "a closed request still names someone whose invitation has since been withd
     next_door = apartment_id(court.meg, "2C")
     court.meg.send(Server.people.invite("Gil Moreau", "gil@example.com", :resident, next_door))
     id = asks(court.ann, :beside)
-    court.meg.send(Server.decisions.decline(basis_of(court.meg, id), "2C hasn't answered."))
+    declines(court.meg, id, "2C hasn't answered.")
     gil_id = id_of(court.meg, "gil")
     court.meg.send(Server.people.withdraw(gil_id))
     diagram = court.ann.send(Server.requests.detail(id)).diagram

@@ -2,7 +2,7 @@ import test_tabs { css }
 import server/scenarios { TestClient, checkpoint, wait }
 import ./alder_court { alder_court }
 import ./answers { day, replies, status_of }
-import ./decisions { basis_of, issues }
+import ./decisions { basis_of, declines, issues }
 import ./house_rules { sets_rule }
 import ./main { play }
 import ./notifications { mailed_by, mails_to }
@@ -89,7 +89,7 @@ test "a manager can't add a direction to a request that's closed or lapsed" {
     replies(court.flo, id, :agree)
     match each(1, 2, 3, 4) {
       1 => issues(court.meg, id)
-      2 => court.meg.send(Server.decisions.decline(basis_of(court.meg, id), "No"))
+      2 => declines(court.meg, id, "No")
       3 => court.cy.send(Server.decisions.withdraw(basis_of(court.cy, id), ""))
       else => court.move_out("cy", "2A")
     }

@@ -9,7 +9,7 @@ import ./alder_court { alder_court, apartment_id, new_resident, new_resident_as 
 import ./answers { ballot_of, day, replies, status_of }
 import ./building { Settings }
 import ./conversation
-import ./decisions { basis_of, issues }
+import ./decisions { answers_seen_by, basis_of, issues }
 import ./directions { directions_of, events_in }
 import ./floor_plan { placed }
 import ./house_rules { Rule, rule_of }
@@ -46,16 +46,43 @@ test "if a neighbor refuses just as the manager issues, exactly one of them succ
     court = alder_court()
     id = asks(court.ann, :below)
     replies(court.bo, id, :agree)
-    (ballot, basis) = (ballot_of(court.bo, id), basis_of(court.meg, id))
+    ballot = ballot_of(court.bo, id)
+    issuing = Server.decisions.issue(basis_of(court.meg, id), answers_seen_by(court.meg, id), "")
     simulate(only: [], () => {
       sent = tasks.map_index(2, i => match i {
-        0 => court.meg.post_call(Server.decisions.issue(basis, ""))
+        0 => court.meg.post_call(issuing)
         else => court.bo.post_call(Server.answers.give(ballot, :refuse, ""))
       })
 
       expect sent.count(reply => reply.status() == 200) == 1
       expect status_of(court.ann, id)
         == if sent[0].status() == 200 { :permitted(none) } else { :open(:refused) }
+    })
+  })
+}
+
+test "if a neighbor adds a note just as the manager decides, exactly one of them succeeds" {
+  set_time_limit(2m)
+  play(() => {
+    court = alder_court()
+    id = asks(court.ann, :below)
+    replies(court.bo, id, :agree)
+    (seen, answers_seen) = (basis_of(court.meg, id), answers_seen_by(court.meg, id))
+    deciding = if each(true, false) {
+      Server.decisions.issue(seen, answers_seen, "")
+    } else {
+      Server.decisions.decline(seen, answers_seen, "No")
+    }
+
+    noting = Server.answers.give(ballot_of(court.bo, id), :agree, "Only before 8 pm")
+    simulate(only: [], () => {
+      sent = tasks.map_index(2, i => match i {
+        0 => court.meg.post_call(deciding)
+        else => court.bo.post_call(noting)
+      })
+
+      expect sent.count(reply => reply.status() == 200) == 1
+      expect (status_of(court.ann, id) is :open(_)) == (sent[1].status() == 200)
     })
   })
 }
@@ -93,13 +120,14 @@ test "if a rule changes just as one request is issued and another asked, neither
     (court, admin) = (alder_court(), signed_in("admin"))
     id = asks(court.ann, :beside)
     replies(court.cy, id, :agree)
-    (basis, (seen, rule)) = (basis_of(court.meg, id), requiring(admin, :below))
+    issuing = Server.decisions.issue(basis_of(court.meg, id), answers_seen_by(court.meg, id), "")
+    (seen, rule) = requiring(admin, :below)
     subject = Subject { topic: :piano, title: "A harp", details: "", reach: Way.above.reach() }
     wait(30s)
     simulate(only: [], () => {
       sent = tasks.map_index(3, i => match i {
         0 => admin.post_call(Server.house_rules.change(:piano, seen, rule))
-        1 => court.meg.post_call(Server.decisions.issue(basis, ""))
+        1 => court.meg.post_call(issuing)
         else => court.cy.post_call(Server.requests.ask(subject))
       })
 
@@ -191,7 +219,7 @@ test "a permission is issued once, even if the server crashes or its disk fails"
     id = asks(court.ann, :below)
     replies(court.bo, id, :trial(day(4, 1)))
     wait(30s)
-    issuing = Server.decisions.issue(basis_of(court.meg, id), "")
+    issuing = Server.decisions.issue(basis_of(court.meg, id), answers_seen_by(court.meg, id), "")
     same_call = court.meg.with_header("idempotency-key", "first-issue")
     _ = simulate(() => same_call.post_call(issuing))
     same_call.send(issuing)

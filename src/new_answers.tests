@@ -106,6 +106,41 @@ test "a message or another request's answer doesn't stop issuing, nor an answer 
   })
 }
 
+test "an answer that was on the screen before the dialog opened doesn't stop a manager" {
+  play(() => {
+    court = alder_court()
+    id = asks(court.ann)
+    tab = opens(court.meg, id, "Decline the request")
+    replies(court.bo, id, :agree)
+    tab.click("Cancel")
+    replies(court.cy, id, :agree)
+    wait(30s)
+    tab.click("Decline the request")
+    expect answers_in_dialog(tab).is_empty()
+    tab.type("Reason", "The Loft won't answer")
+    tab.click("Decline")
+    expect status_of(court.ann, id) == :declined
+  })
+}
+
+test "a manager is stopped just once if the page has heard of only the first of two answers" {
+  play(() => {
+    court = alder_court()
+    id = asks(court.ann)
+    tab = opens(court.meg, id, "Decline the request")
+    tab.type("Reason", "Nobody has answered")
+    wait(30s)
+    replies(court.bo, id, :refuse)
+    replies(court.bea, id, :agree)
+    expect tab.texts(css(".standing h2")) == ["Refused for now"]
+    tab.click("Decline")
+    expect answers_in_dialog(tab) == ["Bo Lindqvist (1B) refused", "Bea Marchetti (1B) agreed"]
+    wait(each(0s, 30s))
+    tab.click("Decline")
+    expect status_of(court.ann, id) == :declined
+  })
+}
+
 // ## Whatever happens under an open dialog
 
 table Neighbor | who: Str {
@@ -167,10 +202,14 @@ fn Sitting.press(self) {
   @tab.click(if @is_issuing { "Issue" } else { "Decline" })
 }
 
+fn Sitting.may_go_through(self) -> Bool {
+  lacks_consent = @is_issuing and @is_refusing != (false, false)
+  not @has_unseen_answer and not lacks_consent
+}
+
 // Checks what a press has led to, and returns whether it went through.
 fn Sitting.check_press(edit self) -> Bool {
-  lacks_consent = @is_issuing and @is_refusing != (false, false)
-  goes_through = not @has_unseen_answer and not lacks_consent
+  goes_through = @may_go_through()
   expect (status_of(@court.ann, @id) is not :open(_)) == goes_through
   if not goes_through {
     expect was_stopped(@tab) and answers_in_dialog(@tab) == @lines
@@ -210,8 +249,8 @@ test "a press goes through just if the manager has been shown every answer" (
           if sitting.check_press() { return }
         }
         :press_overtaken_by(neighbor, reply) => {
-          // With an answer already waiting, the page may stop the press without sending it.
-          if sitting.has_unseen_answer { continue }
+          // The page may stop such a press without sending it, and then nothing can overtake it.
+          if not sitting.may_go_through() { continue }
           tab.set_network(:late_request(5s))
           sitting.press()
           sitting.answer(neighbor, reply, has_note: true)

@@ -11,7 +11,7 @@ import ../share/subject { Topic }
 import ./account { signed_in }
 import ./answers { Ballot, day }
 import ./conversation
-import ./decisions { basis_of }
+import ./decisions { answers_seen_by, basis_of }
 import ./diagrams { Mark }
 import ./directions
 import ./floor_plan { placed }
@@ -376,9 +376,10 @@ fn World.take_answer(edit self, person: Person, reply: Reply) {
 fn World.take_decision(edit self, step: Step) {
   var asked = @newest()
   (seen, meg) = (basis_of(@admin, asked.id), @client(:meg))
+  answers_seen = answers_seen_by(@admin, asked.id)
   sent = match step {
-    :issue => meg.post_call(Server.decisions.issue(seen, ""))
-    :decline => meg.post_call(Server.decisions.decline(seen, "No"))
+    :issue => meg.post_call(Server.decisions.issue(seen, answers_seen, ""))
+    :decline => meg.post_call(Server.decisions.decline(seen, answers_seen, "No"))
     :revoke => meg.post_call(Server.decisions.revoke(seen, "No"))
     :withdraw(person) => @client(person).post_call(Server.decisions.withdraw(seen, ""))
     else => panic("that's no decision")

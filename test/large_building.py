@@ -61,7 +61,7 @@ def fill_and_read():
 
     # The admin gets a permission, moves next door and answers from there.
     permit_id = call("requests/ask", subject=subject)
-    call("decisions/issue", seen=seen("basis", permit_id), note="")
+    call("decisions/issue", seen=seen("basis", permit_id), answers_seen=0, note="")
     timed("residents/move_out", apartment_id=doors["1220"], person_id=admin_id)
     timed("residents/move_in", apartment_id=doors["1221"], person_id=admin_id)
     timed("answers/give", seen=seen("ballot", request_id), choice="refuse", note="x" * 2000)

@@ -29,7 +29,7 @@ pub view ConversationList(request_id: Str, messages: [Message]) {
   </section>
 }
 
-view MessageRow(message: Message) {
+pub view MessageRow(message: Message) {
   <li>
     <Avatar name={message.author}/>
     <div>

@@ -1,5 +1,5 @@
 // Where a request stands, and the buttons that close it or add to its directions.
-import calls
+import calls { Seen }
 import icons { Icon }
 import locale
 import time { Date }
@@ -7,9 +7,11 @@ import widgets/dialog { Dialog }
 import ../../share/geometry { all_around }
 import ../../share/subject { Note }
 import ../../src/access { Action }
+import ../../src/conversation { Message }
 import ../../src/decisions { Basis }
 import ../../src/requests { Detail }
 import ./add_direction_dialog { AddDirectionDialog }
+import ./conversation_list { MessageRow }
 import ./diagram
 import ./layout { FormButtons, NoteField }
 import ./words
@@ -27,12 +29,35 @@ pub view StatusCard(detail: Detail) {
   var confirming: Step? = none
   var is_adding = false
 
-  fn take_step(step: Step, note: Note) {
+  // The dialog covers the conversation. So an answer that comes while it's open isn't seen until a
+  // press has been refused, and the dialog lists it.
+  var answers_at_opening = 0
+  var new_answers = List<Message>()
+
+  fn open_dialog(step: Step) {
+    (@confirming, @answers_at_opening, @new_answers) = (step, answers_in(detail).size, [])
+  }
+
+  fn send(step: Step, note: Note) {
+    answers_seen = Seen.of(@answers_at_opening + @new_answers.size)
     match step {
-      :issue => await Server.decisions.issue(@decision.seen, note)
-      :decline => await Server.decisions.decline(@decision.seen, note)
+      :issue => await Server.decisions.issue(@decision.seen, answers_seen, note)
+      :decline => await Server.decisions.decline(@decision.seen, answers_seen, note)
       :revoke => await Server.decisions.revoke(@decision.seen, note)
       :withdraw => await Server.decisions.withdraw(@decision.seen, note)
+    }
+  }
+
+  fn take_step(step: Step, note: Note) {
+    await send(step, note) catch error {
+      if step is :issue | :decline
+          and (error.code == "changed_elsewhere" or error.kind is :forbidden) {
+        // `detail` is as it was at the press, which may have been before the answer.
+        latest = await Server.requests.detail(detail.summary.id)
+        @new_answers = answers_in(latest)[@answers_at_opening..]
+      }
+
+      fail error
     }
 
     @confirming = none
@@ -43,7 +68,7 @@ pub view StatusCard(detail: Detail) {
     <p>{explanation(detail)}</p>
     <div class="row">
       for step in Step.all if detail.allowed.has(step.action) {
-        <button class.primary={step is :issue} on.click={@confirming = step}>{step.button}</button>
+        <button class.primary={step is :issue} on.click={open_dialog(step)}>{step.button}</button>
       }
       if detail.allowed.has(:add_direction) and detail.summary.subject.reach != all_around {
         <button on.click={@is_adding = true}>"Add a direction"</button>
@@ -61,6 +86,14 @@ pub view StatusCard(detail: Detail) {
       <form on.submit={await take_step(step, form)}>
         <h2>{step.button}</h2>
         <p>{consequence(step, detail)}</p>
+        if not @new_answers.is_empty() {
+          <div class="stack conversation">
+            <h3>"New answers"</h3>
+            <ol>
+              for message in @new_answers { <MessageRow message={message}/> }
+            </ol>
+          </div>
+        }
         <NoteField label={step.note_label} rows="3"/>
         <FormButtons
           submit={step.verb}
@@ -70,6 +103,10 @@ pub view StatusCard(detail: Detail) {
       </form>
     </Dialog>
   }
+}
+
+fn answers_in(detail: Detail) -> List<Message> {
+  detail.messages.filter(message => message.event is :answered(_))
 }
 
 fn explanation(detail: Detail) -> Text {
