@@ -67,6 +67,26 @@ test "only staff can tell what a member's email address is" with scenarios {
   })
 }
 
+// Signing in is left out, since the test would try Cy's own password.
+test "other residents can't tell who is disabled" with scenarios {
+  set_time_limit(5m)
+  two_worlds.run(
+    play,
+    worlds => {
+      court = alder_court()
+      _ = asks(court.cy, :below)
+      replies(court.cy, asks(court.ed, :above), :agree)
+      disabling = Server.people.set_disabled(id_of(court.meg, "cy"), true)
+      _ = worlds.secretly(
+        owner: court.meg,
+        [court.ed, anonymous()],
+        () => court.meg.post_call(disabling),
+      )
+    },
+    except: ["POST /_calls/account/sign_in"],
+  )
+}
+
 // Cy shares a wall with Ann, but this request is only for those below her.
 test "other residents can't tell what was asked, or how it was answered" with scenarios {
   set_time_limit(5m)
