@@ -43,6 +43,16 @@ pub fn nobody_intrudes(before: State, after: State, tx: Tx) -> Bool {
   })
 }
 
+// Those who are disabled may have left, and a newcomer would be taken for one of their household.
+pub fn nobody_joins_the_disabled(before: State, after: State, tx: Tx) -> Bool {
+  after.apartments.all_changes(before.apartments, (_, was, now) => {
+    (some(old_row), some(new_row)) = (was, now) else return true
+    new_row.residents.all(id => old_row.residents.has(id))
+      or old_row.residents.is_empty()
+      or old_row.residents.any(id => tx.members.get(id)?.disabled != true)
+  })
+}
+
 // The one apartment in each one's space is itself.
 pub fn nothing_overlaps(before: State, after: State) -> Bool {
   after.apartments.all_new_values(

@@ -1,5 +1,6 @@
 // These tests break each rule on purpose. The mutations never do, so nothing else would notice if a
 // rule were weakened or removed.
+import server/members
 import server/private_rows { Private }
 import server/saved_state
 import ../share/consent { Choice }
@@ -137,6 +138,33 @@ test "nobody moves themselves in with other people" {
   shared = apartment("2B", 2, 2, residents: ["cy", "meg"])
   expect broken_rule("meg", db => db.apartments.put("2B", shared))
     == "nobody moves themselves in with other people"
+}
+
+test "nobody is put into an apartment whose only residents are disabled" {
+  var tx = saved_state.fake_tx("meg", day(3, 10).start_of_day(), Role.manager.rank())
+  ids = ["ida", "jo"].map(name => {
+    copy members.add_account(
+      edit tx,
+      "{name}@example.com",
+      members.no_password(),
+      state.database,
+    ).id
+  })
+
+  (ida, jo) = (ids[0], ids[1])
+  members.disable(edit tx, ida, members.allowed_by_app(), state.database)
+  rule = "nobody is put into an apartment whose only residents are disabled"
+  (was, now, broken) = each<(List<Text>, List<Text>, Text?)>(
+    ([ida], [ida, jo], rule),
+    ([ida], [jo], rule),
+    ([ida], [], none),
+    ([], [ida], none),
+    ([jo], [jo, ida], none),
+    ([ida, jo], [ida, jo, "gil"], none),
+  )
+
+  saved_state.run_rules(with_residents("2C", was), with_residents("2C", now), edit tx)
+  expect tx.broken_rule.map(error => "{error.text()}") == broken
 }
 
 test "only a manager changes a house rule" {

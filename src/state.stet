@@ -209,6 +209,12 @@ pub State is saved_state.Stored {
     )
     proved require kept_households
 
+    kept_newcomers = tx.keeps_rule(
+      "nobody is put into an apartment whose only residents are disabled",
+      rules.nobody_joins_the_disabled(before, after, tx),
+    )
+    proved require kept_newcomers
+
     kept_house_rules = tx.keeps_rule(
       "only a manager changes a house rule",
       rules.only_managers_set_house_rules(before, after, tx),
