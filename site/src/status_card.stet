@@ -39,6 +39,7 @@ pub view StatusCard(detail: Detail) {
   }
 
   fn send(step: Step, note: Note) {
+    // allow(unchecked-edit): No refresh changes this count.
     answers_seen = Seen.of(@answers_at_opening + @new_answers.size)
     match step {
       :issue => await Server.decisions.issue(@decision.seen, answers_seen, note)
@@ -83,6 +84,7 @@ pub view StatusCard(detail: Detail) {
   }
   if @confirming is some(step) {
     <Dialog aria-label={step.button} on.close={@confirming = none}>
+      // allow(unchecked-edit): The note is new, and replaces nothing.
       <form on.submit={await take_step(step, form)}>
         <h2>{step.button}</h2>
         <p>{consequence(step, detail)}</p>
