@@ -9,7 +9,7 @@
 - **A visitor** can only sign in or create an account.
 - **Someone with an account but no apartment** sees nothing of the building until a manager moves them in.
 - **A resident** sees the floor plan, the names on the doors and the house rules. They ask for exceptions for their own apartment, and answer for it.
-- **A manager** lays out the building, moves people in and out, sets the house rules, sees every request, adds directions, and issues, declines and revokes permissions. Only managers see email addresses. A manager who lives in the building is a resident too.
+- **A manager** lays out the building, moves people in and out, sets the house rules, sees every request, adds directions, and issues, declines and revokes permissions. Only managers see email addresses, or who is disabled. A manager who lives in the building is a resident too.
 - **An admin** is a manager who also gives out roles.
 
 ### The floor plan
@@ -17,6 +17,8 @@
 - No two apartments take up the same space or have the same name.
 - Nobody lives in two apartments.
 - An apartment isn't removed while someone lives in it.
+- Nobody is moved or invited into an apartment whose only residents are disabled. The refusal names them, and says to move them out or enable them first.
+- Disabling an account moves nobody, and drops no answer.
 - A manager can't move themselves into an apartment while it's occupied. They can empty it first.
 - Below, above and beside reach only the apartments that share a floor, a ceiling or a wall. "All around" is those three together, and leaves out apartments that touch only at a corner. A floor is one row, so nobody is "across the hall".
 
@@ -85,6 +87,7 @@
 - Floors run from -9 to 200, with 0 as the ground floor, and each has up to 40 positions.
 - Inviting someone again, before they've accepted, sends a new link. From an apartment's panel that leaves their role as it is.
 - An apartment is occupied as soon as someone is assigned to it, even if they haven't accepted their invitation or their account is disabled.
+- A manager who disables someone with an apartment is told that they still live there, and that their answers count until they're moved out. The apartment's panel marks a disabled resident.
 - The form shows the topic's house rule, whose directions are ticked and can't be unticked. If the rule has none, the form suggests some, until the resident ticks or unticks one. Asking again starts with all of the earlier request's directions, and the rule's.
 - An open form follows changes to the rule. If it's sent before it has caught up, and lacks a direction, it's refused with the reason, and what was typed is kept.
 - Directions that a manager adds by hand may include some that the request already has. The entry names only the new ones.

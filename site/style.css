@@ -12,6 +12,9 @@
   --font-heading: "Iowan Old Style", "Palatino Linotype", Georgia, "Liberation Serif", serif;
 }
 
+/* On a phone the menu is at the bottom, where a toast would cover it. */
+@media (max-width: 56rem) { .toasts { --toasts-inset: auto 1rem 4.5rem auto } }
+
 .account-links { flex-wrap: nowrap; min-width: 0 }
 .account-links a { overflow: hidden; text-overflow: ellipsis; white-space: nowrap; color: inherit }
 .dead-end h1 { font-size: 1.35rem; color: var(--foreground) }

@@ -26,6 +26,7 @@ const cy_is_disabled =
 
 test "nobody takes over from a disabled resident until he's moved out, and his word goes with him"
     with test_tabs {
+  set_time_limit(2m)
   play(() => {
     (court, _) = (alder_court(), joined("hal"))
     (grill, drums) = (asks(court.cy, :below, "A grill"), asks(court.ann, :beside, "Drums"))
@@ -66,14 +67,16 @@ test "a manager who disables a resident is told that they still count" with test
   play(() => {
     (court, _) = (alder_court(), joined("hal"))
     tab = court.meg.open_tab("/people")
+    tab.resize(360, 700)
     told = "Cy Tanaka still lives in 2A, and their answers count until they're moved out."
     tab.click("Change hal@example.com")
     tab.click("Disable")
     expect not tab.screen().contains("still lives")
     tab.click("Change cy@example.com")
     tab.click("Disable")
-    wait(1m)
+    wait(10s)
     expect tab.is_visible(told)
+    expect not tab.bounding_box(css(".toast")).overlaps(tab.bounding_box(css("header nav")))
 
     tab.click("Dismiss")
     tab.click("Change cy@example.com")

@@ -27,6 +27,17 @@ pub fn add_resident(edit db: State, tx: Tx, apartment_id: Str, person_id: Str) {
   }
 
   if apartment.residents.has(person_id) { return }
+
+  // They may have left, and whoever joined them would see their requests and be held to their
+  // answers.
+  if not apartment.is_vacant()
+      and apartment.residents.all(id => tx.members.get(id)?.disabled == true) {
+    names = apartment.residents.map(id => account.name_of(db, id)).join(", ")
+    fail calls.invalid(
+      "Everyone who lives in {apartment.label} is disabled: {names}. Move them out or enable them first."
+    )
+  }
+
   if db.apartments.find(it => it.resident, person_id) is some((_, current)) {
     name = account.name_of(db, person_id)
     fail calls.invalid("{name} lives in {current.label}. Move them out of there first.")

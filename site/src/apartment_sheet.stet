@@ -10,12 +10,15 @@ import widgets/toasts
 import ../../src/account { UserName }
 import ../../src/building { Door, Resident }
 import ../../src/floor_plan { Placement }
-import ../../src/people
+import ../../src/people { Person }
 import ../../src/residents
 import ./building_dialogs { position_hint }
 import ./layout { Field }
 
 pub view ApartmentSheet(door: Door, on.close) {
+  // Every resident is sent the doors, so those don't say who is disabled.
+  live everyone = Server.people.list()
+
   <dialog.Sheet side={:right} aria-label="Apartment {door.label}" on.close={on.close()}>
     <div class="stack apartment-sheet">
       <header class="row">
@@ -28,10 +31,13 @@ pub view ApartmentSheet(door: Door, on.close) {
         <p class="muted">"It's vacant, so it has no say in its neighbors' requests."</p>
       } else {
         <ul class="list">
-          for resident in door.residents { <ResidentRow door={door} resident={resident}/> }
+          for resident in door.residents {
+            is_disabled = (@everyone else []).any(it => it.id == resident.id and it.is_disabled)
+            <ResidentRow door={door} resident={resident} is_disabled={is_disabled}/>
+          }
         </ul>
       }
-      <MoveInForm door={door}/>
+      <MoveInForm door={door} everyone={@everyone else []}/>
       <details>
         <summary>"Invite someone new"</summary>
         <InviteForm door={door}/>
@@ -44,10 +50,13 @@ pub view ApartmentSheet(door: Door, on.close) {
   </dialog.Sheet>
 }
 
-view ResidentRow(door: Door, resident: Resident) {
+view ResidentRow(door: Door, resident: Resident, is_disabled: Bool) {
   <li>
     <Avatar name={resident.name}/>
-    <div>{resident.name}</div>
+    <div>
+      "{resident.name} "
+      if is_disabled { <span class="badge danger">"Disabled"</span> }
+    </div>
     <button
       class="small"
       aria-label="Move out {resident.name}"
@@ -67,10 +76,8 @@ view ResidentRow(door: Door, resident: Resident) {
 }
 
 // Offers the people who have an account and no apartment.
-view MoveInForm(door: Door) {
-  live everyone = Server.people.list()
-  live unhoused =
-    (@everyone else []).filter(person => person.home is none and not person.is_disabled)
+view MoveInForm(door: Door, everyone: [Person]) {
+  live unhoused = everyone.filter(person => person.home is none and not person.is_disabled)
   var search = ""
   live options = @unhoused
     .map(person => combobox.Option { value: person.id, label: "{person.name} ({person.email})" })

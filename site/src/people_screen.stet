@@ -6,6 +6,7 @@ import extra/data_table { DataTable }
 import widgets/combobox
 import widgets/dialog { Dialog }
 import widgets/menus { Menu, MenuItem }
+import widgets/toasts
 import ../../src/account
 import ../../src/building { Door }
 import ../../src/people { Person }
@@ -67,6 +68,19 @@ view PersonName(person: Person) {
 }
 
 view AccountMenu(person: Person, is_admin: Bool) {
+  fn disable() {
+    await Server.people.set_disabled(person.id, true)
+
+    // Another manager may have moved them since this row was drawn.
+    everyone = await Server.people.list()
+    home = everyone.first_where(it => it.id == person.id)?.home else return
+    toasts.show(
+      "{person.name} still lives in {home}, and their answers count until they're moved out.",
+      kind: :warning,
+      duration: 20s,
+    )
+  }
+
   <Menu class="ghost icon small" aria-label="Change {person.email}">
     view label() { <Icon name={icons.ellipsis}/> }
     for role in Role.all.filter(it => is_admin and it != person.role) key role {
@@ -74,9 +88,11 @@ view AccountMenu(person: Person, is_admin: Bool) {
         "Make {role.name}"
       </MenuItem>
     }
-    <MenuItem on.click={await Server.people.set_disabled(person.id, not person.is_disabled)}>
-      if person.is_disabled { "Enable" } else { "Disable" }
-    </MenuItem>
+    if person.is_disabled {
+      <MenuItem on.click={await Server.people.set_disabled(person.id, false)}>"Enable"</MenuItem>
+    } else {
+      <MenuItem on.click={await disable()}>"Disable"</MenuItem>
+    }
     if person.is_invited {
       <MenuItem on.click={await Server.people.withdraw(person.id)}>
         "Withdraw the invitation"
