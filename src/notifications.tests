@@ -1,12 +1,13 @@
 import calls { Edit }
+import test_tabs
 import server/scenarios { Checkpoint, checkpoint, last_as_reply, wait }
-import ./account { joined }
+import ./account { joined, signed_in }
 import ./alder_court { alder_court, apartment_id, new_resident, new_resident_as }
 import ./answers { ballot_of, day, replies }
 import ./decisions { issues }
 import ./floor_plan { Placement, placed }
 import ./main { play }
-import ./people { id_of }
+import ./people { id_of, invited }
 import ./requests { asks }
 import ./conversation
 import ./building
@@ -53,7 +54,7 @@ test "each step is mailed to those it matters to, and to nobody else" {
 
     since = checkpoint()
     court.bo.send(Server.conversation.write(id, "How loud?"))
-    expect mailed(since) == "ann al bea"
+    expect mailed(since) == "admin meg ann al bea"
 
     since = checkpoint()
     replies(court.bo, id, :agree)
@@ -66,6 +67,45 @@ test "each step is mailed to those it matters to, and to nobody else" {
     since = checkpoint()
     issues(court.meg, id)
     expect mailed(since) == "ann al bo bea"
+  })
+}
+
+test "a complaint about a permission reaches the managers, and so does any other message"
+    with test_tabs {
+  play(() => {
+    (court, admin) = (alder_court(), signed_in("admin"))
+    dog = asks(court.ann, :below, "A dog", topic: :pet)
+    replies(court.bo, dog, :agree)
+    issues(court.meg, dog)
+    wait(30s)
+    since = checkpoint()
+    court.bo.send(Server.conversation.write(dog, "Meg, please revoke"))
+    expect mailed(since) == "admin meg ann al bea"
+    for login in ["admin", "meg", "ann", "al", "bea"] {
+      expect mails_to(login, since)
+        == ["There's a new message about 2B's request. https://app.example/requests/{dog}"]
+    }
+
+    expect court.meg.open_tab("/requests/{dog}").is_visible("Meg, please revoke")
+    expect mailed_by(() => court.meg.send(Server.conversation.write(dog, "What happened?")))
+      == "admin ann al bo bea"
+
+    admin.send(Server.residents.move_in(apartment_id(admin, "2C"), id_of(admin, "meg")))
+    grill = asks(court.ann, :beside, "A grill", topic: :grill)
+    expect mailed_by(() => court.cy.send(Server.conversation.write(grill, "Gas or coal?")))
+      == "admin meg ann al"
+    expect mailed_by(() => replies(court.cy, grill, :refuse, "Too much smoke")) == "ann al"
+  })
+}
+
+test "a manager isn't mailed about a message while they're disabled, or once they're demoted" {
+  play(() => {
+    (court, admin, (_, max_id)) = (alder_court(), signed_in("admin"), invited("max", :manager))
+    writing = Server.conversation.write(asks(court.ed, :below), "Is anyone there?")
+    expect mailed_by(() => court.ed.send(writing)) == "admin meg max"
+    admin.send(Server.people.set_disabled(max_id, true))
+    admin.send(Server.people.set_role(id_of(admin, "meg"), :resident))
+    expect mailed_by(() => court.ed.send(writing)) == "admin"
   })
 }
 
@@ -90,7 +130,7 @@ test "someone who has moved out, moved in since or been disabled isn't mailed" {
 
     since = checkpoint()
     court.meg.send(Server.conversation.write(id, "How is it going?"))
-    expect mailed(since) == "ann"
+    expect mailed(since) == "admin ann"
   })
 }
 
