@@ -85,7 +85,8 @@ data Model {
   required: Map<Matter, List<Side>> = Map(),
   wordings: Map<Matter, Text> = Map(),
   requests: List<Asked> = [],
-  news: List<(Person, Text)> = [],  // the headlines that this step has earned, of those modeled
+  news: List<(Person, Text)> = [],  // the headlines that this step has earned
+  news_for_admin: List<Text> = [],
 }
 
 fn Model.today(self) -> Date { day(3, @day_of_march) }
@@ -98,6 +99,13 @@ fn Model.tell(edit self, flat: Flat, headline: Str, except: Person? = none) {
   for person in @living_in(flat) {
     if person != except { @news.push((person, headline)) }
   }
+}
+
+fn Model.tell_of_readiness(edit self, asked: Asked, except: Person) {
+  if @status(asked) is not :open(:agreed(_)) { return }
+  headline: Text = "{asked.flat.label}'s permission is ready to issue"
+  if except is not :meg { @news.push((:meg, headline)) }
+  @news_for_admin.push(headline)
 }
 
 fn Model.has_any(self, flat: Flat, household: [Person]) -> Bool {
@@ -174,7 +182,11 @@ fn Model.status(self, asked: Asked) -> Status {
 }
 
 fn Model.sees(self, person: Person, asked: Asked) -> Bool {
-  if person is :meg { return true }
+  person is :meg or @is_concerned(person, asked)
+}
+
+// As one of the household, or as a neighbor.
+fn Model.is_concerned(self, person: Person, asked: Asked) -> Bool {
   home = @homes.get(person) else return false
   if home == asked.flat { return @has_any(home, asked.household) }
   if asked.outcome is not none {
@@ -260,10 +272,7 @@ fn World.take_step(edit self, step: Step) {
     :answer(person, reply) => @take_answer(person, reply)
     :all_agree => for person in Person.all { @take_answer(person, :agree) }
     :issue | :decline | :revoke | :withdraw(_) => @take_decision(step)
-    :write(person) => {
-      sent = @client(person).post_call(Server.conversation.write(@newest().id, "Hello"))
-      expect sent.status() == if @model.sees(person, @newest()) { 200 } else { 404 }
-    }
+    :write(person) => @take_write(person)
     :next_day => {
       wait(24h)
       @model.day_of_march += 1
@@ -309,7 +318,22 @@ fn World.take_ask(edit self, person: Person, way: Way, matter: Matter) {
     @model.tell(other, "{flat.label} is asking for your answer")
   }
 
+  @model.tell_of_readiness(asked, except: person)
   @model.requests.push(asked)
+}
+
+// Whoever can read a message is mailed about it, once.
+fn World.take_write(edit self, person: Person) {
+  asked = @newest()
+  sent = @client(person).post_call(Server.conversation.write(asked.id, "Hello"))
+  expect sent.status() == if @model.sees(person, asked) { 200 } else { 404 }
+  if not @model.sees(person, asked) { return }
+  headline: Text = "There's a new message about {asked.flat.label}'s request"
+  for reader in Person.all.filter(it => it != person and @model.sees(it, asked)) {
+    @model.news.push((reader, headline))
+  }
+
+  @model.news_for_admin.push(headline)
 }
 
 fn World.take_set_rule(edit self, matter: Matter, way: Way) {
@@ -370,6 +394,10 @@ fn World.take_answer(edit self, person: Person, reply: Reply) {
     given = Given { choice, household: @model.living_in(home) }
     @model.requests[@model.requests.size - 1].answers[home] = given
     @model.tell(home, "A housemate has answered {asked.flat.label}'s request", except: person)
+    @model.tell(asked.flat, "A neighbor has answered {asked.flat.label}'s request")
+    if @model.status(asked) is not :open(:agreed(_)) {
+      @model.tell_of_readiness(@newest(), except: person)
+    }
   }
 }
 
@@ -397,6 +425,17 @@ fn World.take_decision(edit self, step: Step) {
 
   expect (sent.status() == 200) == (outcome is not none) and sent.status() < 500
   if outcome is none { return }
+  (decider, deed): (Person, Str) = match step {
+    :issue => (:meg, "permission has been issued")
+    :decline => (:meg, "request has been declined")
+    :withdraw(person) => (person, "request has been withdrawn")
+    else => (:meg, "permission has been revoked")
+  }
+
+  for reader in Person.all.filter(it => it != decider and @model.is_concerned(it, asked)) {
+    @model.news.push((reader, "{asked.flat.label}'s {deed}"))
+  }
+
   if asked.outcome is none {
     asked.neighbors_then = Map.of(@model.reached(asked), flat => (flat, @model.living_in(flat)))
     asked.choices_then = Map.of(Flat.all, flat => (flat, @model.choice(asked, flat)))
@@ -411,6 +450,7 @@ fn World.take_decision(edit self, step: Step) {
 // see.
 fn World.compare(self, since: Checkpoint) {
   wait(30s)
+  expect headlines(mails_to("admin", since)) == @model.news_for_admin.sorted()
   for person in Person.all {
     listed = @client(person).send(Server.requests.list()).map(it => (it.id, it.status))
     visible = @model.requests.reversed().filter(asked => @model.sees(person, asked))
@@ -425,8 +465,7 @@ fn World.compare(self, since: Checkpoint) {
     }
 
     mails = mails_to(person.name, since)
-    expect mails.map(mail => Text(mail.cut('.').0)).filter(it => is_modeled(it)).sorted()
-      == @model.news.filter(it => it.0 == person).map(it => it.1).sorted()
+    expect headlines(mails) == @model.news.filter(it => it.0 == person).map(it => it.1).sorted()
     for mail in mails {
       if mail.cut_text("/requests/").1 is some(id) { expect visible.any(asked => asked.id == id) }
     }
@@ -455,9 +494,7 @@ fn World.compare_history(self, sent: History, earlier: [Asked]) {
   expect sent.left_over == earlier.size - shown.size
 }
 
-fn is_modeled(headline: Str) -> Bool {
-  [" moved ", "A housemate ", " is asking ", "A direction "].any(words => headline.contains(words))
-}
+fn headlines(mails: [Text]) -> List<Text> { mails.map(mail => Text(mail.cut('.').0)).sorted() }
 
 fn run_steps(steps: [Step], first_way: Way = :all_around) {
   play(() => {
@@ -486,6 +523,7 @@ fn run_steps(steps: [Step], first_way: Way = :all_around) {
     for step in steps {
       since = checkpoint()
       world.model.news.clear()
+      world.model.news_for_admin.clear()
       world.take_step(step)
       world.compare(since)
     }
@@ -511,6 +549,16 @@ test "the server agrees with that model once someone joins a household that has 
   set_time_limit(5m)
   joining: List<Step> = [:answer(:bo, :trial_to_today), :move_in(:meg, :right)]
   run_steps(joining + steps)
+}
+
+// Few write in a request of each status, with the manager living in each place.
+test "the server agrees with that model on who hears of a message" (steps: Steps, megs_home: Flat)
+    with scenarios {
+  set_time_limit(5m)
+  opening: List<Step> = [:move_in(:meg, megs_home), :all_agree]
+  writing = Person.all.map(person => Step.write(person))
+  closing: List<Step> = [:issue, :move_out(:ann), :revoke, :decline]
+  run_steps(opening + writing + steps + closing.flat_map(step => writing + [step]) + writing)
 }
 
 // A request that's all around has nothing to gain.
