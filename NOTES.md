@@ -79,6 +79,7 @@
 - When an apartment's answer is given or changed, its other residents are mailed.
 - When someone is moved or invited into an apartment, or taken out of it, everyone who lived there just before is mailed, including the person taken out. Withdrawing an invitation counts as taking out. The headline names the apartment, and says whether someone came or left.
 - When an open request gains a direction, its household is mailed, and the newly reached neighbors are mailed that they're asked. The earlier neighbors aren't, and for a lapsed request nobody is.
+- Every manager whose account is active, admins included, is mailed once about each message that someone else writes, whatever the request's status. That's so even if they're also a neighbor or of the household. An answer's or a decision's note isn't a message.
 - Mail about moves skips anyone who hasn't accepted their invitation.
 - A mail about a request or a move has only a headline and a link, and nobody is mailed about what they did themselves. A call that's refused, or moves nobody, mails nobody.
 

@@ -38,16 +38,22 @@ fn ask_neighbors(edit tx: Tx, case: Case, reach: Reach) {
 }
 
 pub fn announce_ready(edit tx: Tx, case: Case) {
-  managers = tx.members.list().items.filter(member => member.role >= Role.manager.rank())
   headline = "{case.poll.home.label}'s permission is ready to issue"
-  notify(edit tx, case.id, managers.map(member => member.id), headline)
+  notify(edit tx, case.id, managers(tx), headline)
+}
+
+// Their user ids, with the admins'.
+fn managers(tx: Tx) -> List<Text> {
+  tx.members.list().items.filter(it => it.role >= Role.manager.rank()).map(it => it.id)
 }
 
 // The household hears of everything. Of the answers, a neighbor hears only of their own
-// apartment's, and of added directions, only of the one that reaches them.
+// apartment's, and of added directions, only of the one that reaches them. The managers hear of
+// every message.
 pub fn announce(db: State, edit tx: Tx, case: Case, event: Event) {
   var readers = access.people_with(:asker, db, case)
   if event is :wrote | :decided(_) { readers += access.people_with(:neighbor, db, case) }
+  if event is :wrote { readers += managers(tx) }
   notify(edit tx, case.id, readers, headline_of(event, case.poll.home.label))
   if event is :answered(_) and case.home is some(home) {
     headline = "A housemate has answered {case.poll.home.label}'s request"
@@ -90,9 +96,9 @@ fn announce_move(edit tx: Tx, was: Apartment, residents: [Text]) {
   }
 }
 
-// Nobody is told of what they did themselves.
+// Nobody is told twice, or of what they did themselves.
 fn notify(edit tx: Tx, request_id: Text?, readers: [Text], headline: Str) {
-  for user_id in readers {
+  for user_id in Set.of(readers) {
     if user_id == tx.user_id { continue }
     Notifications {}.add(edit tx, user_id, Notification { user_id, request_id, headline })
   }
