@@ -1,6 +1,5 @@
 // Getting from one screen to another.
 import test_tabs { BrowserTab, css }
-import server/scenarios
 import server/scenarios { TestClient }
 import ./account { joined, signed_in }
 import ./alder_court { alder_court }

@@ -61,7 +61,11 @@ pub view Shell(children: view()) in Layout {
 view NavLink(section: Str, icon: icons.Drawing, label: Str) {
   live is_current = (router.segments().first() else "") == section
 
-  <a href="/{section}" aria-current={if @is_current { "page" }}>
+  // An address can't have an empty hole in its path.
+  <a
+    href={if section.is_empty() { "/" } else { "/{section}" }}
+    aria-current={if @is_current { "page" }}
+  >
     <Icon name={icon}/>{label}
   </a>
 }
