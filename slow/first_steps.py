@@ -1,5 +1,5 @@
 #!/usr/bin/env python3
-"""Follows README.md's first steps in a fresh copy of the project, with Chromium.
+"""Starts a fresh copy of the project in each way that README.md gives, and invites someone.
 
 It builds the app from nothing and uses README.md's own ports, so the gate doesn't run it.
 """
@@ -89,6 +89,7 @@ def invite_gil(tab, address, settings, log):
     tab.click("Invite")
 
     link = wait_for("the mail", lambda: re.search(r"http\S+/reset#[\w.-]+", log.read_text()))[0]
+    assert link.startswith(f"{address}/"), f"the app is at {address}, but its mail links to {link}"
     tab.visit(link)
     tab.find("h1", "Choose a password")
     tab.type("Password", "gils-own-password")
@@ -119,6 +120,8 @@ def follow(command, address):
 
 
 readme = (PROJECT / "README.md").read_text()
-command, address = re.search(r"^    (.*stet run.*)\n\n.*?(http://[\d.]+:\d+)", readme, re.M).groups()
-follow(command, address)
-print(f"passed: {command}")
+ways = re.findall(r"^    (.*stet run.*)\n\n.*?(http://[\d.]+:\d+)", readme, re.M)
+assert len(ways) == len(re.findall(r"^    .*stet run", readme, re.M)) > 0, "say where each opens"
+for command, address in ways:
+    follow(command, address)
+    print(f"passed: {command}")
