@@ -1,8 +1,5 @@
 # Notes
 
-## Open questions
-- **Should "Asked before" tell a reader of requests that they may not see?** Its ticket asks for the apartment's earlier requests, and doesn't name the rule about who sees a request. That rule is kept, so they're neither listed nor counted. A neighbor who wasn't asked last time, or a new household, therefore isn't told that the last one was declined. A manager sees them all.
-
 ## Rules that always hold
 
 ### Who may do what
