@@ -6,6 +6,7 @@ import time
 from helpers.server import Client, serving
 
 REQUESTS = 1000
+MESSAGES = 1000
 ALL_AROUND = {"below": True, "above": True, "beside": True}
 admin = Client()
 call = admin.call
@@ -65,6 +66,14 @@ def fill_and_read():
     timed("residents/move_out", apartment_id=doors["1220"], person_id=admin_id)
     timed("residents/move_in", apartment_id=doors["1221"], person_id=admin_id)
     timed("answers/give", seen=seen("ballot", request_id), choice="refuse", note="x" * 2000)
+
+    # A long conversation is counted, and each message goes to the managers too.
+    ballot = seen("ballot", request_id)
+    for _ in range(MESSAGES):
+        call("conversation/write", request_id=request_id, note="x" * 2000)
+    timed("conversation/write", request_id=request_id, note="x" * 2000)
+    timed("answers/give", seen=ballot, choice="refuse", note="x" * 2000)
+    timed("decisions/decline", seen=seen("basis", request_id), answers_seen=2, note="x" * 2000)
 
     # It lapses when the last of its household is taken out.
     housemate = next(person for person in call("people/list") if person["home"] == "1220")
