@@ -3,16 +3,18 @@ import server/access_test { Customer }
 import server/scenarios { TestClient, anonymous }
 import server/two_worlds
 import ../share/subject { Subject, Topic }
-import ./account { joined, signed_in }
-import ./alder_court { alder_court, apartment_id, new_resident }
-import ./answers { ballot_of, replies }
+import ./account
+import ./answers
 import ./conversation
-import ./decisions { basis_of, declines, issues }
-import ./directions { adds }
-import ./floor_plan { placed }
+import ./decisions
+import ./floor_plan
+import ./helpers/accounts { id_of, invited, joined, signed_in }
+import ./helpers/alder_court { alder_court, apartment_id, new_resident }
+import ./helpers/lookups { ballot_of, basis_of }
+import ./helpers/steps { Way, adds, asks, declines, issues, placed, replies }
 import ./main { play }
-import ./people { id_of, invited }
-import ./requests { Way, asks }
+import ./people
+import ./requests
 import ./residents
 
 // This fails if a user can see or change what's another's, or use what's only for staff. It finds

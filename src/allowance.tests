@@ -1,12 +1,12 @@
 import tasks
 import test_tabs { css }
 import server/scenarios { TestClient, kill, start, wait }
-import ./alder_court { alder_court }
-import ./answers { replies, status_of }
 import ./conversation
-import ./decisions { basis_of }
+import ./decisions
+import ./helpers/alder_court { alder_court }
+import ./helpers/lookups { basis_of, status_of }
+import ./helpers/steps { asks, replies }
 import ./main { play }
-import ./requests { asks }
 
 with scenarios
 

@@ -1,27 +1,13 @@
 import test_tabs { css }
-import time { Date }
 import server/scenarios { TestClient, becomes_true, wait }
-import ./alder_court { alder_court, new_resident }
+import ./helpers/alder_court { alder_court, new_resident }
+import ./helpers/lookups { awaited, ballot_of, can_see, status_of }
+import ./helpers/screens { drawn_marks }
+import ./helpers/steps { asks, day, replies }
 import ./main { play }
-import ./polls { Status }
-import ./requests { asks, awaited, can_see, drawn_marks }
+import ./requests
 
 with scenarios
-
-// A scene starts on March 1, 2027.
-pub fn day(month: Int, day_of_month: Int) -> Date { Date { year: 2027, month, day: day_of_month } }
-
-pub fn ballot_of(neighbor: TestClient, id: Str) -> Seen<Ballot> {
-  Seen.of(neighbor.send(Server.requests.detail(id)).ballot else panic("they may not answer"))
-}
-
-pub fn replies(neighbor: TestClient, id: Str, choice: Choice, note: Note = "") {
-  neighbor.send(Server.answers.give(ballot_of(neighbor, id), choice, note))
-}
-
-pub fn status_of(client: TestClient, id: Str) -> Status {
-  client.send(Server.requests.detail(id)).summary.status
-}
 
 test "a request is agreed once every occupied apartment has, until the earliest trial date" {
   play(() => {

@@ -3,15 +3,16 @@ import calls { Edit, Seen }
 import test_tabs { BrowserTab, css }
 import server/scenarios { TestClient, becomes_true, kill, start, wait }
 import ../share/subject { Title }
-import ./account { signed_in }
-import ./alder_court { alder_court, apartment_id, new_resident }
-import ./answers { day, replies }
-import ./decisions { basis_of, declines, issues }
-import ./directions { adds }
-import ./floor_plan { placed }
+import ./decisions
+import ./floor_plan
+import ./helpers/accounts { signed_in }
+import ./helpers/alder_court { alder_court, apartment_id, new_resident }
+import ./helpers/inboxes { mailed_by }
+import ./helpers/lookups { awaited, basis_of }
+import ./helpers/screens { screen_of }
+import ./helpers/steps { adds, asks, day, declines, issues, placed, replies }
 import ./main { play }
-import ./notifications { mailed_by }
-import ./requests { asks, awaited }
+import ./requests
 
 with scenarios
 
@@ -103,8 +104,6 @@ test "requests stay with their apartment, and follow neither its resident nor it
 }
 
 // ## Through the page
-
-fn screen_of(client: TestClient, id: Str) -> BrowserTab { client.open_tab("/requests/{id}") }
 
 fn titles(tab: BrowserTab) -> List<Text> { tab.texts(css(".asked-before a")) }
 

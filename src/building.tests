@@ -1,6 +1,7 @@
 import test_tabs { BrowserTab, css }
 import server/scenarios
-import ./account { signed_in }
+import ./helpers/accounts { signed_in }
+import ./helpers/screens { drawn_cells }
 import ./main { play }
 
 with scenarios
@@ -21,17 +22,6 @@ test "the building's time zone has to be a real one" {
 }
 
 // ## Through the page
-
-// Each drawn apartment's name, and its row and columns in the grid.
-pub fn drawn_cells(tab: BrowserTab) -> List<Text> {
-  tab.texts(css(".door strong")).map(label => {
-    style = tab.attribute(css(".cell:has(.door)", showing: label), "style") else ""
-
-    // The browser writes it as "grid-area: 1 / 3 / auto / 5;".
-    numbers = style.replace(";", "").words().list().filter_map(word => word.to_int())
-    "{label} row {numbers[0]}, columns {numbers[1] - 1} to {numbers[2] - 2}"
-  })
-}
 
 test "a manager lays out floors, and fills a gap with a wide apartment" with test_tabs {
   play(() => {

@@ -1,7 +1,8 @@
 import server/scenarios { TestClient }
-import ./alder_court { alder_court }
+import ./helpers/alder_court { alder_court }
+import ./helpers/steps { asks }
 import ./main { play }
-import ./requests { asks }
+import ./requests
 
 with scenarios
 

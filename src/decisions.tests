@@ -1,33 +1,21 @@
 import calls { Edit }
 import test_tabs { css }
 import server/scenarios { TestClient, becomes_true, wait }
-import ./alder_court { alder_court, apartment_id, new_resident }
-import ./answers { ballot_of, day, replies, status_of }
+import ./answers
 import ./building { Settings }
-import ./floor_plan { placed }
+import ./floor_plan
+import ./helpers/accounts { id_of }
+import ./helpers/alder_court { alder_court, apartment_id, new_resident }
+import ./helpers/inboxes { mailed_by }
+import ./helpers/lookups { answers_seen_by, ballot_of, basis_of, can_see, status_of }
+import ./helpers/screens { drawn_marks }
+import ./helpers/steps { asks, day, declines, issues, placed, replies }
 import ./main { play }
-import ./notifications { mailed_by }
-import ./people { id_of }
+import ./people
+import ./requests
 import ./residents
-import ./requests { asks, can_see, drawn_marks }
 
 with scenarios
-
-pub fn basis_of(client: TestClient, id: Str) -> Seen<Basis> {
-  Seen.of(client.send(Server.requests.detail(id)).basis)
-}
-
-pub fn answers_seen_by(client: TestClient, id: Str) -> Seen<Int> {
-  Seen.of(client.send(Server.requests.detail(id)).messages.count(it => it.event is :answered(_)))
-}
-
-pub fn issues(manager: TestClient, id: Str, note: Note = "") {
-  manager.send(Server.decisions.issue(basis_of(manager, id), answers_seen_by(manager, id), note))
-}
-
-pub fn declines(manager: TestClient, id: Str, note: Note) {
-  manager.send(Server.decisions.decline(basis_of(manager, id), answers_seen_by(manager, id), note))
-}
 
 test "a permission needs every occupied apartment, and ends on the earliest trial date" {
   play(() => {

@@ -1,28 +1,17 @@
 import test_tabs { css }
 import server/scenarios { TestClient, checkpoint, wait }
-import ./alder_court { alder_court }
-import ./answers { day, replies, status_of }
-import ./decisions { basis_of, declines, issues }
-import ./house_rules { sets_rule }
+import ./decisions
+import ./helpers/accounts { invited }
+import ./helpers/alder_court { alder_court }
+import ./helpers/inboxes { mailed_by, mails_to }
+import ./helpers/lookups { awaited, basis_of, can_see, directions_of, events_in, status_of }
+import ./helpers/screens { drawn_marks, ticked }
+import ./helpers/steps { Way, adds, asks, day, declines, issues, replies, sets_rule }
 import ./main { play }
-import ./notifications { mailed_by, mails_to }
-import ./people { invited }
-import ./requests { Way, asks, awaited, can_see, drawn_marks, ticked }
 import ./overview
+import ./requests
 
 with scenarios
-
-pub fn adds(manager: TestClient, id: Str, way: Way, note: Note = "This is a hard floor.") {
-  manager.send(Server.directions.add(id, way.reach(), note))
-}
-
-pub fn directions_of(client: TestClient, id: Str) -> Text {
-  client.send(Server.requests.detail(id)).summary.subject.reach.in_words()
-}
-
-pub fn events_in(client: TestClient, id: Str) -> List<(Text, state.Event)> {
-  client.send(Server.requests.detail(id)).messages.map(message => (message.author, message.event))
-}
 
 fn is_asked(client: TestClient, id: Str) -> Bool {
   client.send(Server.overview.cards())

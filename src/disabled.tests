@@ -1,14 +1,13 @@
 // Disabling an account moves nobody, so a manager is kept from taking it for a move.
 import test_tabs { BrowserTab, css }
 import server/scenarios { wait }
-import ./account { joined }
-import ./alder_court { Court, alder_court, new_resident }
-import ./answers { replies, status_of }
-import ./decisions { issues }
+import ./helpers/accounts { id_of, joined }
+import ./helpers/alder_court { Court, alder_court, new_resident }
+import ./helpers/inboxes { mailed_by }
+import ./helpers/lookups { awaited, can_see, status_of }
+import ./helpers/steps { asks, issues, replies }
 import ./main { play }
-import ./notifications { mailed_by }
-import ./people { id_of }
-import ./requests { asks, awaited, can_see }
+import ./people
 
 with scenarios
 

@@ -1,15 +1,11 @@
 import server/scenarios { TestClient, anonymous }
-import ./account { joined, signed_in }
-import ./main { play }
-import ./people { invited }
 import ./building
+import ./helpers/accounts { invited, joined, signed_in }
+import ./helpers/steps { placed }
+import ./main { play }
 import ./residents
 
 with scenarios
-
-pub fn placed(label: Label, floor: Int, position: Int, width: Int = 1) -> Placement {
-  Placement { label, spot: Spot { floor, position, width } }
-}
 
 test "an apartment can't take another's name or space" {
   play(() => {

@@ -1,25 +1,15 @@
 import test_tabs { BrowserTab, css }
 import server/scenarios { TestClient, anonymous, wait }
-import ./account { joined }
-import ./alder_court { alder_court }
-import ./answers { replies, status_of }
-import ./decisions { issues }
+import ./helpers/accounts { invited, joined }
+import ./helpers/alder_court { alder_court }
+import ./helpers/inboxes { mailed_by }
+import ./helpers/lookups { awaited, rule_of, status_of }
+import ./helpers/screens { ticked }
+import ./helpers/steps { Way, asks, issues, replies, sets_rule }
 import ./main { play }
-import ./notifications { mailed_by }
-import ./people { invited }
-import ./requests { Way, asks, awaited, ticked }
+import ./requests
 
 with scenarios
-
-pub fn rule_of(client: TestClient, topic: Topic) -> Rule {
-  rules = client.send(Server.house_rules.list())
-  copy (rules.first_where(row => row.topic == topic) else panic("each topic has one")).rule
-}
-
-pub fn sets_rule(manager: TestClient, topic: Topic, way: Way, wording: Note = "") {
-  (seen, rule) = (Seen.of(rule_of(manager, topic)), Rule { wording, reach: way.reach() })
-  manager.send(Server.house_rules.change(topic, seen, rule))
-}
 
 const unset = Rule { wording: "", reach: Reach {} }
 const carpet = "Every floor must be carpeted."

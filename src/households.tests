@@ -3,13 +3,14 @@ import calls { Seen }
 import test_tabs { css }
 import server/scenarios { TestClient, wait }
 import ../share/consent { Choice }
-import ./account { joined }
-import ./alder_court { alder_court, new_resident_as }
-import ./answers { Ballot, ballot_of, day, replies, status_of }
+import ./answers { Ballot }
 import ./conversation
-import ./decisions { issues }
+import ./helpers/accounts { joined }
+import ./helpers/alder_court { alder_court, new_resident_as }
+import ./helpers/lookups { ballot_of, status_of }
+import ./helpers/steps { asks, day, issues, replies }
 import ./main { play }
-import ./requests { asks }
+import ./requests
 
 with scenarios
 

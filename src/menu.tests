@@ -1,10 +1,10 @@
 // Getting from one screen to another.
 import test_tabs { BrowserTab, css }
 import server/scenarios { TestClient }
-import ./account { joined, signed_in }
-import ./alder_court { alder_court }
+import ./helpers/accounts { joined, signed_in }
+import ./helpers/alder_court { alder_court }
+import ./helpers/steps { asks }
 import ./main { play }
-import ./requests { asks }
 
 with scenarios, test_tabs
 

@@ -4,19 +4,24 @@ import tasks
 import test_tabs { css }
 import server/scenarios { Reply, TestClient, checkpoint, kill, start, wait }
 import ../share/subject { Subject }
-import ./account { joined, signed_in }
-import ./alder_court { alder_court, apartment_id, new_resident, new_resident_as }
-import ./answers { ballot_of, day, replies, status_of }
+import ./answers
 import ./building { Settings }
 import ./conversation
-import ./decisions { answers_seen_by, basis_of, issues }
-import ./directions { directions_of, events_in }
-import ./floor_plan { placed }
-import ./house_rules { Rule, rule_of }
+import ./decisions
+import ./directions
+import ./floor_plan
+import ./helpers/accounts { id_of, joined, signed_in }
+import ./helpers/alder_court { alder_court, apartment_id, new_resident, new_resident_as }
+import ./helpers/inboxes { mailed_by, mails_to }
+import ./helpers/lookups {
+  answers_seen_by, awaited, ballot_of, basis_of, can_see, directions_of, events_in, rule_of,
+  status_of,
+}
+import ./helpers/steps { Way, asks, day, issues, placed, replies }
+import ./house_rules { Rule }
 import ./main { play }
-import ./notifications { mailed_by, mails_to }
-import ./people { id_of }
-import ./requests { Way, asks, awaited, can_see }
+import ./people
+import ./requests
 import ./residents
 
 with scenarios

@@ -3,12 +3,12 @@ import test_tabs { BrowserTab, css }
 import server/scenarios { TestClient, wait }
 import ../share/consent { Choice }
 import ../share/subject { Note }
-import ./alder_court { Court, alder_court }
-import ./answers { day, replies, status_of }
 import ./conversation
+import ./helpers/alder_court { Court, alder_court }
+import ./helpers/inboxes { mailed_by }
+import ./helpers/lookups { awaited, status_of }
+import ./helpers/steps { asks, day, replies }
 import ./main { play }
-import ./notifications { mailed_by }
-import ./requests { asks, awaited }
 
 with scenarios, test_tabs
 

@@ -1,46 +1,20 @@
 import calls { Edit }
 import test_tabs
 import server/scenarios { Checkpoint, checkpoint, last_as_reply, wait }
-import ./account { joined, signed_in }
-import ./alder_court { alder_court, apartment_id, new_resident, new_resident_as }
-import ./answers { ballot_of, day, replies }
-import ./decisions { issues }
-import ./floor_plan { Placement, placed }
-import ./main { play }
-import ./people { id_of, invited }
-import ./requests { asks }
-import ./conversation
+import ./answers
 import ./building
+import ./conversation
+import ./floor_plan { Placement }
+import ./helpers/accounts { id_of, invited, joined, signed_in }
+import ./helpers/alder_court { alder_court, apartment_id, new_resident, new_resident_as }
+import ./helpers/inboxes { mailed, mailed_by, mails_to }
+import ./helpers/lookups { ballot_of }
+import ./helpers/steps { asks, day, issues, placed, replies }
+import ./main { play }
+import ./people
 import ./residents
 
 with scenarios
-
-const logins: List<Text> = [
-  "admin", "meg", "max", "ann", "al", "bo", "bea", "cy", "ed", "flo", "gil", "hal", "ida", "double",
-]
-
-// Who has been mailed, once for each mail.
-fn mailed(since: Checkpoint) -> Text {
-  wait(30s)
-  logins
-    .flat_map(login => since.outgoing_calls("MAIL {login}@example.com").map(_ => Text(login)))
-    .join(" ")
-}
-
-// Who is mailed because of these steps alone.
-pub fn mailed_by(steps: fn()) -> Text {
-  wait(30s)
-  since = checkpoint()
-  steps()
-  mailed(since)
-}
-
-// Each mail to them, as its headline and then its link.
-pub fn mails_to(login: Str, since: Checkpoint) -> List<Text> {
-  since.outgoing_calls("MAIL {login}@example.com").map(call => {
-    last_as_reply([call]).body.lines().filter(line => not line.is_empty()).join(" ")
-  })
-}
 
 test "each step is mailed to those it matters to, and to nobody else" {
   play(() => {

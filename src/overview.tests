@@ -1,11 +1,11 @@
 import test_tabs { BrowserTab, css, open_blank_tab }
 import server/scenarios { becomes_true, wait }
-import ./account { joined, sign_in_by_form, signed_in }
-import ./alder_court { alder_court }
-import ./answers { day, replies }
-import ./decisions { basis_of, issues }
+import ./decisions
+import ./helpers/accounts { joined, sign_in_by_form, signed_in }
+import ./helpers/alder_court { alder_court }
+import ./helpers/lookups { basis_of }
+import ./helpers/steps { asks, day, issues, replies }
 import ./main { play }
-import ./requests { asks }
 
 with scenarios, test_tabs
 

@@ -8,19 +8,19 @@ import calls { Edit, Seen }
 import server/scenarios { Checkpoint, TestClient, checkpoint, kill, start, wait }
 import ../share/geometry { Side }
 import ../share/subject { Topic }
-import ./account { signed_in }
-import ./answers { Ballot, day }
+import ./answers { Ballot }
 import ./conversation
-import ./decisions { answers_seen_by, basis_of }
+import ./decisions
 import ./diagrams { Mark }
 import ./directions
-import ./floor_plan { placed }
-import ./house_rules { sets_rule }
+import ./floor_plan
+import ./helpers/accounts { invited, signed_in }
+import ./helpers/inboxes { mails_to }
+import ./helpers/lookups { answers_seen_by, basis_of }
+import ./helpers/steps { Way, asks, day, placed, sets_rule }
 import ./main { play }
-import ./notifications { mails_to }
 import ./overview { Pile }
-import ./people { invited }
-import ./requests { History, Way, asks }
+import ./requests { History }
 import ./residents
 import ./state { Event, Outcome }
 

@@ -2,58 +2,16 @@ import test_tabs { BrowserTab, css }
 import server/scenarios { TestClient, anonymous, wait }
 import ../share/geometry { Reach, Side }
 import ../share/subject { Title, Topic }
-import ./account { joined }
-import ./alder_court { alder_court, new_resident }
-import ./answers { day, replies }
-import ./decisions { issues }
-import ./building { drawn_cells }
-import ./floor_plan { placed }
+import ./floor_plan
+import ./helpers/accounts { joined }
+import ./helpers/alder_court { alder_court, new_resident }
+import ./helpers/inboxes { mailed_by }
+import ./helpers/lookups { awaited, can_see }
+import ./helpers/screens { box_labels, drawn_cells, drawn_marks, ticked }
+import ./helpers/steps { Way, asks, day, issues, placed, replies }
 import ./main { play }
-import ./notifications { mailed_by }
 
 with scenarios
-
-// A name for each choice of directions.
-pub type Way =
-  | below
-  | above
-  | beside
-  | below_and_above
-  | below_and_beside
-  | above_and_beside
-  | all_around
-  | nowhere
-
-pub fn Way.sides(self) -> List<Side> {
-  Side.all.filter(side => self is :all_around or @name.contains(side.name))
-}
-
-pub fn Way.reach(self) -> Reach { Reach.of(side => @sides().has(side)) }
-
-// Returns the request's id.
-pub fn asks(
-  resident: TestClient,
-  way: Way = :all_around,
-  title: Title = "A piano",
-  topic: Topic = :piano,
-) -> Text {
-  resident.send(Server.requests.ask(Subject { topic, title, details: "", reach: way.reach() }))
-}
-
-pub fn can_see(client: TestClient, id: Str) -> Bool {
-  is_listed = client.send(Server.requests.list()).any(summary => summary.id == id)
-  if not is_listed {
-    expect client.send(Server.requests.detail(id)) fails e and e.kind is :not_found
-  }
-
-  is_listed
-}
-
-// The labels of the apartments whose answers are awaited.
-pub fn awaited(client: TestClient, id: Str) -> List<Text> {
-  diagram = client.send(Server.requests.detail(id)).diagram
-  diagram.filter(tile => tile.mark is :awaited).map(tile => Text(tile.label))
-}
 
 test "the floor plan decides who is asked" {
   play(() => {
@@ -157,17 +115,6 @@ test "the next household below doesn't see a request that was closed before it c
 }
 
 // ## Through the page
-
-// What the diagram says of each apartment that the request concerns.
-pub fn drawn_marks(tab: BrowserTab) -> List<Text> {
-  labels = tab.texts(css(".door:has(.mark) strong"))
-  marks = tab.texts(css(".door .mark"))
-  List.filled_by(labels.size, i => "{labels[i]}: {marks[i]}")
-}
-
-const box_labels: List<Text> = ["Below", "Above", "Beside", "All around"]
-
-pub fn ticked(tab: BrowserTab) -> List<Text> { box_labels.filter(label => tab.is_checked(label)) }
 
 test "a resident sees who each direction goes to, and asks" with test_tabs {
   play(() => {

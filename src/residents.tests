@@ -1,10 +1,11 @@
 import test_tabs { css }
 import server/scenarios { TestClient, anonymous }
-import ./account { joined, signed_in }
-import ./floor_plan { placed }
-import ./main { play }
-import ./people { id_of, invited }
 import ./building
+import ./floor_plan
+import ./helpers/accounts { id_of, invited, joined, signed_in }
+import ./helpers/steps { placed }
+import ./main { play }
+import ./people
 import ./roles { Role }
 
 with scenarios

@@ -6,9 +6,8 @@ import server/saved_state
 import ../share/consent { Choice }
 import ../share/geometry { Spot, all_around }
 import ../share/subject { Subject }
-import ./answers { day }
+import ./helpers/steps { Way, day }
 import ./polls
-import ./requests { Way }
 import ./state {
   Answer, Apartment, Cause, Decision, Entry, Event, HouseRule, Label, Outcome, Poll, Request, Tally,
   Voice,

@@ -6,12 +6,13 @@
 //
 // So Ann's neighbors are Flo above, Cy beside, and Bo and Bea below. Ed only touches at a corner.
 import server/scenarios { TestClient, anonymous, checkpoint }
-import ./account { mailed_code, signed_in }
-import ./building
-import ./floor_plan { placed }
-import ./people { id_of, invited }
-import ./reset
-import ./residents
+import ../building
+import ../floor_plan
+import ../people
+import ../reset
+import ../residents
+import ./accounts { id_of, invited, mailed_code, signed_in }
+import ./steps { placed }
 
 pub data Court {
   meg: TestClient,
