@@ -6,12 +6,11 @@ import ../share/subject { Subject, Topic }
 import ./account
 import ./answers
 import ./conversation
-import ./decisions
 import ./floor_plan
-import ./helpers/accounts { id_of, invited, joined, signed_in }
+import ./helpers/accounts { call_to_set_disabled, id_of, invited, joined, signed_in }
 import ./helpers/alder_court { alder_court, apartment_id, new_resident }
-import ./helpers/lookups { ballot_of, basis_of }
-import ./helpers/steps { Way, adds, asks, declines, issues, placed, replies }
+import ./helpers/lookups { ballot_of }
+import ./helpers/steps { Way, adds, asks, declines, issues, placed, replies, revokes }
 import ./main { play }
 import ./people
 import ./requests
@@ -78,7 +77,7 @@ test "other residents can't tell who is disabled" with scenarios {
       court = alder_court()
       _ = asks(court.cy, :below)
       replies(court.cy, asks(court.ed, :above), :agree)
-      disabling = Server.people.set_disabled(id_of(court.meg, "cy"), true)
+      disabling = call_to_set_disabled(court.meg, "cy", true)
       _ = worlds.secretly(
         owner: court.meg,
         [court.ed, anonymous()],
@@ -201,11 +200,12 @@ fn settle_in(name: Str, user: TestClient, admin: TestClient, housemate_id: Str) 
   issues(admin, grill)
   adds(admin, dog, :below, "It has claws, {name}")
   adds(admin, dog, :beside, "It barks, {name}")
-  admin.send(Server.decisions.revoke(basis_of(admin, grill), "Too much smoke, {name}"))
+  revokes(admin, grill, "Too much smoke, {name}")
   declines(admin, dog, "No dogs, {name}")
 }
 
-// Each of these works only once. They come last, so that everyone else can try them first.
+// Each of these works only once. They come last, so that everyone else can try them first. Even a
+// lookup after them, as `call_to_set_disabled` makes, would leave them untried.
 fn extend_plan(floor: Int, admin: TestClient) {
   admin.send(Server.floor_plan.add_floors(floor + 1, floor + 1, 1, :letters))
   (narrow, wide) = (placed("{floor}A", floor, 1), placed("{floor}A", floor, 1, width: 2))

@@ -2,10 +2,10 @@ import tasks
 import test_tabs { css }
 import server/scenarios { TestClient, kill, start, wait }
 import ./conversation
-import ./decisions
 import ./helpers/alder_court { alder_court }
-import ./helpers/lookups { basis_of, status_of }
-import ./helpers/steps { asks, replies }
+import ./helpers/lookups { status_of }
+import ./helpers/screens { screen_of }
+import ./helpers/steps { asks, replies, withdraws }
 import ./main { play }
 
 with scenarios
@@ -24,7 +24,7 @@ test "someone who has used up their day can still refuse and withdraw, and go on
     expect writes(court.bo, bos, 1) fails e and e.message.contains("100 times today")
 
     replies(court.bo, anns, :refuse)
-    court.bo.send(Server.decisions.withdraw(basis_of(court.bo, bos), ""))
+    withdraws(court.bo, bos)
     expect status_of(court.ann, anns) == :open(:refused) and status_of(court.ann, bos) == :withdrawn
     writes(court.bea, anns, 1)
 
@@ -64,7 +64,7 @@ test "a message that's one too many is explained, and stays in its field" with t
     court = alder_court()
     id = asks(court.ed, :below)
     writes(court.ed, id, 99)
-    tab = court.ed.open_tab("/requests/{id}")
+    tab = screen_of(court.ed, id)
     tab.type("Add a message", "One more thing")
     tab.click("Send")
     expect tab.has_text(css(".conversation"), "has to wait until tomorrow")

@@ -2,7 +2,7 @@ import test_tabs { css }
 import server/scenarios { TestClient, becomes_true, wait }
 import ./helpers/alder_court { alder_court, new_resident }
 import ./helpers/lookups { awaited, ballot_of, can_see, status_of }
-import ./helpers/screens { drawn_marks }
+import ./helpers/screens { drawn_marks, screen_of }
 import ./helpers/steps { asks, day, replies }
 import ./main { play }
 import ./requests
@@ -153,7 +153,7 @@ test "someone who is still typing is told of their housemate's answer" with test
   play(() => {
     court = alder_court()
     id = asks(court.ann, :below)
-    tab = court.bea.open_tab("/requests/{id}")
+    tab = screen_of(court.bea, id)
     tab.click("Agree")
     tab.type("A note, if you like", "Lovely!")
     replies(court.bo, id, :refuse)
@@ -173,7 +173,7 @@ test "a neighbor whose trial date has passed is asked again" with test_tabs {
     id = asks(court.ann, :below)
     replies(court.bo, id, :trial(day(3, 1)))
     wait(15h)
-    tab = court.bo.open_tab("/requests/{id}")
+    tab = screen_of(court.bo, id)
     expect drawn_marks(tab) == ["2B: Asking", "1B: Trial date passed"]
     expect tab.is_visible("0 of 1 answered. Still to answer: 1B.")
     expect tab.has_text(css(".answer"), "ran out on Mar 1, 2027")

@@ -3,14 +3,13 @@ import calls { Edit, Seen }
 import test_tabs { BrowserTab, css }
 import server/scenarios { TestClient, becomes_true, kill, start, wait }
 import ../share/subject { Title }
-import ./decisions
 import ./floor_plan
 import ./helpers/accounts { signed_in }
 import ./helpers/alder_court { alder_court, apartment_id, new_resident }
 import ./helpers/inboxes { mailed_by }
-import ./helpers/lookups { awaited, basis_of }
+import ./helpers/lookups { awaited }
 import ./helpers/screens { screen_of }
-import ./helpers/steps { adds, asks, day, declines, issues, placed, replies }
+import ./helpers/steps { adds, asks, day, declines, issues, placed, replies, revokes, withdraws }
 import ./main { play }
 import ./requests
 
@@ -166,7 +165,7 @@ test "a line follows its request's status, and stays once the later one is decid
     above = screen_of(court.flo, cork)
     expect not has_list(above) and not above.received_text().contains("Oak")
 
-    court.ann.send(Server.decisions.withdraw(basis_of(court.ann, oak), ""))
+    withdraws(court.ann, oak)
     withdrawn: List<Text> = ["Oak · Mar 1, 2027 · Those below · Withdrawn"]
     expect becomes_true(10s, () => lines(tab) == withdrawn)
     tab.click("Decline the request")
@@ -244,7 +243,7 @@ test "a permit's screen has the list, which fits a phone and isn't printed" with
     kitchen = asks(court.cy, :above, "Kitchen", topic: :renovation)
     replies(court.flo, kitchen, :agree)
     issues(court.meg, kitchen)
-    court.meg.send(Server.decisions.revoke(basis_of(court.meg, kitchen), "Too much dust"))
+    revokes(court.meg, kitchen, "Too much dust")
     bathroom = asks(court.cy, :above, "Bathroom", topic: :renovation)
     replies(court.flo, bathroom, :agree)
     issues(court.meg, bathroom)

@@ -8,8 +8,11 @@ import ./helpers/accounts { id_of }
 import ./helpers/alder_court { alder_court, apartment_id, new_resident }
 import ./helpers/inboxes { mailed_by }
 import ./helpers/lookups { answers_seen_by, ballot_of, basis_of, can_see, status_of }
-import ./helpers/screens { drawn_marks }
-import ./helpers/steps { asks, day, declines, issues, placed, replies }
+import ./helpers/screens { drawn_marks, screen_of }
+import ./helpers/steps {
+  asks, call_to_decline, call_to_issue, call_to_withdraw, day, declines, issues, placed, replies,
+  revokes, withdraws,
+}
 import ./main { play }
 import ./people
 import ./requests
@@ -37,17 +40,15 @@ test "only a manager issues, declines or revokes, and only the household withdra
     court = alder_court()
     id = asks(court.ann, :below)
     replies(court.bo, id, :agree)
-    (resident, seen) =
-      (if each(true, false) { court.ann } else { court.bo }, basis_of(court.meg, id))
+    resident = if each(true, false) { court.ann } else { court.bo }
     expect issues(resident, id) fails e and e.kind is :forbidden
     expect declines(resident, id, "No") fails e and e.kind is :forbidden
     for other in [court.bo, court.meg] {
-      expect other.send(Server.decisions.withdraw(seen, "")) fails e and e.kind is :forbidden
+      expect withdraws(other, id) fails e and e.kind is :forbidden
     }
 
     issues(court.meg, id)
-    expect resident.send(Server.decisions.revoke(basis_of(resident, id), "No")) fails e
-      and e.message == "Only a manager can do that."
+    expect revokes(resident, id, "No") fails e and e.message == "Only a manager can do that."
   })
 }
 
@@ -56,11 +57,10 @@ test "someone who moves in with the household afterward can't withdraw its reque
     court = alder_court()
     id = asks(court.cy)
     gil = new_resident(court.meg, "Gil Moreau", "2A")
-    seen = basis_of(gil, id)
-    expect gil.send(Server.decisions.withdraw(seen, "")) fails e
+    expect withdraws(gil, id) fails e
       and e.message == "It was asked before you moved in, so you can't do that."
     expect gil.send(Server.requests.detail(id)).allowed.is_empty()
-    court.cy.send(Server.decisions.withdraw(seen, ""))
+    withdraws(court.cy, id)
     expect status_of(gil, id) == :withdrawn
   })
 }
@@ -70,16 +70,11 @@ test "a closed request takes no more answers or decisions" {
     court = alder_court()
     id = asks(court.ann, :below)
     replies(court.bo, id, :agree)
-    (seen, ballot) = (basis_of(court.meg, id), ballot_of(court.bo, id))
-    answers_seen = answers_seen_by(court.meg, id)
+    ballot = ballot_of(court.bo, id)
     (closer, closing, status) = match each(1, 2, 3) {
-      1 => (court.meg, Server.decisions.issue(seen, answers_seen, ""), Status.permitted(none))
-      2 => (
-        court.meg,
-        Server.decisions.decline(seen, answers_seen, "Ask all around."),
-        Status.declined,
-      )
-      else => (court.al, Server.decisions.withdraw(seen, ""), Status.withdrawn)
+      1 => (court.meg, call_to_issue(court.meg, id), Status.permitted(none))
+      2 => (court.meg, call_to_decline(court.meg, id, "Ask all around."), Status.declined)
+      else => (court.al, call_to_withdraw(court.al, id), Status.withdrawn)
     }
 
     closer.send(closing)
@@ -138,14 +133,12 @@ test "a permission is revoked with a reason, and lapses when its household leave
   play(() => {
     court = alder_court()
     (first, second) = (asks(court.ed, :below), asks(court.ed, :below))
-    expect court.meg.send(Server.decisions.revoke(basis_of(court.meg, first), "Why")) fails e
+    expect revokes(court.meg, first, "Why") fails e
       and e.message == "There's no permission in force to revoke."
     for id in [copy first, copy second] { issues(court.meg, id) }
 
-    seen = basis_of(court.meg, first)
-    expect court.meg.send(Server.decisions.revoke(seen, " ")) fails e
-      and e.message == "Give them a reason."
-    court.meg.send(Server.decisions.revoke(seen, "It's too loud."))
+    expect revokes(court.meg, first, " ") fails e and e.message == "Give them a reason."
+    revokes(court.meg, first, "It's too loud.")
     court.move_out("ed", "1A")
     expect status_of(court.meg, first) == :revoked and status_of(court.meg, second) == :lapsed
   })
@@ -180,13 +173,10 @@ test "a manager can revoke a lapsed permission with a reason, and it doesn't com
     issues(court.meg, id)
     court.move_out("cy", "2A")
     expect status_of(court.meg, id) == :lapsed
-    expect court.ed.send(Server.decisions.revoke(basis_of(court.ed, id), "Gone")) fails e
-      and e.message == "Only a manager can do that."
+    expect revokes(court.ed, id, "Gone") fails e and e.message == "Only a manager can do that."
 
-    seen = basis_of(court.meg, id)
-    expect court.meg.send(Server.decisions.revoke(seen, " ")) fails e
-      and e.message == "Give them a reason."
-    expect mailed_by(() => court.meg.send(Server.decisions.revoke(seen, "Gone"))) == "ed"
+    expect revokes(court.meg, id, " ") fails e and e.message == "Give them a reason."
+    expect mailed_by(() => revokes(court.meg, id, "Gone")) == "ed"
     gil = new_resident(court.meg, "Gil Moreau", "2A")
     expect status_of(court.ed, id) == :revoked and not can_see(gil, id)
     court.move_in("cy", "2A")
@@ -201,8 +191,7 @@ test "what has lapsed can't be revoked if it was never issued, or once its last 
     replies(court.ed, issued, :trial(day(3, 5)))
     issues(court.meg, issued)
     court.move_out("cy", "2A")
-    seen = basis_of(court.meg, pending)
-    expect court.meg.send(Server.decisions.revoke(seen, "Gone")) fails e
+    expect revokes(court.meg, pending, "Gone") fails e
       and e.message == "There's no permission in force to revoke."
     expect declines(court.meg, pending, "Gone") fails e
       and e.message == "The household that asked has moved out."
@@ -211,7 +200,7 @@ test "what has lapsed can't be revoked if it was never issued, or once its last 
     expect court.meg.send(Server.requests.detail(issued)).allowed == [:revoke]
     wait(24h)
     expect status_of(court.meg, issued) == :expired(day(3, 5))
-    expect court.meg.send(Server.decisions.revoke(basis_of(court.meg, issued), "Gone")) fails e
+    expect revokes(court.meg, issued, "Gone") fails e
       and e.message == "There's no permission in force to revoke."
   })
 }
@@ -230,7 +219,7 @@ test "a manager revokes a lapsed permission from its screen, even if its apartme
       court.meg.send(Server.floor_plan.remove(home, Seen.of(placed("2A", 2, 1))))
     }
 
-    tab = court.meg.open_tab("/requests/{id}")
+    tab = screen_of(court.meg, id)
     expect tab.texts(css(".standing h2")) == ["Lapsed"]
     expect tab.has_text(css(".standing p"), "Unless it's revoked, this comes back if they do.")
     tab.click("Revoke the permission")
@@ -247,7 +236,7 @@ test "a manager follows the answers and issues, and the resident gets the permis
     court = alder_court()
     id = asks(court.ann)
     replies(court.flo, id, :trial(day(6, 1)))
-    tab = court.meg.open_tab("/requests/{id}")
+    tab = screen_of(court.meg, id)
     expect tab.is_visible("1 of 3 answered. Still to answer: 2A and 1B.")
     expect tab.texts(css(".standing button")) == ["Decline the request"]
 
@@ -265,7 +254,7 @@ test "a manager follows the answers and issues, and the resident gets the permis
     tab.type("Conditions, if any", "Not after nine.")
     tab.click("Issue")
 
-    ann = court.ann.open_tab("/requests/{id}")
+    ann = screen_of(court.ann, id)
     expect ann.texts(css(".permit dd")) == [
       "March 15, 2027", "Those all around", "1B, 2A, and Loft", "Not after nine.",
       "meg, March 1, 2027",
@@ -276,7 +265,7 @@ test "a manager follows the answers and issues, and the resident gets the permis
     tab.close()
 
     wait(15 * 24h)
-    later = court.ann.open_tab("/requests/{id}")
+    later = screen_of(court.ann, id)
     expect later.is_visible("Ended on Mar 15, 2027") and later.count(css(".permit")) == 0
     expect drawn_marks(later).has("1B: Trial to Mar 15, 2027") and later.is_visible("Ask again")
   })
@@ -287,7 +276,7 @@ test "a manager who is about to issue is stopped once if the end date changes" w
     court = alder_court()
     id = asks(court.ann, :below)
     replies(court.bo, id, :trial(day(6, 1)))
-    tab = court.meg.open_tab("/requests/{id}")
+    tab = screen_of(court.meg, id)
     tab.click("Issue the permission")
     replies(court.bea, id, :trial(day(4, 1)))
     expect becomes_true(15s, () => tab.has_text(css("dialog"), "would end on Apr 1, 2027"))
@@ -313,7 +302,7 @@ test "declining, withdrawing and revoking each close the request" with test_tabs
       issues(court.meg, id)
     }
 
-    tab = client.open_tab("/requests/{id}")
+    tab = screen_of(client, id)
     tab.click("{verb} the {thing}")
     tab.type(css("dialog textarea"), "It won't fit up the stairs.")
     tab.click(verb)
@@ -335,7 +324,7 @@ test "a trial counts down to its last day, and only its household may ask again"
     id = asks(court.ann, :below)
     replies(court.bo, id, :trial(day(3, last_day)))
     issues(court.meg, id)
-    tab = court.bo.open_tab("/requests/{id}")
+    tab = screen_of(court.bo, id)
     expect tab.is_visible("It's on trial, and {ending}.") and not tab.is_visible("Ask again")
   })
 }
@@ -345,7 +334,7 @@ test "a permission that needed nobody's answer says so, and has no end" with tes
     court = alder_court()
     id = asks(court.ed, :below)
     issues(court.meg, id)
-    tab = court.ed.open_tab("/requests/{id}")
+    tab = screen_of(court.ed, id)
     expect tab.texts(css(".permit dd"))
       == ["No end date", "Those below", "Nobody had to be asked", "meg, March 1, 2027"]
     expect not tab.is_visible("Ask again")
@@ -363,7 +352,7 @@ test "a permission's date of issue is the building's, wherever it's read" with t
     id = asks(court.ann, :below)
     replies(court.bo, id, :trial(day(2, 28)))
     issues(court.meg, id)
-    expect court.ann.open_tab("/requests/{id}").texts(css(".permit dd"))
+    expect screen_of(court.ann, id).texts(css(".permit dd"))
       == ["February 28, 2027", "Those below", "1B", "meg, February 28, 2027"]
   })
 }

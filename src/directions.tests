@@ -1,12 +1,11 @@
 import test_tabs { css }
 import server/scenarios { TestClient, checkpoint, wait }
-import ./decisions
 import ./helpers/accounts { invited }
 import ./helpers/alder_court { alder_court }
 import ./helpers/inboxes { mailed_by, mails_to }
-import ./helpers/lookups { awaited, basis_of, can_see, directions_of, events_in, status_of }
-import ./helpers/screens { drawn_marks, ticked }
-import ./helpers/steps { Way, adds, asks, day, declines, issues, replies, sets_rule }
+import ./helpers/lookups { awaited, can_see, directions_of, events_in, status_of }
+import ./helpers/screens { drawn_marks, screen_of, ticked }
+import ./helpers/steps { Way, adds, asks, day, declines, issues, replies, sets_rule, withdraws }
 import ./main { play }
 import ./overview
 import ./requests
@@ -79,7 +78,7 @@ test "a manager can't add a direction to a request that's closed or lapsed" {
     match each(1, 2, 3, 4) {
       1 => issues(court.meg, id)
       2 => declines(court.meg, id, "No")
-      3 => court.cy.send(Server.decisions.withdraw(basis_of(court.cy, id), ""))
+      3 => withdraws(court.cy, id)
       else => court.move_out("cy", "2A")
     }
 
@@ -97,7 +96,7 @@ test "an open request gains its rule's new direction, and has to wait for those 
     (court, (max, _)) = (alder_court(), invited("max", :manager))
     (piano, pet) = (asks(court.ann, :beside), asks(court.ann, :beside, topic: :pet))
     for id in [piano, pet] { replies(court.cy, id, :agree) }
-    tab = court.meg.open_tab("/requests/{piano}")
+    tab = screen_of(court.meg, piano)
     tab.click("Issue the permission")
 
     expect mailed_by(() => sets_rule(max, :piano, :below)) == "ann al bo bea"
@@ -138,7 +137,7 @@ test "a decided request stays as it was, whatever its rule becomes" with test_ta
     (issued, withdrawn) = (asks(court.ann, :beside), asks(court.ann, :beside))
     replies(court.cy, issued, :agree)
     issues(court.meg, issued)
-    court.ann.send(Server.decisions.withdraw(basis_of(court.ann, withdrawn), ""))
+    withdraws(court.ann, withdrawn)
 
     expect mailed_by(() => sets_rule(court.meg, :piano, :all_around)) == ""
     expect status_of(court.ann, issued) == :permitted(none)
@@ -148,7 +147,7 @@ test "a decided request stays as it was, whatever its rule becomes" with test_ta
       expect not can_see(court.bo, id) and not can_see(court.flo, id)
     }
 
-    tab = court.ann.open_tab("/requests/{withdrawn}")
+    tab = screen_of(court.ann, withdrawn)
     tab.click("Ask again")
     expect ticked(tab) == ["Below", "Above", "Beside", "All around"]
   })
@@ -179,8 +178,8 @@ test "a manager adds directions, and a new neighbor reads why" with test_tabs {
     court = alder_court()
     id = asks(court.cy, :above, topic: :other)
     replies(court.flo, id, :agree)
-    expect not court.cy.open_tab("/requests/{id}").is_visible("Add a direction")
-    tab = court.meg.open_tab("/requests/{id}")
+    expect not screen_of(court.cy, id).is_visible("Add a direction")
+    tab = screen_of(court.meg, id)
     tab.click("Add a direction")
     expect ticked(tab) == ["Above"] and tab.is_disabled("Above")
     tab.click("All around")
@@ -190,7 +189,7 @@ test "a manager adds directions, and a new neighbor reads why" with test_tabs {
     tab.click("Add")
     expect tab.count(css("dialog")) == 0 and not tab.is_visible("Add a direction")
 
-    ed = court.ed.open_tab("/requests/{id}")
+    ed = screen_of(court.ed, id)
     expect ed.is_visible("Cy Tanaka in 2A · Mar 1, 2027 · Affects those all around")
     expect drawn_marks(ed) == ["Loft: Agreed", "2A: Asking", "2B: To answer", "1A: To answer"]
     expect ed.texts(css(".conversation li p")) == [

@@ -1,8 +1,8 @@
 // Disabling an account moves nobody, so a manager is kept from taking it for a move.
 import test_tabs { BrowserTab, css }
 import server/scenarios { wait }
-import ./helpers/accounts { id_of, joined }
-import ./helpers/alder_court { Court, alder_court, new_resident }
+import ./helpers/accounts { joined, sets_disabled }
+import ./helpers/alder_court { alder_court, new_resident }
 import ./helpers/inboxes { mailed_by }
 import ./helpers/lookups { awaited, can_see, status_of }
 import ./helpers/steps { asks, issues, replies }
@@ -10,10 +10,6 @@ import ./main { play }
 import ./people
 
 with scenarios
-
-fn sets_disabled(court: Court, login: Str, is_disabled: Bool) {
-  court.meg.send(Server.people.set_disabled(id_of(court.meg, login), is_disabled))
-}
 
 fn type_gil(tab: BrowserTab) {
   tab.type("Their name", "Gil Moreau")
@@ -30,7 +26,7 @@ test "nobody takes over from a disabled resident until he's moved out, and his w
     (court, _) = (alder_court(), joined("hal"))
     (grill, drums) = (asks(court.cy, :below, "A grill"), asks(court.ann, :beside, "Drums"))
     replies(court.cy, drums, :agree)
-    sets_disabled(court, "cy", true)
+    sets_disabled(court.meg, "cy", true)
 
     (panel, list) = (court.meg.open_tab("/building"), court.meg.open_tab("/people"))
     expect mailed_by(() => {
@@ -87,7 +83,7 @@ test "a manager who disables a resident is told that they still count" with test
 test "an apartment's panel marks just those who are disabled" with test_tabs {
   play(() => {
     court = alder_court()
-    sets_disabled(court, "al", true)
+    sets_disabled(court.meg, "al", true)
     tab = court.meg.open_tab("/building")
     tab.click("Apartment 2B")
     expect tab.texts(css("dialog li > div")) == ["Ann Okafor", "Al Okafor Disabled"]
@@ -100,11 +96,11 @@ test "disabling drops no answer, and one resident who isn't disabled keeps the d
     court = alder_court()
     id = asks(court.ann, :beside, "A grill", topic: :grill)
     replies(court.cy, id, :refuse)
-    sets_disabled(court, "cy", true)
+    sets_disabled(court.meg, "cy", true)
     expect status_of(court.ann, id) == :open(:refused)
-    sets_disabled(court, "cy", false)
+    sets_disabled(court.meg, "cy", false)
     expect can_see(new_resident(court.meg, "Gil Moreau", "2A"), id)
-    sets_disabled(court, "al", true)
+    sets_disabled(court.meg, "al", true)
     expect can_see(new_resident(court.meg, "Hal Ito", "2B"), id)
   })
 }
@@ -112,7 +108,7 @@ test "disabling drops no answer, and one resident who isn't disabled keeps the d
 test "the refusal names every disabled resident, even to a manager who is moving in" {
   play(() => {
     court = alder_court()
-    for login in ["bo", "bea"] { sets_disabled(court, login, true) }
+    for login in ["bo", "bea"] { sets_disabled(court.meg, login, true) }
     expect court.move_in("meg", "1B") fails e
       and e.message
         == "Everyone who lives in 1B is disabled: Bo Lindqvist, Bea Marchetti. Move them out or enable them first."

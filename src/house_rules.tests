@@ -4,7 +4,7 @@ import ./helpers/accounts { invited, joined }
 import ./helpers/alder_court { alder_court }
 import ./helpers/inboxes { mailed_by }
 import ./helpers/lookups { awaited, rule_of, status_of }
-import ./helpers/screens { ticked }
+import ./helpers/screens { screen_of, ticked }
 import ./helpers/steps { Way, asks, issues, replies, sets_rule }
 import ./main { play }
 import ./requests
@@ -221,7 +221,7 @@ test "a request and its permit keep the wording that the rule had when it was as
     expect detail.summary.status == :open(:refused) and detail.messages.size == 1
     expect detail.basis.asked == ["1B"]
 
-    tab = court.ann.open_tab("/requests/{asks(court.ann, :beside)}")
+    tab = screen_of(court.ann, asks(court.ann, :beside))
     expect tab.texts(css(".quoted p")) == ["No music after ten."]
     tab.visit("/requests/{id}")
     expect tab.texts(css(".quoted p")) == ["No pianos."]

@@ -6,7 +6,7 @@ import ../share/consent { Choice }
 import ./answers { Ballot }
 import ./conversation
 import ./helpers/accounts { joined }
-import ./helpers/alder_court { alder_court, new_resident_as }
+import ./helpers/alder_court { alder_court, new_resident }
 import ./helpers/lookups { ballot_of, status_of }
 import ./helpers/steps { asks, day, issues, replies }
 import ./main { play }
@@ -31,7 +31,7 @@ test "a second account under the refuser's name can read and write, but can't an
     court = alder_court()
     id = asks(court.ann, :beside)
     replies(court.cy, id, :refuse)
-    double = new_resident_as("double", court.meg, "Cy Tanaka", "2A")
+    double = new_resident(court.meg, "Cy Tanaka", "2A", login: "double")
     double.send(Server.conversation.write(id, "I've changed my mind."))
     expect_no_say(double, ballot_of(court.cy, id))
     expect double.send(Server.requests.detail(id)).messages.map(message => message.event)

@@ -7,20 +7,20 @@ import ../share/subject { Subject }
 import ./answers
 import ./building { Settings }
 import ./conversation
-import ./decisions
 import ./directions
 import ./floor_plan
-import ./helpers/accounts { id_of, joined, signed_in }
-import ./helpers/alder_court { alder_court, apartment_id, new_resident, new_resident_as }
+import ./helpers/accounts { id_of, joined, sets_disabled, signed_in }
+import ./helpers/alder_court { alder_court, apartment_id, new_resident }
 import ./helpers/inboxes { mailed_by, mails_to }
 import ./helpers/lookups {
-  answers_seen_by, awaited, ballot_of, basis_of, can_see, directions_of, events_in, rule_of,
-  status_of,
+  awaited, ballot_of, can_see, directions_of, events_in, rule_of, status_of,
 }
-import ./helpers/steps { Way, asks, day, issues, placed, replies }
+import ./helpers/screens { screen_of }
+import ./helpers/steps {
+  Way, asks, call_to_decline, call_to_issue, call_to_withdraw, day, issues, placed, replies,
+}
 import ./house_rules { Rule }
 import ./main { play }
-import ./people
 import ./requests
 import ./residents
 
@@ -52,7 +52,7 @@ test "if a neighbor refuses just as the manager issues, exactly one of them succ
     id = asks(court.ann, :below)
     replies(court.bo, id, :agree)
     ballot = ballot_of(court.bo, id)
-    issuing = Server.decisions.issue(basis_of(court.meg, id), answers_seen_by(court.meg, id), "")
+    issuing = call_to_issue(court.meg, id)
     simulate(only: [], () => {
       sent = tasks.map_index(2, i => match i {
         0 => court.meg.post_call(issuing)
@@ -72,11 +72,10 @@ test "if a neighbor adds a note just as the manager decides, exactly one of them
     court = alder_court()
     id = asks(court.ann, :below)
     replies(court.bo, id, :agree)
-    (seen, answers_seen) = (basis_of(court.meg, id), answers_seen_by(court.meg, id))
     deciding = if each(true, false) {
-      Server.decisions.issue(seen, answers_seen, "")
+      call_to_issue(court.meg, id)
     } else {
-      Server.decisions.decline(seen, answers_seen, "No")
+      call_to_decline(court.meg, id, "No")
     }
 
     noting = Server.answers.give(ballot_of(court.bo, id), :agree, "Only before 8 pm")
@@ -125,7 +124,7 @@ test "if a rule changes just as one request is issued and another asked, neither
     (court, admin) = (alder_court(), signed_in("admin"))
     id = asks(court.ann, :beside)
     replies(court.cy, id, :agree)
-    issuing = Server.decisions.issue(basis_of(court.meg, id), answers_seen_by(court.meg, id), "")
+    issuing = call_to_issue(court.meg, id)
     (seen, rule) = requiring(admin, :below)
     subject = Subject { topic: :piano, title: "A harp", details: "", reach: Way.above.reach() }
     wait(30s)
@@ -205,7 +204,7 @@ test "a refusal that arrives after the permission is explained" with test_tabs {
     court = alder_court()
     id = asks(court.ann, :below)
     replies(court.bo, id, :agree)
-    tab = court.bo.open_tab("/requests/{id}")
+    tab = screen_of(court.bo, id)
     tab.click("Change the answer")
     tab.click("Refuse")
     tab.set_network(:late_request(5s))
@@ -224,7 +223,7 @@ test "a permission is issued once, even if the server crashes or its disk fails"
     id = asks(court.ann, :below)
     replies(court.bo, id, :trial(day(4, 1)))
     wait(30s)
-    issuing = Server.decisions.issue(basis_of(court.meg, id), answers_seen_by(court.meg, id), "")
+    issuing = call_to_issue(court.meg, id)
     same_call = court.meg.with_header("idempotency-key", "first-issue")
     _ = simulate(() => same_call.post_call(issuing))
     same_call.send(issuing)
@@ -291,7 +290,7 @@ fn post_deed(bo: TestClient, deed: Deed, id: Str) -> Reply {
     :ask => bo.post_call(Server.requests.ask(subject))
     :withdraw => {
       newest = bo.send(Server.requests.list())[0].id
-      bo.post_call(Server.decisions.withdraw(basis_of(bo, newest), ""))
+      bo.post_call(call_to_withdraw(bo, newest))
     }
     :write => bo.post_call(Server.conversation.write(id, "Hello"))
     :agree => bo.post_call(Server.answers.give(ballot_of(bo, id), :agree, ""))
@@ -365,7 +364,7 @@ test "a second account can change a refusal under the refuser's name, if it was 
   play(() => {
     court = alder_court()
     id = asks(court.ann, :beside)
-    double = new_resident_as("double", court.meg, "Cy Tanaka", "2A")
+    double = new_resident(court.meg, "Cy Tanaka", "2A", login: "double")
     replies(court.cy, id, :refuse)
     expect mailed_by(() => replies(double, id, :agree)) == "admin meg ann al cy"
     court.move_out("double", "2A")
@@ -381,16 +380,16 @@ test "a second account can change a refusal under the refuser's name, if it was 
 test "a manager who disables a refuser for a while can replace their answer with no mail to them" {
   play(() => {
     court = alder_court()
-    (id, cy_id) = (asks(court.ann, :beside), id_of(court.meg, "cy"))
+    id = asks(court.ann, :beside)
     replies(court.cy, id, :refuse)
     expect mailed_by(() => {
-      court.meg.send(Server.people.set_disabled(cy_id, true))
+      sets_disabled(court.meg, "cy", true)
       court.move_out("cy", "2A")
       court.move_in("meg", "2A")
       replies(court.meg, id, :agree)
       court.move_in("cy", "2A")
       wait(1m)
-      court.meg.send(Server.people.set_disabled(cy_id, false))
+      sets_disabled(court.meg, "cy", false)
     }) == "admin ann al"
 
     expect status_of(court.ann, id) == :open(:agreed(none))

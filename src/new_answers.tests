@@ -7,16 +7,11 @@ import ./conversation
 import ./helpers/alder_court { Court, alder_court }
 import ./helpers/inboxes { mailed_by }
 import ./helpers/lookups { awaited, status_of }
+import ./helpers/screens { screen_of }
 import ./helpers/steps { asks, day, replies }
 import ./main { play }
 
 with scenarios, test_tabs
-
-fn opens(client: TestClient, id: Str, button: Str) -> BrowserTab {
-  tab = client.open_tab("/requests/{id}")
-  tab.click(button)
-  tab
-}
 
 // Each answer in the dialog, followed by its note if it has one.
 fn answers_in_dialog(tab: BrowserTab) -> List<Text> { tab.texts(css("dialog li p")) }
@@ -27,7 +22,8 @@ test "a manager who is declining is stopped once by answers that leave the reque
   play(() => {
     court = alder_court()
     id = asks(court.ann)
-    tab = opens(court.meg, id, "Decline the request")
+    tab = screen_of(court.meg, id)
+    tab.click("Decline the request")
     tab.type("Reason", "Nobody has answered")
     replies(court.bo, id, :agree)
     replies(court.cy, id, :agree)
@@ -45,7 +41,8 @@ test "a manager who is declining is stopped once if one refusal gives way to ano
     court = alder_court()
     id = asks(court.ann, :all_around, "A grill", topic: :grill)
     replies(court.cy, id, :refuse)
-    tab = opens(court.meg, id, "Decline the request")
+    tab = screen_of(court.meg, id)
+    tab.click("Decline the request")
     tab.type("Reason", "Cy is against it")
     replies(court.bo, id, :refuse)
     replies(court.cy, id, :agree)
@@ -63,7 +60,7 @@ test "a manager who is issuing on a phone is stopped for each new note, even on 
     id = asks(court.ann, :below_and_beside)
     replies(court.cy, id, :trial(day(4, 1)))
     replies(court.bo, id, :agree)
-    tab = court.meg.open_tab("/requests/{id}")
+    tab = screen_of(court.meg, id)
     tab.resize(360, 700)
     tab.click("Issue the permission")
 
@@ -89,7 +86,8 @@ test "a message or another request's answer doesn't stop issuing, nor an answer 
     court = alder_court()
     (piano, grill) = (asks(court.ann, :below), asks(court.ann, :below, "A grill", topic: :grill))
     replies(court.bo, piano, :agree)
-    megs_tab = opens(court.meg, piano, "Issue the permission")
+    megs_tab = screen_of(court.meg, piano)
+    megs_tab.click("Issue the permission")
     court.bo.send(Server.conversation.write(piano, "When does it come?"))
     replies(court.bo, grill, :agree)
     delay = each(0s, 30s)  // whether the page has heard of it by then
@@ -98,7 +96,8 @@ test "a message or another request's answer doesn't stop issuing, nor an answer 
     expect status_of(court.ann, piano) == :permitted(none)
 
     pet = asks(court.ann, :all_around, "A cat", topic: :pet)
-    anns_tab = opens(court.ann, pet, "Withdraw the request")
+    anns_tab = screen_of(court.ann, pet)
+    anns_tab.click("Withdraw the request")
     replies(court.bo, pet, :agree)
     wait(delay)
     anns_tab.click("Withdraw")
@@ -110,7 +109,8 @@ test "an answer that was on the screen before the dialog opened doesn't stop a m
   play(() => {
     court = alder_court()
     id = asks(court.ann)
-    tab = opens(court.meg, id, "Decline the request")
+    tab = screen_of(court.meg, id)
+    tab.click("Decline the request")
     replies(court.bo, id, :agree)
     tab.click("Cancel")
     replies(court.cy, id, :agree)
@@ -127,7 +127,8 @@ test "a manager is stopped just once if the page has heard of only the first of 
   play(() => {
     court = alder_court()
     id = asks(court.ann)
-    tab = opens(court.meg, id, "Decline the request")
+    tab = screen_of(court.meg, id)
+    tab.click("Decline the request")
     tab.type("Reason", "Nobody has answered")
     wait(30s)
     replies(court.bo, id, :refuse)
@@ -229,11 +230,8 @@ test "a press goes through just if the manager has been shown every answer" (
     court = alder_court()
     (id, other_id) = (asks(court.ann, :below_and_beside), asks(court.ann, :below_and_beside))
     for neighbor in [court.bo, court.cy] { replies(neighbor, id, :agree, "Said earlier") }
-    tab = opens(
-      court.meg,
-      id,
-      if is_issuing { "Issue the permission" } else { "Decline the request" },
-    )
+    tab = screen_of(court.meg, id)
+    tab.click(if is_issuing { "Issue the permission" } else { "Decline the request" })
     tab.type(css("dialog textarea"), "As I typed it")
 
     var sitting = Sitting { court, id, tab, is_issuing }

@@ -5,10 +5,11 @@ import ./answers
 import ./building
 import ./conversation
 import ./floor_plan { Placement }
-import ./helpers/accounts { id_of, invited, joined, signed_in }
-import ./helpers/alder_court { alder_court, apartment_id, new_resident, new_resident_as }
+import ./helpers/accounts { id_of, invited, joined, sets_disabled, signed_in }
+import ./helpers/alder_court { alder_court, apartment_id, new_resident }
 import ./helpers/inboxes { mailed, mailed_by, mails_to }
 import ./helpers/lookups { ballot_of }
+import ./helpers/screens { screen_of }
 import ./helpers/steps { asks, day, issues, placed, replies }
 import ./main { play }
 import ./people
@@ -60,7 +61,7 @@ test "a complaint about a permission reaches the managers, and so does any other
         == ["There's a new message about 2B's request. https://app.example/requests/{dog}"]
     }
 
-    expect court.meg.open_tab("/requests/{dog}").is_visible("Meg, please revoke")
+    expect screen_of(court.meg, dog).is_visible("Meg, please revoke")
     expect mailed_by(() => court.meg.send(Server.conversation.write(dog, "What happened?")))
       == "admin ann al bo bea"
 
@@ -74,10 +75,10 @@ test "a complaint about a permission reaches the managers, and so does any other
 
 test "a manager isn't mailed about a message while they're disabled, or once they're demoted" {
   play(() => {
-    (court, admin, (_, max_id)) = (alder_court(), signed_in("admin"), invited("max", :manager))
+    (court, admin, _) = (alder_court(), signed_in("admin"), invited("max", :manager))
     writing = Server.conversation.write(asks(court.ed, :below), "Is anyone there?")
     expect mailed_by(() => court.ed.send(writing)) == "admin meg max"
-    admin.send(Server.people.set_disabled(max_id, true))
+    sets_disabled(admin, "max", true)
     admin.send(Server.people.set_role(id_of(admin, "meg"), :resident))
     expect mailed_by(() => court.ed.send(writing)) == "admin"
   })
@@ -99,7 +100,7 @@ test "someone who has moved out, moved in since or been disabled isn't mailed" {
     issues(court.meg, id)
     court.move_out("cy", "2A")
     _ = new_resident(court.meg, "Gil Moreau", "2A")
-    court.meg.send(Server.people.set_disabled(id_of(court.meg, "al"), true))
+    sets_disabled(court.meg, "al", true)
     wait(30s)
 
     since = checkpoint()
@@ -135,7 +136,7 @@ test "a refuser hears of a second account in their home, and it hears of their n
     replies(court.cy, id, :refuse)
     wait(30s)
     var since = checkpoint()
-    _ = new_resident_as("double", court.meg, "Cy Tanaka", "2A")
+    _ = new_resident(court.meg, "Cy Tanaka", "2A", login: "double")
     expect mailed(since) == "cy double"
     expect mails_to("cy", since) == ["Someone has been moved into 2A. https://app.example/building"]
 

@@ -1,10 +1,8 @@
 import test_tabs { BrowserTab, css, open_blank_tab }
 import server/scenarios { becomes_true, wait }
-import ./decisions
 import ./helpers/accounts { joined, sign_in_by_form, signed_in }
 import ./helpers/alder_court { alder_court }
-import ./helpers/lookups { basis_of }
-import ./helpers/steps { asks, day, issues, replies }
+import ./helpers/steps { asks, day, issues, replies, withdraws }
 import ./main { play }
 
 with scenarios, test_tabs
@@ -44,7 +42,7 @@ test "a home screen leaves out what's withdrawn, and trials that end in over two
       issues(court.meg, id)
     }
 
-    court.ann.send(Server.decisions.withdraw(basis_of(court.ann, asks(court.ann)), ""))
+    withdraws(court.ann, asks(court.ann))
     expect outline(court.meg.open_tab("/")) == "Trials that end soon / To March 2"
     expect outline(court.ann.open_tab("/")) == "Your requests / To March 16 / To March 2"
   })

@@ -1,6 +1,6 @@
 import test_tabs { open_tab }
 import server/scenarios { TestClient, anonymous, checkpoint }
-import ./helpers/accounts { id_of, invited, mailed_code, signed_in }
+import ./helpers/accounts { invited, mailed_code, sets_disabled, signed_in }
 import ./main { play }
 import ./people
 import ./reset
@@ -33,17 +33,17 @@ test "a manager can't give a role, or change their equals or an admin" with scen
     ((ann, _), _) = (invited("ann", :manager), invited("bo", :manager))
     inviting = Server.people.invite("cy", "cy@example.com", :manager)
     expect ann.send(inviting) fails e and e.kind is :forbidden
-    for person in ann.send(Server.people.list()) {
-      expect ann.send(Server.people.set_disabled(person.id, true)) fails e and e.kind is :forbidden
+    for login in ["admin", "ann", "bo"] {
+      expect sets_disabled(ann, login, true) fails e and e.kind is :forbidden
     }
   })
 }
 
 test "an admin can disable another, even the first, but not themselves" with scenarios {
   play(() => {
-    ((ann, ann_id), first) = (invited("ann", :admin), signed_in("admin"))
-    ann.send(Server.people.set_disabled(id_of(ann, "admin"), true))
+    ((ann, _), first) = (invited("ann", :admin), signed_in("admin"))
+    sets_disabled(ann, "admin", true)
     expect first.send(Server.people.list()) fails e and e.kind is :signed_out
-    expect ann.send(Server.people.set_disabled(ann_id, true)) fails e and e.kind is :forbidden
+    expect sets_disabled(ann, "ann", true) fails e and e.kind is :forbidden
   })
 }

@@ -10,14 +10,15 @@ import ../share/geometry { Side }
 import ../share/subject { Topic }
 import ./answers { Ballot }
 import ./conversation
-import ./decisions
 import ./diagrams { Mark }
 import ./directions
 import ./floor_plan
 import ./helpers/accounts { invited, signed_in }
 import ./helpers/inboxes { mails_to }
-import ./helpers/lookups { answers_seen_by, basis_of }
-import ./helpers/steps { Way, asks, day, placed, sets_rule }
+import ./helpers/steps {
+  Way, asks, call_to_decline, call_to_issue, call_to_revoke, call_to_withdraw, day, placed,
+  sets_rule,
+}
 import ./main { play }
 import ./overview { Pile }
 import ./requests { History }
@@ -403,13 +404,12 @@ fn World.take_answer(edit self, person: Person, reply: Reply) {
 
 fn World.take_decision(edit self, step: Step) {
   var asked = @newest()
-  (seen, meg) = (basis_of(@admin, asked.id), @client(:meg))
-  answers_seen = answers_seen_by(@admin, asked.id)
+  meg = @client(:meg)
   sent = match step {
-    :issue => meg.post_call(Server.decisions.issue(seen, answers_seen, ""))
-    :decline => meg.post_call(Server.decisions.decline(seen, answers_seen, "No"))
-    :revoke => meg.post_call(Server.decisions.revoke(seen, "No"))
-    :withdraw(person) => @client(person).post_call(Server.decisions.withdraw(seen, ""))
+    :issue => meg.post_call(call_to_issue(@admin, asked.id))
+    :decline => meg.post_call(call_to_decline(@admin, asked.id, "No"))
+    :revoke => meg.post_call(call_to_revoke(@admin, asked.id, "No"))
+    :withdraw(person) => @client(person).post_call(call_to_withdraw(@admin, asked.id))
     else => panic("that's no decision")
   }
 

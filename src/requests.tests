@@ -7,7 +7,7 @@ import ./helpers/accounts { joined }
 import ./helpers/alder_court { alder_court, new_resident }
 import ./helpers/inboxes { mailed_by }
 import ./helpers/lookups { awaited, can_see }
-import ./helpers/screens { box_labels, drawn_cells, drawn_marks, ticked }
+import ./helpers/screens { box_labels, drawn_cells, drawn_marks, screen_of, ticked }
 import ./helpers/steps { Way, asks, day, issues, placed, replies }
 import ./main { play }
 
@@ -34,7 +34,7 @@ test "a request for two directions goes to just those, and its permit names them
     }) == "cy flo"
 
     expect not can_see(court.bo, id)
-    tab = court.ann.open_tab("/requests/{id}")
+    tab = screen_of(court.ann, id)
     expect drawn_marks(tab) == ["Loft: To answer", "2A: To answer", "2B: Asking", "2C: Vacant"]
     expect tab.is_visible("Ann Okafor in 2B · Mar 1, 2027 · Affects those above and beside")
 

@@ -1,4 +1,5 @@
 // How a scene gets its users. Each has a login, such as "ann" for ann@example.com.
+import calls { ExportCall }
 import test_tabs { BrowserTab }
 import server/scenarios {
   Checkpoint, Reply, TestClient, anonymous, as_user, becomes_true, checkpoint, last_as_reply,
@@ -30,10 +31,30 @@ pub fn post_join(name: Str, code: Text?) -> Reply {
 
 // Returns someone whom the admin has invited, and their account's id.
 pub fn invited(name: Str, role: Role = :resident) -> (TestClient, Text) {
-  (admin, since) = (signed_in("admin"), checkpoint())
-  admin.send(Server.people.invite(name, "{name}@example.com", role))
-  anonymous().send(Server.reset.set_password(mailed_code(name, since), "a-password"))
-  (signed_in(name), id_of(admin, name))
+  admin = signed_in("admin")
+  (brought_in(admin, name, name, role, none), id_of(admin, name))
+}
+
+// A manager invites someone, who then chooses a password by the mailed link and signs in.
+pub fn brought_in(
+  manager: TestClient,
+  login: Str,
+  name: Str,
+  role: Role,
+  apartment_id: Text?,
+) -> TestClient {
+  since = checkpoint()
+  manager.send(Server.people.invite(name, "{login}@example.com", role, apartment_id))
+  anonymous().send(Server.reset.set_password(mailed_code(login, since), "a-password"))
+  signed_in(login)
+}
+
+pub fn sets_disabled(staff: TestClient, login: Str, is_disabled: Bool) {
+  staff.send(call_to_set_disabled(staff, login, is_disabled))
+}
+
+pub fn call_to_set_disabled(staff: TestClient, login: Str, is_disabled: Bool) -> ExportCall<()> {
+  Server.people.set_disabled(id_of(staff, login), is_disabled)
 }
 
 pub fn id_of(staff: TestClient, name: Str) -> Text {

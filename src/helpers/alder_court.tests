@@ -8,10 +8,8 @@
 import server/scenarios { TestClient, anonymous, checkpoint }
 import ../building
 import ../floor_plan
-import ../people
-import ../reset
 import ../residents
-import ./accounts { id_of, invited, mailed_code, signed_in }
+import ./accounts { brought_in, id_of, invited }
 import ./steps { placed }
 
 pub data Court {
@@ -42,16 +40,10 @@ pub fn alder_court() -> Court {
   }
 }
 
-// Their email address is made from their first name.
-pub fn new_resident(manager: TestClient, name: Str, label: Str) -> TestClient {
-  new_resident_as(name.cut(' ').0.lower_ascii(), manager, name, label)
-}
-
-pub fn new_resident_as(login: Str, manager: TestClient, name: Str, label: Str) -> TestClient {
-  (home, since) = (apartment_id(manager, label), checkpoint())
-  manager.send(Server.people.invite(name, "{login}@example.com", :resident, home))
-  anonymous().send(Server.reset.set_password(mailed_code(login, since), "a-password"))
-  signed_in(login)
+// Unless it's given, their login is their first name.
+pub fn new_resident(manager: TestClient, name: Str, label: Str, login: Str? = none) -> TestClient {
+  first_name = name.cut(' ').0.lower_ascii()
+  brought_in(manager, login else first_name, name, :resident, apartment_id(manager, label))
 }
 
 pub fn apartment_id(manager: TestClient, label: Str) -> Text {

@@ -1,5 +1,5 @@
 // What people do in a scene, by the calls that the page would make.
-import calls { Seen }
+import calls { ExportCall, Seen }
 import time { Date }
 import server/scenarios { TestClient }
 import ../../share/consent { Choice }
@@ -65,9 +65,34 @@ pub fn replies(neighbor: TestClient, id: Str, choice: Choice, note: Note = "") {
 }
 
 pub fn issues(manager: TestClient, id: Str, note: Note = "") {
-  manager.send(Server.decisions.issue(basis_of(manager, id), answers_seen_by(manager, id), note))
+  manager.send(call_to_issue(manager, id, note))
 }
 
 pub fn declines(manager: TestClient, id: Str, note: Note) {
-  manager.send(Server.decisions.decline(basis_of(manager, id), answers_seen_by(manager, id), note))
+  manager.send(call_to_decline(manager, id, note))
+}
+
+pub fn revokes(manager: TestClient, id: Str, note: Note) {
+  manager.send(call_to_revoke(manager, id, note))
+}
+
+pub fn withdraws(resident: TestClient, id: Str) { resident.send(call_to_withdraw(resident, id)) }
+
+// ## Decisions to send later, or as someone else
+// Each has the request as `reader` sees it now.
+
+pub fn call_to_issue(reader: TestClient, id: Str, note: Note = "") -> ExportCall<()> {
+  Server.decisions.issue(basis_of(reader, id), answers_seen_by(reader, id), note)
+}
+
+pub fn call_to_decline(reader: TestClient, id: Str, note: Note) -> ExportCall<()> {
+  Server.decisions.decline(basis_of(reader, id), answers_seen_by(reader, id), note)
+}
+
+pub fn call_to_revoke(reader: TestClient, id: Str, note: Note) -> ExportCall<()> {
+  Server.decisions.revoke(basis_of(reader, id), note)
+}
+
+pub fn call_to_withdraw(reader: TestClient, id: Str) -> ExportCall<()> {
+  Server.decisions.withdraw(basis_of(reader, id), "")
 }
