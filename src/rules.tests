@@ -60,82 +60,81 @@ fn request_from(db: State, apartment_id: Str, asked_by: Str) -> Request {
   }
 }
 
+// What a mutation would save along with its edit. A test of the rules on these leaves them out.
+type Bookkeeping = entries_and_tally | only_tally | nothing
+
 // Returns the name of the rule that stops `user_id` from making this edit. Meg is the manager, and
 // it's March 10.
-fn broken_rule(user_id: Str, make_edit: fn(edit State)) -> Text? {
-  broken_rule_in(sample(), user_id, make_edit)
-}
-
-// This also adds each new answer and decision to the conversation, as a mutation would.
-fn broken_rule_in(before: State, user_id: Str, make_edit: fn(edit State)) -> Text? {
-  broken_rule_unrecorded(before, user_id, db => {
-    make_edit(edit db)
-    for (key, given) in db.answers.all().to_list() {
-      if before.answers.get(key) == given { continue }
-      db.entries.put(("piano", key.1), entry_by(db, user_id, :answered(given.choice)))
-    }
-
-    if db.decisions.get("piano") is some(decision) and before.decisions.get("piano") != decision {
-      db.entries.put(("piano", "last"), entry_by(db, user_id, :decided(decision.outcome)))
-    }
-  })
-}
-
-// This also counts the edit, as the user's first of the day.
-fn broken_rule_unrecorded(before: State, user_id: Str, make_edit: fn(edit State)) -> Text? {
-  broken_rule_uncounted(before, user_id, db => {
-    make_edit(edit db)
-    db.tallies.put(user_id, Tally { day: day(3, 10), count: 1 })
-  })
-}
-
-fn broken_rule_uncounted(before: State, user_id: Str, make_edit: fn(edit State)) -> Text? {
+fn broken_rule(
+  before: State,
+  user_id: Str,
+  make_edit: fn(edit State),
+  adding: Bookkeeping = :entries_and_tally,
+) -> Text? {
   role = if user_id == "meg" { Role.manager } else { Role.resident }
   var after = copy before, tx = saved_state.fake_tx(user_id, day(3, 10).start_of_day(), role.rank())
   make_edit(edit after)
+  if adding is :entries_and_tally { add_entries(before, edit after, user_id) }
+  if adding is not :nothing {
+    after.tallies.put(user_id, Tally { day: day(3, 10), count: 1 })
+  }
+
   saved_state.run_rules(before, after, edit tx)
   tx.broken_rule.map(error => "{error.text()}")
 }
 
+// Adds each new answer and decision to the conversation.
+fn add_entries(before: State, edit db: State, user_id: Str) {
+  for (key, given) in db.answers.all().to_list() {
+    if before.answers.get(key) == given { continue }
+    db.entries.put(("piano", key.1), entry_by(db, user_id, :answered(given.choice)))
+  }
+
+  if db.decisions.get("piano") is some(decision) and before.decisions.get("piano") != decision {
+    db.entries.put(("piano", "last"), entry_by(db, user_id, :decided(decision.outcome)))
+  }
+}
+
 test "only a manager sets someone else's name" {
-  expect broken_rule(each("ann", "meg"), db => db.names.put("ann", "Ann")) is none
-  expect broken_rule("bo", db => db.names.put("ann", "Ann"))
+  expect broken_rule(sample(), each("ann", "meg"), db => db.names.put("ann", "Ann")) is none
+  expect broken_rule(sample(), "bo", db => db.names.put("ann", "Ann"))
     == "only a manager sets someone else's name"
 }
 
 test "a name is never removed" {
   var db = sample()
   db.names.put("ann", "Ann")
-  expect broken_rule_in(db, "meg", after => after.names.put("ann", "Anne")) is none
-  expect broken_rule_in(db, each("ann", "meg"), after => after.names.remove("ann"))
+  expect broken_rule(db, "meg", after => after.names.put("ann", "Anne")) is none
+  expect broken_rule(db, each("ann", "meg"), after => after.names.remove("ann"))
     == "a name is never removed"
 }
 
 test "only a manager changes the floor plan" {
   rule = "only a manager changes the floor plan"
   attic = apartment("3A", 3, 1)
-  expect broken_rule("meg", db => db.apartments.put("3A", attic)) is none
-  expect broken_rule("ann", db => db.apartments.put(each("3A", "2A"), attic)) == rule
-  expect broken_rule("ann", db => db.apartments.remove("2C")) == rule
-  expect broken_rule("ann", db => { db.building.zone = "Asia/Tokyo" }) == rule
+  expect broken_rule(sample(), "meg", db => db.apartments.put("3A", attic)) is none
+  expect broken_rule(sample(), "ann", db => db.apartments.put(each("3A", "2A"), attic)) == rule
+  expect broken_rule(sample(), "ann", db => db.apartments.remove("2C")) == rule
+  expect broken_rule(sample(), "ann", db => { db.building.zone = "Asia/Tokyo" }) == rule
 }
 
 test "no two apartments overlap" {
   wide = Apartment { label: "Wide", spot: Spot { floor: 2, position: 1, width: 2 } }
-  expect broken_rule("meg", db => db.apartments.put(each("2A", "new"), wide))
+  expect broken_rule(sample(), "meg", db => db.apartments.put(each("2A", "new"), wide))
     == "no two apartments overlap"
 }
 
 test "an occupied apartment isn't removed" {
-  expect broken_rule("meg", db => db.apartments.remove("2C")) is none
-  expect broken_rule("meg", db => db.apartments.remove("2B"))
+  expect broken_rule(sample(), "meg", db => db.apartments.remove("2C")) is none
+  expect broken_rule(sample(), "meg", db => db.apartments.remove("2B"))
     == "an occupied apartment isn't removed"
 }
 
 test "nobody moves themselves in with other people" {
-  expect broken_rule("meg", db => db.apartments.put("2C", apartment("2C", 2, 3, ["meg"]))) is none
+  expect broken_rule(sample(), "meg", db => db.apartments.put("2C", apartment("2C", 2, 3, ["meg"])))
+    is none
   shared = apartment("2B", 2, 2, residents: ["cy", "meg"])
-  expect broken_rule("meg", db => db.apartments.put("2B", shared))
+  expect broken_rule(sample(), "meg", db => db.apartments.put("2B", shared))
     == "nobody moves themselves in with other people"
 }
 
@@ -171,17 +170,26 @@ test "only a manager changes a house rule" {
   var db = sample()
   db.house_rules.put("pet", HouseRule { wording: "No pets." })
   lenient = HouseRule { wording: "Cats are fine." }
-  expect broken_rule_in(db, "meg", after => after.house_rules.put("pet", lenient)) is none
-  expect broken_rule_in(db, "ann", after => after.house_rules.put(each("pet", "grill"), lenient))
+  expect broken_rule(db, "meg", after => after.house_rules.put("pet", lenient)) is none
+  expect broken_rule(db, "ann", after => after.house_rules.put(each("pet", "grill"), lenient))
     == rule
-  expect broken_rule_in(db, "ann", after => after.house_rules.remove("pet")) == rule
+  expect broken_rule(db, "ann", after => after.house_rules.remove("pet")) == rule
 }
 
 test "only its residents ask for an apartment" {
   rule = "only its residents ask for an apartment"
-  expect broken_rule("bo", db => db.requests.put("new", request_from(sample(), "1A", "bo"))) is none
-  expect broken_rule("bo", db => db.requests.put("new", request_from(sample(), "2A", "bo"))) == rule
   expect broken_rule(
+    sample(),
+    "bo",
+    db => db.requests.put("new", request_from(sample(), "1A", "bo")),
+  ) is none
+  expect broken_rule(
+    sample(),
+    "bo",
+    db => db.requests.put("new", request_from(sample(), "2A", "bo")),
+  ) == rule
+  expect broken_rule(
+    sample(),
     each("ann", "meg"),
     db => db.requests.put("new", request_from(sample(), "1A", "bo")),
   ) == rule
@@ -203,13 +211,13 @@ test "a new request has a direction, and its house rule's directions and wording
   db.house_rules.put("pet", HouseRule { wording: "No pets.", reach: required.reach() })
   request.subject = Subject { topic: :pet, title: "A cat", details: "", reach: way.reach() }
   request.rule_wording = wording
-  expect broken_rule_in(db, "bo", after => after.requests.put("new", request)) == broken
+  expect broken_rule(db, "bo", after => after.requests.put("new", request)) == broken
 }
 
 test "a request is never changed, but for gaining directions" {
   rule = "a request is never changed, but for gaining directions"
-  expect broken_rule("meg", db => db.requests.remove("piano")) == rule
-  expect broken_rule("ann", db => {
+  expect broken_rule(sample(), "meg", db => db.requests.remove("piano")) == rule
+  expect broken_rule(sample(), "ann", db => {
     _ = db.requests.update("piano", request => { request.subject.title = "Drums" })
   }) == rule
 }
@@ -235,8 +243,8 @@ fn tell_of_adding(edit db: State, user_id: Str, way: Way, cause: Cause = :reason
 test "a request never loses a direction, and isn't reworded as it gains one" {
   rule = "a request is never changed, but for gaining directions"
   way = each<Way>(:nowhere, :above_and_beside, :below_and_above, :below_and_beside)
-  expect broken_rule("meg", db => redirect(edit db, way)) == rule
-  expect broken_rule_in(asked(:below), "meg", db => {
+  expect broken_rule(sample(), "meg", db => redirect(edit db, way)) == rule
+  expect broken_rule(asked(:below), "meg", db => {
     redirect(edit db, :all_around)
     _ = db.requests.update("piano", request => { request.rule_wording = "Pianos are fine." })
   }) == rule
@@ -249,7 +257,7 @@ test "only a manager adds a direction, and only until the request is decided" {
 
   var db = asked(:below)
   if is_decided { decide(edit db, :declined) }
-  expect broken_rule_in(db, user_id, after => {
+  expect broken_rule(db, user_id, after => {
     redirect(edit after, :below_and_beside)
     tell_of_adding(edit after, user_id, :beside)
   }) == broken
@@ -257,16 +265,19 @@ test "only a manager adds a direction, and only until the request is decided" {
 
 test "a conversation tells of just the directions that were added, and of the true cause" {
   untold = "each answer, decision and new direction is added to the conversation"
-  expect broken_rule_in(asked(:below), "meg", db => redirect(edit db, :all_around)) == untold
+  expect broken_rule(asked(:below), "meg", db => redirect(edit db, :all_around)) == untold
   var foretold = asked(:below)
   tell_of_adding(edit foretold, "meg", :above_and_beside)
-  expect broken_rule_in(foretold, "meg", db => redirect(edit db, :all_around)) == untold
-  expect broken_rule("meg", db => tell_of_adding(edit db, "meg", each<Way>(:below, :nowhere)))
-    == told_truly
+  expect broken_rule(foretold, "meg", db => redirect(edit db, :all_around)) == untold
+  expect broken_rule(
+    sample(),
+    "meg",
+    db => tell_of_adding(edit db, "meg", each<Way>(:below, :nowhere)),
+  ) == told_truly
 
   (way, cause) =
     each<(Way, Cause)>((:above, :reason), (:all_around, :reason), (:above_and_beside, :house_rule))
-  expect broken_rule_in(asked(:below), "meg", db => {
+  expect broken_rule(asked(:below), "meg", db => {
     redirect(edit db, :all_around)
     tell_of_adding(edit db, "meg", :above_and_beside)
     tell_of_adding(edit db, "meg", way, cause: cause)
@@ -280,9 +291,9 @@ fn require_for_pianos(edit db: State, way: Way) {
 test "an undecided request gains what its house rule gains, even if it has lapsed" {
   var db = if each(true, false) { sample() } else { with_residents("2A", []) }
   redirect(edit db, :below)
-  expect broken_rule_in(db, "meg", after => require_for_pianos(edit after, :beside))
+  expect broken_rule(db, "meg", after => require_for_pianos(edit after, :beside))
     == "an undecided request has its house rule's directions"
-  expect broken_rule_in(db, "meg", after => {
+  expect broken_rule(db, "meg", after => {
     require_for_pianos(edit after, :beside)
     redirect(edit after, :below_and_beside)
     tell_of_adding(edit after, "meg", :beside, cause: :house_rule)
@@ -292,7 +303,7 @@ test "an undecided request gains what its house rule gains, even if it has lapse
 test "a lapsed request gains a direction only from its house rule" {
   var db = with_residents("2A", [])
   redirect(edit db, :below)
-  expect broken_rule_in(db, "meg", after => {
+  expect broken_rule(db, "meg", after => {
     redirect(edit after, :below_and_beside)
     tell_of_adding(edit after, "meg", :beside)
   }) == told_truly
@@ -303,52 +314,56 @@ test "a permission needs those whom its house rule requires, even if its request
   (required, broken) = each<(Way, Text?)>((:below_and_above, none), (:beside, rule))
   var db = with_answers(:agree, each(some(Choice.refuse), none))
   redirect(edit db, :below)
-  expect broken_rule_in(db, "meg", after => {
+  expect broken_rule(db, "meg", after => {
     require_for_pianos(edit after, required)
     decide(edit after, :permitted(none))
   }) == broken
 }
 
 test "a conversation is only added to, and in one's own name" {
-  expect broken_rule("cy", db => db.entries.put(("piano", "2"), entry_by(db, "cy"))) is none
-  expect broken_rule("meg", db => db.entries.put(("piano", "2"), entry_by(db, "cy")))
+  expect broken_rule(sample(), "cy", db => db.entries.put(("piano", "2"), entry_by(db, "cy")))
+    is none
+  expect broken_rule(sample(), "meg", db => db.entries.put(("piano", "2"), entry_by(db, "cy")))
     == "nobody writes in another's name"
-  expect broken_rule(each("bo", "meg"), db => db.entries.remove(("piano", "1")))
+  expect broken_rule(sample(), each("bo", "meg"), db => db.entries.remove(("piano", "1")))
     == "a conversation is only added to"
 }
 
 test "only its residents answer for an apartment" {
   rule = "only its residents answer for an apartment"
-  expect broken_rule("bo", db => answer(edit db, "1A", :agree)) is none
-  expect broken_rule(each("ann", "cy", "meg"), db => answer(edit db, "1A", :agree)) == rule
-  expect broken_rule(each("ann", "bo", "meg"), db => answer(edit db, "2B", :agree)) == rule
-  expect broken_rule(each("bo", "meg"), db => db.answers.remove(("piano", "1A"))) == rule
+  expect broken_rule(sample(), "bo", db => answer(edit db, "1A", :agree)) is none
+  expect broken_rule(sample(), each("ann", "cy", "meg"), db => answer(edit db, "1A", :agree))
+    == rule
+  expect broken_rule(sample(), each("ann", "bo", "meg"), db => answer(edit db, "2B", :agree))
+    == rule
+  expect broken_rule(sample(), each("bo", "meg"), db => db.answers.remove(("piano", "1A"))) == rule
 
   for_later_tenants = Answer { choice: :agree, household: ["bo", "gil"], revision: "2" }
-  expect broken_rule("bo", db => db.answers.put(("piano", "1A"), for_later_tenants)) == rule
+  expect broken_rule(sample(), "bo", db => db.answers.put(("piano", "1A"), for_later_tenants))
+    == rule
 }
 
 test "nobody who came later changes a household's answer" {
   rule = "nobody who came later changes a household's answer"
   choice = each<Choice>(:agree, :refuse, :trial(day(4, 1)))
   (joined, replaced) = (with_residents("1A", ["bo", "gil"]), with_residents("1A", ["gil"]))
-  expect broken_rule_in(joined, "gil", db => answer(edit db, "1A", choice)) == rule
-  expect broken_rule_in(joined, "bo", db => answer(edit db, "1A", choice)) is none
-  expect broken_rule_in(replaced, "gil", db => answer(edit db, "1A", choice)) is none
+  expect broken_rule(joined, "gil", db => answer(edit db, "1A", choice)) == rule
+  expect broken_rule(joined, "bo", db => answer(edit db, "1A", choice)) is none
+  expect broken_rule(replaced, "gil", db => answer(edit db, "1A", choice)) is none
 
   unanswered = with_residents("2B", ["cy", "gil"])
-  expect broken_rule_in(unanswered, "gil", db => answer(edit db, "2B", choice)) is none
+  expect broken_rule(unanswered, "gil", db => answer(edit db, "2B", choice)) is none
 }
 
 test "only adjoining apartments answer" {
   rule = "only adjoining apartments answer"
-  expect broken_rule("di", db => answer(edit db, "1B", :agree)) == rule
-  expect broken_rule("ann", db => answer(edit db, "2A", :agree)) == rule
+  expect broken_rule(sample(), "di", db => answer(edit db, "1B", :agree)) == rule
+  expect broken_rule(sample(), "ann", db => answer(edit db, "2A", :agree)) == rule
 }
 
 test "a trial isn't set to end in the past" {
-  expect broken_rule("bo", db => answer(edit db, "1A", :trial(day(3, 10)))) is none
-  expect broken_rule("bo", db => answer(edit db, "1A", :trial(day(3, 9))))
+  expect broken_rule(sample(), "bo", db => answer(edit db, "1A", :trial(day(3, 10)))) is none
+  expect broken_rule(sample(), "bo", db => answer(edit db, "1A", :trial(day(3, 9))))
     == "a trial isn't set to end in the past"
 }
 
@@ -365,7 +380,7 @@ fn with_answers(bos: Choice, cys: Choice?) -> State {
 }
 
 fn may_issue(db: State, ends: Date?) -> Bool {
-  broken = broken_rule_in(db, "meg", after => decide(edit after, :permitted(ends)))
+  broken = broken_rule(db, "meg", after => decide(edit after, :permitted(ends)))
   expect broken is none or broken == "a permission has its neighbors' consent"
   broken is none
 }
@@ -393,10 +408,10 @@ test "a permission ends on exactly the earliest trial date, which hasn't passed"
 test "a manager decides, or the household withdraws" {
   rule = "a manager decides, or the household withdraws"
   agreed = with_answers(:agree, :agree)
-  expect broken_rule_in(agreed, "ann", db => decide(edit db, :permitted(none))) == rule
-  expect broken_rule("bo", db => decide(edit db, :declined)) == rule
-  expect broken_rule(each("bo", "meg"), db => decide(edit db, :withdrawn)) == rule
-  expect broken_rule("ann", db => decide(edit db, :withdrawn)) is none
+  expect broken_rule(agreed, "ann", db => decide(edit db, :permitted(none))) == rule
+  expect broken_rule(sample(), "bo", db => decide(edit db, :declined)) == rule
+  expect broken_rule(sample(), each("bo", "meg"), db => decide(edit db, :withdrawn)) == rule
+  expect broken_rule(sample(), "ann", db => decide(edit db, :withdrawn)) is none
 }
 
 // Returns the sample after a manager has changed who lives in an apartment.
@@ -409,22 +424,22 @@ fn with_residents(apartment_id: Str, residents: List<Text>) -> State {
 test "only someone who lived there when it was asked, and still does, withdraws" {
   rule = "a manager decides, or the household withdraws"
   (joined, replaced) = (with_residents("2A", ["ann", "gil"]), with_residents("2A", ["gil"]))
-  expect broken_rule_in(joined, "ann", db => decide(edit db, :withdrawn)) is none
-  expect broken_rule_in(joined, "gil", db => decide(edit db, :withdrawn)) == rule
-  expect broken_rule_in(replaced, each("gil", "ann"), db => decide(edit db, :withdrawn)) == rule
+  expect broken_rule(joined, "ann", db => decide(edit db, :withdrawn)) is none
+  expect broken_rule(joined, "gil", db => decide(edit db, :withdrawn)) == rule
+  expect broken_rule(replaced, each("gil", "ann"), db => decide(edit db, :withdrawn)) == rule
 }
 
 test "a decision and its answers are final, but a permission can be revoked" {
   rule = "a decision is final, but for revoking"
   var decided = with_answers(:agree, :agree)
-  expect broken_rule_in(decided, "meg", db => decide(edit db, :revoked)) == rule
+  expect broken_rule(decided, "meg", db => decide(edit db, :revoked)) == rule
   decide(edit decided, :permitted(none))
-  expect broken_rule_in(decided, "meg", db => decide(edit db, :revoked)) is none
-  expect broken_rule_in(decided, "meg", db => db.decisions.remove("piano")) == rule
-  expect broken_rule_in(decided, "bo", db => answer(edit db, "1A", :refuse))
+  expect broken_rule(decided, "meg", db => decide(edit db, :revoked)) is none
+  expect broken_rule(decided, "meg", db => db.decisions.remove("piano")) == rule
+  expect broken_rule(decided, "bo", db => answer(edit db, "1A", :refuse))
     == "answers are final once it's decided"
   decide(edit decided, :revoked)
-  expect broken_rule_in(decided, "meg", db => decide(edit db, :permitted(none))) == rule
+  expect broken_rule(decided, "meg", db => decide(edit db, :permitted(none))) == rule
 }
 
 test "a request is answered or decided only while one of its household remains" {
@@ -436,9 +451,9 @@ test "a request is answered or decided only while one of its household remains" 
 
   var db = with_answers(:agree, :agree)
   db.apartments.put("2A", apartment("2A", 2, 1, residents))
-  expect broken_rule_in(db, "bo", after => answer(edit after, "1A", :refuse)) == rule
-  expect broken_rule_in(db, "meg", after => decide(edit after, :permitted(none))) == rule
-  expect broken_rule_in(db, "meg", after => decide(edit after, :declined)) == rule
+  expect broken_rule(db, "bo", after => answer(edit after, "1A", :refuse)) == rule
+  expect broken_rule(db, "meg", after => decide(edit after, :permitted(none))) == rule
+  expect broken_rule(db, "meg", after => decide(edit after, :declined)) == rule
 }
 
 test "a lapsed permission can be revoked through its last day" {
@@ -450,7 +465,7 @@ test "a lapsed permission can be revoked through its last day" {
 
   var db = with_residents("2A", [])
   decide(edit db, :permitted(ends))
-  expect broken_rule_in(db, "meg", after => decide(edit after, :revoked)) == rule
+  expect broken_rule(db, "meg", after => decide(edit after, :revoked)) == rule
 }
 
 fn voice(take apartment: Apartment, choice: Choice? = none) -> Voice {
@@ -460,7 +475,7 @@ fn voice(take apartment: Apartment, choice: Choice? = none) -> Voice {
 // Whether a manager may decline the request, and save this poll with it.
 fn may_record(db: State, home: Apartment, voices: List<Voice>) -> Bool {
   decision = Decision { outcome: :declined, poll: Poll { home, voices } }
-  broken = broken_rule_in(db, "meg", after => after.decisions.put("piano", decision))
+  broken = broken_rule(db, "meg", after => after.decisions.put("piano", decision))
   expect broken is none
     or broken == "a decision records the floor plan and the answers of its moment"
   broken is none
@@ -494,8 +509,8 @@ test "revoking leaves the record as it was, whoever has moved since" {
   var db = with_answers(:agree, :agree)
   decide(edit db, :permitted(none))
   db.apartments.put("1A", apartment("1A", 1, 1, ["gil"]))
-  expect broken_rule_in(db, "meg", after => decide(edit after, :revoked)) is none
-  expect broken_rule_in(db, "meg", after => {
+  expect broken_rule(db, "meg", after => decide(edit after, :revoked)) is none
+  expect broken_rule(db, "meg", after => {
     after.decisions.remove("piano")
     decide(edit after, :revoked)
   }) == "a decision is final, but for revoking"
@@ -503,8 +518,9 @@ test "revoking leaves the record as it was, whoever has moved since" {
 
 test "each answer and decision is added to its own request's conversation, just as it was made" {
   rule = "each answer, decision and new direction is added to the conversation"
-  expect broken_rule_unrecorded(sample(), "bo", db => answer(edit db, "1A", :agree)) == rule
-  expect broken_rule_unrecorded(sample(), "meg", db => decide(edit db, :declined)) == rule
+  expect broken_rule(sample(), "bo", db => answer(edit db, "1A", :agree), adding: :only_tally)
+    == rule
+  expect broken_rule(sample(), "meg", db => decide(edit db, :declined), adding: :only_tally) == rule
 
   (request_id, event, broken) = each<(Text, Event, Text?)>(
     ("piano", :answered(:agree), none),
@@ -514,10 +530,10 @@ test "each answer and decision is added to its own request's conversation, just 
   )
 
   entry = Entry { author_id: "bo", apartment: "1A", at: Moment.epoch(), event, note: "" }
-  expect broken_rule_unrecorded(sample(), "bo", db => {
+  expect broken_rule(sample(), "bo", db => {
     answer(edit db, "1A", :agree)
     db.entries.put((request_id, "2"), Private(request_id, entry))
-  }) == broken
+  }, adding: :only_tally) == broken
 }
 
 const told_truly = "each answer, decision and new direction in a conversation really happened"
@@ -535,8 +551,11 @@ test "a conversation doesn't tell of an answer or a decision that wasn't saved" 
     ("ann", :decided(:withdrawn)),
   )
 
-  expect broken_rule(user_id, db => db.entries.put(("piano", "2"), entry_by(db, user_id, event)))
-    == told_truly
+  expect broken_rule(
+    sample(),
+    user_id,
+    db => db.entries.put(("piano", "2"), entry_by(db, user_id, event)),
+  ) == told_truly
 }
 
 test "a real answer is no cover for an entry about another choice, request or apartment" {
@@ -548,7 +567,7 @@ test "a real answer is no cover for an entry about another choice, request or ap
 
   event = Event.answered(choice)
   entry = Entry { author_id: "bo", apartment: label, at: Moment.epoch(), event, note: "" }
-  expect broken_rule("bo", db => {
+  expect broken_rule(sample(), "bo", db => {
     answer(edit db, "1A", :agree)
     db.entries.put((request_id, "2"), Private(request_id, entry))
   }) == told_truly
@@ -557,14 +576,13 @@ test "a real answer is no cover for an entry about another choice, request or ap
 test "a decision isn't told again later, or as another one" {
   var db = with_answers(:agree, :agree)
   issuing = entry_by(db, "meg", :decided(:permitted(none)))
-  expect broken_rule_in(db, "meg", after => {
+  expect broken_rule(db, "meg", after => {
     decide(edit after, :declined)
     after.entries.put(("piano", "2"), issuing)
   }) == told_truly
 
   decide(edit db, :permitted(none))
-  expect broken_rule_in(db, "meg", after => after.entries.put(("piano", "2"), issuing))
-    == told_truly
+  expect broken_rule(db, "meg", after => after.entries.put(("piano", "2"), issuing)) == told_truly
 }
 
 test "a day's tally only goes up, by its owner, and stops at 100" {
@@ -581,14 +599,16 @@ test "a day's tally only goes up, by its owner, and stops at 100" {
   var db = sample()
   db.tallies.put("bo", Tally { day: day(3, last_day), count: last_count })
   tally = Tally { day: day(3, new_day), count }
-  expect broken_rule_uncounted(db, user_id, after => after.tallies.put("bo", tally)) == broken
-  expect broken_rule_uncounted(db, user_id, after => after.tallies.remove("bo")) == rule
+  expect broken_rule(db, user_id, after => after.tallies.put("bo", tally), adding: :nothing)
+    == broken
+  expect broken_rule(db, user_id, after => after.tallies.remove("bo"), adding: :nothing) == rule
 }
 
 test "what a resident adds is counted, unless they withdraw or turn to refusal" {
   rule = "what a resident adds is counted"
   request = request_from(sample(), "1A", "bo")
-  expect broken_rule_uncounted(sample(), "bo", db => db.requests.put("new", request)) == rule
+  expect broken_rule(sample(), "bo", db => db.requests.put("new", request), adding: :nothing)
+    == rule
 
   (user_id, event, broken) = each<(Text, Event, Text?)>(
     ("bo", :wrote, rule),
@@ -599,12 +619,12 @@ test "what a resident adds is counted, unless they withdraw or turn to refusal" 
     ("ann", :decided(:withdrawn), none),
   )
 
-  expect broken_rule_uncounted(sample(), user_id, db => {
+  expect broken_rule(sample(), user_id, db => {
     if event is :answered(choice) {
       answer(edit db, if user_id == "bo" { "1A" } else { "2B" }, choice)
     }
 
     if event is :decided(outcome) { decide(edit db, outcome) }
     db.entries.put(("piano", "2"), entry_by(db, user_id, event))
-  }) == broken
+  }, adding: :nothing) == broken
 }
