@@ -1,12 +1,15 @@
 import tasks
 import test_tabs { css }
-import server/scenarios { TestClient, kill, start, wait }
+import server/scenarios { Reply, TestClient, kill, start, wait }
+import ../share/subject { Subject }
+import ./answers
 import ./conversation
 import ./helpers/alder_court { alder_court }
-import ./helpers/lookups { status_of }
+import ./helpers/lookups { ballot_of, status_of }
 import ./helpers/screens { screen_of }
-import ./helpers/steps { asks, replies, withdraws }
+import ./helpers/steps { Way, asks, call_to_withdraw, day, replies, withdraws }
 import ./main { play }
+import ./requests
 
 with scenarios
 
@@ -47,6 +50,63 @@ test "of several messages sent at once, only as many are saved as the day has le
     writes(court.ed, id, 97)
     sent = tasks.map_index(5, _ => court.ed.post_call(Server.conversation.write(id, "Hello")))
     expect sent.map(reply => reply.status()).sorted() == [200, 200, 403, 403, 403]
+  })
+}
+
+// Nothing is ever deleted, and a screen that has grown too large can't be opened again.
+test "a resident can't go on asking or writing without end" {
+  set_time_limit(2m)
+  play(() => {
+    court = alder_court()
+    id = asks(court.ed, :below)
+    subject = Subject { topic: :piano, title: "A piano", details: "", reach: Way.below.reach() }
+    is_asking = each(true, false)
+    statuses = List.filled_by(120, _ => {
+      if is_asking {
+        return court.ed.post_call(Server.requests.ask(subject)).status()
+      }
+
+      court.ed.post_call(Server.conversation.write(id, "Hello")).status()
+    })
+
+    expect statuses == List.filled(99, 200) + List.filled(21, 403)
+  })
+}
+
+type Deed = ask | withdraw | write | agree | refuse | trial
+type Round = List<Deed> where 1 <= it.size <= 3
+
+// Bo has a say in `id`, and asks about the floor below, where nobody lives.
+fn post_deed(bo: TestClient, deed: Deed, id: Str) -> Reply {
+  subject = Subject { topic: :piano, title: "Drums", details: "", reach: Way.below.reach() }
+  match deed {
+    :ask => bo.post_call(Server.requests.ask(subject))
+    :withdraw => {
+      newest = bo.send(Server.requests.list())[0].id
+      bo.post_call(call_to_withdraw(bo, newest))
+    }
+    :write => bo.post_call(Server.conversation.write(id, "Hello"))
+    :agree => bo.post_call(Server.answers.give(ballot_of(bo, id), :agree, ""))
+    :refuse => bo.post_call(Server.answers.give(ballot_of(bo, id), :refuse, ""))
+    :trial => bo.post_call(Server.answers.give(ballot_of(bo, id), :trial(day(4, 1)), ""))
+  }
+}
+
+// The most is 100 requests, answers and messages, each followed by a withdrawal or a refusal, and
+// the refusal that came before them.
+test "whatever a resident does over and over, a day's worth of it stays small" (round: Round) {
+  set_time_limit(5m)
+  play(() => {
+    court = alder_court()
+    id = asks(court.ann, :below)
+    var saved = 0
+    loop {
+      statuses = round.map(deed => post_deed(court.bo, deed, id).status())
+      expect statuses.all(status => status is 200 | 403)
+      if not statuses.has(200) { break }
+      saved += statuses.count(status => status == 200)
+      expect saved <= 201
+    }
   })
 }
 

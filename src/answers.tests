@@ -3,7 +3,7 @@ import server/scenarios { TestClient, becomes_true, wait }
 import ./helpers/alder_court { alder_court, new_resident }
 import ./helpers/lookups { awaited, ballot_of, can_see, status_of }
 import ./helpers/screens { drawn_marks, screen_of }
-import ./helpers/steps { asks, day, replies }
+import ./helpers/steps { asks, day, issues, replies }
 import ./main { play }
 import ./requests
 
@@ -47,6 +47,17 @@ test "nobody else can answer for an apartment, even with its ballot" {
     expect court.ed.send(forged) fails e and e.kind is :not_found
     expect court.cy.send(forged) fails e and e.code == "changed_elsewhere"
     expect awaited(court.ann, id) == ["Loft", "2A", "1B"]
+  })
+}
+
+test "a manager who lives here answers for their own apartment alone, and still needs consent" {
+  play(() => {
+    court = alder_court()
+    court.move_in("meg", "2C")
+    id = asks(court.ann, :beside)
+    replies(court.meg, id, :agree)
+    expect awaited(court.ann, id) == ["2A"]
+    expect issues(court.meg, asks(court.meg, :beside)) fails e and e.kind is :forbidden
   })
 }
 

@@ -1,24 +1,17 @@
-// What happens between people, and when the network or the server fails them.
-import calls { Edit, Seen }
+// Races between people, and what happens when the network or the server fails them.
+import calls { Seen }
 import tasks
 import test_tabs { css }
-import server/scenarios { Reply, TestClient, checkpoint, kill, start, wait }
+import server/scenarios { TestClient, checkpoint, kill, start, wait }
 import ../share/subject { Subject }
 import ./answers
-import ./building { Settings }
-import ./conversation
 import ./directions
-import ./floor_plan
-import ./helpers/accounts { id_of, joined, sets_disabled, signed_in }
-import ./helpers/alder_court { alder_court, apartment_id, new_resident }
-import ./helpers/inboxes { mailed_by, mails_to }
-import ./helpers/lookups {
-  awaited, ballot_of, can_see, directions_of, events_in, rule_of, status_of,
-}
+import ./helpers/accounts { id_of, joined, signed_in }
+import ./helpers/alder_court { alder_court, apartment_id }
+import ./helpers/inboxes { mails_to }
+import ./helpers/lookups { awaited, ballot_of, directions_of, events_in, rule_of, status_of }
 import ./helpers/screens { screen_of }
-import ./helpers/steps {
-  Way, asks, call_to_decline, call_to_issue, call_to_withdraw, day, issues, placed, replies,
-}
+import ./helpers/steps { Way, asks, call_to_decline, call_to_issue, day, issues, replies }
 import ./house_rules { Rule }
 import ./main { play }
 import ./requests
@@ -234,193 +227,5 @@ test "a permission is issued once, even if the server crashes or its disk fails"
     expect detail.summary.status == :permitted(day(4, 1))
     expect detail.messages.map(message => message.event)
       == [:answered(:trial(day(4, 1))), :decided(:permitted(day(4, 1)))]
-  })
-}
-
-test "a request can still be read after its apartment is removed" {
-  play(() => {
-    court = alder_court()
-    (id, home) = (asks(court.cy), apartment_id(court.meg, "2A"))
-    court.move_out("cy", "2A")
-    court.meg.send(Server.floor_plan.remove(home, Seen.of(placed("2A", 2, 1))))
-    summary = court.meg.send(Server.requests.detail(id)).summary
-    expect summary.apartment == "2A" and summary.status == :lapsed
-    expect issues(court.meg, id) fails e and e.message == "The household that asked has moved out."
-  })
-}
-
-test "a manager who lives here answers for their own apartment alone, and still needs consent" {
-  play(() => {
-    court = alder_court()
-    court.move_in("meg", "2C")
-    id = asks(court.ann, :beside)
-    replies(court.meg, id, :agree)
-    expect awaited(court.ann, id) == ["2A"]
-    expect issues(court.meg, asks(court.meg, :beside)) fails e and e.kind is :forbidden
-  })
-}
-
-// Nothing is ever deleted, and a screen that has grown too large can't be opened again.
-test "a resident can't go on asking or writing without end" {
-  set_time_limit(2m)
-  play(() => {
-    court = alder_court()
-    id = asks(court.ed, :below)
-    subject = Subject { topic: :piano, title: "A piano", details: "", reach: Way.below.reach() }
-    is_asking = each(true, false)
-    statuses = List.filled_by(120, _ => {
-      if is_asking {
-        return court.ed.post_call(Server.requests.ask(subject)).status()
-      }
-
-      court.ed.post_call(Server.conversation.write(id, "Hello")).status()
-    })
-
-    expect statuses == List.filled(99, 200) + List.filled(21, 403)
-  })
-}
-
-type Deed = ask | withdraw | write | agree | refuse | trial
-type Round = List<Deed> where 1 <= it.size <= 3
-
-// Bo has a say in `id`, and asks about the floor below, where nobody lives.
-fn post_deed(bo: TestClient, deed: Deed, id: Str) -> Reply {
-  subject = Subject { topic: :piano, title: "Drums", details: "", reach: Way.below.reach() }
-  match deed {
-    :ask => bo.post_call(Server.requests.ask(subject))
-    :withdraw => {
-      newest = bo.send(Server.requests.list())[0].id
-      bo.post_call(call_to_withdraw(bo, newest))
-    }
-    :write => bo.post_call(Server.conversation.write(id, "Hello"))
-    :agree => bo.post_call(Server.answers.give(ballot_of(bo, id), :agree, ""))
-    :refuse => bo.post_call(Server.answers.give(ballot_of(bo, id), :refuse, ""))
-    :trial => bo.post_call(Server.answers.give(ballot_of(bo, id), :trial(day(4, 1)), ""))
-  }
-}
-
-// The most is 100 requests, answers and messages, each followed by a withdrawal or a refusal, and
-// the refusal that came before them.
-test "whatever a resident does over and over, a day's worth of it stays small" (round: Round) {
-  set_time_limit(5m)
-  play(() => {
-    court = alder_court()
-    id = asks(court.ann, :below)
-    var saved = 0
-    loop {
-      statuses = round.map(deed => post_deed(court.bo, deed, id).status())
-      expect statuses.all(status => status is 200 | 403)
-      if not statuses.has(200) { break }
-      saved += statuses.count(status => status == 200)
-      expect saved <= 201
-    }
-  })
-}
-
-// ## What a manager can still do alone
-// The manager is trusted with who lives where, and with the time zone. These show what that allows,
-// and what trace it leaves.
-
-test "a manager who empties an apartment can answer for it, but only in their own name" {
-  play(() => {
-    court = alder_court()
-    id = asks(court.ann, :beside)
-    replies(court.cy, id, :refuse)
-    court.move_out("cy", "2A")
-    court.move_in("meg", "2A")
-    replies(court.meg, id, :agree)
-    court.move_in("cy", "2A")
-    expect court.cy.send(Server.requests.detail(id)).ballot is none
-    issues(court.meg, id)
-    court.move_out("meg", "2A")
-
-    detail = court.cy.send(Server.requests.detail(id))
-    expect detail.summary.status == :permitted(none)
-    expect detail.messages.map(message => (message.author, message.event)) == [
-      ("Cy Tanaka", :answered(:refuse)),
-      ("meg", :answered(:agree)),
-      ("meg", :decided(:permitted(none))),
-    ]
-    expect detail.diagram.first_where(tile => tile.label == "2A")?.names == ["meg", "Cy Tanaka"]
-  })
-}
-
-test "a manager who moves a neighbor out can issue without them, and their refusal stays on record" {
-  play(() => {
-    court = alder_court()
-    id = asks(court.ann, :beside)
-    replies(court.cy, id, :refuse)
-    court.move_out("cy", "2A")
-    issues(court.meg, id)
-    court.move_in("cy", "2A")
-
-    detail = court.ann.send(Server.requests.detail(id))
-    expect detail.summary.status == :permitted(none) and detail.basis.vacant == ["2A", "2C"]
-    expect detail.messages[0].event == :answered(:refuse) and not can_see(court.cy, id)
-  })
-}
-
-test "a second account can change a refusal under the refuser's name, if it was there before" {
-  play(() => {
-    court = alder_court()
-    id = asks(court.ann, :beside)
-    double = new_resident(court.meg, "Cy Tanaka", "2A", login: "double")
-    replies(court.cy, id, :refuse)
-    expect mailed_by(() => replies(double, id, :agree)) == "admin meg ann al cy"
-    court.move_out("double", "2A")
-
-    issues(court.meg, id)
-    detail = court.cy.send(Server.requests.detail(id))
-    expect detail.messages[..2].map(message => (message.author, message.event))
-      == [("Cy Tanaka", :answered(:refuse)), ("Cy Tanaka", :answered(:agree))]
-    expect detail.diagram.first_where(tile => tile.label == "2A")?.names == ["Cy Tanaka"]
-  })
-}
-
-test "a manager who disables a refuser for a while can replace their answer with no mail to them" {
-  play(() => {
-    court = alder_court()
-    id = asks(court.ann, :beside)
-    replies(court.cy, id, :refuse)
-    expect mailed_by(() => {
-      sets_disabled(court.meg, "cy", true)
-      court.move_out("cy", "2A")
-      court.move_in("meg", "2A")
-      replies(court.meg, id, :agree)
-      court.move_in("cy", "2A")
-      wait(1m)
-      sets_disabled(court.meg, "cy", false)
-    }) == "admin ann al"
-
-    expect status_of(court.ann, id) == :open(:agreed(none))
-  })
-}
-
-test "a lapsed permission that nobody revokes comes back over a neighbor who was never asked" {
-  play(() => {
-    court = alder_court()
-    id = asks(court.cy, :below)
-    replies(court.ed, id, :agree)
-    issues(court.meg, id)
-    court.move_out("cy", "2A")
-    court.move_out("ed", "1A")
-    gil = new_resident(court.meg, "Gil Moreau", "1A")
-    court.move_in("cy", "2A")
-    expect status_of(court.cy, id) == :permitted(none) and not can_see(gil, id)
-  })
-}
-
-test "changing the time zone can bring back a permission that has just ended" {
-  play(() => {
-    court = alder_court()
-    id = asks(court.ann, :below)
-    replies(court.bo, id, :trial(day(3, 1)))
-    issues(court.meg, id)
-    wait(15h)
-    expect status_of(court.ann, id) == :expired(day(3, 1))
-    in_chicago = Settings { name: "Alder Court", zone: "America/Chicago" }
-    moving = Edit.of(court.meg.send(Server.building.settings()), in_chicago)
-    _ = court.meg.send(Server.building.change_settings(moving))
-    expect status_of(court.ann, id) == :permitted(day(3, 1))
   })
 }

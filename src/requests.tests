@@ -1,10 +1,11 @@
+import calls { Seen }
 import test_tabs { BrowserTab, css }
 import server/scenarios { TestClient, anonymous, wait }
 import ../share/geometry { Reach, Side }
 import ../share/subject { Title, Topic }
 import ./floor_plan
 import ./helpers/accounts { joined }
-import ./helpers/alder_court { alder_court, new_resident }
+import ./helpers/alder_court { alder_court, apartment_id, new_resident }
 import ./helpers/inboxes { mailed_by }
 import ./helpers/lookups { awaited, can_see }
 import ./helpers/screens { box_labels, drawn_cells, drawn_marks, screen_of, ticked }
@@ -97,6 +98,18 @@ test "a lapsed request's diagram names the household that asked, and not the nex
     _ = new_resident(court.meg, "Gil Moreau", "2A")
     diagram = court.meg.send(Server.requests.detail(id)).diagram
     expect diagram.first_where(tile => tile.mark is :asking)?.names == ["Cy Tanaka"]
+  })
+}
+
+test "a request can still be read after its apartment is removed" {
+  play(() => {
+    court = alder_court()
+    (id, home) = (asks(court.cy), apartment_id(court.meg, "2A"))
+    court.move_out("cy", "2A")
+    court.meg.send(Server.floor_plan.remove(home, Seen.of(placed("2A", 2, 1))))
+    summary = court.meg.send(Server.requests.detail(id)).summary
+    expect summary.apartment == "2A" and summary.status == :lapsed
+    expect issues(court.meg, id) fails e and e.message == "The household that asked has moved out."
   })
 }
 

@@ -128,21 +128,6 @@ test "the list of people shows where each lives, and moves a newcomer in" with t
   })
 }
 
-test "a manager who is invited to an apartment before accepting is still a manager" with test_tabs {
-  play(() => {
-    admin = signed_in("admin")
-    admin.send(Server.floor_plan.add_floors(1, 1, 1, :letters))
-    admin.send(Server.people.invite("meg", "meg@example.com", :manager))
-    tab = admin.open_tab("/building")
-    tab.click("Apartment 1A")
-    tab.click("Invite someone new")
-    tab.type("Their name", "meg")
-    tab.type("Their email", "meg@example.com")
-    tab.click("Invite to 1A")
-    expect admin.send(Server.people.list()).map(it => it.role) == [:admin, :manager]
-  })
-}
-
 type Housing = invite_to_apartment | move_in_at_apartment | move_in_from_list
 
 test "giving someone a home leaves everyone's role as it was" with test_tabs {

@@ -5,8 +5,10 @@
 //   2 | Left: Ann | Right: Bo
 //   1 | Cellar: Cy              It can be shifted, to lie under Right.
 import calls { Edit, Seen }
+import time { Date }
 import server/scenarios { Checkpoint, TestClient, checkpoint, kill, start, wait }
-import ../share/geometry { Side }
+import ../share/consent { Choice, Verdict }
+import ../share/geometry { Reach, Side }
 import ../share/subject { Topic }
 import ./answers { Ballot }
 import ./conversation
@@ -21,6 +23,7 @@ import ./helpers/steps {
 }
 import ./main { play }
 import ./overview { Pile }
+import ./polls { Status }
 import ./requests { History }
 import ./residents
 import ./state { Event, Outcome }
