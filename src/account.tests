@@ -1,4 +1,4 @@
-import test_tabs { BrowserTab, open_tab }
+import test_tabs { BrowserTab, css, open_tab }
 import server/scenarios {
   Checkpoint, Reply, TestClient, anonymous, as_user, becomes_true, checkpoint, last_as_reply,
 }
@@ -32,6 +32,27 @@ test "signing in takes the right password, which its owner can change" with scen
     tab.type("New password", "another-password")
     tab.click("Change password")
     expect tab.is_visible("Your password has been changed.")
+  })
+}
+
+test "a visitor joins with the mailed code, and then waits to be moved in"
+    with scenarios, test_tabs {
+  play(() => {
+    (tab, since) = (open_tab("/"), checkpoint())
+    tab.click("Create an account")
+    tab.type("Name", "Gil")
+    tab.type("Email", "gil@example.com")
+    tab.type("Password", "a-password")
+    tab.click("Join")
+    expect tab.is_visible("We've emailed you a code.")
+    tab.type("Code", "wrong")
+    tab.click("Join")
+    expect tab.is_visible("That code is wrong or has expired.")
+
+    tab.type("Code", mailed_code("gil", since))
+    tab.click("Join")
+    expect tab.texts(css("h1")) == ["Hello, Gil"] and tab.texts(css("nav a")) == ["Home"]
+    expect tab.has_text(css("main"), "Tell the manager which apartment is yours.")
   })
 }
 

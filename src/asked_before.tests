@@ -1,5 +1,5 @@
 // The list of earlier requests on a request's screen.
-import calls { Edit, Seen }
+import calls { Seen }
 import test_tabs { BrowserTab, css }
 import server/scenarios { TestClient, becomes_true, kill, start, wait }
 import ../share/subject { Title }
@@ -7,7 +7,7 @@ import ./floor_plan
 import ./helpers/accounts { signed_in }
 import ./helpers/alder_court { alder_court, apartment_id, new_resident }
 import ./helpers/inboxes { mailed_by }
-import ./helpers/lookups { awaited }
+import ./helpers/lookups { awaited, can_see }
 import ./helpers/screens { screen_of }
 import ./helpers/steps { adds, asks, day, declines, issues, placed, replies, revokes, withdraws }
 import ./main { play }
@@ -212,8 +212,7 @@ test "a line outlasts a renaming, and has its request's directions of today" wit
   play(() => {
     court = alder_court()
     dog = asks(court.ann, :below, "A dog", topic: :pet)
-    renaming = Edit.of(placed("2B", 2, 2), placed("2 Middle", 2, 2))
-    _ = court.meg.send(Server.floor_plan.change(apartment_id(court.meg, "2B"), renaming))
+    court.rearrange(placed("2B", 2, 2), placed("2 Middle", 2, 2))
     cat = asks(court.ann, :below, "A cat", topic: :pet)
     tab = screen_of(court.ann, cat)
     expect lines(tab) == ["A dog · Mar 1, 2027 · Those below · Waiting for neighbors"]
@@ -226,6 +225,25 @@ test "a line outlasts a renaming, and has its request's directions of today" wit
 
     expect tab.is_visible("Ann Okafor in 2 Middle · Mar 1, 2027 · Affects those below")
     expect tab.is_visible("0 of 1 answered. Still to answer: 1B.")
+  })
+}
+
+test "the list follows the floor plan, as the earlier request's neighbors change" with test_tabs {
+  play(() => {
+    court = alder_court()
+    (cello, harp) = (asks(court.ann, :below, "A cello"), asks(court.ann, :all_around, "A harp"))
+    expect titles(screen_of(court.bo, harp)) == ["A cello"]
+    expect not has_list(screen_of(court.cy, harp))
+
+    court.rearrange(placed("1B", 1, 2), placed("1B", 0, 2))
+    court.rearrange(placed("2A", 2, 1), placed("2A", 1, 2))
+    tab = screen_of(court.cy, harp)
+    expect lines(tab) == ["A cello · Mar 1, 2027 · Those below · Waiting for neighbors"]
+    tab.click("A cello")
+    expect tab.address() == "/requests/{cello}"
+    expect tab.is_visible("0 of 1 answered. Still to answer: 2A.")
+    expect not has_list(screen_of(court.flo, harp))
+    expect not can_see(court.bo, cello) and not can_see(court.bo, harp)
   })
 }
 

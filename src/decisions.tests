@@ -1,12 +1,12 @@
 import calls { Edit }
 import test_tabs { css }
-import server/scenarios { TestClient, becomes_true, wait }
+import server/scenarios { TestClient, becomes_true, checkpoint, wait }
 import ./answers
 import ./building { Settings }
 import ./floor_plan
 import ./helpers/accounts { id_of }
 import ./helpers/alder_court { alder_court, apartment_id, new_resident }
-import ./helpers/inboxes { mailed_by }
+import ./helpers/inboxes { mailed_by, mails_to }
 import ./helpers/lookups { answers_seen_by, ballot_of, basis_of, can_see, status_of }
 import ./helpers/screens { drawn_marks, screen_of }
 import ./helpers/steps {
@@ -363,10 +363,31 @@ test "a closed request keeps its diagram when the floor plan changes" {
     id = asks(court.ann, :below)
     replies(court.bo, id, :agree)
     issues(court.meg, id)
-    renaming = Edit.of(placed("1B", 1, 2), placed("Garden", 1, 2))
-    _ = court.meg.send(Server.floor_plan.change(apartment_id(court.meg, "1B"), renaming))
+    court.rearrange(placed("1B", 1, 2), placed("Garden", 1, 2))
     diagram = court.bo.send(Server.requests.detail(id)).diagram
     expect diagram.map(tile => Text(tile.label)).join(" ") == "Loft 3C 2A 2B 2C 1A 1B 1C"
+  })
+}
+
+test "a permit and its mail keep the apartment's old name, and an open request takes the new one"
+    with test_tabs {
+  play(() => {
+    court = alder_court()
+    piano = asks(court.ann, :below)
+    replies(court.bo, piano, :agree)
+    issues(court.meg, piano)
+    grill = asks(court.ann, :below, "A grill", topic: :grill)
+    court.rearrange(placed("2B", 2, 2), placed("202", 2, 2))
+    expect screen_of(court.ann, piano).has_text(css(".permit"), "Permission for 2B")
+    expect screen_of(court.ann, grill).has_text(css(".request-header"), "Ann Okafor in 202")
+
+    wait(30s)
+    since = checkpoint()
+    expect mailed_by(() => revokes(court.meg, piano, "Too loud")) == "ann al bo bea"
+    for login in ["ann", "al", "bo", "bea"] {
+      expect mails_to(login, since)
+        == ["2B's permission has been revoked. https://app.example/requests/{piano}"]
+    }
   })
 }
 

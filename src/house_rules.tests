@@ -3,7 +3,7 @@ import server/scenarios { TestClient, anonymous, wait }
 import ./helpers/accounts { invited, joined }
 import ./helpers/alder_court { alder_court }
 import ./helpers/inboxes { mailed_by }
-import ./helpers/lookups { awaited, rule_of, status_of }
+import ./helpers/lookups { awaited, can_see, rule_of, status_of }
 import ./helpers/screens { screen_of, ticked }
 import ./helpers/steps { Way, asks, issues, replies, sets_rule }
 import ./main { play }
@@ -62,6 +62,19 @@ test "a request that lacks a direction of its rule is refused, and one that has 
       == ["Loft", "1B"]
     expect status_of(court.ed, asks(court.ed, :below, topic: :hard_floor)) == :open(:agreed(none))
     expect awaited(court.ann, asks(court.ann, :above, topic: :piano)) == ["Loft"]
+  })
+}
+
+test "a request under another topic escapes the rule, and doesn't list the refused one" {
+  play(() => {
+    court = alder_court()
+    sets_rule(court.meg, :piano, :all_around)
+    replies(court.cy, asks(court.ann), :refuse)
+    id = asks(court.ann, :above, "A piano", topic: :other)
+    replies(court.flo, id, :agree)
+    detail = court.meg.send(Server.requests.detail(id))
+    expect detail.summary.status == :open(:agreed(none)) and detail.history.newest.is_empty()
+    expect not can_see(court.cy, id)
   })
 }
 

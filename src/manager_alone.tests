@@ -1,11 +1,11 @@
 // What a manager can do alone, since they're trusted with who lives where and with the time zone.
 // These show what that allows, and what trace it leaves. README.md lists it among the limits.
 import calls { Edit }
-import server/scenarios { wait }
+import server/scenarios { checkpoint, wait }
 import ./building { Settings }
 import ./helpers/accounts { sets_disabled }
 import ./helpers/alder_court { alder_court, new_resident }
-import ./helpers/inboxes { mailed_by }
+import ./helpers/inboxes { mailed, mailed_by, mails_to }
 import ./helpers/lookups { can_see, status_of }
 import ./helpers/steps { asks, day, issues, replies }
 import ./main { play }
@@ -85,6 +85,21 @@ test "a manager who disables a refuser for a while can replace their answer with
     }) == "admin ann al"
 
     expect status_of(court.ann, id) == :open(:agreed(none))
+  })
+}
+
+test "a manager who lives here can issue their own permission, and no neighbor hears" {
+  play(() => {
+    court = alder_court()
+    court.move_in("meg", "3C")
+    wait(30s)
+    since = checkpoint()
+    id = asks(court.meg, :above, "A cat", topic: :pet)
+    issues(court.meg, id)
+    expect status_of(court.meg, id) == :permitted(none) and not can_see(court.flo, id)
+    expect mailed(since) == "admin"
+    expect mails_to("admin", since)
+      == ["3C's permission is ready to issue. https://app.example/requests/{id}"]
   })
 }
 

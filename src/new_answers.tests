@@ -4,12 +4,14 @@ import server/scenarios { TestClient, wait }
 import ../share/consent { Choice }
 import ../share/subject { Note }
 import ./conversation
-import ./helpers/alder_court { Court, alder_court }
+import ./helpers/accounts { id_of, signed_in }
+import ./helpers/alder_court { Court, alder_court, apartment_id }
 import ./helpers/inboxes { mailed_by }
 import ./helpers/lookups { awaited, status_of }
 import ./helpers/screens { screen_of }
 import ./helpers/steps { asks, day, replies }
 import ./main { play }
+import ./residents
 
 with scenarios, test_tabs
 
@@ -139,6 +141,82 @@ test "a manager is stopped just once if the page has heard of only the first of 
     wait(each(0s, 30s))
     tab.click("Decline")
     expect status_of(court.ann, id) == :declined
+  })
+}
+
+test "a move under the dialog stops a manager once, and isn't listed as an answer" {
+  play(() => {
+    (court, admin) = (alder_court(), signed_in("admin"))
+    id = asks(court.ann, :below_and_beside)
+    for neighbor in [court.bo, court.cy] { replies(neighbor, id, :agree) }
+    tab = screen_of(court.meg, id)
+    tab.click("Issue the permission")
+    tab.type("Conditions, if any", "Not after nine")
+    admin.send(Server.residents.move_out(apartment_id(admin, "2A"), id_of(admin, "cy")))
+    wait(each(0s, 30s))
+
+    tab.click("Issue")
+    expect was_stopped(tab) and not tab.is_visible("New answers")
+    expect tab.has_text(css("dialog"), "1B agreed. 2A and 2C are vacant.")
+    expect tab.value("Conditions, if any") == "Not after nine"
+    tab.click("Issue")
+    expect tab.texts(css(".permit dd"))[2..4] == ["1B", "Not after nine"]
+  })
+}
+
+// The card has to notice this, since the dialog isn't there yet.
+test "a change to the terms stops a manager once, even if it came before the dialog opened" {
+  play(() => {
+    court = alder_court()
+    id = asks(court.ann, :below)
+    replies(court.bo, id, :agree)
+    tab = screen_of(court.meg, id)
+    replies(court.bo, id, :trial(day(4, 1)))
+    wait(30s)
+    tab.click("Issue the permission")
+    tab.click("Issue")
+    expect was_stopped(tab) and not tab.is_visible("New answers")
+    tab.click("Issue")
+    expect status_of(court.ann, id) == :permitted(day(4, 1))
+  })
+}
+
+test "a dialog keeps nothing from the one before it" {
+  play(() => {
+    court = alder_court()
+    id = asks(court.ann, :below)
+    tab = screen_of(court.meg, id)
+    tab.click("Decline the request")
+    tab.type("Reason", "Nobody has answered")
+    replies(court.bo, id, :agree)
+    wait(each(0s, 30s))
+    tab.click("Decline")
+    expect was_stopped(tab) and tab.is_visible("New answers")
+    expect answers_in_dialog(tab) == ["Bo Lindqvist (1B) agreed"]
+
+    tab.click("Cancel")
+    tab.click("Issue the permission")
+    expect not was_stopped(tab) and not tab.is_visible("New answers")
+    expect tab.value("Conditions, if any") == ""
+    tab.click("Issue")
+    expect status_of(court.ann, id) == :permitted(none)
+  })
+}
+
+test "someone who is withdrawing is stopped once if it becomes ready, and is shown no answers" {
+  play(() => {
+    court = alder_court()
+    id = asks(court.ann, :below, "A grill", topic: :grill)
+    tab = screen_of(court.ann, id)
+    tab.click("Withdraw the request")
+    tab.type("A note, if you like", "Sold it")
+    replies(court.bo, id, :agree)
+    wait(each(0s, 30s))
+    tab.click("Withdraw")
+    expect was_stopped(tab) and answers_in_dialog(tab).is_empty()
+    expect tab.value("A note, if you like") == "Sold it"
+    tab.click("Withdraw")
+    expect status_of(court.ann, id) == :withdrawn
   })
 }
 

@@ -92,6 +92,22 @@ test "a request that needs nobody's answer goes straight to the managers" {
   })
 }
 
+test "the other managers hear each time that an answer makes a request ready, and only then" {
+  play(() => {
+    court = alder_court()
+    court.move_in("meg", "2C")
+    id = asks(court.ann, :beside)
+    ready = "2B's permission is ready to issue. https://app.example/requests/{id}"
+    expect mailed_by(() => replies(court.cy, id, :agree)) == "ann al"
+    since = checkpoint()
+    expect mailed_by(() => replies(court.meg, id, :agree)) == "admin ann al"
+    expect mailed_by(() => replies(court.cy, id, :trial(day(4, 1)))) == "ann al"
+    expect mailed_by(() => replies(court.cy, id, :refuse)) == "ann al"
+    expect mailed_by(() => replies(court.cy, id, :agree)) == "admin meg ann al"
+    expect mails_to("admin", since) == [ready, ready] and mails_to("meg", since) == [ready]
+  })
+}
+
 test "someone who has moved out, moved in since or been disabled isn't mailed" {
   play(() => {
     court = alder_court()

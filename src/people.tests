@@ -28,6 +28,22 @@ test "an admin invites someone as a manager, demotes them, and disables them"
   })
 }
 
+test "inviting someone again from People gives them the role that the form shows"
+    with scenarios, test_tabs {
+  play(() => {
+    admin = signed_in("admin")
+    tab = admin.open_tab("/people")
+    for role in [Role.manager, :resident] {
+      tab.click("Invite someone")
+      tab.type("Their name", "Max")
+      tab.type("Their email", "max@example.com")
+      if role is :manager { tab.type("Their role", "manager") }
+      tab.click("Invite")
+      expect admin.send(Server.people.list()).map(it => it.role) == [:admin, role]
+    }
+  })
+}
+
 test "a manager can't give a role, or change their equals or an admin" with scenarios {
   play(() => {
     ((ann, _), _) = (invited("ann", :manager), invited("bo", :manager))

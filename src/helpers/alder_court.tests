@@ -5,9 +5,10 @@
 //   1 | 1A: Ed | 1B: Bo and Bea | 1C: vacant
 //
 // So Ann's neighbors are Flo above, Cy beside, and Bo and Bea below. Ed only touches at a corner.
+import calls { Edit }
 import server/scenarios { TestClient, anonymous, checkpoint }
 import ../building
-import ../floor_plan
+import ../floor_plan { Placement }
 import ../residents
 import ./accounts { brought_in, id_of, invited }
 import ./steps { placed }
@@ -57,4 +58,9 @@ pub fn Court.move_in(self, login: Str, label: Str) {
 
 pub fn Court.move_out(self, login: Str, label: Str) {
   @meg.send(Server.residents.move_out(apartment_id(@meg, label), id_of(@meg, login)))
+}
+
+// Renames, moves or resizes an apartment.
+pub fn Court.rearrange(self, was: Placement, now: Placement) {
+  _ = @meg.send(Server.floor_plan.change(apartment_id(@meg, was.label), Edit.of(was, now)))
 }
