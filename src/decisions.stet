@@ -1,4 +1,5 @@
-// How a request is closed: a manager issues the permission or declines, or the household withdraws.
+// The four decisions. A manager issues a permission, declines a request or revokes a permission,
+// and the household withdraws its request.
 import calls { Seen }
 import server/backend { Tx, User }
 import ../share/subject { Note }
@@ -10,6 +11,11 @@ import ./state { Decision, Label, Outcome, State }
 
 // What someone was looking at when they decided. The status has the date that a permission would
 // end on. `asked` and `vacant` are the apartments in the affected directions.
+//
+// An answer can leave all of that as it was, and still bring a note that a manager should read. So
+// issuing and declining also take `answers_seen`, which is how many answers they've been shown in
+// the conversation. That's only ever added to. It isn't in here, since a new answer alone mustn't
+// stop a withdrawal.
 pub data Basis { request_id: Text, status: Status, asked: List<Label>, vacant: List<Label> }
 
 pub fn Basis.new(case: Case) -> Basis {
@@ -22,8 +28,7 @@ pub fn Basis.new(case: Case) -> Basis {
   }
 }
 
-// The manager doesn't choose the end date, which comes from the answers. `answers_seen` is how many
-// of those they've been shown in the conversation, which is only ever added to.
+// The manager doesn't choose the end date, which comes from the answers.
 export mutation issue(
   user: User,
   edit db: State,
@@ -39,8 +44,7 @@ export mutation issue(
 
   claim if succeeds { has_seen_every_answer(old db, seen, answers_seen) }
 
-  case = case_as_seen(:issue, db, user, tx.now, seen)
-  answers_seen.check_unchanged(conversation.answer_count(db, case), message: answers_changed)
+  case = case_as_seen(:issue, db, user, tx.now, seen, answers_seen)
   :open(:agreed(ends)) = case.status else panic("only an agreed request may be issued")
   proof polls.agreement_is_consent(db, case.id, case.request, case.today, ends)
   proof polls.consent_covers_house_rule(db, case.id, case.request, case.today, ends)
@@ -58,8 +62,7 @@ export mutation decline(
   claim if succeeds { has_decided(old db, db, seen, :declined) }
   claim if succeeds { has_seen_every_answer(old db, seen, answers_seen) }
 
-  case = case_as_seen(:decline, db, user, tx.now, seen)
-  answers_seen.check_unchanged(conversation.answer_count(db, case), message: answers_changed)
+  case = case_as_seen(:decline, db, user, tx.now, seen, answers_seen)
   check_has_reason(note)
   decide(edit db, edit tx, case, :declined, note)
 }
@@ -91,7 +94,8 @@ spec fn has_seen_every_answer(db: State, seen: Seen<Basis>, answers_seen: Seen<I
 
 const answers_changed = "The answers have changed since you saw them. Have a look, and try again."
 
-fn case_as_seen(action: Action, db: State, user: User, now: Moment, seen: Seen<Basis>) -> Case {
+// Returns the request if the user may decide it so, and it's still as they saw it.
+fn case_as_seen(action: Action, db: State, user: User, now: Moment, seen: Seen<Basis>, answers_seen: Seen<Int>? = none) -> Case {
   claim if succeeds and not db.decisions.has(result.id) {
     rules.is_accurate(db, result.id, result.poll)
   }
@@ -102,6 +106,10 @@ fn case_as_seen(action: Action, db: State, user: User, now: Moment, seen: Seen<B
   }
 
   seen.check_unchanged(Basis(case), message: answers_changed)
+  if answers_seen is some(count) {
+    count.check_unchanged(conversation.answer_count(db, case), message: answers_changed)
+  }
+
   case
 }
 
