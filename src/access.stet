@@ -126,18 +126,13 @@ pub fn earlier_ids(db: State, user: User, later: Case) -> List<Text> {
 
   series = (later.request.apartment_id, later.request.subject.topic.name)
   ids = db.requests.all_with_key(it => it.series, series).keys()
-  ids.filter(id => id < later.id and is_visible(db, user, later.today, id)).reversed()
-}
-
-// For a request that may only be counted, since a whole case goes through the floor plan.
-fn is_visible(db: State, user: User, today: Date, id: Str) -> Bool {
-  claim result == terms.may_see(db, user, id, today)
-
-  request = db.requests.get(id) else return false
-  if is_manager(user) { return true }
-  home = home_of(db, user) else return false
-  poll = polls.partial_poll(db, id, request, home.id, home.apartment)
-  standing_of(home, request, poll, polls.status(db, id, request, poll, today)) is not :outsider
+  ids
+    .filter(id => {
+      id < later.id
+        and db.requests.get(id) is some(request)
+        and is_visible(db, user, later.today, id, request)
+    })
+    .reversed()
 }
 
 // Whether a case is a saved request that the user may see, with its true status.
@@ -163,11 +158,11 @@ fn visible_case(db: State, user: User, today: Date, id: Str, request: Request) -
     (result is not none) == terms.may_see(db, user, id, today)
   }
 
+  if not is_visible(db, user, today, id, request) { return none }
   poll = polls.poll_of(db, id, request)
   status = polls.status(db, id, request, poll, today)
   home = home_of(db, user)
-  standing = home.map(it => standing_of(it, request, poll, status)) else :outsider
-  if standing is :outsider and not is_manager(user) { return none }
+  standing = home.map(it => standing_of(db, it, today, id, request)) else :outsider
   Case {
     id,
     request,
@@ -195,28 +190,40 @@ pub fn Case.own_choice(self) -> Choice? {
   @poll.voices.first_where(voice => voice.apartment_id == home_id)?.choice
 }
 
+// This makes no case, so it's cheap enough for a request that's only counted.
+fn is_visible(db: State, user: User, today: Date, id: Str, request: Request) -> Bool {
+  claim if identical(db.requests.row(id), some(request)) {
+    result == terms.may_see(db, user, id, today)
+  }
+
+  is_manager(user)
+    or (home_of(db, user) is some(home)
+      and standing_of(db, home, today, id, request) is not :outsider)
+}
+
 // A household that moves in later doesn't inherit what the one before it could see.
-fn standing_of(home: Home, request: Request, poll: Poll, status: Status) -> Standing {
+fn standing_of(db: State, home: Home, today: Date, id: Str, request: Request) -> Standing {
   if home.id == request.apartment_id {
     return if home.apartment.houses_any(request.apartment.residents) { :asker } else { :outsider }
   }
 
-  // A lapsed request is never closed, so its poll would go on taking in every newcomer.
-  has_voice = poll.voices.any(voice => {
-    voice.apartment_id == home.id
-      and home.apartment.houses_any(voice.apartment.residents)
-      and (status is not :lapsed or voice.choice is not none)
-  })
-
-  if has_voice { :neighbor } else { :outsider }
+  if polls.has_say(db, id, request, home.id, home.apartment, today) { :neighbor } else { :outsider }
 }
 
-// Returns everyone who has that standing in a request today, by user id.
-pub fn people_with(standing: Standing, db: State, case: Case) -> List<Text> {
-  ids = case.poll.voices.map(voice => voice.apartment_id) + [case.request.apartment_id]
-  db.apartments.get_all(ids).flat_map(((id, apartment)) => {
-    has_it = standing_of(Home { id, apartment }, case.request, case.poll, case.status) == standing
-    if has_it { apartment.residents } else { [] }
+// Returns those who see a request from its own apartment, by user id.
+pub fn askers(db: State, case: Case) -> List<Text> {
+  residents_concerned(db, case, [case.request.apartment_id])
+}
+
+// Returns those who see it as its neighbors, by user id.
+pub fn neighbors(db: State, case: Case) -> List<Text> {
+  residents_concerned(db, case, case.poll.voices.map(voice => voice.apartment_id))
+}
+
+fn residents_concerned(db: State, case: Case, apartment_ids: [Text]) -> List<Text> {
+  db.apartments.get_all(apartment_ids).flat_map(((id, apartment)) => {
+    standing = standing_of(db, Home { id, apartment }, case.today, case.id, case.request)
+    if standing is :outsider { [] } else { apartment.residents }
   })
 }
 

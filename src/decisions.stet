@@ -95,7 +95,14 @@ spec fn has_seen_every_answer(db: State, seen: Seen<Basis>, answers_seen: Seen<I
 const answers_changed = "The answers have changed since you saw them. Have a look, and try again."
 
 // Returns the request if the user may decide it so, and it's still as they saw it.
-fn case_as_seen(action: Action, db: State, user: User, now: Moment, seen: Seen<Basis>, answers_seen: Seen<Int>? = none) -> Case {
+fn case_as_seen(
+  action: Action,
+  db: State,
+  user: User,
+  now: Moment,
+  seen: Seen<Basis>,
+  answers_seen: Seen<Int>? = none,
+) -> Case {
   claim if succeeds and not db.decisions.has(result.id) {
     rules.is_accurate(db, result.id, result.poll)
   }

@@ -51,8 +51,8 @@ fn managers(tx: Tx) -> List<Text> {
 // apartment's, and of added directions, only of the one that reaches them. The managers hear of
 // every message.
 pub fn announce(db: State, edit tx: Tx, case: Case, event: Event) {
-  var readers = access.people_with(:asker, db, case)
-  if event is :wrote | :decided(_) { readers += access.people_with(:neighbor, db, case) }
+  var readers = access.askers(db, case)
+  if event is :wrote | :decided(_) { readers += access.neighbors(db, case) }
   if event is :wrote { readers += managers(tx) }
   notify(edit tx, case.id, readers, headline_of(event, case.poll.home.label))
   if event is :answered(_) and case.home is some(home) {

@@ -30,7 +30,7 @@ pub fn poll_of(db: State, request_id: Str, request: Request) -> Poll {
   }
 
   if db.decisions.get(request_id) is some(decision) { return decision.poll }
-  home = db.apartments.get(request.apartment_id) else request.apartment
+  home = asking_apartment(db, request)
   voices = adjoining(db, home, request.subject.reach).map(((apartment_id, apartment)) => {
     Voice { apartment_id, apartment, choice: choice_of(db, request_id, apartment_id, apartment) }
   })
@@ -38,23 +38,33 @@ pub fn poll_of(db: State, request_id: Str, request: Request) -> Poll {
   Poll { home, voices }
 }
 
-// Enough of a poll to tell whether one apartment has a say, without going through the floor plan.
-// It may leave out the others, so its verdict means nothing.
-pub fn partial_poll(
+// Whether those who now live in an apartment have a say in a request, or had one when it closed.
+// Unlike a whole poll, this doesn't go through the floor plan.
+pub fn has_say(
   db: State,
   request_id: Str,
   request: Request,
   apartment_id: Str,
   apartment: Apartment,
-) -> Poll {
-  if db.decisions.get(request_id) is some(decision) { return decision.poll }
-  home = db.apartments.get(request.apartment_id) else request.apartment
-  if not home.spot.reaches(apartment.spot, request.subject.reach) {
-    return Poll { home, voices: [] }
+  today: Date,
+) -> Bool {
+  // A lapsed request is never closed, so it would otherwise go on taking in every newcomer.
+  needs_answer = status_unless_open(db, request_id, request, today) is some(:lapsed)
+  if db.decisions.get(request_id) is some(decision) {
+    return decision.poll.voices.any(voice => {
+      voice.apartment_id == apartment_id
+        and apartment.houses_any(voice.apartment.residents)
+        and (not needs_answer or voice.choice is not none)
+    })
   }
 
-  choice = choice_of(db, request_id, apartment_id, apartment)
-  Poll { home, voices: [Voice { apartment_id, apartment, choice }] }
+  asking_apartment(db, request).spot.reaches(apartment.spot, request.subject.reach)
+    and (not needs_answer or choice_of(db, request_id, apartment_id, apartment) is not none)
+}
+
+// If it has been removed, this is as it was when it asked.
+fn asking_apartment(db: State, request: Request) -> Apartment {
+  db.apartments.get(request.apartment_id) else request.apartment
 }
 
 // Whether a poll has just the apartments that the request reaches now, with the answers that count.
@@ -134,14 +144,19 @@ pub fn status(db: State, request_id: Str, request: Request, poll: Poll, today: D
     terms.fits_answers(result, db, request_id, request, today)
   }
 
-  match db.decisions.get(request_id)?.outcome {
+  status_unless_open(db, request_id, request, today) else :open(verdict(poll, today))
+}
+
+// Only an open request's status depends on its answers.
+fn status_unless_open(db: State, request_id: Str, request: Request, today: Date) -> Status? {
+  match db.decisions.read(request_id, decision => decision.outcome) {
     some(:declined) => :declined
     some(:withdrawn) => :withdrawn
     some(:revoked) => :revoked
     some(:permitted(some(last_day))) if last_day < today => :expired(last_day)
     _ if has_household_left(db, request) => :lapsed
     some(:permitted(ends)) => :permitted(ends)
-    none => :open(verdict(poll, today))
+    none => none
   }
 }
 
