@@ -12,7 +12,7 @@ import ./overview
 import ./polls { Status }
 import ./requests
 import ./roles { Role }
-import ./state { Apartment, Entry, Poll, Request, State }
+import ./state { Answer, Apartment, Entry, Poll, Request, State }
 import ./terms
 
 pub fn is_manager(user: User) -> Bool { user.role >= Role.manager.rank() }
@@ -67,12 +67,13 @@ pub check Case {
   pub readonly poll: Poll,
   pub readonly status: Status,
   pub readonly today: Date,
-  pub readonly home: Home?,  // the user's own
+  outcome: state.Outcome?,  // The status doesn't tell a lapsed permission from a lapsed request.
+
+  // The rest is about whoever is looking.
+  user: User,
+  pub readonly home: Home?,
   pub readonly standing: Standing,
-  is_decided: Bool,
-  is_for_manager: Bool,
-  is_for_household: Bool,  // Whether the user lived in its apartment when it was asked.
-  is_for_newcomer: Bool,   // Whether their own apartment's answer is for others to change.
+  pub readonly own_answer: Answer?,  // their apartment's latest, even from an earlier household
 }
 
 // Someone who may not see a request gets the same answer as if it didn't exist.
@@ -160,28 +161,19 @@ fn visible_case(db: State, user: User, today: Date, id: Str, request: Request) -
 
   if not is_visible(db, user, today, id, request) { return none }
   poll = polls.poll_of(db, id, request)
-  status = polls.status(db, id, request, poll, today)
   home = home_of(db, user)
-  standing = home.map(it => standing_of(db, it, today, id, request)) else :outsider
   Case {
     id,
     request,
+    status: polls.status(db, id, request, poll, today),
     poll,
-    status,
     today,
+    outcome: db.decisions.read(id, decision => decision.outcome),
+    user,
+    standing: home.map(it => standing_of(db, it, today, id, request)) else :outsider,
+    own_answer: if home is some(own) { db.answers.get((id, own.id)) } else { none },
     home,
-    standing,
-    is_decided: db.decisions.has(id),
-    is_for_manager: is_manager(user),
-    is_for_household: request.apartment.residents.has(user.id),
-    is_for_newcomer: home is some(own) and is_newcomer(db, user, own, id),
   }
-}
-
-// An answer belongs to those who lived there when it was given, for as long as any of them stay.
-fn is_newcomer(db: State, user: User, home: Home, request_id: Str) -> Bool {
-  answer = db.answers.get((request_id, home.id)) else return false
-  home.apartment.houses_any(answer.household) and not answer.household.has(user.id)
 }
 
 // What the user's apartment has answered, if it has a say.
@@ -236,54 +228,50 @@ pub fn case_to(action: Action, db: State, user: User, now: Moment, id: Str) -> C
   claim if succeeds { result.id == id and is_fair(result, db, user, now) }
 
   found = case(db, user, now, id)
-  if found.refusal(action) is some(reason) { fail calls.forbidden(reason) }
+  if found.why_not(action) is some(reason) { fail calls.forbidden(reason) }
   found
 }
 
-// The queries ask this too, so the page offers only what the server would allow.
-pub fn Case.refusal(self, action: Action) -> Str? {
-  // The rules would all hold if everything were refused, so this says exactly when it isn't.
-  claim if action is :answer {
-    (result is none) == (@standing is :neighbor and @status is :open(_) and not @is_for_newcomer)
-  }
+pub fn Case.allows(self, action: Action) -> Bool { @why_not(action) is none }
 
-  claim if action is :issue {
-    (result is none) == (@is_for_manager and @status is :open(:agreed(_)))
-  }
+// Returns none if the user may do it. The queries ask this too, so the page offers only what the
+// server would allow. The first arm that matches wins.
+pub fn Case.why_not(self, action: Action) -> Str? {
+  match action {
+    :answer if @standing is not :neighbor => "Only the neighbors who were asked can answer."
+    :answer if @status is :open(_) and @came_after_answer() => "Your apartment answered before you moved in. Only those who lived there then can change that."
 
-  who_may(action, @standing, is_manager: @is_for_manager, is_household: @is_for_household)
-    else when_they_may(action, @status, @is_decided)
-    else if action is :answer and @is_for_newcomer { came_later } else { none }
+    :withdraw if @standing is not :asker => "Only the household that asked can withdraw a request."
+    :withdraw if not @request.apartment.residents.has(@user.id) =>
+      "It was asked before you moved in, so you can't do that."
+
+    :issue | :decline | :revoke | :add_direction if not is_manager(@user) =>
+      "Only a manager can do that."
+    :issue if @status is :open(:waiting) => "Some neighbors still have to answer."
+    :issue if @status is :open(:refused) => "A neighbor has refused."
+
+    // A lapsed permission can be revoked too, since it would come back with its household.
+    :revoke if @outcome is some(:permitted(_)) and @status is not :expired(_) => none
+    :revoke => "There's no permission in force to revoke."
+
+    else => why_closed(@status)
+  }
 }
 
-const came_later =
-  "Your apartment answered before you moved in. Only those who lived there then can change that."
-
-pub fn Case.allows(self, action: Action) -> Bool { @refusal(action) is none }
-
-// The first row that matches wins.
-table who_may(action: Action, standing: Standing, is_manager: Bool, is_household: Bool) -> Str? {
-  :answer   | :neighbor | _     | _     => none
-  :answer   | _         | _     | _     => "Only the neighbors who were asked can answer."
-  :withdraw | :asker    | _     | true  => none
-  :withdraw | :asker    | _     | false => "It was asked before you moved in, so you can't do that."
-  :withdraw | _         | _     | _     => "Only the household that asked can withdraw a request."
-  _         | _         | true  | _     => none
-  _         | _         | false | _     => "Only a manager can do that."
+// An answer belongs to those who lived there when it was given, for as long as any of them stay.
+fn Case.came_after_answer(self) -> Bool {
+  @home is some(home)
+    and @own_answer is some(answer)
+    and home.apartment.houses_any(answer.household)
+    and not answer.household.has(@user.id)
 }
 
-// A lapsed request that has been decided is a permission, which would come back with its household.
-table when_they_may(action: Action, status: Status, is_decided: Bool) -> Str? {
-  :revoke | :permitted(_)   | _    => none
-  :revoke | :lapsed         | true => none
-  :revoke | _               | _    => "There's no permission in force to revoke."
-  :issue  | :open(:waiting) | _    => "Some neighbors still have to answer."
-  :issue  | :open(:refused) | _    => "A neighbor has refused."
-  _       | :open(_)        | _    => none
-  _       | :lapsed         | _    => "The household that asked has moved out."
-  _       | :withdrawn      | _    => "This request has been withdrawn."
-  _       | :declined       | _    => "A manager has declined this request."
-  _       | _               | _    => "The permission has already been issued."
+table why_closed(status: Status) -> Str? {
+  :open(_)   => none
+  :lapsed    => "The household that asked has moved out."
+  :withdrawn => "This request has been withdrawn."
+  :declined  => "A manager has declined this request."
+  else       => "The permission has already been issued."
 }
 
 // Returns none if the entry belongs to another request.

@@ -16,10 +16,10 @@ import ./state { Answer, State }
 pub data Ballot { request_id: Text, apartment_id: Text, choice: Choice?, revision: Text? }
 
 // Returns none unless the user's apartment has a say.
-pub fn ballot(db: State, case: Case) -> Ballot? {
+pub fn ballot(case: Case) -> Ballot? {
   if case.standing is not :neighbor { return none }
   apartment_id = try case.home?.id
-  revision = db.answers.get((case.id, apartment_id))?.revision
+  revision = case.own_answer?.revision
   Ballot { request_id: case.id, apartment_id, choice: case.own_choice(), revision }
 }
 
@@ -63,7 +63,7 @@ export mutation give(
   case = access.case_to(:answer, db, user, tx.now, seen.value.request_id)
   home = case.home else panic("a neighbor has a home")
   seen.check_unchanged(
-    ballot(db, case) else panic("a neighbor has a say"),
+    ballot(case) else panic("a neighbor has a say"),
     message: "Your apartment's answer has changed since you saw it. Have a look, and try again.",
   )
 

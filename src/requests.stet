@@ -148,6 +148,13 @@ export query detail(user: User, db: State, now: Now, id: Text) -> Detail {
     result.summary.id == id and is_truthful(db, now, result.summary)
   }
 
+  // The page is offered just what `access.case_to` would let through.
+  claim if succeeds {
+    every action: Action {
+      result.allowed.has(action) == terms.may_do(action, db, user, id, db.building.date_at(now))
+    }
+  }
+
   claim if succeeds { db.requests.row(id)?.rule_wording == result.rule_wording }
   claim if succeeds {
     is_history_of(terms.history(db, user, id, db.building.date_at(now)), result.history, db, now)
@@ -170,8 +177,8 @@ export query detail(user: User, db: State, now: Now, id: Text) -> Detail {
     diagram: diagrams.of_case(db, case),
     messages: conversation.messages(db, case),
     today: case.today,
-    ballot: if case.allows(:answer) { answers.ballot(db, case) } else { none },
-    why_no_ballot: if is_asked { case.refusal(:answer).map(reason => Text(reason)) } else { none },
+    ballot: if case.allows(:answer) { answers.ballot(case) } else { none },
+    why_no_ballot: if is_asked { case.why_not(:answer).map(reason => Text(reason)) } else { none },
     basis: Basis(case),
     allowed: Action.all.filter(action => case.allows(action)),
     may_ask_again: case.standing is :asker and case.status is not :open(_) | :permitted(none),
