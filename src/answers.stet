@@ -6,7 +6,6 @@ import ../share/subject { Note }
 import ./access { Case }
 import ./allowance
 import ./conversation
-import ./notifications
 import ./polls
 import ./rules
 import ./state { Answer, State }
@@ -85,9 +84,4 @@ export mutation give(
   prove home.apartment.residents.has(user.id)
   prove (old db).apartments.find(it => it.resident, user.id)?.0 == home.id
   prove if turns_to_refusal { rules.turns_to_refusal(old db, db) }
-
-  is_agreed = access.case(db, user, tx.now, case.id).status is :open(:agreed(_))
-  if is_agreed and case.status is not :open(:agreed(_)) {
-    notifications.announce_ready(edit tx, case)
-  }
 }

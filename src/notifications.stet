@@ -10,8 +10,9 @@ import server/mail
 import ../share/geometry { Reach }
 import ./access { Case }
 import ./mail_settings { Mailer }
+import ./polls { Status }
 import ./roles { Role }
-import ./state { Apartment, database, Event, Poll, State }
+import ./state { Apartment, database, Event, Outcome, Poll, State }
 
 // One that's about a move has no request.
 data Notification { user_id: Text, request_id: Text?, headline: Text }
@@ -24,9 +25,43 @@ Notifications is jobs.Queue {
   Value = Notification
 }
 
+// ## Who is mailed about a request
+
 pub fn announce_request(edit tx: Tx, case: Case) {
   ask_neighbors(edit tx, case, case.request.subject.reach)
-  if case.status is :open(:agreed(_)) { announce_ready(edit tx, case) }
+  announce_if_ready(edit tx, case, was: none, now: case.status)
+}
+
+// For each entry in a conversation. `db` has the change, though `case` may be from just before it.
+pub fn announce(db: State, edit tx: Tx, case: Case, event: Event) {
+  (label, household) = (case.poll.home.label, access.askers(db, case))
+  match event {
+    :wrote => {
+      readers = household + access.neighbors(db, case) + managers(tx)
+      notify(edit tx, case.id, readers, "There's a new message about {label}'s request")
+    }
+    :answered(_) => {
+      housemates = case.home?.apartment.residents else []
+      notify(edit tx, case.id, household, "A neighbor has answered {label}'s request")
+      notify(edit tx, case.id, housemates, "A housemate has answered {label}'s request")
+      announce_if_ready(edit tx, case, was: case.status, now: latest_status(db, case))
+    }
+    :decided(outcome) => {
+      readers = household + access.neighbors(db, case)
+      notify(edit tx, case.id, readers, headline_of(outcome, label))
+    }
+    :added(added, _) => {
+      notify(edit tx, case.id, household, "A direction has been added to {label}'s request")
+      if case.status is :open(_) { ask_neighbors(edit tx, case, added) }
+    }
+  }
+}
+
+table headline_of(outcome: Outcome, label: Str) -> Text {
+  :permitted(_) | _ => "{label}'s permission has been issued"
+  :declined     | _ => "{label}'s request has been declined"
+  :withdrawn    | _ => "{label}'s request has been withdrawn"
+  :revoked      | _ => "{label}'s permission has been revoked"
 }
 
 // Tells those who live in these of an open request's directions that they're asked.
@@ -37,9 +72,16 @@ fn ask_neighbors(edit tx: Tx, case: Case, reach: Reach) {
   notify(edit tx, case.id, readers, "{home.label} is asking for your answer")
 }
 
-pub fn announce_ready(edit tx: Tx, case: Case) {
-  headline = "{case.poll.home.label}'s permission is ready to issue"
-  notify(edit tx, case.id, managers(tx), headline)
+// Tells the managers if a request has just become ready to issue. A new one had no status.
+fn announce_if_ready(edit tx: Tx, case: Case, was: Status?, now: Status) {
+  if now is :open(:agreed(_)) and was is not some(:open(:agreed(_))) {
+    notify(edit tx, case.id, managers(tx), "{case.poll.home.label}'s permission is ready to issue")
+  }
+}
+
+fn latest_status(db: State, case: Case) -> Status {
+  poll = polls.poll_of(db, case.id, case.request)
+  polls.status(db, case.id, case.request, poll, case.today)
 }
 
 // Their user ids, with the admins'.
@@ -47,31 +89,7 @@ fn managers(tx: Tx) -> List<Text> {
   tx.members.list().items.filter(it => it.role >= Role.manager.rank()).map(it => it.id)
 }
 
-// The household hears of everything. Of the answers, a neighbor hears only of their own
-// apartment's, and of added directions, only of the one that reaches them. The managers hear of
-// every message.
-pub fn announce(db: State, edit tx: Tx, case: Case, event: Event) {
-  var readers = access.askers(db, case)
-  if event is :wrote | :decided(_) { readers += access.neighbors(db, case) }
-  if event is :wrote { readers += managers(tx) }
-  notify(edit tx, case.id, readers, headline_of(event, case.poll.home.label))
-  if event is :answered(_) and case.home is some(home) {
-    headline = "A housemate has answered {case.poll.home.label}'s request"
-    notify(edit tx, case.id, home.apartment.residents, headline)
-  }
-
-  if event is :added(added, _) and case.status is :open(_) { ask_neighbors(edit tx, case, added) }
-}
-
-table headline_of(event: Event, label: Str) -> Text {
-  :wrote                  | _ => "There's a new message about {label}'s request"
-  :answered(_)            | _ => "A neighbor has answered {label}'s request"
-  :decided(:permitted(_)) | _ => "{label}'s permission has been issued"
-  :decided(:declined)     | _ => "{label}'s request has been declined"
-  :decided(:withdrawn)    | _ => "{label}'s request has been withdrawn"
-  :decided(:revoked)      | _ => "{label}'s permission has been revoked"
-  :added(_, _)            | _ => "A direction has been added to {label}'s request"
-}
+// ## Who is mailed about a move
 
 // The store calls this in every change, so no route can move someone unannounced.
 pub fn announce_moves(before: State, after: State, edit tx: Tx) {
@@ -95,6 +113,8 @@ fn announce_move(edit tx: Tx, was: Apartment, residents: [Text]) {
     notify(edit tx, none, leaving, "You have been moved out of {was.label}")
   }
 }
+
+// ## Sending
 
 // Nobody is told twice, or of what they did themselves.
 fn notify(edit tx: Tx, request_id: Text?, readers: [Text], headline: Str) {
