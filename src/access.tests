@@ -44,9 +44,8 @@ fn floor_of(name: Str) -> Int {
   if name == access_test.names[0] { 10 } else { 20 }
 }
 
-// The test above lets a `:shared` route send anything. This one plays a scene twice, changing only
-// a secret, and fails if any route then sends an outsider something different. Copy it for each
-// thing that your app hides, such as a private title or a bid.
+// The test above lets a `:shared` route send anything. Each of the next five plays a scene twice,
+// changing only a secret, and fails if any route then sends an outsider something different.
 test "only staff can tell what a member's email address is" with scenarios {
   set_time_limit(5m)
   two_worlds.run(play, worlds => {
@@ -154,14 +153,13 @@ const only_for_managers = """
   /_calls/decisions/revoke /_calls/house_rules/change /_calls/directions/add
   """
 
-// List what a lower role may use after `except`, so that a route that's added later is refused too.
+// This names the routes that a manager may use, so a new one counts as only for admins.
 const only_for_admins = """
   /_calls/people/* except /_calls/people/list /_calls/people/invite /_calls/people/withdraw
   /_calls/people/set_disabled
   """
 
-// This is called for each of two users, on one server. If the test can't make an export work, it
-// prints a line to add here, and a release waits for that.
+// This is called for each of two users, on one server.
 fn set_up_users(name: Str) -> Customer {
   // The test can't make up this call. It ends the session, so the user signs in again.
   joined(name).send(Server.account.change_password("a-password", "a-password"))

@@ -128,7 +128,7 @@ pub type State {
   // By request and apartment, so an apartment can have only one answer.
   pub answers: store.Table<(Text, Text), Answer> = store.Table(),
 
-  // By request. One that has no decision is open.
+  // By request. One that has no decision is open, or has lapsed if its household has left.
   pub decisions: store.Table<Text, Decision> = store.Table(),
 
   // By request and id. What neighbors say to each other would hurt most to leak, so each row is

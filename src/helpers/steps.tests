@@ -1,4 +1,7 @@
-// What people do in a scene, by the calls that the page would make.
+// What people do in a scene.
+//
+// `Server.FILE.NAME(…)` makes the call that the page would. A client's `send` sends it and returns
+// the result, or fails as it would on the page. `post_call` returns the whole reply.
 import calls { ExportCall, Seen }
 import time { Date }
 import server/scenarios { TestClient }
