@@ -12,7 +12,7 @@ import ./overview
 import ./polls { Status }
 import ./requests
 import ./roles { Role }
-import ./state { Answer, Apartment, Entry, Poll, Request, State }
+import ./state { Answer, Apartment, Entry, Home, Poll, Request, State }
 import ./terms
 
 pub fn is_manager(user: User) -> Bool { user.role >= Role.manager.rank() }
@@ -23,21 +23,9 @@ pub fn check_manages(user: User) {
   if not is_manager(user) { fail calls.forbidden("Only a manager can do that.") }
 }
 
-pub data Home { id: Text, apartment: Apartment }
-
-// Returns the apartment that the user lives in.
-pub fn home_of(db: State, user: User) -> Home? {
-  claim every id: Text { (result?.id == id) == terms.lives_in(db, user.id, id) }
-  claim if result is some(home) { identical(db.apartments.row(home.id), some(home.apartment)) }
-
-  (id, apartment) = try db.apartments.find(it => it.resident, user.id)
-  if not apartment.residents.has(user.id) { panic("the index has only residents") }
-  Home { id, apartment }
-}
-
 // Anyone can create an account, so that alone shows them nothing of the building.
 pub fn check_belongs(db: State, user: User) {
-  if not is_manager(user) and home_of(db, user) is none {
+  if not is_manager(user) and db.home_of(user.id) is none {
     fail calls.forbidden("The manager hasn't moved you into an apartment yet.")
   }
 }
@@ -53,7 +41,7 @@ pub fn floor_plan(db: State, user: User) -> List<(Text, Apartment)> {
 pub fn home_to_ask_from(db: State, user: User) -> Home {
   claim succeeds == terms.is_resident(db, user.id)
 
-  home_of(db, user)
+  db.home_of(user.id)
     else fail calls.forbidden("Only someone who lives here can ask for an exception.")
 }
 
@@ -161,7 +149,7 @@ fn visible_case(db: State, user: User, today: Date, id: Str, request: Request) -
 
   if not is_visible(db, user, today, id, request) { return none }
   poll = polls.poll_of(db, id, request)
-  home = home_of(db, user)
+  home = db.home_of(user.id)
   Case {
     id,
     request,
@@ -189,7 +177,7 @@ fn is_visible(db: State, user: User, today: Date, id: Str, request: Request) -> 
   }
 
   is_manager(user)
-    or (home_of(db, user) is some(home)
+    or (db.home_of(user.id) is some(home)
       and standing_of(db, home, today, id, request) is not :outsider)
 }
 

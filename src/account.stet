@@ -16,7 +16,7 @@ pub data Me { name: Text, home: Text?, is_manager: Bool, is_admin: Bool }
 export query me(user: User, db: State) -> Me {
   Me {
     name: name_of(db, user.id),
-    home: access.home_of(db, user)?.apartment.label,
+    home: db.home_of(user.id)?.apartment.label,
     is_manager: access.is_manager(user),
     is_admin: access.is_admin(user),
   }

@@ -63,7 +63,7 @@ export mutation change(_: Staff, edit db: State, id: Text, edited: Edit<Placemen
 export mutation remove(_: Staff, edit db: State, id: Text, seen: Seen<Placement>) {
   saved = db.apartments.get(id) else return
   seen.check_unchanged(Placement(saved))
-  if not saved.residents.is_empty() {
+  if not saved.is_vacant() {
     fail calls.invalid("Someone lives in {saved.label}. Move them out first.")
   }
 

@@ -151,6 +151,6 @@ fn send(mailer: Mailer, site_url: Href, job: jobs.Job<Notification>) {
 // The building's screen shows who lives where, but not to someone who has no apartment.
 fn link_of(site_url: Href, notification: Notification) -> Href {
   if notification.request_id is some(id) { return "{site_url}/requests/{id}" }
-  has_home = database.state().apartments.find(it => it.resident, notification.user_id) is not none
+  has_home = database.state().home_of(notification.user_id) is not none
   if has_home { "{site_url}/building" } else { "{site_url}/" }
 }

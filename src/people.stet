@@ -45,7 +45,7 @@ export query list(staff: Staff) -> List<Person> {
     name: account.name_of(database.state(), member.id),
     email: member.name,
     role: roles.with_rank(member.role),
-    home: database.state().apartments.find(it => it.resident, member.id)?.1.label,
+    home: database.state().home_of(member.id)?.apartment.label,
     is_invited: member.invited,
     is_disabled: member.disabled,
     may_change: member.role < staff.role
@@ -87,9 +87,7 @@ Invitation is backend.Change {
 // stays, since a request may have it on record.
 export mutation withdraw(staff: Staff, edit db: State, edit tx: Tx, id: Text) {
   members.withdraw_invitation(edit tx, id, members.as_staff(staff), database)
-  if db.apartments.find(it => it.resident, id) is some((apartment_id, _)) {
-    residents.remove_resident(edit db, apartment_id, id)
-  }
+  if db.home_of(id) is some(home) { residents.remove_resident(edit db, home.id, id) }
 }
 
 export mutation set_role(staff: Staff, edit _db: State, edit tx: Tx, id: Text, role: Role) {

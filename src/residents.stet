@@ -38,12 +38,12 @@ pub fn add_resident(edit db: State, tx: Tx, apartment_id: Str, person_id: Str) {
     )
   }
 
-  if db.apartments.find(it => it.resident, person_id) is some((_, current)) {
+  if db.home_of(person_id) is some(current) {
     name = account.name_of(db, person_id)
-    fail calls.invalid("{name} lives in {current.label}. Move them out of there first.")
+    fail calls.invalid("{name} lives in {current.apartment.label}. Move them out of there first.")
   }
 
-  if person_id == tx.user_id and not apartment.residents.is_empty() {
+  if person_id == tx.user_id and not apartment.is_vacant() {
     fail calls.forbidden("You can't move yourself in with other people. Ask another manager to.")
   }
 

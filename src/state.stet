@@ -139,6 +139,18 @@ pub type State {
 
 pub State is store.Tables
 
+pub data Home { id: Text, apartment: Apartment }
+
+// Returns the apartment that someone lives in.
+pub fn State.home_of(self, user_id: Str) -> Home? {
+  claim every id: Text { (result?.id == id) == terms.lives_in(self, user_id, id) }
+  claim if result is some(home) { identical(@apartments.row(home.id), some(home.apartment)) }
+
+  (id, apartment) = try @apartments.find(it => it.resident, user_id)
+  if not apartment.residents.has(user_id) { panic("the index has only residents") }
+  Home { id, apartment }
+}
+
 // A rule that has never been set is empty.
 pub fn State.house_rule(self, topic: Topic) -> HouseRule {
   @house_rules.get(topic.name) else HouseRule {}
