@@ -180,12 +180,16 @@ proof fn other_case_is_alike(
     visible_case(other, user, today, id, request),
   )
 
-  poll = polls.poll_of(db, id, request)
-  prove identical(poll, polls.poll_of(other, id, request))
-  prove identical(
-    polls.status(db, id, request, poll, today),
-    polls.status(other, id, request, poll, today),
-  )
+  // A hidden request has no case, so only a visible one's poll is worked out.
+  prove is_visible(db, user, today, id, request) == is_visible(other, user, today, id, request)
+  if is_visible(db, user, today, id, request) {
+    poll = polls.poll_of(db, id, request)
+    prove identical(poll, polls.poll_of(other, id, request))
+    prove identical(
+      polls.status(db, id, request, poll, today),
+      polls.status(other, id, request, poll, today),
+    )
+  }
 }
 
 type Outcome<T, E> = replied(T) | refused(E)
