@@ -8,7 +8,7 @@ import ./allowance
 import ./conversation
 import ./polls
 import ./rules
-import ./state { Answer, State }
+import ./state { Answer, Home, State }
 
 // An apartment's answer as one of its residents saw it. They send this back with a new one, so that
 // they can't overwrite a housemate's unread.
@@ -36,31 +36,11 @@ export mutation give(
     db.answers.row(key)?.choice == choice and db.answers.differs_only_at(old db.answers, key)
   }
 
-  // The store's rule on what's counted needs this.
-  claim if succeeds and not access.is_manager(user) {
-    db.tallies.row(user.id) != (old db).tallies.row(user.id) or rules.turns_to_refusal(old db, db)
-  }
-
-  // And its rules on who answers, and on what a conversation tells, need this.
-  claim if succeeds {
-    (old db).apartments.find(it => it.resident, user.id) is some((home_id, home))
-      and home_id == key.1
-      and identical((old db).apartments.row(home_id), some(home))
-      and home.residents.has(user.id)
-      and db.answers.row(key)?.household == home.residents
-      and db.answers.row(key) != (old db).answers.row(key)
-      and every entry_key: (Text, Text) {
-        if not identical(db.entries.row(entry_key), (old db).entries.row(entry_key)) {
-          entry_key.0 == key.0
-            and conversation.entry_at(db, entry_key) is some(entry)
-            and entry.event == :answered(choice)
-            and entry.apartment == home.label
-        }
-      }
-  }
+  // The proofs of the store's rules need these two.
+  claim if succeeds and not access.is_manager(user) { is_counted_or_refusal(old db, db, user.id) }
+  claim if succeeds { is_given_from_home(old db, db, user.id, key, choice) }
 
   case = access.case_to(:answer, db, user, tx.now, seen.value.request_id)
-  home = case.home else panic("a neighbor has a home")
   seen.check_unchanged(
     ballot(case) else panic("a neighbor has a say"),
     message: "Your apartment's answer has changed since you saw it. Have a look, and try again.",
@@ -70,18 +50,54 @@ export mutation give(
     fail calls.invalid("That day has passed. Choose today or a later one.", field: "choice.trial")
   }
 
-  // Nobody is held to an agreement, or kept silent, because they've said too much today.
-  earlier = polls.choice_of(db, case.id, home.id, home.apartment)
-  turns_to_refusal = choice is :refuse and earlier is not some(:refuse)
-  if not turns_to_refusal { allowance.spend(edit db, user, tx.now) }
+  home = case.home else panic("a neighbor has a home")
+  if not is_new_refusal(db, case.id, home, choice) { allowance.spend(edit db, user, tx.now) }
+  save(edit db, edit tx, case.id, home, choice)
+  conversation.record(edit db, edit tx, case, :answered(choice), note)
+}
 
+// The daily limit lets this through, so that nobody is held to an agreement, or kept silent,
+// because they've said too much today.
+fn is_new_refusal(db: State, request_id: Str, home: Home, choice: Choice) -> Bool {
+  choice is :refuse
+    and polls.choice_of(db, request_id, home.id, home.apartment) is not some(:refuse)
+}
+
+fn save(edit db: State, edit tx: Tx, request_id: Str, home: Home, choice: Choice) {
   // The new revision is what shows that an answer was given, when it's the same as the last one.
   answer = Answer { choice, household: home.apartment.residents, revision: tx.new_id() }
-  if db.answers.get((case.id, home.id)) == answer { panic("an id is never given out twice") }
-  db.answers.put((case.id, home.id), answer)
-  conversation.record(edit db, edit tx, case, :answered(choice), note)
-  prove earlier == rules.counted_choice(old db, case.id, home.id, home.apartment)
-  prove home.apartment.residents.has(user.id)
-  prove (old db).apartments.find(it => it.resident, user.id)?.0 == home.id
-  prove if turns_to_refusal { rules.turns_to_refusal(old db, db) }
+  if db.answers.get((request_id, home.id)) == answer { panic("an id is never given out twice") }
+  db.answers.put((request_id, home.id), answer)
+}
+
+// ## What the proofs of the store's rules know of an answer
+
+// For the rule on what's counted.
+spec fn is_counted_or_refusal(before: State, after: State, user_id: Str) -> Bool {
+  after.tallies.row(user_id) != before.tallies.row(user_id) or rules.turns_to_refusal(before, after)
+}
+
+// For the rules on who answers, and on what a conversation tells. The answer at `key` is new and
+// is the user's own household's, and each new entry tells of just that.
+spec fn is_given_from_home(
+  before: State,
+  after: State,
+  user_id: Str,
+  key: (Text, Text),
+  choice: Choice,
+) -> Bool {
+  before.apartments.find(it => it.resident, user_id) is some((home_id, home))
+    and home_id == key.1
+    and identical(before.apartments.row(home_id), some(home))
+    and home.residents.has(user_id)
+    and after.answers.row(key)?.household == home.residents
+    and after.answers.row(key) != before.answers.row(key)
+    and every entry_key: (Text, Text) {
+      if not identical(after.entries.row(entry_key), before.entries.row(entry_key)) {
+        entry_key.0 == key.0
+          and conversation.entry_at(after, entry_key) is some(entry)
+          and entry.event == :answered(choice)
+          and entry.apartment == home.label
+      }
+    }
 }

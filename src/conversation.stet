@@ -88,11 +88,15 @@ pub fn answer_count(db: State, case: Case) -> Int {
   claim result == answers_given(db, case.id)
 
   rows = db.entries.all().under(case.id).to_list()
+
+  // The claim filters the whole table, and this walks one request's range of it. Those have the
+  // same rows, and both go in the order of their keys, so they're the same list.
   spec wanted = rows_of(db, case.id)
   prove every row in rows { wanted.has(row) }
   prove every row in wanted { rows.has(row) }
   proof same_members_sorted(rows, wanted, (a, b) => a.0 < b.0)
   prove identical(rows, wanted)
+
   rows.count(row => access.entry(case, row.1)?.event is some(:answered(_)))
 }
 
