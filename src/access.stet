@@ -55,7 +55,7 @@ pub check Case {
   pub readonly poll: Poll,
   pub readonly status: Status,
   pub readonly today: Date,
-  outcome: state.Outcome?,  // The status doesn't tell a lapsed permission from a lapsed request.
+  is_decided: Bool,  // The status doesn't tell a lapsed permission from a lapsed request.
 
   // The rest is about whoever is looking.
   user: User,
@@ -83,7 +83,19 @@ pub fn cases(db: State, user: User, now: Moment) -> List<Case> {
     }
   }
 
-  each_case(db, user, now).filter_map(found => found)
+  without_nones(each_case(db, user, now))
+}
+
+// This moves each case, where `filter_map` would copy it.
+fn without_nones(take all: List<Case?>) -> List<Case> {
+  claim identical(result, (old all).filter_map(found => found))
+
+  var kept = List<Case>()
+  for found in take all {
+    if take found is some(case) { kept.push(case) }
+  }
+
+  kept
 }
 
 // Has none for each request that the user may not see. privacy.stet compares these one by one.
@@ -115,13 +127,15 @@ pub fn earlier_ids(db: State, user: User, later: Case) -> List<Text> {
 
   series = (later.request.apartment_id, later.request.subject.topic.name)
   ids = db.requests.all_with_key(it => it.series, series).keys()
-  ids
-    .filter(id => {
-      id < later.id
-        and db.requests.get(id) is some(request)
-        and is_visible(db, user, later.today, id, request)
-    })
-    .reversed()
+  ids.filter(id => id < later.id and is_visible(db, user, later.today, id)).reversed()
+}
+
+fn is_visible(db: State, user: User, today: Date, id: Str) -> Bool {
+  claim result == terms.may_see(db, user, id, today)
+
+  if is_manager(user) { return db.requests.has(id) }  // which saves reading the row
+  request = db.requests.get(id) else return false
+  standing_if_visible(db, user, db.home_of(user.id), today, id, request) is not none
 }
 
 // Whether a case is a saved request that the user may see, with its true status.
@@ -147,18 +161,18 @@ fn visible_case(db: State, user: User, today: Date, id: Str, request: Request) -
     (result is not none) == terms.may_see(db, user, id, today)
   }
 
-  if not is_visible(db, user, today, id, request) { return none }
-  poll = polls.poll_of(db, id, request)
   home = db.home_of(user.id)
+  standing = try standing_if_visible(db, user, home, today, id, request)
+  poll = polls.poll_of(db, id, request)
   Case {
     id,
     request,
     status: polls.status(db, id, request, poll, today),
     poll,
     today,
-    outcome: db.decisions.read(id, decision => decision.outcome),
+    is_decided: db.decisions.has(id),
     user,
-    standing: home.map(it => standing_of(db, it, today, id, request)) else :outsider,
+    standing,
     own_answer: if home is some(own) { db.answers.get((id, own.id)) } else { none },
     home,
   }
@@ -170,15 +184,18 @@ pub fn Case.own_choice(self) -> Choice? {
   @poll.voices.first_where(voice => voice.apartment_id == home_id)?.choice
 }
 
-// This makes no case, so it's cheap enough for a request that's only counted.
-fn is_visible(db: State, user: User, today: Date, id: Str, request: Request) -> Bool {
-  claim if identical(db.requests.row(id), some(request)) {
-    result == terms.may_see(db, user, id, today)
-  }
-
-  is_manager(user)
-    or (db.home_of(user.id) is some(home)
-      and standing_of(db, home, today, id, request) is not :outsider)
+// Returns none if the user may not see the request. A manager sees it even as an outsider. This
+// works out no poll, so it's cheap enough for a request that's hidden or only counted.
+fn standing_if_visible(
+  db: State,
+  user: User,
+  home: Home?,
+  today: Date,
+  id: Str,
+  request: Request,
+) -> Standing? {
+  standing = home.map(it => standing_of(db, it, today, id, request)) else :outsider
+  if standing is :outsider and not is_manager(user) { none } else { standing }
 }
 
 // A household that moves in later doesn't inherit what the one before it could see.
@@ -239,7 +256,7 @@ pub fn Case.why_not(self, action: Action) -> Str? {
     :issue if @status is :open(:refused) => "A neighbor has refused."
 
     // A lapsed permission can be revoked too, since it would come back with its household.
-    :revoke if @outcome is some(:permitted(_)) and @status is not :expired(_) => none
+    :revoke if @is_decided and @status is :permitted(_) | :lapsed => none
     :revoke => "There's no permission in force to revoke."
 
     else => why_closed(@status)

@@ -48,18 +48,25 @@ pub fn has_say(
   apartment: Apartment,
   today: Date,
 ) -> Bool {
-  // A lapsed request is never closed, so it would otherwise go on taking in every newcomer.
-  needs_answer = status_unless_open(db, request_id, request, today) is some(:lapsed)
-  if db.decisions.get(request_id) is some(decision) {
-    return decision.poll.voices.any(voice => {
+  is_on_record = db.decisions.read(request_id, decision => {
+    decision.poll.voices.any(voice => {
       voice.apartment_id == apartment_id
         and apartment.houses_any(voice.apartment.residents)
-        and (not needs_answer or voice.choice is not none)
+        and (voice.choice is not none or not has_lapsed(db, request_id, request, today))
     })
-  }
+  })
 
-  asking_apartment(db, request).spot.reaches(apartment.spot, request.subject.reach)
-    and (not needs_answer or choice_of(db, request_id, apartment_id, apartment) is not none)
+  if is_on_record is some(had_say) { return had_say }
+  home = asking_apartment(db, request)
+  if not home.spot.reaches(apartment.spot, request.subject.reach) { return false }
+
+  // A lapsed request is never closed, so it would otherwise go on taking in every newcomer.
+  not has_lapsed(db, request_id, request, today)
+    or choice_of(db, request_id, apartment_id, apartment) is not none
+}
+
+fn has_lapsed(db: State, request_id: Str, request: Request, today: Date) -> Bool {
+  status_unless_open(db, request_id, request, today) is some(:lapsed)
 }
 
 // If it has been removed, this is as it was when it asked.
@@ -161,8 +168,8 @@ fn status_unless_open(db: State, request_id: Str, request: Request, today: Date)
 }
 
 fn has_household_left(db: State, request: Request) -> Bool {
-  home = db.apartments.get(request.apartment_id) else return true
-  not home.houses_any(request.apartment.residents)
+  household = request.apartment.residents
+  db.apartments.read(request.apartment_id, home => not home.houses_any(household)) else true
 }
 
 // What this module calls agreed is what the store's rule calls consent.

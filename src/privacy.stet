@@ -181,8 +181,10 @@ proof fn other_case_is_alike(
   )
 
   // A hidden request has no case, so only a visible one's poll is worked out.
-  prove is_visible(db, user, today, id, request) == is_visible(other, user, today, id, request)
-  if is_visible(db, user, today, id, request) {
+  home = db.home_of(user.id)
+  prove standing_if_visible(db, user, home, today, id, request)
+    == standing_if_visible(other, user, home, today, id, request)
+  if standing_if_visible(db, user, home, today, id, request) is not none {
     poll = polls.poll_of(db, id, request)
     prove identical(poll, polls.poll_of(other, id, request))
     prove identical(
