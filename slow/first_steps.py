@@ -1,9 +1,12 @@
 #!/usr/bin/env python3
-"""Starts a fresh copy of the project in each way that README.md gives, and invites someone.
+"""Starts a fresh copy of the project in each way that README.md gives, and follows its example.
 
-It builds the app from nothing and uses README.md's own ports, so the gate doesn't run it.
+The steps are read from README.md itself, by the patterns in `follow_example`. This builds the app
+from nothing and uses README.md's own ports, so the gate doesn't run it.
 """
+import calendar
 import contextlib
+import datetime
 import json
 import os
 import re
@@ -16,6 +19,7 @@ import urllib.request
 from pathlib import Path
 
 PROJECT = Path(__file__).resolve().parent.parent
+README = (PROJECT / "README.md").read_text()
 
 
 def wait_for(what, find, seconds=20):
@@ -60,17 +64,34 @@ class Tab:
         self.send("Page.navigate", url=address)
         time.sleep(2)  # for its scripts
 
-    def find(self, selector, text, then=""):
-        script = f"""[...document.querySelectorAll({json.dumps(selector)})]
-            .filter(it => it.innerText.trim() == {json.dumps(text)}).map(it => {{ {then} }}).length"""
-        found = lambda: self.send("Runtime.evaluate", expression=script).get("result", {}).get("value")
-        wait_for(f'"{text}"', found)
+    def evaluate(self, script):
+        reply = self.send("Runtime.evaluate", expression=script, returnByValue=True)
+        return reply.get("result", {}).get("value")
 
-    def click(self, text):
-        self.find("a, button", text, "it.click()")
+    def texts(self, selector):
+        return self.evaluate(f"[...document.querySelectorAll('{selector}')].map(it => it.textContent)")
+
+    def expect(self, text):
+        wait_for(f'"{text}"', lambda: text in (self.evaluate("document.body.textContent") or ""))
+
+    def click(self, name):
+        """Clicks with the mouse, so the control has to be there, with nothing over it."""
+        script = f"""[...document.querySelectorAll("a, button, summary, label")]
+            .filter(it => [it.ariaLabel, it.innerText.trim().split("\\n")[0].trim()].includes({json.dumps(name)}))
+            .flatMap(it => {{
+                it.scrollIntoView({{block: "center"}})
+                const box = it.getBoundingClientRect()
+                const x = box.x + box.width / 2, y = box.y + box.height / 2
+                return it.contains(document.elementFromPoint(x, y)) ? [{{x, y}}] : []
+            }}).at(-1)"""
+        point = wait_for(f'"{name}"', lambda: self.evaluate(script))
+        for kind in ["mousePressed", "mouseReleased"]:
+            self.send("Input.dispatchMouseEvent", type=kind, button="left", clickCount=1, **point)
+        time.sleep(1)  # for whatever that opens
 
     def type(self, label, text):
-        self.find("label", label, "it.control.focus()")
+        self.click(label)
+        self.evaluate("document.activeElement.select()")
         self.send("Input.insertText", text=text)
 
     def sign_in(self, email, password):
@@ -79,24 +100,38 @@ class Tab:
         self.click("Sign in")
 
 
-def invite_gil(tab, address, settings, log):
-    tab.visit(address)
-    tab.sign_in(settings["ADMIN_EMAIL"], settings["ADMIN_PASSWORD"])
-    tab.click("People")
-    tab.click("Invite someone")
-    tab.type("Their name", "Gil")
-    tab.type("Their email", "gil@example.com")
-    tab.click("Invite")
-
-    link = wait_for("the mail", lambda: re.search(r"http\S+/reset#[\w.-]+", log.read_text()))[0]
+def invitation(email, address, log):
+    pattern = re.escape(email) + r"[^#]*?(http\S+/reset#[\w.-]+)"
+    link = wait_for(f"the mail to {email}", lambda: re.search(pattern, log.read_text()))[1]
     assert link.startswith(f"{address}/"), f"the app is at {address}, but its mail links to {link}"
-    tab.visit(link)
-    tab.find("h1", "Choose a password")
-    tab.type("Password", "gils-own-password")
-    tab.click("Set password")
-    tab.click("Sign in with it")
-    tab.sign_in("gil@example.com", "gils-own-password")
-    tab.find("h1", "Hello, Gil")
+    return link
+
+
+def follow_example(tab, address, log):
+    deeds = {
+        r"Sign in as `([^`]+)` with `([^`]+)`": tab.sign_in,
+        r"link that was mailed to `([^`]+)`": lambda to: tab.visit(invitation(to, address, log)),
+        r"`([^`]+)` in \*\*(.+?)\*\*": lambda text, label: tab.type(label, text),
+        r"\*\*(.+?)\*\*": tab.click,
+        r'"(.+?)"': tab.expect,
+    }
+    example = README[README.index("\n1. ") : README.index("\n|")]
+    tab.visit(address)
+    for words in re.finditer("|".join(deeds), example):
+        pattern = next(it for it in deeds if re.fullmatch(it, words[0]))
+        deeds[pattern](*re.fullmatch(pattern, words[0]).groups())
+
+
+def check_permit(tab):
+    today = datetime.datetime.now(datetime.timezone.utc).date()
+    year, month = today.year + today.month // 12, today.month % 12 + 1
+    last_day = datetime.date(year, month, min(today.day, calendar.monthrange(year, month)[1]))
+    in_words = lambda day: f"{day:%B} {day.day}, {day.year}"
+
+    terms, values = (row.split(" | ") for row in re.findall(r"^\| (.*) \|$", README, re.M))
+    described = dict(zip(terms, (it.replace("with today's date", in_words(today)) for it in values)))
+    shown = dict(zip(tab.texts(".permit dt"), tab.texts(".permit dd")))
+    assert shown == {"Last day": in_words(last_day), **described}, shown
 
 
 def follow(command, address):
@@ -116,12 +151,13 @@ def follow(command, address):
             running(browser, stdin=subprocess.PIPE, stdout=subprocess.PIPE) as chromium,
         ):
             wait_for("the app", lambda: urllib.request.urlopen(f"{address}/healthz"), seconds=600)
-            invite_gil(Tab(chromium), address, dict(re.findall(r"(\w+)=(\S+)", command)), log)
+            tab = Tab(chromium)
+            follow_example(tab, address, log)
+            check_permit(tab)
 
 
-readme = (PROJECT / "README.md").read_text()
-ways = re.findall(r"^    (.*stet run.*)\n\n.*?(http://[\d.]+:\d+)", readme, re.M)
-assert len(ways) == len(re.findall(r"^    .*stet run", readme, re.M)) > 0, "say where each opens"
+ways = re.findall(r"^    (.*stet run.*)\n\n.*?(http://[\d.]+:\d+)", README, re.M)
+assert len(ways) == len(re.findall(r"^    .*stet run", README, re.M)) > 0, "say where each opens"
 for command, address in ways:
     follow(command, address)
     print(f"passed: {command}")
